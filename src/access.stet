@@ -1,0 +1,75 @@
+// Who is calling, and which rows they may reach. A statement takes each table from one of these
+// functions, so a handler can't write a table without holding the role that may.
+
+import error
+import json { Json }
+import keys
+import sql { Row }
+import server/auth
+import server/http { SignedIn, Staff }
+import server/tables
+import server/verbs { NoDatabase }
+
+// ## Callers
+
+// The library knows a role by its number, and counts the last as `Staff`. The others are separate
+// jobs and not ranks, so each has a caller type of its own.
+pub type Role = grower | track_staff | traffic_officer | admin
+pub Role is Json
+pub Role is Row
+
+// The first migration adds this account.
+const admin_id: Str = "1"
+
+data TokenOwner is Row { id: Int, role: Role }
+
+// The first admin's token is a setting. Every other is stored, as its hash.
+pub fn sign_in(request: http.SignInRequest, admin_token: keys.Key) -> auth.SignIn<Text> {
+  proof = auth.verify_key("ADMIN_TOKEN", request.bearer(), admin_token) catch e {
+    return auth.key_unavailable(e)
+  }
+
+  if proof is not none {
+    return auth.by_proof_lookup(proof, _ => :found(copy admin_id, Int(Role.admin)))
+  }
+
+  auth.by_hash(request.bearer(), hash => {
+    owner = Accounts.whole().find_by_token<TokenOwner>("token_hash", hash) else return :unknown
+    :found("{owner.id}", Int(owner.role))
+  })
+}
+
+fn has_role(caller: SignedIn<Text>, role: Role) -> Bool { caller.role == Int(role) }
+
+pub check TrackStaff {}
+
+pub TrackStaff is verbs.Caller<Text> {
+  checks = ["track_staff"]
+  fn admit(take by: SignedIn<Text>, _given: (), edit _tx: NoDatabase) -> TrackStaff {
+    if not has_role(by, :track_staff) { fail error.forbidden("only track staff may do that") }
+    TrackStaff {}
+  }
+}
+
+// ## Accounts
+
+pub type Accounts {}
+
+Accounts is tables.OfMember {
+  name = "account"
+  member_column = "id"
+}
+
+pub fn accounts_for_admin(admin: Staff<Text>) -> sql.Writable<Accounts, sql.Everyone> {
+  Accounts.whole().for_staff(admin)
+}
+
+// ## The railway
+// Anyone who is signed in may read these, and only track staff may change them.
+
+pub type Places {}
+Places is tables.Shared { name = "place" }
+
+pub fn places() -> sql.Rows<Places> { Places.rows().read_only() }
+
+pub fn places_to_edit(_: TrackStaff) -> sql.Writable<Places, sql.Everyone> { Places.rows() }
