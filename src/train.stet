@@ -1,0 +1,145 @@
+// A train's weight and length along its route, and the limits that it has to meet there.
+import json { Json }
+import ./units { Bins, Cm, Kg }
+
+// ## Routes and loads
+
+pub data Section {
+  id: Int,
+  bridge_kg: Kg?,
+  haul_kg: Map<Int, Kg>,  // What each class, by its id, can pull in the direction of travel.
+}
+
+// A route is a list of these, in the order that the train reaches them.
+pub data Stop {
+  place_id: Int,
+  waits: Bool,
+  loop_cm: Cm?,
+  onward: Section?,  // The last stop has none.
+}
+
+// A class of locomotive.
+pub data Class { id: Int, weight_kg: Kg, length_cm: Cm }
+
+// The bins of one report that are waiting for a train. `stop` is a position in the route.
+pub data Lot { report_id: Int, stop: Size, cut_at: Moment, bins: Bins, bin_kg: Kg, bin_cm: Cm }
+
+// How many of a lot's bins a train collects. A load is a list of these.
+pub data Pickup { lot: Lot, collect: Bins } where collect <= lot.bins
+
+pub fn Pickup.leave(self) -> Bins { @lot.bins - @collect }
+
+// ## The rule
+// This says what's safe in the spec's own terms. It's never run, and the code is proved against it.
+
+// The weight of the bins behind the locomotive as it leaves a stop.
+pub spec fn trailing_kg(load: [Pickup], stop: Int) -> Int {
+  load.sum(pickup => if pickup.lot.stop <= stop { pickup.collect * pickup.lot.bin_kg } else { 0 })
+}
+
+pub spec fn trailing_cm(load: [Pickup], stop: Int) -> Int {
+  load.sum(pickup => if pickup.lot.stop <= stop { pickup.collect * pickup.lot.bin_cm } else { 0 })
+}
+
+spec fn can_cross(section: Section, class: Class, bins_kg: Int) -> Bool {
+  can_pull = section.haul_kg.get(class.id) is some(haul_kg) and bins_kg <= haul_kg
+  can_pull and if section.bridge_kg is some(bridge_kg) { class.weight_kg + bins_kg <= bridge_kg }
+}
+
+spec fn is_safe_at(stop: Stop, at: Int, class: Class, load: [Pickup]) -> Bool {
+  fits_loop = stop.loop_cm is some(loop_cm) and class.length_cm + trailing_cm(load, at) <= loop_cm
+  (fits_loop or not stop.waits)
+    and if stop.onward is some(section) { can_cross(section, class, trailing_kg(load, at)) }
+}
+
+pub spec fn is_safe(route: [Stop], class: Class, load: [Pickup]) -> Bool {
+  every at in 0..route.size { is_safe_at(route[at], at, class, load) }
+}
+
+// ## Limits
+// The code works with one list of all that restricts a class on a route.
+
+pub type Kind = loop_length | bridge | haul | unrated
+pub Kind is Json
+
+// A loop's limit is in centimetres and applies at its stop. The others are in kilograms, and apply
+// to the section after it. `locomotive` is how much of `allowed` the locomotive itself uses.
+pub data Limit { stop: Size, kind: Kind, allowed: Size, locomotive: Size }
+
+// How much of the limit one of the lot's bins uses.
+pub fn Limit.per_bin(self, lot: Lot) -> Int {
+  claim 0 <= result <= 100_000_000
+
+  if lot.stop > @stop { 0 } else if @kind is :loop_length { lot.bin_cm } else { lot.bin_kg }
+}
+
+pub spec fn demand(limit: Limit, load: [Pickup]) -> Int {
+  limit.locomotive + load.sum(pickup => pickup.collect * limit.per_bin(pickup.lot))
+}
+
+pub spec fn meets(limits: [Limit], load: [Pickup]) -> Bool {
+  every limit in limits { demand(limit, load) <= limit.allowed }
+}
+
+pub fn Limit.needed_by(self, load: [Pickup]) -> Int {
+  claim result == demand(self, load)
+
+  @locomotive + load.sum(pickup => pickup.collect * @per_bin(pickup.lot))
+}
+
+proof fn demand_is_weight_or_length(limit: Limit, load: [Pickup]) {
+  claim demand(limit, load)
+    == limit.locomotive
+      + if limit.kind is :loop_length {
+        trailing_cm(load, limit.stop)
+      } else {
+        trailing_kg(load, limit.stop)
+      }
+}
+
+// A missing loop or a missing rating allows nothing, so even a locomotive alone breaks it.
+fn limits_at(stop: Stop, at: Size, class: Class) -> List<Limit> {
+  claim every load: List<Pickup> { meets(result, load) == is_safe_at(stop, at, class, load) }
+
+  var limits = List<Limit>()
+  if stop.waits {
+    allowed = stop.loop_cm else 0
+    limits.push(Limit { stop: at, kind: :loop_length, allowed, locomotive: class.length_cm })
+  }
+
+  section = stop.onward else return limits
+  if section.bridge_kg is some(allowed) {
+    limits.push(Limit { stop: at, kind: :bridge, allowed, locomotive: class.weight_kg })
+  }
+
+  limits.push(match section.haul_kg.get(class.id) {
+    some(allowed) => Limit { stop: at, kind: :haul, allowed, locomotive: 0 }
+    none => Limit { stop: at, kind: :unrated, allowed: 0, locomotive: class.weight_kg }
+  })
+
+  limits
+}
+
+// In the order that the train meets them.
+pub fn limits_for(route: [Stop], class: Class) -> List<Limit> {
+  claim every load: List<Pickup> { meets(result, load) == is_safe(route, class, load) }
+
+  var limits = List<Limit>()
+  for at, stop in route {
+    invariant every load: List<Pickup> { meets(limits, load) == is_safe(route[..at], class, load) }
+
+    limits.append(limits_at(stop, at, class))
+  }
+
+  limits
+}
+
+// A limit that a train breaks, and the weight or length that the train has there.
+pub data Breach { limit: Limit, needed: Int }
+
+pub fn first_breach(route: [Stop], class: Class, load: [Pickup]) -> Breach? {
+  claim (result is none) == is_safe(route, class, load)
+
+  limit = try limits_for(route, class).first_where(each => each.needed_by(load) > each.allowed)
+  Breach { limit, needed: limit.needed_by(load) }
+}
