@@ -1,0 +1,169 @@
+// Chooses a run's load among all the classes on offer, oldest cane first.
+part proofs/planning
+
+import ./loading { everything, is_better, is_load_of }
+import ./train { Breach, Class, Lot, Pickup, Stop, demand, is_safe, limits_for }
+
+// `breach` is the first limit that the class would break with the plan's load, if there is one.
+pub data Verdict { class: Class, breach: Breach? }
+
+// What keeps `class` from collecting every bin.
+pub data Limiting { class: Class, breach: Breach }
+
+pub data Plan {
+  load: List<Pickup>,       // One for each lot, oldest first.
+  verdicts: List<Verdict>,  // One for each class.
+  limiting: Limiting?,
+}
+
+// Cane that was cut at the same time goes in the order that it was reported.
+fn oldest_first(lots: [Lot]) -> List<Lot> {
+  claim is_permutation(result, lots)
+  claim every at in 1..result.size { result[at - 1].cut_at <= result[at].cut_at }
+
+  lots.sorted_by(lot => (lot.cut_at, lot.report_id))
+}
+
+fn beats(a: [Pickup], b: [Pickup]) -> Bool {
+  require a.size == b.size
+  claim result == is_better(a, b)
+
+  for at in 0..a.size {
+    if a[at].collect != b[at].collect { return a[at].collect > b[at].collect }
+  }
+
+  false
+}
+
+fn best_load(route: [Stop], class: Class, lots: [Lot]) -> List<Pickup>? {
+  claim (result is none) == not is_safe(route, class, [])
+  claim if result is some(load) { is_load_of(lots, load) and is_safe(route, class, load) }
+  claim every other: List<Pickup> {
+    if is_load_of(lots, other) and is_safe(route, class, other) {
+      result is some(load) and not is_better(other, load)
+    }
+  }
+
+  limits = limits_for(route, class)
+  load = try loading.fill(limits, lots)
+  prove every other: List<Pickup> {
+    if is_load_of(lots, other) and train.meets(limits, other) { not is_better(other, load) }
+  } by {
+    loading.none_is_better(limits, lots, load, other)
+  }
+
+  load
+}
+
+data Choice { class: Class, load: List<Pickup> }
+
+// Returns none if no class can run the route, even with no bins.
+fn best_choice(route: [Stop], classes: [Class], lots: [Lot]) -> Choice? {
+  claim (result is none) == every class in classes { not is_safe(route, class, []) }
+  claim if result is some(best) {
+    classes.has(best.class)
+      and is_load_of(lots, best.load)
+      and is_safe(route, best.class, best.load)
+  }
+
+  claim every other: List<Pickup> {
+    if result is some(best) and is_load_of(lots, other) and is_better(other, best.load) {
+      every class in classes { not is_safe(route, class, other) }
+    }
+  }
+
+  var best: Choice? = none
+  for done, class in classes {
+    invariant every other: List<Pickup> {
+      if is_load_of(lots, other) and any tried in classes[..done] { is_safe(route, tried, other) } {
+        best is some(leader) and not is_better(other, leader.load)
+      }
+    }
+
+    load = best_load(route, class, lots) else continue
+    if best is some(leader) and not beats(load, leader.load) {
+      prove every other: List<Pickup> {
+        if other.size == lots.size and not is_better(other, load) {
+          not is_better(other, leader.load)
+        }
+      } by {
+        if other.size == lots.size { no_better_chains(other, load, leader.load) }
+      }
+
+      continue
+    }
+
+    best = Choice { class, load }
+  }
+
+  best
+}
+
+fn limiting_for(route: [Stop], class: Class, lots: [Lot]) -> Limiting? {
+  claim (result is none) == is_safe(route, class, everything(lots))
+
+  Limiting { class, breach: try loading.limiting(limits_for(route, class), lots) }
+}
+
+// When no class can run the route, this is what stops the one that gets furthest.
+fn furthest_obstacle(route: [Stop], classes: [Class], lots: [Lot]) -> Limiting? {
+  claim (result is none) == every class in classes { is_safe(route, class, everything(lots)) }
+
+  obstacles = classes.filter_map(class => limiting_for(route, class, lots))
+  obstacles.max_by(obstacle => obstacle.breach.limit.stop)
+}
+
+pub fn plan(route: [Stop], classes: [Class], lots: [Lot]) -> Plan {
+  spec full = everything(oldest_first(lots))
+
+  // Every bin is either collected or left.
+  claim is_permutation(result.load.map(pickup => pickup.lot), lots)
+  claim result.load.sum(pickup => pickup.collect) + result.load.sum(pickup => pickup.leave())
+    == lots.sum(lot => lot.bins)
+
+  // A class is offered exactly if it's safe with the load, and bins are only collected if one is.
+  claim result.verdicts.size == classes.size
+  claim every at, verdict in result.verdicts {
+    verdict.class == classes[at]
+      and (verdict.breach is none) == is_safe(route, classes[at], result.load)
+  }
+
+  claim (any class in classes { is_safe(route, class, result.load) })
+    or every pickup in result.load { pickup.collect == 0 }
+
+  // No class could safely collect more of one lot without collecting less of an older one.
+  claim every at in 1..result.load.size {
+    result.load[at - 1].lot.cut_at <= result.load[at].lot.cut_at
+  }
+
+  claim every other: List<Pickup> {
+    if is_load_of(result.load.map(pickup => pickup.lot), other) and is_better(other, result.load) {
+      every class in classes { not is_safe(route, class, other) }
+    }
+  }
+
+  // Nothing is left if some class can collect it all, and otherwise a real limit is named.
+  claim if any class in classes { is_safe(route, class, full) } {
+    result.limiting is none and every pickup in result.load { pickup.leave() == 0 }
+  } else {
+    classes.is_empty() or result.limiting is not none
+  }
+
+  claim if result.limiting is some(named) {
+    classes.has(named.class)
+      and limits_for(route, named.class).has(named.breach.limit)
+      and named.breach.needed == demand(named.breach.limit, full)
+      and named.breach.needed > named.breach.limit.allowed
+  }
+
+  queue = oldest_first(lots)
+  (load, limiting) = match take best_choice(route, classes, queue) {
+    some(best) => (best.load, limiting_for(route, best.class, queue))
+    none => (queue.map(lot => Pickup { lot, collect: 0 }), furthest_obstacle(route, classes, queue))
+  }
+
+  proof adds_up(queue, load)
+  proof everything_is_best(queue, load)
+  verdicts = classes.map(class => Verdict { class, breach: train.first_breach(route, class, load) })
+  Plan { load, verdicts, limiting }
+}
