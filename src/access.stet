@@ -73,3 +73,26 @@ Places is tables.Shared { name = "place" }
 pub fn places() -> sql.Rows<Places> { Places.rows().read_only() }
 
 pub fn places_to_edit(_: TrackStaff) -> sql.Writable<Places, sql.Everyone> { Places.rows() }
+
+pub type Classes {}
+Classes is tables.Shared { name = "locomotive_class" }
+
+pub fn classes() -> sql.Rows<Classes> { Classes.rows().read_only() }
+
+pub fn classes_to_edit(_: TrackStaff) -> sql.Writable<Classes, sql.Everyone> { Classes.rows() }
+
+pub type BinTypes {}
+BinTypes is tables.Shared { name = "bin_type" }
+
+pub fn bin_types() -> sql.Rows<BinTypes> { BinTypes.rows().read_only() }
+
+pub fn bin_types_to_edit(_: TrackStaff) -> sql.Writable<BinTypes, sql.Everyone> { BinTypes.rows() }
+
+pub type Locomotives {}
+Locomotives is tables.Shared { name = "locomotive" }
+
+pub fn locomotives() -> sql.Rows<Locomotives> { Locomotives.rows().read_only() }
+
+pub fn locomotives_to_edit(_: TrackStaff) -> sql.Writable<Locomotives, sql.Everyone> {
+  Locomotives.rows()
+}

@@ -34,5 +34,25 @@ pub Migrations is db.Schema {
           loop_cm bigint check (loop_cm > 0))
         """,
     ),
+    db.step(
+      "create_fleet",
+      """
+        create table locomotive_class (
+          id bigserial primary key,
+          name text not null unique,
+          weight_kg bigint not null check (weight_kg > 0),
+          length_cm bigint not null check (length_cm > 0));
+        create table bin_type (
+          id bigserial primary key,
+          name text not null unique,
+          weight_kg bigint not null check (weight_kg > 0),
+          length_cm bigint not null check (length_cm > 0));
+        create table locomotive (
+          id bigserial primary key,
+          name text not null unique,
+          class_id bigint not null references locomotive_class,
+          in_service boolean not null)
+        """,
+    ),
   ]
 }

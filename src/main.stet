@@ -11,10 +11,12 @@ import server/http
 import ./access { Role }
 import ./accounts
 import ./database
+import ./fleet
 import ./track
 
 fn add_routes(edit router: http.Router<Text>) {
   accounts.add_routes(edit router)
+  fleet.add_routes(edit router)
   track.add_routes(edit router)
   router.health("/healthz", () => true)
 }

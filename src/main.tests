@@ -54,3 +54,31 @@ test "only track staff add a place" {
       == `[{"id":1,"name":"Creek","has_siding":true,"loop_cm":4000}]`
   })
 }
+
+fn vehicle(name: Str, weight_kg: Int, length_cm: Int) -> Text {
+  json.object().put("name", name).put("weight_kg", weight_kg).put("length_cm", length_cm).finish()
+}
+
+fn locomotive(name: Str, class_id: Int, in_service: Bool = true) -> Text {
+  json.object().put("name", name).put("class_id", class_id).put("in_service", in_service).finish()
+}
+
+test "track staff record and correct the rolling stock" {
+  with_server(() => {
+    staff = add_account("trevor", :track_staff)
+    for path in ["/classes", "/bin-types"] {
+      expect staff.post(path, vehicle("A", 0, 600)).status() == 400
+      expect staff.post(path, vehicle("A", 1_800, 600)).int_at("id") == 1
+      expect staff.put("{path}/1", vehicle("B", 18_000, 700)).status() == 204
+      expect staff.put("{path}/2", vehicle("C", 18_000, 700)).status() == 404
+      expect staff.get(path).json_at("items")
+        == `[{"id":1,"name":"B","weight_kg":18000,"length_cm":700}]`
+    }
+
+    expect staff.post("/locomotives", locomotive("Tully", 2)).text_at("field") == "class_id"
+    expect staff.post("/locomotives", locomotive("Tully", 1)).int_at("id") == 1
+    expect staff.put("/locomotives/1", locomotive("Tully", 1, in_service: false)).status() == 204
+    expect staff.get("/locomotives").json_at("items")
+      == `[{"id":1,"name":"Tully","class_id":1,"in_service":false}]`
+  })
+}
