@@ -96,3 +96,17 @@ pub fn locomotives() -> sql.Rows<Locomotives> { Locomotives.rows().read_only() }
 pub fn locomotives_to_edit(_: TrackStaff) -> sql.Writable<Locomotives, sql.Everyone> {
   Locomotives.rows()
 }
+
+pub type Sections {}
+Sections is tables.Shared { name = "section" }
+
+pub fn sections() -> sql.Rows<Sections> { Sections.rows().read_only() }
+
+pub fn sections_to_edit(_: TrackStaff) -> sql.Writable<Sections, sql.Everyone> { Sections.rows() }
+
+pub type Ratings {}
+Ratings is tables.Shared { name = "rating" }
+
+pub fn ratings() -> sql.Rows<Ratings> { Ratings.rows().read_only() }
+
+pub fn ratings_to_edit(_: TrackStaff) -> sql.Writable<Ratings, sql.Everyone> { Ratings.rows() }

@@ -54,5 +54,23 @@ pub Migrations is db.Schema {
           in_service boolean not null)
         """,
     ),
+    db.step(
+      "create_section",
+      """
+        create table section (
+          id bigserial primary key,
+          name text not null unique,
+          from_id bigint not null references place,
+          to_id bigint not null references place check (to_id <> from_id),
+          bridge_kg bigint check (bridge_kg > 0));
+        create unique index one_section_between on section (least(from_id, to_id), greatest(from_id, to_id));
+        create table rating (
+          section_id bigint not null references section,
+          class_id bigint not null references locomotive_class,
+          forward_kg bigint check (forward_kg > 0),
+          backward_kg bigint check (backward_kg > 0),
+          primary key (section_id, class_id))
+        """,
+    ),
   ]
 }

@@ -82,3 +82,32 @@ test "track staff record and correct the rolling stock" {
       == `[{"id":1,"name":"Tully","class_id":1,"in_service":false}]`
   })
 }
+
+fn section(name: Str, from_id: Int, to_id: Int, bridge_kg: Int? = none) -> Text {
+  body = json.object().put("name", name).put("from_id", from_id).put("to_id", to_id)
+  body.put("bridge_kg", bridge_kg).finish()
+}
+
+test "one section joins two places, and its bridge limit can't be dropped by accident" {
+  with_server(() => {
+    staff = add_account("trevor", :track_staff)
+    for place in [`{"name":"Mill"}`, `{"name":"Creek"}`] { _ = staff.post("/places", place) }
+    expect staff.post("/sections", section("A", 1, 1)).status() == 400
+    expect staff.post("/sections", section("A", 1, 3)).text_at("field") == "to_id"
+    expect staff.post("/sections", `{"name":"A","from_id":1,"to_id":2}`).status() == 400
+    expect staff.post("/sections", section("A", 1, 2, 90_000)).int_at("id") == 1
+    expect staff.post("/sections", section("B", 2, 1)).status() == 409
+
+    expect staff.put("/sections/1", `{"name":"B"}`).text_at("field") == "bridge_kg"
+    expect staff.get("/sections").int_at("items.0.bridge_kg") == 90_000
+    expect staff.put("/sections/1", `{"name":"B","bridge_kg":null}`).status() == 204
+    expect staff.get("/sections").json_at("items.0.bridge_kg") == "null"
+
+    _ = staff.post("/classes", vehicle("Light", 18_000, 600))
+    expect staff.put("/sections/1/ratings/1", `{"forward_kg":1,"backward_kg":2}`).status() == 204
+    expect staff.put("/sections/1/ratings/1", `{"forward_kg":70000}`).status() == 204
+    expect staff.put("/sections/1/ratings/2", `{"forward_kg":70000}`).status() == 404
+    expect staff.get("/sections/1/ratings").json_at("items")
+      == `[{"section_id":1,"class_id":1,"forward_kg":70000,"backward_kg":null}]`
+  })
+}
