@@ -51,6 +51,34 @@ pub TrackStaff is verbs.Caller<Text> {
   }
 }
 
+fn account_id(caller: SignedIn<Text>) -> Int {
+  caller.id.to_int() else panic("sign_in gives each caller the id of their account")
+}
+
+pub check Grower { pub id: Int }
+
+pub Grower is verbs.Caller<Text> {
+  checks = ["grower"]
+  fn admit(take by: SignedIn<Text>, _given: (), edit _tx: NoDatabase) -> Grower {
+    if not has_role(by, :grower) { fail error.forbidden("only a grower may do that") }
+    Grower { id: account_id(by) }
+  }
+}
+
+pub check GrowerOrOfficer { id: Int, is_officer: Bool }
+
+pub GrowerOrOfficer is verbs.Caller<Text> {
+  checks = ["grower_or_traffic_officer"]
+  fn admit(take by: SignedIn<Text>, _given: (), edit _tx: NoDatabase) -> GrowerOrOfficer {
+    is_officer = has_role(by, :traffic_officer)
+    if not is_officer and not has_role(by, :grower) {
+      fail error.forbidden("only a grower or a traffic officer may do that")
+    }
+
+    GrowerOrOfficer { id: account_id(by), is_officer }
+  }
+}
+
 // ## Accounts
 
 pub type Accounts {}
@@ -110,3 +138,23 @@ Ratings is tables.Shared { name = "rating" }
 pub fn ratings() -> sql.Rows<Ratings> { Ratings.rows().read_only() }
 
 pub fn ratings_to_edit(_: TrackStaff) -> sql.Writable<Ratings, sql.Everyone> { Ratings.rows() }
+
+// ## Reports
+// A grower reaches only their own, and a traffic officer everyone's.
+
+pub type Reports {}
+
+Reports is tables.Shared {
+  name = "report"
+  fixed = ["grower_id"]
+}
+
+fn reports_of(grower_id: Int) -> sql.Writable<Reports, sql.Everyone> {
+  Reports.rows().restrict_to("grower_id = {grower_id}")
+}
+
+pub fn own_reports(grower: Grower) -> sql.Writable<Reports, sql.Everyone> { reports_of(grower.id) }
+
+pub fn reports_seen_by(caller: GrowerOrOfficer) -> sql.Writable<Reports, sql.Everyone> {
+  if caller.is_officer { Reports.rows() } else { reports_of(caller.id) }
+}

@@ -72,5 +72,23 @@ pub Migrations is db.Schema {
           primary key (section_id, class_id))
         """,
     ),
+    db.step(
+      "create_report",
+      """
+        create table report (
+          id bigserial primary key,
+          grower_id bigint not null references account,
+          siding_id bigint not null references place,
+          bin_type_id bigint not null references bin_type,
+          cut_at timestamptz not null,
+          bins bigint not null,
+          booked bigint not null default 0 check (booked >= 0),
+          collected bigint not null default 0 check (collected >= 0),
+          waiting bigint not null generated always as (bins - booked - collected) stored,
+          constraint no_more_than_reported check (waiting >= 0));
+        create index report_by_grower on report (grower_id, id);
+        create index open_report_by_siding on report (siding_id) where waiting > 0
+        """,
+    ),
   ]
 }

@@ -12,12 +12,14 @@ import ./access { Role }
 import ./accounts
 import ./database
 import ./fleet
+import ./reports
 import ./track
 
 fn add_routes(edit router: http.Router<Text>) {
   accounts.add_routes(edit router)
   fleet.add_routes(edit router)
   track.add_routes(edit router)
+  reports.add_routes(edit router)
   router.health("/healthz", () => true)
 }
 

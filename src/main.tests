@@ -111,3 +111,131 @@ test "one section joins two places, and its bridge limit can't be dropped by acc
       == `[{"section_id":1,"class_id":1,"forward_kg":70000,"backward_kg":null}]`
   })
 }
+
+// ## A small railway
+// Places 1 to 4 are in a line, joined by sections 1 to 3:
+//
+//     Ridge (siding) -- Creek (siding, 40 m loop) -- Flat (siding) -- Mill
+//
+// Section 2 has a 100 t bridge. Toward the mill, Tully (locomotive and class 1) can pull 60 t and
+// Babinda (2) can pull 120 t. Away from it, each can pull half as much. A bin is 6 t and 3 m.
+
+const ridge = 1
+const creek = 2
+const flat = 3
+const mill = 4
+
+data People { staff: TestClient, officer: TestClient, grower: TestClient }
+
+fn build_railway(staff: TestClient) {
+  for place in [
+    `{"name":"Ridge","has_siding":true}`,
+    `{"name":"Creek","has_siding":true,"loop_cm":4000}`,
+    `{"name":"Flat","has_siding":true}`,
+    `{"name":"Mill"}`,
+  ] {
+    expect staff.post("/places", place).status() == 201
+  }
+
+  _ = staff.post("/sections", section("Ridge Bank", ridge, creek))
+  _ = staff.post("/sections", section("Creek Bridge", creek, flat, 100_000))
+  _ = staff.post("/sections", section("Mill Straight", flat, mill))
+  _ = staff.post("/bin-types", vehicle("Standard", 6_000, 300))
+  _ = staff.post("/classes", vehicle("Light", 18_000, 600))
+  _ = staff.post("/classes", vehicle("Heavy", 40_000, 1_000))
+  _ = staff.post("/locomotives", locomotive("Tully", 1))
+  _ = staff.post("/locomotives", locomotive("Babinda", 2))
+  for section_id in 1..=3 {
+    for class_id in 1..=2 {
+      body =
+        json.object().put("forward_kg", 60_000 * class_id).put("backward_kg", 30_000 * class_id)
+      expect staff.put("/sections/{section_id}/ratings/{class_id}", body.finish()).status() == 204
+    }
+  }
+}
+
+fn with_railway(scene: fn(People)) {
+  with_server(() => {
+    staff = add_account("trevor", :track_staff)
+    build_railway(staff)
+    officer = add_account("tess", :traffic_officer)
+    scene(People { staff, officer, grower: add_account("gina", :grower) })
+  })
+}
+
+// ## Reports
+// The clock starts just after 09:00 UTC on 2027-03-01.
+
+fn report(
+  grower: TestClient,
+  siding_id: Int,
+  bins: Int,
+  cut_at: Str = "2027-03-01T05:00:00Z",
+) -> Reply {
+  body = json.object().put("siding_id", siding_id).put("bin_type_id", 1).put("bins", bins)
+  grower.post("/reports", body.put("cut_at", cut_at).finish())
+}
+
+// A report's bins that are waiting, booked and collected.
+fn tally(client: TestClient, report_id: Int) -> (Int, Int, Int) {
+  reply = client.get("/reports/{report_id}")
+  (reply.int_at("waiting"), reply.int_at("booked"), reply.int_at("collected"))
+}
+
+test "a report needs a siding, some bins and a time that has passed" {
+  with_railway(people => {
+    expect report(people.grower, mill, 5).text_at("field") == "siding_id"
+    expect report(people.grower, ridge, 0).text_at("field") == "bins"
+    expect report(people.grower, ridge, 10_001).text_at("field") == "bins"
+    expect report(people.grower, ridge, 5, "2027-03-01T10:00:00Z").text_at("field") == "cut_at"
+    expect report(people.grower, ridge, 5, "2027-03-01T18:00:00+10:00").int_at("id") == 1
+    expect tally(people.grower, 1) == (5, 0, 0)
+  })
+}
+
+test "a time of cutting from long ago reads back" {
+  with_railway(people => {
+    for cut_at in ["0000-01-01T00:00:00.000Z", "1969-12-31T23:59:59.000Z"] {
+      id = report(people.grower, ridge, 5, cut_at).int_at("id")
+      expect people.officer.get("/reports/{id}").text_at("cut_at") == cut_at
+    }
+  })
+}
+
+test "a report is seen and corrected by its grower and by officers, and by nobody else" {
+  with_railway(people => {
+    neighbor = add_account("ned", :grower)
+    _ = report(people.grower, ridge, 5)
+    _ = report(neighbor, creek, 2)
+    expect neighbor.get("/reports").int_at("items.size") == 1
+    expect neighbor.get("/reports/1").status() == 404
+    expect neighbor.patch("/reports/1", `{"bins":0}`).status() == 404
+    expect people.staff.get("/reports").status() == 403
+
+    expect people.grower.patch("/reports/1", `{"bins":7}`).int_at("waiting") == 7
+    expect people.officer.patch("/reports/2", `{"bins":0}`).int_at("waiting") == 0
+    expect people.officer.get("/reports").int_at("items.size") == 2
+    expect people.officer.get("/reports?open=true").int_at("items.size") == 1
+    expect people.officer.get("/reports?siding_id={creek}").int_at("items.0.id") == 2
+  })
+}
+
+test "a grower's open reports are limited, even by reopening one" {
+  set_time_limit(120s)
+  with_railway(people => {
+    for _ in 0..500 { expect report(people.grower, ridge, 1).status() == 201 }
+    expect report(people.grower, ridge, 1).text_at("code") == "over_quota"
+    _ = people.grower.patch("/reports/1", `{"bins":0}`)
+    expect report(people.grower, ridge, 1).status() == 201
+    expect people.grower.patch("/reports/1", `{"bins":1}`).text_at("code") == "over_quota"
+  })
+}
+
+test "a retry doesn't report bins twice, even if a reply is lost" {
+  with_railway(people => {
+    grower = people.grower.with_header("idempotency-key", "k")
+    _ = simulate(only: [:lost_reply], () => report(grower, ridge, 5))
+    expect report(grower, ridge, 5).status() == 201
+    expect grower.get("/reports").int_at("items.size") == 1
+  })
+}

@@ -1,0 +1,100 @@
+// Growers report the full bins that are waiting at sidings.
+import error
+import json { Json }
+import sql { Row }
+import server/db { Page, Tx }
+import server/http { Created }
+import server/row
+import server/verbs { Verbs }
+import ./access { Grower, GrowerOrOfficer }
+import ./api { Added, Paging }
+import ./track { Place }
+import ./units { Bins }
+
+pub fn add_routes(edit router: http.Router<Text>) {
+  router.read("GET /reports", list_reports)
+  router.change("POST /reports", add_report)
+  router.read("GET /reports/:id", show_report)
+  router.change("PATCH /reports/:id", correct_count)
+}
+
+// A plan reads every open report on its route, so one grower mustn't be able to swamp it.
+const max_open_reports = 500
+
+// Allows for a grower's clock that runs a little fast.
+const clock_allowance = 5m
+
+// Each of `bins` is waiting, booked on a run, or collected. A report is open while any is waiting.
+data Report is Json, Row {
+  id: Int,
+  grower_id: Int,
+  siding_id: Int,
+  bin_type_id: Int,
+  cut_at: Moment,
+  bins: Bins,
+  waiting: Bins,
+  booked: Bins,
+  collected: Bins,
+}
+
+data Filter is http.Query { siding_id: Int? = none, open: Bool? = none }
+
+fn list_reports(caller: GrowerOrOfficer, filter: Filter, paging: Paging) -> Page<Report> {
+  var rows = access.reports_seen_by(caller).read_only()
+  if filter.siding_id is some(siding_id) { rows = rows.where("siding_id = {siding_id}") }
+  if filter.open is some(is_open) { rows = rows.where("(waiting > 0) = {is_open}") }
+  db.page<Report>(rows, "id", paging.page())
+}
+
+fn show_report(caller: GrowerOrOfficer, id: Int) -> Report {
+  error.found(db.find<Report>(access.reports_seen_by(caller), id))
+}
+
+fn check_quota(edit tx: Tx, rows: sql.Rows<access.Reports>, grower_id: Int) {
+  open = row.required(
+    tx.one<Int>("select count(*) from {rows} where grower_id = {grower_id} and waiting > 0")
+  )
+  if open >= max_open_reports {
+    fail error.conflict("a grower may have {max_open_reports} open reports", code: "over_quota")
+  }
+}
+
+type SomeBins = Bins where it >= 1, "must be at least 1"
+data NewReport is Json { siding_id: Int, bin_type_id: Int, bins: SomeBins, cut_at: Moment }
+
+fn add_report(grower: Grower, edit tx: Tx, new: NewReport) -> Created<Added> {
+  siding = tx.find<Place>(access.places().where("has_siding"), new.siding_id)
+  _ = error.check_field("siding_id", siding, "names no siding")
+  bin_type = tx.one<Int>("select id from {access.bin_types()} where id = {new.bin_type_id}")
+  _ = error.check_field("bin_type_id", bin_type, "names no type of bin")
+  if new.cut_at > Clock.now() + clock_allowance {
+    fail error.with_field(error.bad_request("is in the future"), "cut_at")
+  }
+
+  reports = access.own_reports(grower)
+  check_quota(edit tx, reports.read_only(), grower.id)
+  Created(row.required(tx.execute_one<Added>("""
+    insert into {reports} (grower_id, siding_id, bin_type_id, cut_at, bins)
+    values ({grower.id}, {new.siding_id}, {new.bin_type_id}, {new.cut_at}, {new.bins}) returning id
+    """)))
+}
+
+data Count is Json { bins: Bins }
+
+// Corrects a miscount. A count of 0 withdraws the report.
+fn correct_count(caller: GrowerOrOfficer, edit tx: Tx, id: Int, new: Count) -> Report {
+  reports = access.reports_seen_by(caller)
+  report = error.found(tx.find<Report>(reports, id))
+  taken = report.booked + report.collected
+  if new.bins < taken {
+    fail error.conflict("{taken} of its bins are booked or collected", code: "bins_taken")
+  }
+
+  if report.waiting == 0 and new.bins > taken {
+    check_quota(edit tx, reports.read_only(), report.grower_id)
+  }
+
+  row.required(
+    tx.execute_one<Report>("update {reports} set bins = {new.bins} where id = {id} returning *")
+  )
+}
