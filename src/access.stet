@@ -65,6 +65,19 @@ pub Grower is verbs.Caller<Text> {
   }
 }
 
+pub check Officer {}
+
+pub Officer is verbs.Caller<Text> {
+  checks = ["traffic_officer"]
+  fn admit(take by: SignedIn<Text>, _given: (), edit _tx: NoDatabase) -> Officer {
+    if not has_role(by, :traffic_officer) {
+      fail error.forbidden("only a traffic officer may do that")
+    }
+
+    Officer {}
+  }
+}
+
 pub check GrowerOrOfficer { id: Int, is_officer: Bool }
 
 pub GrowerOrOfficer is verbs.Caller<Text> {
@@ -158,3 +171,16 @@ pub fn own_reports(grower: Grower) -> sql.Writable<Reports, sql.Everyone> { repo
 pub fn reports_seen_by(caller: GrowerOrOfficer) -> sql.Writable<Reports, sql.Everyone> {
   if caller.is_officer { Reports.rows() } else { reports_of(caller.id) }
 }
+
+// ## Runs
+// Traffic officers share all of these, and nobody else sees them.
+
+pub type Runs {}
+Runs is tables.Shared { name = "run" }
+
+pub fn runs(_: Officer) -> sql.Writable<Runs, sql.Everyone> { Runs.rows() }
+
+pub type Stops {}
+Stops is tables.Shared { name = "stop" }
+
+pub fn stops(_: Officer) -> sql.Writable<Stops, sql.Everyone> { Stops.rows() }

@@ -90,5 +90,21 @@ pub Migrations is db.Schema {
         create index open_report_by_siding on report (siding_id) where waiting > 0
         """,
     ),
+    db.step(
+      "create_run",
+      """
+        create table run (id bigserial primary key, status text not null);
+        create index run_by_status on run (status, id);
+        create table stop (
+          run_id bigint not null references run,
+          position bigint not null,
+          place_id bigint not null references place,
+          collects boolean not null,
+          waits boolean not null,
+          section_id bigint references section,
+          primary key (run_id, position));
+        create unique index collects_once on stop (run_id, place_id) where collects
+        """,
+    ),
   ]
 }

@@ -13,6 +13,7 @@ import ./accounts
 import ./database
 import ./fleet
 import ./reports
+import ./runs
 import ./track
 
 fn add_routes(edit router: http.Router<Text>) {
@@ -20,6 +21,7 @@ fn add_routes(edit router: http.Router<Text>) {
   fleet.add_routes(edit router)
   track.add_routes(edit router)
   reports.add_routes(edit router)
+  runs.add_routes(edit router)
   router.health("/healthz", () => true)
 }
 

@@ -1,5 +1,5 @@
 // These tests run the real server beside an empty database, on a simulated network and clock.
-import json
+import json { Json }
 import keys { FakeKeys }
 import server/db { Schema }
 import server/scenarios { Reply, TestClient, anonymous, as_user }
@@ -237,5 +237,37 @@ test "a retry doesn't report bins twice, even if a reply is lost" {
     _ = simulate(only: [:lost_reply], () => report(grower, ridge, 5))
     expect report(grower, ridge, 5).status() == 201
     expect grower.get("/reports").int_at("items.size") == 1
+  })
+}
+
+// ## Proposing a run
+
+data Stop is Json { place_id: Int, collects: Bool = false, waits: Bool = false }
+
+fn pass(place_id: Int) -> Stop { Stop { place_id } }
+
+fn collect(place_id: Int, waits: Bool = false) -> Stop { Stop { place_id, collects: true, waits } }
+
+fn propose(officer: TestClient, stops: [Stop]) -> Reply {
+  officer.post("/runs", json.object().put("stops", stops).finish())
+}
+
+test "a run follows the track, collects once at a siding, and waits only in a loop" {
+  with_railway(people => {
+    officer = people.officer
+    expect propose(officer, [pass(mill)]).text_at("field") == "stops"
+    expect propose(officer, [pass(mill), pass(9)]).text_at("field") == "stops[1]"
+    expect propose(officer, [pass(mill), pass(creek)]).contains("no section")
+    expect propose(officer, [pass(mill), pass(mill)]).contains("no section")
+    expect propose(officer, [pass(flat), collect(mill)]).contains("no siding")
+    expect propose(officer, [collect(flat, waits: true), pass(mill)]).contains("no loop")
+    expect propose(officer, [collect(flat), pass(creek), collect(flat)]).text_at("field")
+      == "stops[2]"
+
+    stops = [pass(mill), pass(flat), collect(creek, waits: true), collect(flat), pass(mill)]
+    expect propose(people.grower, stops).status() == 403
+    id = propose(officer, stops).int_at("id")
+    expect officer.get("/runs/{id}").json_at("stops") == json.encode(stops)
+    expect officer.get("/runs?status=proposed").int_at("items.size") == 1
   })
 }

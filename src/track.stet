@@ -54,6 +54,10 @@ fn replace_place(staff: TrackStaff, edit tx: Tx, id: Int, new: PlaceDetails) {
 pub data Section is Row { id: Int, name: Text, from_id: Int, to_id: Int, bridge_kg: Kg? }
 pub Section is Json { writes_null = true }
 
+pub fn Section.joins(self, a: Int, b: Int) -> Bool {
+  (@from_id, @to_id) == (a, b) or (@from_id, @to_id) == (b, a)
+}
+
 data NewSection is Json { name: Name, from_id: Int, to_id: Int, bridge_kg: Kg?? }
 
 // A section's ends never change, since runs and ratings depend on them.
