@@ -172,6 +172,8 @@ pub fn reports_seen_by(caller: GrowerOrOfficer) -> sql.Writable<Reports, sql.Eve
   if caller.is_officer { Reports.rows() } else { reports_of(caller.id) }
 }
 
+pub fn all_reports(_: Officer) -> sql.Writable<Reports, sql.Everyone> { Reports.rows() }
+
 // ## Runs
 // Traffic officers share all of these, and nobody else sees them.
 

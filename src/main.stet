@@ -12,6 +12,7 @@ import ./access { Role }
 import ./accounts
 import ./database
 import ./fleet
+import ./plans
 import ./reports
 import ./runs
 import ./track
@@ -22,6 +23,7 @@ fn add_routes(edit router: http.Router<Text>) {
   track.add_routes(edit router)
   reports.add_routes(edit router)
   runs.add_routes(edit router)
+  plans.add_routes(edit router)
   router.health("/healthz", () => true)
 }
 

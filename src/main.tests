@@ -271,3 +271,99 @@ test "a run follows the track, collects once at a siding, and waits only in a lo
     expect officer.get("/runs?status=proposed").int_at("items.size") == 1
   })
 }
+
+// ## Plans
+
+const down_the_line = [collect(ridge), collect(creek), collect(flat), pass(mill)]
+
+fn plan_for(officer: TestClient, stops: [Stop]) -> Reply {
+  officer.get("/runs/{propose(officer, stops).int_at("id")}/plan")
+}
+
+fn offered(plan: Reply) -> List<Text> {
+  List.filled_by(plan.int_at("locomotives.size"), at => plan.text_at("locomotives.{at}.name"))
+}
+
+// Each report's id, with the bins to collect and to leave.
+fn pickups(plan: Reply) -> List<(Int, Int, Int)> {
+  List.filled_by(plan.int_at("pickups.size"), at => {
+    path = "pickups.{at}"
+    (plan.int_at("{path}.report_id"), plan.int_at("{path}.collect"), plan.int_at("{path}.leave"))
+  })
+}
+
+test "a plan follows the train as it grows, and says why a locomotive won't do" {
+  with_railway(people => {
+    _ = report(people.grower, ridge, 10)
+    _ = report(people.grower, flat, 10)
+    plan = plan_for(people.officer, down_the_line)
+
+    // The whole train is 160 t, but it's exactly 100 t at the bridge.
+    expect plan.text_at("outcome") == "collects_all" and offered(plan) == ["Babinda"]
+    expect plan.json_at("limiting") == "null"
+    expect plan.json_at("bins") == `{"reported":20,"collected":20,"left":0}`
+    expect plan.json_at("train.1") == `{"place_id":2,"bins":10,"weight_kg":60000,"length_cm":3000}`
+    expect plan.json_at("train.2") == `{"place_id":3,"bins":20,"weight_kg":120000,"length_cm":6000}`
+    expect plan.text_at("unsuitable.0.name") == "Tully"
+    expect plan.json_at("unsuitable.0.limit")
+      == `{"kind":"haul","class_id":1,"stop":2,"place":{"id":3,"name":"Flat"},`
+        + `"section":{"id":3,"name":"Mill Straight"},"unit":"kg","allowed":60000,"needed":120000}`
+  })
+}
+
+test "when none fits, a plan names the section and leaves the youngest cane" {
+  with_railway(people => {
+    _ = report(people.grower, ridge, 8, "2027-03-01T06:00:00Z")
+    _ = report(people.grower, creek, 7, "2027-03-01T02:00:00Z")
+    _ = report(people.grower, flat, 3, "2027-03-01T08:00:00Z")
+    plan = plan_for(people.officer, down_the_line)
+
+    expect plan.text_at("outcome") == "leaves_bins" and offered(plan) == ["Babinda"]
+    expect pickups(plan) == [(2, 7, 0), (1, 3, 5), (3, 3, 0)]
+    expect plan.json_at("bins") == `{"reported":18,"collected":13,"left":5}`
+    expect plan.text_at("limiting.section.name") == "Creek Bridge"
+    expect plan.text_at("limiting.kind") == "bridge" and plan.int_at("limiting.needed") == 130_000
+  })
+}
+
+test "a loop limits a train only if it waits there" {
+  with_railway(people => {
+    _ = people.staff.put("/places/{creek}", `{"name":"Creek","has_siding":true,"loop_cm":2100}`)
+    _ = report(people.grower, creek, 6)
+    expect offered(plan_for(people.officer, down_the_line)) == ["Tully", "Babinda"]
+
+    plan = plan_for(people.officer, [collect(creek, waits: true), pass(flat)])
+    expect offered(plan) == ["Tully"] and pickups(plan) == [(1, 5, 1)]
+    expect plan.json_at("limiting")
+      == `{"kind":"loop_length","class_id":1,"stop":0,"place":{"id":2,"name":"Creek"},`
+        + `"section":null,"unit":"cm","allowed":2100,"needed":2400}`
+  })
+}
+
+test "a section's rating is the one for the direction of travel" {
+  with_railway(people => {
+    _ = report(people.grower, flat, 12)
+    homeward = [pass(mill), pass(flat), pass(creek), collect(flat), pass(mill)]
+    expect pickups(plan_for(people.officer, homeward)) == [(1, 12, 0)]
+
+    _ = people.staff.put("/sections/2", `{"name":"Creek Bridge","bridge_kg":null}`)
+    outward = [pass(mill), collect(flat), pass(creek), pass(flat), pass(mill)]
+    expect pickups(plan_for(people.officer, outward)) == [(1, 10, 2)]
+  })
+}
+
+test "no locomotive is offered that's unrated or out of service" {
+  with_railway(people => {
+    _ = report(people.grower, ridge, 2)
+    _ = people.staff.put("/locomotives/2", locomotive("Babinda", 2, in_service: false))
+    _ = people.staff.put("/sections/3/ratings/1", `{"backward_kg":30000}`)
+    plan = plan_for(people.officer, down_the_line)
+    expect plan.text_at("outcome") == "no_locomotive" and pickups(plan) == [(1, 0, 2)]
+    expect plan.text_at("limiting.kind") == "unrated" and plan.int_at("limiting.section.id") == 3
+
+    _ = people.staff.put("/locomotives/1", locomotive("Tully", 1, in_service: false))
+    none_free = people.officer.get("/runs/1/plan")
+    expect none_free.text_at("outcome") == "no_locomotive"
+      and none_free.json_at("limiting") == "null"
+  })
+}

@@ -3,12 +3,12 @@ import ./units { Bins, Kg }
 
 const light = Class { id: 1, weight_kg: 18_000, length_cm: 600 }
 const heavy = Class { id: 2, weight_kg: 40_000, length_cm: 1_000 }
-const mill = Stop { place_id: 9, waits: false, loop_cm: none, onward: none }
+const mill = Stop { place_id: 9, name: "Place", waits: false, loop_cm: none, onward: none }
 
 // The light class can pull 50 tonnes over this, and the heavy one 100.
 fn stop_before(bridge_kg: Kg? = none) -> Stop {
   haul_kg: Map<Int, Kg> = Map.of_pairs([(light.id, 50_000), (heavy.id, 100_000)])
-  Stop { ..mill, onward: Section { id: 1, bridge_kg, haul_kg } }
+  Stop { ..mill, onward: Section { id: 1, name: "Bank", bridge_kg, haul_kg } }
 }
 
 fn lot(report_id: Int, stop: Size, bins: Bins, hour: Int) -> Lot {
@@ -106,8 +106,8 @@ fn World.best(self) -> (List<Int>, List<Int>) {
 test "a plan agrees with trying every load" (world: World) {
   route = world.legs.map(leg => {
     haul_kg: Map<Int, Kg> = Map.of_pairs([(0, leg.haul_kg[0]), (1, leg.haul_kg[1])])
-    onward = Section { id: 1, bridge_kg: leg.bridge_kg, haul_kg }
-    Stop { place_id: 1, waits: leg.waits, loop_cm: leg.loop_cm, onward }
+    onward = Section { id: 1, name: "Bank", bridge_kg: leg.bridge_kg, haul_kg }
+    Stop { place_id: 1, name: "Place", waits: leg.waits, loop_cm: leg.loop_cm, onward }
   })
 
   classes =

@@ -1,11 +1,13 @@
 // A train's weight and length along its route, and the limits that it has to meet there.
 import json { Json }
+import sql { Row }
 import ./units { Bins, Cm, Kg }
 
 // ## Routes and loads
 
 pub data Section {
   id: Int,
+  name: Text,
   bridge_kg: Kg?,
   haul_kg: Map<Int, Kg>,  // What each class, by its id, can pull in the direction of travel.
 }
@@ -13,16 +15,24 @@ pub data Section {
 // A route is a list of these, in the order that the train reaches them.
 pub data Stop {
   place_id: Int,
+  name: Text,
   waits: Bool,
   loop_cm: Cm?,
   onward: Section?,  // The last stop has none.
 }
 
 // A class of locomotive.
-pub data Class { id: Int, weight_kg: Kg, length_cm: Cm }
+pub data Class is Row { id: Int, weight_kg: Kg, length_cm: Cm }
 
 // The bins of one report that are waiting for a train. `stop` is a position in the route.
-pub data Lot { report_id: Int, stop: Size, cut_at: Moment, bins: Bins, bin_kg: Kg, bin_cm: Cm }
+pub data Lot is Row {
+  report_id: Int,
+  stop: Size,
+  cut_at: Moment,
+  bins: Bins,
+  bin_kg: Kg,
+  bin_cm: Cm,
+}
 
 // How many of a lot's bins a train collects. A load is a list of these.
 pub data Pickup { lot: Lot, collect: Bins } where collect <= lot.bins

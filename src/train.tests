@@ -6,11 +6,11 @@ fn bins_at(stop: Size, bins: Bins) -> Pickup {
 }
 
 fn stop_before(haul_kg: Kg, bridge_kg: Kg? = none) -> Stop {
-  onward = Section { id: 1, bridge_kg, haul_kg: Map.of_pairs([(class.id, haul_kg)]) }
-  Stop { place_id: 1, waits: false, loop_cm: none, onward }
+  onward = Section { id: 1, name: "Bank", bridge_kg, haul_kg: Map.of_pairs([(class.id, haul_kg)]) }
+  Stop { place_id: 1, name: "Place", waits: false, loop_cm: none, onward }
 }
 
-const mill = Stop { place_id: 9, waits: false, loop_cm: none, onward: none }
+const mill = Stop { place_id: 9, name: "Place", waits: false, loop_cm: none, onward: none }
 
 fn broken(route: [Stop], load: [Pickup]) -> (Int, Kind, Int)? {
   breach = try first_breach(route, class, load)
@@ -40,6 +40,10 @@ test "a loop only matters to a train that waits, and has to hold the bins collec
 
 test "a locomotive alone can't wait where there's no loop, or run where it has no rating" {
   expect broken([Stop { ..mill, waits: true }], []) == (0, :loop_length, 700)
-  unrated = Stop { ..mill, onward: Section { id: 1, bridge_kg: none, haul_kg: Map() } }
+  unrated = Stop {
+    ..mill,
+    onward: Section { id: 1, name: "Bank", bridge_kg: none, haul_kg: Map() },
+  }
+
   expect broken([unrated, mill], []) == (0, :unrated, 20_000)
 }

@@ -1,0 +1,82 @@
+// Reads what a run depends on, as it stands now, into the terms of train.stet.
+import sql { Row }
+import server/db { Tx }
+import ./access { Officer }
+import ./fleet { Locomotive }
+import ./train { Class, Lot, Section, Stop }
+import ./units { Cm, Kg }
+
+data StopRow is Row {
+  place_id: Int,
+  name: Text,
+  waits: Bool,
+  loop_cm: Cm?,
+  section_id: Int?,
+  section_name: Text?,
+  bridge_kg: Kg?,
+}
+
+data HaulRow is Row { position: Size, class_id: Int, haul_kg: Kg? }
+
+fn StopRow.onward(self) -> Section? {
+  id = try @section_id
+  name = @section_name else panic("a foreign key keeps a stop's section")
+  Section { id, name, bridge_kg: @bridge_kg, haul_kg: Map() }
+}
+
+pub fn route(edit tx: Tx, officer: Officer, run_id: Int) -> List<Stop> {
+  rows = tx.all<StopRow>("""
+    select stop.place_id, place.name, stop.waits, place.loop_cm,
+      stop.section_id, section.name as section_name, section.bridge_kg
+    from {access.stops(officer)}
+    join {access.places()} on place.id = stop.place_id
+    left join {access.sections()} on section.id = stop.section_id
+    where stop.run_id = {run_id} order by stop.position
+    """)
+  hauls = tx.all<HaulRow>("""
+    select stop.position, rating.class_id,
+      case when section.from_id = stop.place_id then forward_kg else backward_kg end as haul_kg
+    from {access.stops(officer)}
+    join {access.sections()} on section.id = stop.section_id
+    join {access.ratings()} on rating.section_id = section.id
+    where stop.run_id = {run_id}
+    """)
+
+  var stops = rows.map(row => {
+    Stop {
+      place_id: row.place_id,
+      name: row.name,
+      waits: row.waits,
+      loop_cm: row.loop_cm,
+      onward: row.onward(),
+    }
+  })
+
+  for haul in hauls {
+    edit section = stops[haul.position].onward else panic("the query joined this stop's section")
+    if haul.haul_kg is some(kg) { section.haul_kg[haul.class_id] = kg }
+  }
+
+  stops
+}
+
+// The bins that no run has booked, at the stops where this one collects.
+pub fn waiting_lots(edit tx: Tx, officer: Officer, run_id: Int) -> List<Lot> {
+  tx.all<Lot>("""
+    select report.id as report_id, stop.position as stop, report.cut_at, report.waiting as bins,
+      bin_type.weight_kg as bin_kg, bin_type.length_cm as bin_cm
+    from {access.stops(officer)}
+    join {access.all_reports(officer)} on report.siding_id = stop.place_id
+    join {access.bin_types()} on bin_type.id = report.bin_type_id
+    where stop.run_id = {run_id} and stop.collects and report.waiting > 0
+    """)
+}
+
+pub fn free_locomotives(edit tx: Tx) -> List<Locomotive> {
+  tx.all<Locomotive>("select * from {access.locomotives()} where in_service order by id")
+}
+
+pub fn classes_of(edit tx: Tx, locomotives: [Locomotive]) -> List<Class> {
+  ids = locomotives.map(locomotive => locomotive.class_id)
+  tx.all<Class>("select * from {access.classes()} where id = any({ids}) order by id")
+}

@@ -1,0 +1,57 @@
+// How a train and its limits are shown to a traffic officer.
+import json { Json }
+import ./train { Breach, Class, Kind, Pickup, Stop, trailing_cm, trailing_kg }
+
+pub data Named is Json { id: Int, name: Text }
+
+// `place` is the loop's, or where the section begins.
+pub data LimitView {
+  kind: Kind,
+  class_id: Int,
+  stop: Int,
+  place: Named,
+  section: Named?,
+  unit: Literal,
+  allowed: Int,
+  needed: Int,
+}
+
+pub LimitView is Json { writes_null = true }
+
+pub fn limit(route: [Stop], class: Class, breach: Breach) -> LimitView {
+  stop = route[breach.limit.stop]
+  is_loop = breach.limit.kind is :loop_length
+  LimitView {
+    kind: breach.limit.kind,
+    class_id: class.id,
+    stop: breach.limit.stop,
+    place: Named { id: stop.place_id, name: stop.name },
+    section: if is_loop {
+      none
+    } else {
+      stop.onward.map(each => Named { id: each.id, name: each.name })
+    },
+    unit: if is_loop { "cm" } else { "kg" },
+    allowed: breach.limit.allowed,
+    needed: breach.needed,
+  }
+}
+
+// What's behind the locomotive once it has collected at a stop.
+pub data Trailing is Json { place_id: Int, bins: Int, weight_kg: Int, length_cm: Int }
+
+fn trailing(stop: Stop, at: Int, load: [Pickup]) -> Trailing {
+  claim result.weight_kg == trailing_kg(load, at) and result.length_cm == trailing_cm(load, at)
+
+  aboard = load.filter(pickup => pickup.lot.stop <= at)
+  Trailing {
+    place_id: stop.place_id,
+    bins: aboard.sum(pickup => Int(pickup.collect)),
+    weight_kg: aboard.sum(pickup => pickup.collect * pickup.lot.bin_kg),
+    length_cm: aboard.sum(pickup => pickup.collect * pickup.lot.bin_cm),
+  }
+}
+
+pub fn train_along(route: [Stop], load: [Pickup]) -> List<Trailing> {
+  List.filled_by(route.size, at => trailing(route[at], at, load))
+}
