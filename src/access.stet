@@ -186,3 +186,8 @@ pub type Stops {}
 Stops is tables.Shared { name = "stop" }
 
 pub fn stops(_: Officer) -> sql.Writable<Stops, sql.Everyone> { Stops.rows() }
+
+pub type Pickups {}
+Pickups is tables.Shared { name = "pickup" }
+
+pub fn pickups(_: Officer) -> sql.Writable<Pickups, sql.Everyone> { Pickups.rows() }

@@ -1,5 +1,6 @@
 // The tables. `stet test` checks every statement in the program against them.
 import server/db
+import server/db_rules
 import server/idempotency_sql
 
 pub type Migrations {}
@@ -104,6 +105,28 @@ pub Migrations is db.Schema {
           section_id bigint references section,
           primary key (run_id, position));
         create unique index collects_once on stop (run_id, place_id) where collects
+        """,
+    ),
+    db.step(
+      "create_pickup",
+      """
+        alter table run add column locomotive_id bigint references locomotive;
+        create unique index one_run_at_a_time on run (locomotive_id) where status = 'booked';
+        create table pickup (
+          run_id bigint not null references run,
+          report_id bigint not null references report,
+          bins bigint not null check (bins > 0),
+          primary key (run_id, report_id));
+        create index pickup_by_report on pickup (report_id)
+        """,
+    ),
+    db_rules.always(
+      "booked_bins_add_up",
+      "report",
+      """
+        booked = (
+          select coalesce(sum(pickup.bins), 0) from pickup join run on run.id = pickup.run_id
+          where pickup.report_id = report.id and run.status = 'booked')
         """,
     ),
   ]

@@ -10,6 +10,7 @@ import server/db { Db, Tx }
 import server/http
 import ./access { Role }
 import ./accounts
+import ./bookings
 import ./database
 import ./fleet
 import ./plans
@@ -24,6 +25,7 @@ fn add_routes(edit router: http.Router<Text>) {
   reports.add_routes(edit router)
   runs.add_routes(edit router)
   plans.add_routes(edit router)
+  bookings.add_routes(edit router)
   router.health("/healthz", () => true)
 }
 

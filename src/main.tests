@@ -1,6 +1,7 @@
 // These tests run the real server beside an empty database, on a simulated network and clock.
 import json { Json }
 import keys { FakeKeys }
+import tasks
 import server/db { Schema }
 import server/scenarios { Reply, TestClient, anonymous, as_user }
 import server/test_db
@@ -365,5 +366,91 @@ test "no locomotive is offered that's unrated or out of service" {
     none_free = people.officer.get("/runs/1/plan")
     expect none_free.text_at("outcome") == "no_locomotive"
       and none_free.json_at("limiting") == "null"
+  })
+}
+
+// ## Booking
+
+const tully = 1
+const babinda = 2
+
+data Wanted is Json { report_id: Int, collect: Int }
+
+// `wanted` has reports' ids, each with the bins to collect.
+fn book(officer: TestClient, run_id: Int, locomotive_id: Int, wanted: [(Int, Int)]) -> Reply {
+  listed = wanted.map(((report_id, bins)) => Wanted { report_id, collect: bins })
+  body = json.object().put("locomotive_id", locomotive_id).put("pickups", listed).finish()
+  officer.post("/runs/{run_id}/book", body)
+}
+
+test "a booking takes its bins and its locomotive out of later plans" {
+  with_railway(people => {
+    officer = people.officer
+    _ = report(people.grower, ridge, 14)
+    expect pickups(plan_for(officer, down_the_line)) == [(1, 10, 4)]
+    expect book(officer, 1, babinda, [(1, 10)]).text_at("status") == "booked"
+    expect officer.get("/runs/1").json_at("pickups") == `[{"report_id":1,"collect":10}]`
+    expect tally(people.grower, 1) == (4, 10, 0)
+    expect people.grower.patch("/reports/1", `{"bins":9}`).text_at("code") == "bins_taken"
+    expect book(officer, 1, tully, [(1, 1)]).text_at("code") == "wrong_status"
+    expect officer.get("/runs/1/plan").text_at("code") == "wrong_status"
+
+    second = plan_for(officer, down_the_line)
+    expect offered(second) == ["Tully"] and pickups(second) == [(1, 4, 0)]
+    expect book(officer, 2, babinda, [(1, 4)]).text_at("code") == "not_free"
+    expect book(officer, 2, tully, [(1, 5)]).text_at("code") == "not_waiting"
+  })
+}
+
+test "a booking is checked against the limits and the bins as they are now" {
+  with_railway(people => {
+    officer = people.officer
+    _ = report(people.grower, ridge, 10)
+    _ = report(people.grower, flat, 1)
+    expect offered(plan_for(officer, [collect(ridge), pass(creek), pass(flat)]))
+      == ["Tully", "Babinda"]
+    _ = people.staff.put("/sections/2", `{"name":"Creek Bridge","bridge_kg":99999}`)
+
+    expect book(officer, 1, babinda, [(1, 10)]).text_at("error")
+      == "the bridge limit at stop 1 allows 99999, and this train needs 100000"
+    expect book(officer, 1, tully, [(1, 5), (1, 5)]).status() == 400
+    expect book(officer, 1, tully, [(1, -1)]).status() == 400
+    expect book(officer, 1, tully, [(1, 5), (2, 1)]).text_at("code") == "not_waiting"
+    expect tally(officer, 1) == (10, 0, 0)
+    expect book(officer, 1, tully, [(1, 10), (2, 0)]).status() == 200
+  })
+}
+
+test "officers who book at once can't share bins, a locomotive or a run" {
+  // The second officer's run, locomotive and report. The first books 1 of each.
+  (run_id, locomotive_id, report_id) = each((2, babinda, 1), (2, tully, 2), (1, babinda, 2))
+  with_railway(people => {
+    other = add_account("omar", :traffic_officer)
+    for _ in 0..2 {
+      _ = report(people.grower, ridge, 8)
+      _ = propose(other, down_the_line)
+    }
+
+    statuses = tasks.map_index(2, at => {
+      if at == 0 { return book(people.officer, 1, tully, [(1, 5)]).status() }
+      book(other, run_id, locomotive_id, [(report_id, 5)]).status()
+    })
+
+    expect statuses.sorted() == [200, 409]
+    expect [tally(other, 1), tally(other, 2)].sorted() == [(3, 5, 0), (8, 0, 0)]
+  })
+}
+
+test "a grower can't withdraw bins while an officer books them" {
+  with_railway(people => {
+    _ = report(people.grower, ridge, 8)
+    _ = propose(people.officer, down_the_line)
+    statuses = tasks.map_index(2, at => {
+      if at == 0 { return book(people.officer, 1, tully, [(1, 5)]).status() }
+      people.grower.patch("/reports/1", `{"bins":0}`).status()
+    })
+
+    expect statuses.sorted() == [200, 409]
+    expect tally(people.grower, 1) == if statuses[0] == 200 { (3, 5, 0) } else { (0, 0, 0) }
   })
 }

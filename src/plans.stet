@@ -24,7 +24,8 @@ data Facts {
 fn show_plan(officer: Officer, request: http.Request, id: Int) -> PlanView {
   facts = db.snapshot(tx => {
     run = runs.find(edit tx, officer, id)
-    locomotives = survey.free_locomotives(edit tx)
+    run.must_be(:proposed)
+    locomotives = survey.free_locomotives(edit tx, officer)
     Facts {
       route: survey.route(edit tx, officer, run.id),
       lots: survey.waiting_lots(edit tx, officer, run.id),

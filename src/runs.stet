@@ -16,15 +16,21 @@ pub fn add_routes(edit router: http.Router<Text>) {
   router.query("GET /runs/:id", show_run)
 }
 
-pub type Status = proposed
+pub type Status = proposed | booked
 pub Status is Json
 pub Status is Row
 
-pub data Run is Row { id: Int, status: Status }
+pub data Run is Row { id: Int, status: Status, locomotive_id: Int? }
 pub Run is Json { writes_null = true }
 
 pub fn find(edit tx: Tx, officer: Officer, id: Int) -> Run {
   error.found(tx.find<Run>(access.runs(officer), id))
+}
+
+pub fn Run.must_be(self, status: Status) {
+  if @status != status {
+    fail error.conflict("the run is {@status}, and not {status}", code: "wrong_status")
+  }
 }
 
 // ## Proposing
@@ -103,12 +109,25 @@ fn list_runs(officer: Officer, filter: Filter, paging: Paging) -> Page<Run> {
   db.page<Run>(rows, "id", paging.page())
 }
 
-data RunView { id: Int, status: Status, stops: List<Call> }
+data Held is Json, Row { report_id: Int, collect: Int }
+
+data RunView {
+  id: Int,
+  status: Status,
+  locomotive_id: Int?,
+  stops: List<Call>,
+  pickups: List<Held>,
+}
+
 RunView is Json { writes_null = true }
 
 fn show_run(officer: Officer, edit tx: Tx, id: Int) -> RunView {
   run = find(edit tx, officer, id)
   stops =
     tx.all<Call>("select * from {access.stops(officer)} where run_id = {id} order by position")
-  RunView { id, status: run.status, stops }
+  pickups = tx.all<Held>("""
+    select report_id, bins as collect from {access.pickups(officer)}
+    where run_id = {id} order by report_id
+    """)
+  RunView { id, status: run.status, locomotive_id: run.locomotive_id, stops, pickups }
 }

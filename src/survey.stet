@@ -1,6 +1,7 @@
 // Reads what a run depends on, as it stands now, into the terms of train.stet.
 import sql { Row }
 import server/db { Tx }
+import server/row
 import ./access { Officer }
 import ./fleet { Locomotive }
 import ./train { Class, Lot, Section, Stop }
@@ -42,13 +43,13 @@ pub fn route(edit tx: Tx, officer: Officer, run_id: Int) -> List<Stop> {
     where stop.run_id = {run_id}
     """)
 
-  var stops = rows.map(row => {
+  var stops = rows.map(stop => {
     Stop {
-      place_id: row.place_id,
-      name: row.name,
-      waits: row.waits,
-      loop_cm: row.loop_cm,
-      onward: row.onward(),
+      place_id: stop.place_id,
+      name: stop.name,
+      waits: stop.waits,
+      loop_cm: stop.loop_cm,
+      onward: stop.onward(),
     }
   })
 
@@ -72,8 +73,20 @@ pub fn waiting_lots(edit tx: Tx, officer: Officer, run_id: Int) -> List<Lot> {
     """)
 }
 
-pub fn free_locomotives(edit tx: Tx) -> List<Locomotive> {
-  tx.all<Locomotive>("select * from {access.locomotives()} where in_service order by id")
+pub fn free_locomotives(edit tx: Tx, officer: Officer) -> List<Locomotive> {
+  tx.all<Locomotive>("""
+    select * from {access.locomotives()}
+    where in_service and not exists (
+      select 1 from {access.runs(officer)} where run.locomotive_id = locomotive.id and status = 'booked')
+    order by id
+    """)
+}
+
+pub fn class_of(edit tx: Tx, locomotive_id: Int) -> Class {
+  row.required(tx.one<Class>("""
+    select * from {access.classes()}
+    where id = (select class_id from {access.locomotives()} where locomotive.id = {locomotive_id})
+    """))
 }
 
 pub fn classes_of(edit tx: Tx, locomotives: [Locomotive]) -> List<Class> {
