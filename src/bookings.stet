@@ -1,4 +1,4 @@
-// Books a locomotive and bins for a run. The bins are then kept out of every other run's plan.
+// Books a locomotive and bins for a run, which keeps them out of other runs' plans until it ends.
 import error
 import json { Json }
 import sql { Row }
@@ -6,7 +6,7 @@ import server/db { Tx }
 import server/http
 import server/verbs { Verbs }
 import ./access { Officer }
-import ./runs { Run }
+import ./runs { Run, Status }
 import ./survey
 import ./train { Class, Lot, Pickup, Stop }
 import ./units { Bins }
@@ -17,7 +17,12 @@ pub fn add_routes(edit router: http.Router<Text>) {
     http.Options { max_body: 2 << 20 },
     group => group.change("POST /runs/:id/book", book),
   )
+
+  router.change("POST /runs/:id/complete", complete)
+  router.change("POST /runs/:id/cancel", cancel)
 }
+
+// ## Booking
 
 // The officer names the bins, so that a report which came after the plan can't change the train.
 data Wanted is Json { report_id: Int, collect: Bins }
@@ -83,15 +88,47 @@ fn hold_bins(
 ) {
   proved require train.is_safe(route, class, load)
 
-  pickups = access.pickups(officer)
-  _ = tx.insert_all(pickups, load.map(pickup => {
-    PickupRow { run_id, report_id: pickup.lot.report_id, bins: pickup.collect }
-  }))
+  rows =
+    load.map(pickup => PickupRow { run_id, report_id: pickup.lot.report_id, bins: pickup.collect })
+  _ = tx.insert_all(access.pickups(officer), rows)
+  recount(edit tx, officer, run_id)
+}
 
+// Brings the totals of a run's reports up to date. The database refuses a change that forgets to.
+fn recount(edit tx: Tx, officer: Officer, run_id: Int) {
+  pickups = access.pickups(officer)
   tx.execute("""
     update {access.all_reports(officer)}
-    set booked = booked + (
-      select pickup.bins from {pickups} where pickup.run_id = {run_id} and pickup.report_id = report.id)
+    set (booked, collected) = (
+      select coalesce(sum(pickup.bins) filter (where run.status = 'booked'), 0),
+        coalesce(sum(pickup.bins) filter (where run.status = 'completed'), 0)
+      from {pickups} join {access.runs(officer)} on run.id = pickup.run_id
+      where pickup.report_id = report.id)
     where id in (select pickup.report_id from {pickups} where pickup.run_id = {run_id})
     """)
+}
+
+// ## Ending a run
+
+fn complete(officer: Officer, edit tx: Tx, id: Int) -> Run {
+  run = runs.find(edit tx, officer, id)
+  run.must_be(:booked)
+  end(edit tx, officer, run, :completed)
+}
+
+fn cancel(officer: Officer, edit tx: Tx, id: Int) -> Run {
+  run = runs.find(edit tx, officer, id)
+  if run.status is :completed | :canceled {
+    fail error.conflict("the run is already {run.status}", code: "wrong_status")
+  }
+
+  end(edit tx, officer, run, :canceled)
+}
+
+// A completed run's bins are collected, and a canceled run's go back to waiting.
+fn end(edit tx: Tx, officer: Officer, run: Run, status: Status) -> Run {
+  ended = Run { ..run, status }
+  tx.save(access.runs(officer), run, ended)
+  recount(edit tx, officer, run.id)
+  ended
 }

@@ -129,5 +129,14 @@ pub Migrations is db.Schema {
           where pickup.report_id = report.id and run.status = 'booked')
         """,
     ),
+    db_rules.always(
+      "collected_bins_add_up",
+      "report",
+      """
+        collected = (
+          select coalesce(sum(pickup.bins), 0) from pickup join run on run.id = pickup.run_id
+          where pickup.report_id = report.id and run.status = 'completed')
+        """,
+    ),
   ]
 }

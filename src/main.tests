@@ -1,4 +1,5 @@
 // These tests run the real server beside an empty database, on a simulated network and clock.
+import error
 import json { Json }
 import keys { FakeKeys }
 import tasks
@@ -452,5 +453,87 @@ test "a grower can't withdraw bins while an officer books them" {
 
     expect statuses.sorted() == [200, 409]
     expect tally(people.grower, 1) == if statuses[0] == 200 { (3, 5, 0) } else { (0, 0, 0) }
+  })
+}
+
+// ## Ending a run
+
+test "a completed run's bins are collected once, and its locomotive is free again" {
+  with_railway(people => {
+    officer = people.officer
+    _ = report(people.grower, ridge, 14)
+    _ = propose(officer, down_the_line)
+    expect officer.post("/runs/1/complete", "").status() == 409
+    _ = book(officer, 1, babinda, [(1, 10)])
+    expect officer.post("/runs/1/complete", "").text_at("status") == "completed"
+    expect officer.post("/runs/1/complete", "").status() == 409
+    expect officer.post("/runs/1/cancel", "").status() == 409
+    expect tally(people.grower, 1) == (4, 0, 10)
+
+    next = plan_for(officer, down_the_line)
+    expect offered(next) == ["Tully", "Babinda"] and pickups(next) == [(1, 4, 0)]
+  })
+}
+
+test "a canceled run gives back its own bins, and no others" {
+  with_railway(people => {
+    officer = people.officer
+    _ = report(people.grower, ridge, 14)
+    for _ in 0..3 { _ = propose(officer, down_the_line) }
+    _ = book(officer, 1, babinda, [(1, 10)])
+    _ = book(officer, 2, tully, [(1, 3)])
+    for id in [1, 3] {
+      expect officer.post("/runs/{id}/cancel", "").text_at("status") == "canceled"
+    }
+
+    expect officer.post("/runs/1/cancel", "").status() == 409
+    expect book(officer, 3, babinda, [(1, 1)]).status() == 409
+    expect tally(people.grower, 1) == (11, 3, 0)
+  })
+}
+
+test "a run that's completed and canceled at once ends just one way" {
+  with_railway(people => {
+    _ = report(people.grower, ridge, 8)
+    _ = propose(people.officer, down_the_line)
+    _ = book(people.officer, 1, tully, [(1, 5)])
+    paths = ["/runs/1/complete", "/runs/1/cancel"]
+    statuses = tasks.map_index(2, at => people.officer.post(paths[at], "").status())
+    expect statuses.sorted() == [200, 409]
+    expect tally(people.grower, 1) == if statuses[0] == 200 { (3, 0, 5) } else { (8, 0, 0) }
+  })
+}
+
+test "bins are booked and collected once, whatever fails along the way" {
+  set_time_limit(120s)
+  with_railway(people => {
+    _ = report(people.grower, ridge, 8)
+    _ = propose(people.officer, down_the_line)
+    booker = people.officer.with_header("idempotency-key", "book")
+    completer = people.officer.with_header("idempotency-key", "complete")
+    simulate(() => {
+      _ = book(booker, 1, tully, [(1, 5)])
+      _ = completer.post("/runs/1/complete", "")
+    })
+
+    expect book(booker, 1, tully, [(1, 5)]).status() == 200
+    expect completer.post("/runs/1/complete", "").status() == 200
+    expect tally(people.grower, 1) == (3, 0, 5)
+  })
+}
+
+test "the database itself refuses to lose or invent a bin" {
+  with_railway(people => {
+    _ = report(people.grower, ridge, 8)
+    _ = propose(people.officer, down_the_line)
+    _ = book(people.officer, 1, tully, [(1, 5)])
+    with db.Pool = db.new_pool(), db.Db = test_db.of_scene() {
+      expect db.execute("update report set bins = 4") fails error.Error { .. }
+      expect db.execute("update report set booked = 4") fails error.Error { .. }
+      expect db.execute("update report set collected = 1") fails error.Error { .. }
+      expect db.execute("delete from pickup") fails error.Error { .. }
+      expect db.execute("update run set status = 'completed'") fails error.Error { .. }
+      expect db.execute("update report set bins = 5") == 1
+    }
   })
 }

@@ -16,7 +16,7 @@ pub fn add_routes(edit router: http.Router<Text>) {
   router.query("GET /runs/:id", show_run)
 }
 
-pub type Status = proposed | booked
+pub type Status = proposed | booked | completed | canceled
 pub Status is Json
 pub Status is Row
 
