@@ -3,6 +3,7 @@ import error
 import json { Json }
 import keys { FakeKeys }
 import tasks
+import server/access_test { Customer }
 import server/db { Schema }
 import server/scenarios { Reply, TestClient, anonymous, as_user }
 import server/test_db
@@ -537,3 +538,120 @@ test "the database itself refuses to lose or invent a bin" {
     }
   })
 }
+
+// ## Limits that change after a booking
+
+test "officers are warned of a booked run that no longer fits" {
+  (path, change, kind, needed) = each(
+    ("/sections/2", `{"name":"Creek Bridge","bridge_kg":47999}`, "bridge", 48_000),
+    ("/sections/1/ratings/1", `{"forward_kg":29999,"backward_kg":30000}`, "haul", 30_000),
+    ("/places/2", `{"name":"Creek"}`, "loop_length", 2_100),
+    ("/bin-types/1", `{"name":"Standard","weight_kg":6000,"length_cm":700}`, "loop_length", 4_100),
+  )
+  with_railway(people => {
+    officer = people.officer
+    _ = report(people.grower, ridge, 20)
+    stops = [
+      pass(creek),
+      pass(ridge),
+      pass(creek),
+      collect(ridge),
+      collect(creek, waits: true),
+      pass(flat),
+    ]
+    _ = propose(officer, stops)
+    _ = book(officer, 1, tully, [(1, 5)])
+    expect officer.get("/warnings").int_at("items.size") == 0
+    expect officer.get("/runs/1").json_at("over_limit") == "null"
+
+    expect people.staff.put(path, change).status() == 204
+    run = officer.get("/runs/1")
+    expect run.text_at("over_limit.kind") == kind and run.int_at("over_limit.needed") == needed
+    expect officer.get("/warnings").json_at("items.0.over_limit") == run.json_at("over_limit")
+
+    _ = officer.post("/runs/1/cancel", "")
+    expect officer.get("/warnings").int_at("items.size") == 0
+  })
+}
+
+// ## Who may do what
+
+// Each route that's for some roles only, with those roles.
+const restricted_routes: List<(Text, List<Role>)> = [
+  ("POST /accounts", [:admin]),
+  ("POST /accounts/99/token", [:admin]),
+  ("POST /places", [:track_staff]),
+  ("PUT /places/1", [:track_staff]),
+  ("POST /sections", [:track_staff]),
+  ("PUT /sections/1", [:track_staff]),
+  ("PUT /sections/1/ratings/1", [:track_staff]),
+  ("POST /classes", [:track_staff]),
+  ("PUT /classes/1", [:track_staff]),
+  ("POST /bin-types", [:track_staff]),
+  ("PUT /bin-types/1", [:track_staff]),
+  ("POST /locomotives", [:track_staff]),
+  ("PUT /locomotives/1", [:track_staff]),
+  ("POST /reports", [:grower]),
+  ("GET /reports", [:grower, :traffic_officer]),
+  ("GET /reports/1", [:grower, :traffic_officer]),
+  ("PATCH /reports/1", [:grower, :traffic_officer]),
+  ("GET /runs", [:traffic_officer]),
+  ("POST /runs", [:traffic_officer]),
+  ("GET /runs/1", [:traffic_officer]),
+  ("GET /runs/1/plan", [:traffic_officer]),
+  ("POST /runs/1/book", [:traffic_officer]),
+  ("POST /runs/1/complete", [:traffic_officer]),
+  ("POST /runs/1/cancel", [:traffic_officer]),
+  ("GET /warnings", [:traffic_officer]),
+]
+
+fn status_of(client: TestClient, route: Str) -> Int {
+  (method, rest) = route.cut(' ')
+  path = rest else panic("a route has a path")
+  reply = match method {
+    "GET" => client.get(path)
+    "POST" => client.post(path, `{}`)
+    "PUT" => client.put(path, `{}`)
+    else => client.patch(path, `{}`)
+  }
+
+  reply.status()
+}
+
+test "each route refuses the roles that it isn't for" {
+  role = each(Role.all)
+  with_server(() => {
+    client = add_account("someone", role)
+    for (route, roles) in restricted_routes {
+      expect (route, status_of(client, route) != 403) == (route, roles.has(role))
+      expect status_of(anonymous(), route) == 401
+    }
+  })
+}
+
+fn set_up_grower(name: Str) -> Customer {
+  grower = add_account(name, :grower)
+  for siding_id in [ridge, creek] { _ = report(grower, siding_id, 5) }
+  _ = grower.get("/reports?after={grower.get("/reports?limit=1").text_at("next")}")
+  Customer { people: [grower] }
+}
+
+// This finds each route by itself, and fails if one grower can see or change another's data.
+test "each route keeps growers apart" {
+  set_time_limit(5m)
+  access_test.run(with_track, set_up_grower, [
+    :shared("/places/*"),
+    :shared("/sections/*"),
+    :shared("/classes/*"),
+    :shared("/bin-types/*"),
+    :shared("/locomotives/*"),
+    :shared_input("POST /reports", "siding_id"),
+    :shared_input("POST /reports", "bin_type_id"),
+    // The test above shows that no grower can call these.
+    :untested("/accounts/*"),
+    :untested("/runs/*"),
+    :untested("/warnings"),
+  ])
+}
+
+fn with_track(scene: fn()) { with_railway(_ => scene()) }

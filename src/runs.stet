@@ -8,12 +8,16 @@ import server/row
 import server/verbs { Verbs }
 import ./access { Officer }
 import ./api { Added, Paging }
+import ./survey
 import ./track { Place, Section }
+import ./train
+import ./views { LimitView }
 
 pub fn add_routes(edit router: http.Router<Text>) {
   router.read("GET /runs", list_runs)
   router.change("POST /runs", propose)
   router.query("GET /runs/:id", show_run)
+  router.query("GET /warnings", list_warnings)
 }
 
 pub type Status = proposed | booked | completed | canceled
@@ -117,6 +121,7 @@ data RunView {
   locomotive_id: Int?,
   stops: List<Call>,
   pickups: List<Held>,
+  over_limit: LimitView?,
 }
 
 RunView is Json { writes_null = true }
@@ -129,5 +134,34 @@ fn show_run(officer: Officer, edit tx: Tx, id: Int) -> RunView {
     select report_id, bins as collect from {access.pickups(officer)}
     where run_id = {id} order by report_id
     """)
-  RunView { id, status: run.status, locomotive_id: run.locomotive_id, stops, pickups }
+  over_limit = limit_broken_now(edit tx, officer, run)
+  RunView { id, status: run.status, locomotive_id: run.locomotive_id, stops, pickups, over_limit }
+}
+
+// ## Limits that change after a booking
+// Track staff are never refused a lower limit, since the track is as it is. The officers are shown
+// which booked runs it affects.
+
+fn limit_broken_now(edit tx: Tx, officer: Officer, run: Run) -> LimitView? {
+  if run.status is not :booked { return none }
+  class = survey.class_of(edit tx, run.locomotive_id else panic("a booked run has a locomotive"))
+  route = survey.route(edit tx, officer, run.id)
+  breach = try train.first_breach(route, class, survey.booked_load(edit tx, officer, run.id))
+  views.limit(route, class, breach)
+}
+
+data Warning { run_id: Int, over_limit: LimitView }
+data Warnings is Json { items: List<Warning> }
+
+// This isn't paged, since there's at most one booked run for each locomotive.
+fn list_warnings(officer: Officer, edit tx: Tx) -> Warnings {
+  var items = List<Warning>()
+  for run in tx.all<Run>(
+    "select * from {access.runs(officer)} where status = 'booked' order by id"
+  ) {
+    over_limit = limit_broken_now(edit tx, officer, run) else continue
+    items.push(Warning { run_id: run.id, over_limit })
+  }
+
+  Warnings { items }
 }

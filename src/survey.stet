@@ -4,7 +4,8 @@ import server/db { Tx }
 import server/row
 import ./access { Officer }
 import ./fleet { Locomotive }
-import ./train { Class, Lot, Section, Stop }
+import ./loading
+import ./train { Class, Lot, Pickup, Section, Stop }
 import ./units { Cm, Kg }
 
 data StopRow is Row {
@@ -71,6 +72,20 @@ pub fn waiting_lots(edit tx: Tx, officer: Officer, run_id: Int) -> List<Lot> {
     join {access.bin_types()} on bin_type.id = report.bin_type_id
     where stop.run_id = {run_id} and stop.collects and report.waiting > 0
     """)
+}
+
+// The bins that a run has booked. Each lot is just those, and not all that its report has.
+pub fn booked_load(edit tx: Tx, officer: Officer, run_id: Int) -> List<Pickup> {
+  lots = tx.all<Lot>("""
+    select report.id as report_id, stop.position as stop, report.cut_at, pickup.bins,
+      bin_type.weight_kg as bin_kg, bin_type.length_cm as bin_cm
+    from {access.pickups(officer)}
+    join {access.all_reports(officer)} on report.id = pickup.report_id
+    join {access.stops(officer)} on stop.run_id = pickup.run_id and stop.place_id = report.siding_id
+    join {access.bin_types()} on bin_type.id = report.bin_type_id
+    where pickup.run_id = {run_id} and stop.collects
+    """)
+  loading.everything(lots)
 }
 
 pub fn free_locomotives(edit tx: Tx, officer: Officer) -> List<Locomotive> {
