@@ -12,9 +12,9 @@ import ./train { Class, Lot, Pickup, Stop }
 import ./units { Bins }
 
 pub fn add_routes(edit router: http.Router<Text>) {
-  // A booking lists each report that it collects from.
+  // A booking lists each report that it collects from, and there may be thousands.
   router.with(
-    http.Options { max_body: 2 << 20 },
+    http.Options { max_body: 2 << 20, cpu: 2s },
     group => group.change("POST /runs/:id/book", book),
   )
 

@@ -11,7 +11,10 @@ import ./survey
 import ./train { Class, Lot, Pickup, Stop }
 import ./views { LimitView, Named, Trailing }
 
-pub fn add_routes(edit router: http.Router<Text>) { router.read("GET /runs/:id/plan", show_plan) }
+pub fn add_routes(edit router: http.Router<Text>) {
+  // A long run with thousands of reports takes more than a request's usual share of the CPU.
+  router.with(http.Options { slow: :cut }, group => group.read("GET /runs/:id/plan", show_plan))
+}
 
 data Facts {
   route: List<Stop>,

@@ -1,0 +1,118 @@
+#!/usr/bin/env python3
+"""Plans, books and completes the longest run allowed, with 10,000 reports and 20 classes."""
+import http.client, json, os, subprocess, time
+
+STOPS, CLASSES, GROWERS, REPORTS_EACH = 200, 20, 20, 500
+BIN_KG, BIN_CM, BINS_EACH = 6_000, 300, 1
+ADMIN = "an-admin-token-for-this-script"
+connection = http.client.HTTPConnection("127.0.0.1", int(os.environ["PORT"]), timeout=120)
+
+
+def call(token, method, path, body=None):
+    headers = {"authorization": f"Bearer {token}", "content-type": "application/json"}
+    connection.request(method, path, None if body is None else json.dumps(body), headers)
+    reply = connection.getresponse()
+    text = reply.read()
+    assert reply.status < 300, (method, path, reply.status, text)
+    return json.loads(text) if text else None
+
+
+def timed(token, method, path, body=None):
+    start = time.monotonic()
+    reply = call(token, method, path, body)
+    print(f"{method} {path}: {time.monotonic() - start:.2f} s", flush=True)
+    return reply
+
+
+def wait_until_up():
+    for _ in range(600):
+        try:
+            return call(ADMIN, "GET", "/places")
+        except OSError:
+            connection.close()
+            time.sleep(0.1)
+    raise SystemExit("the server didn't start")
+
+
+def add_account(role):
+    account = call(ADMIN, "POST", "/accounts", {"name": role, "role": role})
+    return call(ADMIN, "POST", f"/accounts/{account['id']}/token")["token"]
+
+
+def build_line(staff):
+    """A line whose limits are all wide enough, so that the last section's bridge decides."""
+    call(staff, "POST", "/bin-types", {"name": "bin", "weight_kg": BIN_KG, "length_cm": BIN_CM})
+    for n in range(1, CLASSES + 1):
+        call(staff, "POST", "/classes", {"name": f"c{n}", "weight_kg": 20_000 + n, "length_cm": 700})
+        call(staff, "POST", "/locomotives", {"name": f"l{n}", "class_id": n, "in_service": True})
+    for n in range(1, STOPS + 1):
+        call(staff, "POST", "/places", {"name": f"p{n}", "has_siding": True, "loop_cm": 10_000_000})
+    for n in range(1, STOPS):
+        section = {"name": f"s{n}", "from_id": n, "to_id": n + 1, "bridge_kg": 100_000_000}
+        call(staff, "POST", "/sections", section)
+        for class_id in range(1, CLASSES + 1):
+            call(staff, "PUT", f"/sections/{n}/ratings/{class_id}", {"forward_kg": 100_000_000})
+
+
+def set_bridges(staff, sections, bridge_kg):
+    for n in sections:
+        call(staff, "PUT", f"/sections/{n}", {"name": f"s{n}", "bridge_kg": bridge_kg})
+
+
+def report_bins():
+    for _ in range(GROWERS):
+        grower = add_account("grower")
+        for n in range(REPORTS_EACH):
+            cut_at = f"2020-08-01T{n % 24:02}:{n % 59:02}:00Z"
+            report = {"siding_id": n % 10 + 1, "bin_type_id": 1, "bins": BINS_EACH, "cut_at": cut_at}
+            call(grower, "POST", "/reports", report)
+
+
+def main():
+    wait_until_up()
+    staff, officer = add_account("track_staff"), add_account("traffic_officer")
+    build_line(staff)
+    report_bins()
+    total = GROWERS * REPORTS_EACH * BINS_EACH
+    stops = [{"place_id": n, "collects": True, "waits": True} for n in range(1, STOPS + 1)]
+    run = f"/runs/{timed(officer, 'POST', '/runs', {'stops': stops})['id']}"
+
+    # Every bridge holds the train back, so each has to be weighed against the others.
+    set_bridges(staff, range(1, STOPS), 20_001 + 10 * BIN_KG)
+    plan = timed(officer, "GET", f"{run}/plan")
+    assert plan["bins"]["collected"] == 10 and plan["limiting"]["section"]["id"] == 10
+
+    # No locomotive can cross any bridge.
+    set_bridges(staff, range(1, STOPS), 1)
+    plan = timed(officer, "GET", f"{run}/plan")
+    assert plan["outcome"] == "no_locomotive" and plan["bins"]["left"] == total
+
+    # Only the lightest class can take all but 100 bins over the last bridge.
+    set_bridges(staff, range(1, STOPS - 1), 100_000_000)
+    set_bridges(staff, [STOPS - 1], 20_001 + (total - 100) * BIN_KG)
+    plan = timed(officer, "GET", f"{run}/plan")
+    assert plan["bins"] == {"reported": total, "collected": total - 100, "left": 100}
+    assert plan["limiting"]["section"]["id"] == STOPS - 1
+    assert plan["locomotives"] == [{"id": 1, "name": "l1"}]
+    pickups = plan["pickups"]
+    newest_collected = max(each["cut_at"] for each in pickups if each["collect"])
+    assert all(each["cut_at"] >= newest_collected for each in pickups if each["leave"])
+
+    wanted = [{"report_id": each["report_id"], "collect": each["collect"]} for each in pickups]
+    timed(officer, "POST", f"{run}/book", {"locomotive_id": 1, "pickups": wanted})
+    assert timed(officer, "GET", run)["over_limit"] is None
+    assert timed(officer, "GET", "/warnings") == {"items": []}
+    timed(officer, "POST", f"{run}/complete")
+    again = call(officer, "POST", "/runs", {"stops": stops})["id"]
+    plan = call(officer, "GET", f"/runs/{again}/plan")
+    assert plan["bins"] == {"reported": 100, "collected": 100, "left": 0}
+
+
+with open("server.log", "w") as log:
+    server = subprocess.Popen([os.environ["PROGRAM"]], env={**os.environ, "ADMIN_TOKEN": ADMIN}, stderr=log)
+    try:
+        main()
+    finally:
+        connection.close()
+        server.terminate()
+        server.wait()
