@@ -5,7 +5,7 @@ import server/http
 import server/verbs { Verbs }
 import ./access { Officer }
 import ./fleet { Locomotive }
-import ./planning { Plan }
+import ./planning
 import ./runs
 import ./survey
 import ./train { Class, Lot, Pickup, Stop }
@@ -37,7 +37,7 @@ fn show_plan(officer: Officer, request: http.Request, id: Int) -> PlanView {
     }
   })
 
-  request.compute(() => view(facts, planning.plan(facts.route, facts.classes, facts.lots)))
+  request.compute(() => answer(facts))
 }
 
 type Outcome = collects_all | leaves_bins | no_locomotive
@@ -68,7 +68,31 @@ fn pickup_view(route: [Stop], pickup: Pickup) -> PickupView {
   }
 }
 
-fn view(facts: Facts, plan: Plan) -> PlanView {
+spec fn is_safe_for(facts: Facts, locomotive_id: Int, load: [Pickup]) -> Bool {
+  any locomotive in facts.locomotives {
+    locomotive.id == locomotive_id and any class in facts.classes {
+      class.id == locomotive.class_id and train.is_safe(facts.route, class, load)
+    }
+  }
+}
+
+fn answer(facts: Facts) -> PlanView {
+  spec load = planning.plan(facts.route, facts.classes, facts.lots).load
+
+  // The reply shows the planned load, and offers only locomotives that are safe with it.
+  claim result.pickups.size == load.size
+  claim every at, shown in result.pickups {
+    shown.report_id == load[at].lot.report_id
+      and shown.collect == load[at].collect
+      and shown.collect + shown.leave == load[at].lot.bins
+  }
+
+  claim every offered in result.locomotives { is_safe_for(facts, offered.id, load) }
+  claim result.bins.reported == facts.lots.sum(lot => lot.bins)
+  claim result.bins.collected == load.sum(pickup => pickup.collect)
+  claim result.bins.collected + result.bins.left == result.bins.reported
+
+  plan = planning.plan(facts.route, facts.classes, facts.lots)
   var locomotives = List<Named>(), unsuitable = List<Unsuitable>()
   for Locomotive { id, name, class_id, .. } in facts.locomotives {
     verdict = plan.verdicts.first_where(each => each.class.id == class_id)

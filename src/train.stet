@@ -97,16 +97,6 @@ pub fn Limit.needed_by(self, load: [Pickup]) -> Int {
   @locomotive + load.sum(pickup => pickup.collect * @per_bin(pickup.lot))
 }
 
-proof fn demand_is_weight_or_length(limit: Limit, load: [Pickup]) {
-  claim demand(limit, load)
-    == limit.locomotive
-      + if limit.kind is :loop_length {
-        trailing_cm(load, limit.stop)
-      } else {
-        trailing_kg(load, limit.stop)
-      }
-}
-
 // A missing loop or a missing rating allows nothing, so even a locomotive alone breaks it.
 fn limits_at(stop: Stop, at: Size, class: Class) -> List<Limit> {
   claim every load: List<Pickup> { meets(result, load) == is_safe_at(stop, at, class, load) }
