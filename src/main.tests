@@ -264,8 +264,9 @@ test "a run follows the track, collects once at a siding, and waits only in a lo
     expect propose(officer, [pass(mill), pass(mill)]).contains("no section")
     expect propose(officer, [pass(flat), collect(mill)]).contains("no siding")
     expect propose(officer, [collect(flat, waits: true), pass(mill)]).contains("no loop")
-    expect propose(officer, [collect(flat), pass(creek), collect(flat)]).text_at("field")
-      == "stops[2]"
+    expect propose(officer, [pass(mill), collect(flat)]).contains("where the run ends")
+    twice = propose(officer, [collect(flat), pass(creek), collect(flat), pass(mill)])
+    expect twice.text_at("field") == "stops[2]" and twice.contains("an earlier stop")
 
     stops = [pass(mill), pass(flat), collect(creek, waits: true), collect(flat), pass(mill)]
     expect propose(people.grower, stops).status() == 403

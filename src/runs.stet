@@ -60,6 +60,9 @@ fn check_calls(calls: [Call], places: [Place]) {
     if not call.collects { continue }
     if not place.has_siding { fail bad_stop(at, "has no siding to collect from") }
 
+    // No section follows, so nothing would limit the weight of these bins.
+    if at == calls.size - 1 { fail bad_stop(at, "collects where the run ends") }
+
     // A route may pass a siding twice, but its bins would then be counted twice.
     if calls[..at].any(earlier => earlier.collects and earlier.place_id == place.id) {
       fail bad_stop(at, "collects from a siding that an earlier stop collects from")

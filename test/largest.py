@@ -74,7 +74,7 @@ def main():
     build_line(staff)
     report_bins()
     total = GROWERS * REPORTS_EACH * BINS_EACH
-    stops = [{"place_id": n, "collects": True, "waits": True} for n in range(1, STOPS + 1)]
+    stops = [{"place_id": n, "collects": n < STOPS, "waits": True} for n in range(1, STOPS + 1)]
     run = f"/runs/{timed(officer, 'POST', '/runs', {'stops': stops})['id']}"
 
     # Every bridge holds the train back, so each has to be weighed against the others.
