@@ -74,7 +74,6 @@ pub fn fill(limits: [Limit], lots: [Lot]) -> List<Pickup>? {
   var load = List<Pickup>()
   for done, lot in lots {
     invariant is_load_of(lots[..done], load) and favors_earlier(limits, load)
-    invariant spare.size == limits.size
     invariant every at in 0..limits.size {
       spare[at] == limits[at].allowed - demand(limits[at], load)
     }

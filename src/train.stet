@@ -125,11 +125,7 @@ pub fn limits_for(route: [Stop], class: Class) -> List<Limit> {
   claim every load: List<Pickup> { meets(result, load) == is_safe(route, class, load) }
 
   var limits = List<Limit>()
-  for at, stop in route {
-    invariant every load: List<Pickup> { meets(limits, load) == is_safe(route[..at], class, load) }
-
-    limits.append(limits_at(stop, at, class))
-  }
+  for at, stop in route { limits.append(limits_at(stop, at, class)) }
 
   limits
 }
