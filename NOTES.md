@@ -15,3 +15,19 @@
 5. A plan never leaves older cane to make room for younger.
 6. When a plan leaves bins, the limit that it blames is one that the full train would really break.
 7. Only track staff change the limits, only traffic officers book runs, and no grower sees or changes another's reports.
+
+## Other rules
+- The limiting section is the one whose limit would by itself leave the most bins, for the class with the best load. Ties go to the first class recorded, and then the first limit on the route.
+- If no class can run the route even with no bins, the plan names what stops the class that gets furthest. If no locomotive is free, it names nothing.
+- Cane's age is the `cut_at` that its grower gives, which may be up to 5 minutes ahead of the server's clock. Cane of the same age goes in the order reported.
+- A report may be split between runs. A younger bin is collected where an older one can't be, if it's lighter, shorter or beyond the limit.
+- A run has 2 to 200 stops, each joined to the next by a section, and at most one section joins two places. It may pass a place again, but collects from a siding only once, and never at its last stop.
+- A run can't be proposed to wait where there's no loop. If its loop is removed later, that counts as a loop of length 0.
+- Runs have no times. The officer says where a train waits, and a locomotive is free if it's in service and not on a booked run.
+- An officer may book other bins than the plan's, even younger ones. The limits still apply.
+- A run is completed exactly as it was booked. If the crew took other bins, cancel it, and book what they took on a new run.
+- Track staff may lower a limit under a booked run. The run stays booked, with a warning, and can still be completed. Taking its locomotive out of service gives no warning.
+- A report's count can't be corrected to less than its booked and collected bins.
+- If a place stops being a siding, its bins stay waiting, and no new run can collect there.
+- A report has up to 10,000 bins, and a grower up to 500 reports with bins waiting. A weight is at most 100,000 t, and a length 100 km.
+- An account has one role, and an admin only manages accounts. Nothing is ever deleted.

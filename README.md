@@ -1,3 +1,82 @@
 # Locomotives for Cane Runs
 
-An HTTP service, on Postgres, that finds the locomotives able to complete a cane collection run.
+An HTTP service, on Postgres, that finds the locomotives able to complete a cane collection run. It follows the train's weight and length from siding to siding, against each section's bridge limit, the load that each class can pull there, and each loop where the train waits. If no locomotive can take everything, it names the limiting section and proposes which bins to leave, collecting the oldest cane first.
+
+## Running it
+
+Postgres 14 or later has to be installed.
+
+    export ADMIN_TOKEN=$(openssl rand -hex 16)
+    stet run        # serves http://127.0.0.1:8080, on a development database
+    stet release    # builds out/, which runs on the Postgres that DATABASE_URL names
+
+`HOST`, `PORT` and `HOSTS` say where it listens and which names it answers to. With the server running on an empty database, and the same `ADMIN_TOKEN`:
+
+```sh
+api() { curl -sS -H "Authorization: Bearer $1" -X "$2" "127.0.0.1:8080$3" ${4:+--json "$4"}; echo; }
+account() {
+  id=$(api "$ADMIN_TOKEN" POST /accounts "{\"name\":\"$1\",\"role\":\"$2\"}" | tr -dc 0-9)
+  api "$ADMIN_TOKEN" POST "/accounts/$id/token" | cut -d'"' -f4
+}
+track=$(account Trevor track_staff) grower=$(account Gina grower) officer=$(account Tess traffic_officer)
+
+api $track POST /places '{"name":"Creek","has_siding":true,"loop_cm":9000}'
+api $track POST /places '{"name":"Mill"}'
+api $track POST /sections '{"name":"Creek Bridge","from_id":1,"to_id":2,"bridge_kg":100000}'
+api $track POST /classes '{"name":"Clyde 18t","weight_kg":18000,"length_cm":600}'
+api $track POST /locomotives '{"name":"Tully","class_id":1,"in_service":true}'
+api $track PUT /sections/1/ratings/1 '{"forward_kg":300000,"backward_kg":200000}'
+api $track POST /bin-types '{"name":"Standard","weight_kg":6000,"length_cm":300}'
+
+api $grower POST /reports '{"siding_id":1,"bin_type_id":1,"bins":8,"cut_at":"2026-08-03T09:00:00+10:00"}'
+api $grower POST /reports '{"siding_id":1,"bin_type_id":1,"bins":9,"cut_at":"2026-08-03T05:00:00+10:00"}'
+
+api $officer POST /runs '{"stops":[{"place_id":2},{"place_id":1,"collects":true,"waits":true},{"place_id":2}]}'
+api $officer GET /runs/1/plan  # Creek Bridge limits it: collect 9 of report 2 and 4 of report 1, and leave 4
+api $officer POST /runs/1/book '{"locomotive_id":1,"pickups":[{"report_id":2,"collect":9},{"report_id":1,"collect":4}]}'
+api $officer POST /runs/1/complete
+api $grower GET /reports/1     # 8 bins: 4 waiting and 4 collected
+```
+
+## Routes
+
+Weights are whole kilograms, and lengths whole centimetres. A list takes `limit` and `after`, which is the last page's `next`. A write that's repeated with the same `Idempotency-Key` header is done once.
+
+| Who | Routes | Notes |
+|-|-|-|
+| `admin` | `POST /accounts`, `POST /accounts/:id/token` | A new token ends the last one |
+| `track_staff` | `POST /places`, `/sections`, `/classes`, `/locomotives` and `/bin-types`, and `PUT` on each with `/:id` | Anyone who's signed in may `GET` these lists. `PUT` replaces all the fields, except a section's ends. `bridge_kg` is null if there's no bridge. A bin's weight is that of a full one |
+| `track_staff` | `PUT /sections/:id/ratings/:class_id` | The weight of bins that the class can pull. Forward is from `from_id` to `to_id`. Anyone who's signed in may `GET /sections/:id/ratings` |
+| `grower` | `POST /reports` | |
+| `grower`, `traffic_officer` | `GET /reports?siding_id=&open=`, `GET /reports/:id`, `PATCH /reports/:id` | A grower reaches only their own. `PATCH` corrects `bins`, and 0 withdraws the report |
+| `traffic_officer` | `POST /runs`, `GET /runs?status=`, `GET /runs/:id`, `GET /runs/:id/plan` | A plan saves nothing |
+| `traffic_officer` | `POST /runs/:id/book`, `/complete` and `/cancel` | A run is `proposed`, `booked`, and then `completed`, unless it's `canceled` |
+| `traffic_officer` | `GET /warnings` | Booked runs that a later change has put over a limit |
+| Anyone | `GET /healthz` | |
+
+A plan has:
+
+| Field | Meaning |
+|-|-|
+| `outcome` | `collects_all`, `leaves_bins` or `no_locomotive` |
+| `locomotives` | The free locomotives that can pull the planned load |
+| `unsuitable` | The other free ones, each with the first limit that it would break with that load |
+| `limiting` | What stops a train from taking every bin, or null. Its `kind` is `bridge`, `haul`, `loop_length` or `unrated`, and `stop` counts from 0 |
+| `bins` | Those `reported` and still waiting where the run collects, and how many are `collected` and `left` |
+| `pickups` | How many to `collect` and to `leave` from each report, oldest first |
+| `train` | The bins behind the locomotive after each stop, with their weight and length |
+
+## What's proved and what's tested
+
+**Proved,** for any route, locomotives and bins, as they were read from the database:
+- A locomotive is offered only if, with the planned load, it meets every bridge and haul limit with the bins that it has at that point, and fits every loop where it waits. A booking's bins are saved only if its train does too.
+- In a plan, bins collected and bins left equal the bins reported, for each report and in total.
+- If some free class can collect everything, the plan leaves nothing.
+- No free class could safely collect more from one report without collecting less from one that's at least as old.
+- If there's a free class and none can collect everything, the plan finds a limit that the full train breaks.
+
+**Checked by the database at every change:** each report's waiting, booked and collected bins add up to its count and agree with the runs that hold them, and a locomotive is booked on one run at a time.
+
+**Only tested:** reading the limits and bins from the database, including a rating's direction, and the SQL that saves a booking; that the limit named is the most restrictive one, and how it's labeled; that every locomotive of a suitable class is listed; warnings; who may do what; and races, retries and crashes. Plans are also compared with a model that tries every load. test/largest.py runs 200 stops, 20 classes and 10,000 reports through the built server, where a plan takes about a second.
+
+The rule for a safe train is in src/train.stet, and src/loading.stet and src/planning.stet choose the load. NOTES.md has the open questions and the smaller rules.
