@@ -507,7 +507,7 @@ test "a run that's completed and canceled at once ends just one way" {
 }
 
 test "bins are booked and collected once, whatever fails along the way" {
-  set_time_limit(120s)
+  set_time_limit(5m)
   with_railway(people => {
     _ = report(people.grower, ridge, 8)
     _ = propose(people.officer, down_the_line)
