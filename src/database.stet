@@ -138,5 +138,38 @@ pub Migrations is db.Schema {
           where pickup.report_id = report.id and run.status = 'completed')
         """,
     ),
+    db.step(
+      "booked_run_has_locomotive",
+      """
+        alter table run add constraint booked_run_has_locomotive
+          check (locomotive_id is not null or status in ('proposed', 'canceled'))
+        """,
+    ),
+    // No section follows the last stop, so nothing would limit the weight of its bins.
+    db.step(
+      "collects_before_a_section",
+      """
+        alter table stop add constraint collects_before_a_section
+          check (section_id is not null or not collects)
+        """,
+    ),
+    // Otherwise bins that were collected could go back to waiting, or a canceled run could take its
+    // bins again with no check of its train.
+    db_rules.on_update(
+      "run_only_moves_on",
+      "run",
+      """
+        new.status = old.status
+          or (old.status = 'proposed' and new.status in ('booked', 'canceled'))
+          or (old.status = 'booked' and new.status in ('completed', 'canceled'))
+        """,
+    ),
+    // A train is checked as it's booked, so its locomotive and its bins can't be edited later.
+    db_rules.on_update(
+      "run_keeps_its_locomotive",
+      "run",
+      "old.status = 'proposed' or new.locomotive_id is not distinct from old.locomotive_id",
+    ),
+    db_rules.on_update("pickup_is_final", "pickup", "false"),
   ]
 }

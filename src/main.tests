@@ -2,6 +2,7 @@
 import error
 import json { Json }
 import keys { FakeKeys }
+import sql
 import tasks
 import server/access_test { Customer }
 import server/db { Schema }
@@ -537,6 +538,65 @@ test "the database itself refuses to lose or invent a bin" {
       expect db.execute("update run set status = 'completed'") fails error.Error { .. }
       expect db.execute("update report set bins = 5") == 1
     }
+  })
+}
+
+// Sends statements straight to the database, as one transaction.
+fn commits(statements: [sql.Statement]) -> Bool {
+  with db.Pool = db.new_pool(), db.Db = test_db.of_scene() {
+    db.transaction(
+      tx => for statement in statements { tx.execute(statement) }
+    ) catch error.Error(_) {
+      return false
+    }
+  }
+
+  true
+}
+
+test "the database itself refuses a booked run with no locomotive" {
+  with_railway(people => {
+    _ = propose(people.officer, down_the_line)
+    expect not commits(["update run set status = 'booked'"])
+    expect not commits(["insert into run (status) values ('booked')"])
+    expect not commits(["insert into run (status) values ('completed')"])
+    expect commits(["update run set status = 'booked', locomotive_id = 1"])
+    expect not commits(["update run set locomotive_id = null"])
+  })
+}
+
+test "the database itself refuses to collect where no section follows" {
+  with_railway(people => {
+    _ = propose(people.officer, [pass(creek), pass(flat)])
+    expect not commits(["update stop set collects = true where position = 1"])
+    expect commits(["update stop set collects = true where position = 0"])
+  })
+}
+
+// Each of these keeps the bins' totals right, so only the rule in question can refuse it.
+test "the database itself refuses to edit a booked train, or to reopen a run" {
+  with_railway(people => {
+    _ = report(people.grower, ridge, 8)
+    for _ in 0..2 { _ = propose(people.officer, down_the_line) }
+    _ = book(people.officer, 1, tully, [(1, 5)])
+    expect not commits(["update run set locomotive_id = 2 where id = 1"])
+    expect not commits(["update pickup set bins = 6", "update report set booked = 6"])
+    expect not commits([
+      "update run set status = 'proposed' where id = 1",
+      "update report set booked = 0",
+    ])
+
+    expect commits([
+      "update run set status = 'completed' where id = 1",
+      "update report set booked = 0, collected = 5",
+    ])
+    expect not commits([
+      "update run set status = 'canceled' where id = 1",
+      "update report set collected = 0",
+    ])
+
+    expect commits(["update run set status = 'canceled', locomotive_id = 2 where id = 2"])
+    expect not commits(["update run set status = 'booked' where id = 2"])
   })
 }
 

@@ -147,7 +147,8 @@ fn show_run(officer: Officer, edit tx: Tx, id: Int) -> RunView {
 
 fn limit_broken_now(edit tx: Tx, officer: Officer, run: Run) -> LimitView? {
   if run.status is not :booked { return none }
-  class = survey.class_of(edit tx, run.locomotive_id else panic("a booked run has a locomotive"))
+  locomotive_id = run.locomotive_id else panic("a constraint gives a booked run a locomotive")
+  class = survey.class_of(edit tx, locomotive_id)
   route = survey.route(edit tx, officer, run.id)
   breach = try train.first_breach(route, class, survey.booked_load(edit tx, officer, run.id))
   views.limit(route, class, breach)
