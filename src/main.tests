@@ -635,6 +635,62 @@ test "officers are warned of a booked run that no longer fits" {
   })
 }
 
+// Babinda's train is exactly at the limits of the bridge and the loop, and Tully's run is empty.
+test "a warning follows the booked locomotive's class, and ends when the change is undone" {
+  as_built = Map.of_pairs([
+    ("/classes/2", vehicle("Heavy", 40_000, 1_000)),
+    ("/locomotives/2", locomotive("Babinda", 2)),
+  ])
+  (path, change, expected) = each(
+    ("/classes/2", vehicle("Heavy", 40_001, 1_000), ("bridge", 2, 1, 100_001)),
+    ("/classes/2", vehicle("Heavy", 40_000, 1_001), ("loop_length", 2, 1, 4_001)),
+    ("/locomotives/2", locomotive("Babinda", 1), ("haul", 1, 2, 66_000)),
+    ("/locomotives/2", locomotive("Babinda", 3), ("unrated", 3, 0, 70_000)),
+  )
+  with_railway(people => {
+    officer = people.officer
+    _ = people.staff.post("/classes", vehicle("Unrated", 10_000, 500))
+    _ = report(people.grower, ridge, 10)
+    _ = report(people.grower, flat, 1)
+    stops = [collect(ridge), collect(creek, waits: true), collect(flat), pass(mill)]
+    for _ in 0..2 { _ = propose(officer, stops) }
+    expect book(officer, 1, babinda, [(1, 10), (2, 1)]).status() == 200
+    expect book(officer, 2, tully, []).status() == 200
+    expect officer.get("/warnings").int_at("items.size") == 0
+
+    expect people.staff.put(path, change).status() == 204
+    run = officer.get("/runs/1")
+    expect (
+      run.text_at("over_limit.kind"),
+      run.int_at("over_limit.class_id"),
+      run.int_at("over_limit.stop"),
+      run.int_at("over_limit.needed"),
+    ) == expected
+    expect officer.get("/warnings").json_at("items")
+      == `[{"run_id":1,"over_limit":` + run.json_at("over_limit") + "}]"
+
+    expect people.staff.put(path, as_built[path]).status() == 204
+    expect officer.get("/warnings").int_at("items.size") == 0
+  })
+}
+
+test "a booked run isn't warned of its locomotive's withdrawal, and may end with a warning" {
+  with_railway(people => {
+    officer = people.officer
+    _ = report(people.grower, ridge, 10)
+    _ = propose(officer, down_the_line)
+    _ = book(officer, 1, babinda, [(1, 10)])
+    _ = people.staff.put("/locomotives/2", locomotive("Babinda", 2, in_service: false))
+    expect officer.get("/warnings").int_at("items.size") == 0
+
+    _ = people.staff.put("/classes/2", vehicle("Heavy", 40_001, 1_000))
+    expect officer.get("/warnings").int_at("items.size") == 1
+    expect officer.post("/runs/1/complete", "").text_at("status") == "completed"
+    expect officer.get("/warnings").int_at("items.size") == 0
+    expect tally(people.grower, 1) == (0, 0, 10)
+  })
+}
+
 // ## Who may do what
 
 // Each route that's for some roles only, with those roles.
