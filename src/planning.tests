@@ -1,5 +1,6 @@
+import ./model { Broken, Cane, Leg, Track, Vehicle, World }
 import ./train { Section }
-import ./units { Bins, Kg }
+import ./units { Bins, Cm, Kg }
 
 const light = Class { id: 1, weight_kg: 18_000, length_cm: 600 }
 const heavy = Class { id: 2, weight_kg: 40_000, length_cm: 1_000 }
@@ -61,62 +62,92 @@ test "a plan may have no classes, or no bins" {
   expect plan(route, [light], []).offered() == [1]
 }
 
-// ## A model
-// It tries every load on every class, and drives each train along the route stop by stop.
+// ## Against the model
 
 type Tiny = Int where 1 <= it <= 3
 type Room = Int where 1 <= it <= 14
 data SmallLeg { waits: Bool, loop_cm: Room, bridge_kg: Room?, haul_kg: [Room; 2] }
 data SmallLot { stop: Tiny, hour: Tiny, bins: Tiny, kg: Tiny, cm: Tiny }
-data World { legs: [SmallLeg; 3], sizes: [(Tiny, Tiny); 2], lots: [SmallLot; 3] }
+data SmallWorld { legs: [SmallLeg; 3], sizes: [(Tiny, Tiny); 2], lots: [SmallLot; 3] }
 
-fn World.gets_through(self, class: Int, counts: [Int]) -> Bool {
-  (own_kg, own_cm) = @sizes[class]
-  var kg = 0, cm = 0
-  for at, leg in @legs {
-    for index, each in @lots {
-      if each.stop - 1 != at { continue }
-      kg += counts[index] * each.kg
-      cm += counts[index] * each.cm
+// These are drawn apart from the legs, since with one on every other leg hardly a train would run.
+type ClassId = Int where 0 <= it <= 1
+type Gap = no_loop(Tiny) | unrated(Tiny, ClassId)
+type Gaps = List<Gap> where it.size <= 3
+
+fn SmallWorld.with_gaps(self, gaps: [Gap]) -> World {
+  legs = List.filled_by(3, at => {
+    leg = @legs[at]
+    haul_kg: List<Int?> =
+      [0, 1].map(id => if gaps.has(:unrated(at + 1, id)) { none } else { Int(leg.haul_kg[id]) })
+    Leg {
+      waits: leg.waits,
+      loop_cm: if gaps.has(:no_loop(at + 1)) { none } else { leg.loop_cm },
+      onward: Track { bridge_kg: leg.bridge_kg, haul_kg },
     }
+  })
 
-    if leg.waits and own_cm + cm > leg.loop_cm { return false }
-    if leg.bridge_kg is some(limit) and own_kg + kg > limit { return false }
-    if kg > leg.haul_kg[class] { return false }
-  }
+  cane = [2, 0, 1].map(report_id => {
+    SmallLot { stop, hour, bins, kg, cm } = @lots[report_id]
+    Cane { report_id, stop: stop - 1, hour, bins, bin: Vehicle { kg, cm } }
+  })
 
-  true
+  World { legs, classes: @sizes.map(((kg, cm)) => Vehicle { kg, cm }), cane }
 }
 
-// The bins to collect from each lot, oldest lot first, and the classes that can pull them.
-fn World.best(self) -> (List<Int>, List<Int>) {
-  order = [0, 1, 2].sorted_by(index => @lots[index].hour)
-  var best: (List<Int>, List<Int>) = ([0, 0, 0], [])
-  for code in 0..64 {
-    counts = [code % 4, code / 4 % 4, code / 16]
-    if order.any(index => counts[index] > @lots[index].bins) { continue }
-    by_age = order.map(index => counts[index])
-    able = [0, 1].filter(class => @gets_through(class, counts))
-    if not able.is_empty() and by_age >= best.0 { best = (by_age, able) }
-  }
-
-  best
-}
-
-test "a plan agrees with trying every load" (world: World) {
+fn plan_in(world: World) -> Plan {
   route = world.legs.map(leg => {
-    haul_kg: Map<Int, Kg> = Map.of_pairs([(0, leg.haul_kg[0]), (1, leg.haul_kg[1])])
-    onward = Section { id: 1, name: "Bank", bridge_kg: leg.bridge_kg, haul_kg }
-    Stop { place_id: 1, name: "Place", waits: leg.waits, loop_cm: leg.loop_cm, onward }
+    onward = leg.onward.map(track => {
+      var haul_kg = Map<Int, Kg>()
+      for id, rating in track.haul_kg {
+        if rating is some(kg) { haul_kg[id] = kg }
+      }
+
+      Section { id: 1, name: "Bank", bridge_kg: track.bridge_kg.map(kg => Kg(kg)), haul_kg }
+    })
+
+    Stop { ..mill, waits: leg.waits, loop_cm: leg.loop_cm.map(cm => Cm(cm)), onward }
   })
 
   classes =
-    [0, 1].map(id => Class { id, weight_kg: world.sizes[id].0, length_cm: world.sizes[id].1 })
-  lots = [2, 0, 1].map(id => {
-    small = world.lots[id]
-    Lot { ..lot(id, small.stop - 1, small.bins, small.hour), bin_kg: small.kg, bin_cm: small.cm }
+    [0, 1].map(id => Class { id, weight_kg: world.classes[id].kg, length_cm: world.classes[id].cm })
+  lots = world.cane.map(each => {
+    Lot {
+      ..lot(each.report_id, each.stop, each.bins, each.hour),
+      bin_kg: each.bin.kg,
+      bin_cm: each.bin.cm,
+    }
   })
 
-  made = plan(route + [mill], classes, lots)
-  expect (made.collected().map(pair => pair.1), made.offered()) == world.best()
+  plan(route + [mill], classes, lots)
+}
+
+fn as_broken(class: Class, breach: Breach) -> Broken {
+  train.Limit { stop, kind, allowed, .. } = breach.limit
+  Broken { class: class.id, stop, kind: kind.name, allowed, needed: breach.needed }
+}
+
+fn expect_agreement(drawn: World) {
+  made = plan_in(drawn)
+  world = World { ..drawn, cane: model.oldest_first(drawn.cane) }
+  best = world.best([0, 1])
+  expect made.collected() == List.filled_by(3, at => (world.cane[at].report_id, best.load[at]))
+  expect made.limiting.map(named => as_broken(named.class, named.breach)) == best.limiting
+  for id, verdict in made.verdicts {
+    expect verdict.breach.map(breach => as_broken(verdict.class, breach))
+      == world.broken(id, best.load).first()
+  }
+
+  expect made.verdicts.size == 2
+}
+
+test "a plan agrees with trying every load" (world: SmallWorld) {
+  expect_agreement(world.with_gaps([]))
+}
+
+test "a plan agrees with the model where loops and ratings are missing" (
+  world: SmallWorld,
+  gaps: Gaps,
+) {
+  expect_agreement(world.with_gaps(gaps))
 }
