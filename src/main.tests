@@ -8,6 +8,7 @@ import server/access_test { Customer }
 import server/db { Schema }
 import server/scenarios { Reply, TestClient, anonymous, as_user }
 import server/test_db
+import ./railway { Clients, Railway }
 
 with scenarios
 
@@ -688,6 +689,29 @@ test "a booked run isn't warned of its locomotive's withdrawal, and may end with
     expect officer.post("/runs/1/complete", "").text_at("status") == "completed"
     expect officer.get("/warnings").int_at("items.size") == 0
     expect tally(people.grower, 1) == (0, 0, 10)
+  })
+}
+
+// ## Random railways
+
+fn with_random_railway(seed: u64, scene: fn(edit Railway)) {
+  with_server(() => {
+    clients = Clients {
+      staff: add_account("trevor", :track_staff),
+      officer: add_account("tess", :traffic_officer),
+      growers: [add_account("gina", :grower), add_account("ned", :grower)],
+    }
+
+    var built = railway.build(clients, seed)
+    scene(edit built)
+  })
+}
+
+test "plans on a random railway agree with the model" (seed: u64) {
+  set_time_limit(120s)
+  with_random_railway(seed, built => {
+    for _ in 0..8 { built.propose() }
+    built.expect_agreement()
   })
 }
 

@@ -1,0 +1,311 @@
+// Builds a random railway through the server's routes, keeps a copy in plain lists, and compares
+// the server's replies with the model's. The proofs start from what was read from the database, so
+// this is what checks the reading.
+import json { Json }
+import random
+import server/scenarios { Reply, TestClient }
+import ./model { Broken, Cane, Leg, Track, Vehicle, World }
+
+// ## The copy
+// Everything here is named by its position in a list, and the server's id is one more.
+
+const place_count = 4
+const class_count = 3
+const bin_type_count = 2
+const locomotive_count = 4
+const report_count = 7
+
+// A ring, with one section across it.
+const joined_places = [(0, 1), (1, 2), (2, 3), (3, 0), (0, 2)]
+
+// `haul_kg` is by class and by the place that the train leaves.
+data Section { from: Int, to: Int, bridge_kg: Int?, haul_kg: Map<(Int, Int), Int?> }
+data Locomotive { class: Int, in_service: Bool }
+data Report { siding: Int, bin_type: Int, hour: Int, bins: Int }
+data Call { place: Int, collects: Bool, waits: Bool }
+data Run { calls: List<Call> }
+
+pub data Clients { staff: TestClient, officer: TestClient, growers: List<TestClient> }
+
+pub type Railway {
+  clients: Clients,
+  rng: random.Rng,
+  loops_cm: List<Int?> = [],
+  sections: List<Section> = [],
+  classes: List<Vehicle> = [],
+  bin_types: List<Vehicle> = [],
+  locomotives: List<Locomotive> = [],
+  reports: List<Report> = [],
+  runs: List<Run> = [],
+}
+
+fn Railway.section_after(self, run: Run, stop: Int) -> Int? {
+  ends = (run.calls[stop].place, (try run.calls.get(stop + 1)).place)
+  @sections.find_where(each => ends == (each.from, each.to) or ends == (each.to, each.from))
+}
+
+fn Railway.is_free(self, locomotive: Int) -> Bool { @locomotives[locomotive].in_service }
+
+fn Railway.waiting(self, report: Int) -> Int { @reports[report].bins }
+
+// The run's route, and the reports with bins where it collects. `bins_of` says how many each has.
+fn Railway.world(self, run: Run, bins_of: fn(Int) -> Int) -> World {
+  legs = List.filled_by(run.calls.size, stop => {
+    call = run.calls[stop]
+    onward = @section_after(run, stop).map(at => {
+      section = @sections[at]
+      haul_kg =
+        List.filled_by(class_count, class => section.haul_kg.get((class, call.place)) else none)
+      Track { bridge_kg: section.bridge_kg, haul_kg }
+    })
+
+    Leg { waits: call.waits, loop_cm: @loops_cm[call.place], onward }
+  })
+
+  var cane = List<Cane>()
+  for at, report in @reports {
+    stop = run.calls.find_where(call => call.collects and call.place == report.siding) else continue
+    bin = @bin_types[report.bin_type]
+    cane.push(Cane { report_id: at + 1, stop, hour: report.hour, bins: bins_of(at), bin })
+  }
+
+  World { legs, classes: @classes, cane: model.oldest_first(cane.filter(each => each.bins > 0)) }
+}
+
+// ## What the server should say
+
+data Named is Json { id: Int, name: Text }
+
+data LimitReply is Json {
+  kind: Text,
+  class_id: Int,
+  stop: Int,
+  place: Named,
+  section: Named?,
+  unit: Text,
+  allowed: Int,
+  needed: Int,
+}
+
+data Unsuitable { id: Int, name: Text, limit: LimitReply }
+data Totals { reported: Int, collected: Int, left: Int }
+data Pickup { report_id: Int, siding_id: Int, cut_at: Moment, collect: Int, leave: Int }
+data Trailing { place_id: Int, bins: Int, weight_kg: Int, length_cm: Int }
+
+data PlanReply is Json {
+  outcome: Text,
+  locomotives: List<Named>,
+  unsuitable: List<Unsuitable>,
+  limiting: LimitReply?,
+  bins: Totals,
+  pickups: List<Pickup>,
+  train: List<Trailing>,
+}
+
+fn named(path: Str, at: Int) -> Named { Named { id: at + 1, name: "{path} {at}" } }
+
+fn cut_at(hour: Int) -> Moment { Moment.epoch() + 1h * hour }
+
+fn Railway.limit_reply(self, run: Run, broken: Broken) -> LimitReply {
+  is_loop = broken.kind == "loop_length"
+  section = if is_loop { none } else { @section_after(run, broken.stop) }
+  LimitReply {
+    kind: broken.kind,
+    class_id: broken.class + 1,
+    stop: broken.stop,
+    place: named("/places", run.calls[broken.stop].place),
+    section: section.map(at => named("/sections", at)),
+    unit: if is_loop { "cm" } else { "kg" },
+    allowed: broken.allowed,
+    needed: broken.needed,
+  }
+}
+
+fn Railway.plan_reply(self, run: Run) -> PlanReply {
+  world = @world(run, report => @waiting(report))
+  free = List.filled_by(locomotive_count, at => at).filter(at => @is_free(at))
+  best = world.best(free.map(at => @locomotives[at].class).sorted())
+
+  var locomotives = List<Named>(), unsuitable = List<Unsuitable>()
+  for at in free {
+    Named { id, name } = named("/locomotives", at)
+    match world.broken(@locomotives[at].class, best.load).first() {
+      none => locomotives.push(Named { id, name })
+      some(broken) => unsuitable.push(Unsuitable { id, name, limit: @limit_reply(run, broken) })
+    }
+  }
+
+  var pickups = List<Pickup>(), train = List<Trailing>()
+  for at, Cane { report_id, hour, bins, .. } in world.cane {
+    (siding_id, collect) = (@reports[report_id - 1].siding + 1, best.load[at])
+    pickups.push(Pickup {
+      report_id,
+      siding_id,
+      cut_at: cut_at(hour),
+      collect,
+      leave: bins - collect,
+    })
+  }
+
+  for stop, (bins, weight_kg, length_cm) in world.drive(best.load) {
+    train.push(Trailing { place_id: run.calls[stop].place + 1, bins, weight_kg, length_cm })
+  }
+
+  (reported, collected) = (world.cane.sum(each => each.bins), best.load.sum())
+  outcome = if collected == reported { "collects_all" } else { "leaves_bins" }
+  PlanReply {
+    outcome: if locomotives.is_empty() { "no_locomotive" } else { outcome },
+    locomotives,
+    unsuitable,
+    limiting: best.limiting.map(broken => @limit_reply(run, broken)),
+    bins: Totals { reported, collected, left: reported - collected },
+    pickups,
+    train,
+  }
+}
+
+pub fn Railway.expect_agreement(self) {
+  for at, run in @runs {
+    reply = @clients.officer.get("/runs/{at + 1}/plan")
+    expect json.decode_strict<PlanReply>(reply.body) == @plan_reply(run)
+  }
+}
+
+// ## Track staff
+// Each of these draws new values for a row, or adds it if it's the next one. The numbers are small,
+// so that a train is often exactly at a limit.
+
+fn Railway.draw(edit self, low: Int, high: Int) -> Int { low + @rng.below(high - low + 1) }
+
+fn Railway.one_in(edit self, n: Int) -> Bool { @rng.below(n) == 0 }
+
+fn Railway.draw_limit(edit self, missing_one_in: Int) -> Int? {
+  if @one_in(missing_one_in) { none } else { @draw(3, 24) }
+}
+
+fn record<T>(
+  staff: TestClient,
+  path: Str,
+  edit rows: List<T>,
+  at: Int,
+  take row: T,
+  take body: json.Writer,
+) {
+  text = body.put("name", named(path, at).name).finish()
+  if at == rows.size {
+    expect staff.post(path, text).int_at("id") == at + 1
+    rows.push(row)
+  } else {
+    expect staff.put("{path}/{at + 1}", text).status() == 204
+    rows[at] = row
+  }
+}
+
+fn Railway.set_place(edit self, at: Int) {
+  loop_cm = @draw_limit(missing_one_in: 4)
+  body = json.object().put("has_siding", true).put("loop_cm", loop_cm)
+  record(@clients.staff, "/places", edit @loops_cm, at, loop_cm, body)
+}
+
+fn Railway.draw_vehicle(edit self) -> (Vehicle, json.Writer) {
+  vehicle = Vehicle { kg: @draw(1, 4), cm: @draw(1, 4) }
+  (vehicle, json.object().put("weight_kg", vehicle.kg).put("length_cm", vehicle.cm))
+}
+
+fn Railway.set_class(edit self, at: Int) {
+  (vehicle, body) = @draw_vehicle()
+  record(@clients.staff, "/classes", edit @classes, at, vehicle, body)
+}
+
+fn Railway.set_bin_type(edit self, at: Int) {
+  (vehicle, body) = @draw_vehicle()
+  record(@clients.staff, "/bin-types", edit @bin_types, at, vehicle, body)
+}
+
+fn Railway.set_locomotive(edit self, at: Int) {
+  locomotive = Locomotive { class: @rng.below(class_count), in_service: not @one_in(6) }
+  body =
+    json.object().put("class_id", locomotive.class + 1).put("in_service", locomotive.in_service)
+  record(@clients.staff, "/locomotives", edit @locomotives, at, locomotive, body)
+}
+
+fn Railway.add_section(edit self, ends: (Int, Int)) {
+  (from, to) = if @one_in(2) { ends } else { (ends.1, ends.0) }
+  section = Section { from, to, bridge_kg: @draw_limit(missing_one_in: 2), haul_kg: Map() }
+  body =
+    json.object().put("from_id", from + 1).put("to_id", to + 1).put("bridge_kg", section.bridge_kg)
+  record(@clients.staff, "/sections", edit @sections, @sections.size, section, body)
+}
+
+fn Railway.set_rating(edit self, at: Int, class: Int) {
+  (forward, backward) = (@draw_limit(missing_one_in: 12), @draw_limit(missing_one_in: 12))
+  body = json.object().put("forward_kg", forward).put("backward_kg", backward).finish()
+  expect @clients.staff.put("/sections/{at + 1}/ratings/{class + 1}", body).status() == 204
+  edit section = @sections[at]
+  section.haul_kg[(class, section.from)] = forward
+  section.haul_kg[(class, section.to)] = backward
+}
+
+// ## Growers and officers
+
+fn Railway.grower_of(self, report: Int) -> TestClient {
+  @clients.growers[report % @clients.growers.size]
+}
+
+fn Railway.add_report(edit self) {
+  report = Report {
+    siding: @rng.below(place_count),
+    bin_type: @rng.below(bin_type_count),
+    hour: @rng.below(4),
+    bins: @draw(1, 3),
+  }
+
+  body = json.object()
+    .put("siding_id", report.siding + 1)
+    .put("bin_type_id", report.bin_type + 1)
+    .put("bins", report.bins)
+    .put("cut_at", "{cut_at(report.hour)}")
+  expect @grower_of(@reports.size).post("/reports", body.finish()).status() == 201
+  @reports.push(report)
+}
+
+data CallRequest is Json { place_id: Int, collects: Bool, waits: Bool }
+
+// The run wanders, so it often turns back or passes a place again.
+pub fn Railway.propose(edit self) {
+  size = @draw(2, 6)
+  var calls = List<Call>(), place = @rng.below(place_count)
+  for stop in 0..size {
+    is_collected = calls.any(call => call.collects and call.place == place)
+    collects = stop < size - 1 and not is_collected and not @one_in(3)
+    calls.push(Call { place, collects, waits: @loops_cm[place] is not none and @one_in(3) })
+
+    sections = @sections.filter(each => each.from == place or each.to == place)
+    section = sections[@rng.below(sections.size)]
+    place = if section.from == place { section.to } else { section.from }
+  }
+
+  stops = calls.map(call => {
+    CallRequest { place_id: call.place + 1, collects: call.collects, waits: call.waits }
+  })
+
+  expect @clients.officer.post("/runs", json.object().put("stops", stops).finish()).status() == 201
+  @runs.push(Run { calls })
+}
+
+pub fn build(take clients: Clients, seed: u64) -> Railway {
+  var railway = Railway { clients, rng: random.new(seed) }
+  for at in 0..place_count { railway.set_place(at) }
+  for at in 0..class_count { railway.set_class(at) }
+  for at in 0..bin_type_count { railway.set_bin_type(at) }
+  for at in 0..locomotive_count { railway.set_locomotive(at) }
+  for at, ends in joined_places {
+    railway.add_section(ends)
+    for class in 0..class_count {
+      if not railway.one_in(12) { railway.set_rating(at, class) }
+    }
+  }
+
+  for _ in 0..report_count { railway.add_report() }
+  railway
+}
