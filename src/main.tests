@@ -715,6 +715,16 @@ test "plans on a random railway agree with the model" (seed: u64) {
   })
 }
 
+test "a random railway agrees with the model as runs are booked and limits change" (seed: u64) {
+  set_time_limit(120s)
+  with_random_railway(seed, built => {
+    for _ in 0..40 {
+      built.step()
+      built.expect_agreement()
+    }
+  })
+}
+
 // ## Who may do what
 
 // Each route that's for some roles only, with those roles.

@@ -23,7 +23,17 @@ data Section { from: Int, to: Int, bridge_kg: Int?, haul_kg: Map<(Int, Int), Int
 data Locomotive { class: Int, in_service: Bool }
 data Report { siding: Int, bin_type: Int, hour: Int, bins: Int }
 data Call { place: Int, collects: Bool, waits: Bool }
-data Run { calls: List<Call> }
+type Status = proposed | booked | completed | canceled
+
+// `held` has the bins that the run was booked with, by report.
+data Run {
+  calls: List<Call>,
+  status: Status = :proposed,
+  locomotive: Int? = none,
+  held: Map<Int, Int> = Map(),
+}
+
+fn Run.holds(self, report: Int) -> Int { @held.get(report) else 0 }
 
 pub data Clients { staff: TestClient, officer: TestClient, growers: List<TestClient> }
 
@@ -44,9 +54,18 @@ fn Railway.section_after(self, run: Run, stop: Int) -> Int? {
   @sections.find_where(each => ends == (each.from, each.to) or ends == (each.to, each.from))
 }
 
-fn Railway.is_free(self, locomotive: Int) -> Bool { @locomotives[locomotive].in_service }
+fn Railway.is_free(self, locomotive: Int) -> Bool {
+  @locomotives[locomotive].in_service
+    and not @runs.any(run => run.status is :booked and run.locomotive == locomotive)
+}
 
-fn Railway.waiting(self, report: Int) -> Int { @reports[report].bins }
+fn Railway.held(self, report: Int, status: Status) -> Int {
+  @runs.filter(run => run.status == status).sum(run => run.holds(report))
+}
+
+fn Railway.waiting(self, report: Int) -> Int {
+  @reports[report].bins - @held(report, :booked) - @held(report, :completed)
+}
 
 // The run's route, and the reports with bins where it collects. `bins_of` says how many each has.
 fn Railway.world(self, run: Run, bins_of: fn(Int) -> Int) -> World {
@@ -70,6 +89,12 @@ fn Railway.world(self, run: Run, bins_of: fn(Int) -> Int) -> World {
   }
 
   World { legs, classes: @classes, cane: model.oldest_first(cane.filter(each => each.bins > 0)) }
+}
+
+// The first limit that the run's locomotive breaks with the bins that it holds.
+fn Railway.first_broken(self, run: Run) -> Broken? {
+  world = @world(run, report => run.holds(report))
+  world.broken(@locomotives[try run.locomotive].class, world.cane.map(each => each.bins)).first()
 }
 
 // ## What the server should say
@@ -101,6 +126,18 @@ data PlanReply is Json {
   pickups: List<Pickup>,
   train: List<Trailing>,
 }
+
+data Wanted is Json { report_id: Int, collect: Int }
+
+data RunReply is Json {
+  status: Status,
+  locomotive_id: Int?,
+  pickups: List<Wanted>,
+  over_limit: LimitReply?,
+}
+
+data Warning is Json { run_id: Int, over_limit: LimitReply }
+data Tally is Json { bins: Int, waiting: Int, booked: Int, collected: Int }
 
 fn named(path: Str, at: Int) -> Named { Named { id: at + 1, name: "{path} {at}" } }
 
@@ -164,11 +201,50 @@ fn Railway.plan_reply(self, run: Run) -> PlanReply {
   }
 }
 
-pub fn Railway.expect_agreement(self) {
-  for at, run in @runs {
-    reply = @clients.officer.get("/runs/{at + 1}/plan")
-    expect json.decode_strict<PlanReply>(reply.body) == @plan_reply(run)
+fn Railway.over_limit(self, run: Run) -> LimitReply? {
+  if run.status is not :booked { return none }
+  @limit_reply(run, try @first_broken(run))
+}
+
+fn Railway.run_reply(self, run: Run) -> RunReply {
+  pickups = run.held.map((report, collect) => Wanted { report_id: report + 1, collect })
+  RunReply {
+    status: run.status,
+    locomotive_id: run.locomotive.map(at => at + 1),
+    pickups: pickups.filter(each => each.collect > 0).sorted_by(each => each.report_id),
+    over_limit: @over_limit(run),
   }
+}
+
+fn Railway.tally(self, report: Int) -> Tally {
+  Tally {
+    bins: @reports[report].bins,
+    waiting: @waiting(report),
+    booked: @held(report, :booked),
+    collected: @held(report, :completed),
+  }
+}
+
+// Compares each open run and its plan, the warnings, and every report's bins.
+pub fn Railway.expect_agreement(self) {
+  officer = @clients.officer
+  var warnings = List<Warning>()
+  for at, run in @runs {
+    if run.status is :proposed {
+      plan = officer.get("/runs/{at + 1}/plan")
+      expect json.decode_strict<PlanReply>(plan.body) == @plan_reply(run)
+    } else if run.status is :booked {
+      expect json.decode<RunReply>(officer.get("/runs/{at + 1}").body) == @run_reply(run)
+    }
+
+    if @over_limit(run) is some(over_limit) {
+      warnings.push(Warning { run_id: at + 1, over_limit })
+    }
+  }
+
+  expect json.decode<List<Warning>>(officer.get("/warnings").json_at("items")) == warnings
+  expect json.decode<List<Tally>>(officer.get("/reports").json_at("items"))
+    == List.filled_by(report_count, report => @tally(report))
 }
 
 // ## Track staff
@@ -237,6 +313,13 @@ fn Railway.add_section(edit self, ends: (Int, Int)) {
   record(@clients.staff, "/sections", edit @sections, @sections.size, section, body)
 }
 
+fn Railway.set_bridge(edit self, at: Int) {
+  bridge_kg = @draw_limit(missing_one_in: 4)
+  section = Section { ..@sections[at], bridge_kg }
+  body = json.object().put("bridge_kg", bridge_kg)
+  record(@clients.staff, "/sections", edit @sections, at, section, body)
+}
+
 fn Railway.set_rating(edit self, at: Int, class: Int) {
   (forward, backward) = (@draw_limit(missing_one_in: 12), @draw_limit(missing_one_in: 12))
   body = json.object().put("forward_kg", forward).put("backward_kg", backward).finish()
@@ -269,6 +352,24 @@ fn Railway.add_report(edit self) {
   @reports.push(report)
 }
 
+// `refusal` is the code that the request should be refused with, if any.
+fn expect_reply(reply: Reply, refusal: Str?) {
+  if refusal is some(code) {
+    expect (reply.status(), reply.text_at("code")) == (409, code)
+  } else {
+    expect reply.status() == 200
+  }
+}
+
+fn Railway.correct_count(edit self, report: Int) {
+  taken = @reports[report].bins - @waiting(report)
+  bins = max(taken + @draw(-1, 3), 0)
+  body = json.object().put("bins", bins).finish()
+  reply = @grower_of(report).patch("/reports/{report + 1}", body)
+  expect_reply(reply, if bins < taken { "bins_taken" } else { none })
+  if bins >= taken { @reports[report].bins = bins }
+}
+
 data CallRequest is Json { place_id: Int, collects: Bool, waits: Bool }
 
 // The run wanders, so it often turns back or passes a place again.
@@ -291,6 +392,74 @@ pub fn Railway.propose(edit self) {
 
   expect @clients.officer.post("/runs", json.object().put("stops", stops).finish()).status() == 201
   @runs.push(Run { calls })
+}
+
+fn Railway.booking_refusal(self, run: Run, locomotive: Int, held: Map<Int, Int>) -> Str? {
+  if run.status is not :proposed { return "wrong_status" }
+  if not @is_free(locomotive) { return "not_free" }
+  for report, bins in held {
+    is_on_run = run.calls.any(call => call.collects and call.place == @reports[report].siding)
+    if bins > (if is_on_run { @waiting(report) } else { 0 }) { return "not_waiting" }
+  }
+
+  if @first_broken(Run { ..run, locomotive, held }) is none { none } else { "over_limit" }
+}
+
+// Starts from the plan, and then often asks for another locomotive or other bins.
+fn Railway.book(edit self, at: Int) {
+  plan = @plan_reply(@runs[at])
+  var locomotive = @rng.below(locomotive_count)
+  if plan.locomotives.last() is some(offered) and not @one_in(4) { locomotive = offered.id - 1 }
+  var held = Map.of(plan.pickups, each => (each.report_id - 1, each.collect))
+  for each in plan.pickups {
+    if @one_in(2) {
+      held[each.report_id - 1] = @draw(0, each.collect + each.leave)
+    }
+  }
+
+  if @one_in(4) { held.increment(@rng.below(report_count)) }
+
+  wanted = held.map((report, collect) => Wanted { report_id: report + 1, collect })
+  body = json.object().put("locomotive_id", locomotive + 1).put("pickups", wanted).finish()
+  refusal = @booking_refusal(@runs[at], locomotive, held)
+  expect_reply(@clients.officer.post("/runs/{at + 1}/book", body), refusal)
+  if refusal is none {
+    @runs[at] = Run { ..@runs[at], status: :booked, locomotive, held }
+  }
+}
+
+fn Railway.end(edit self, at: Int, status: Status) {
+  was = @runs[at].status
+  is_allowed = was is :booked or (was is :proposed and status is :canceled)
+  verb = if status is :completed { "complete" } else { "cancel" }
+  reply = @clients.officer.post("/runs/{at + 1}/{verb}", "")
+  expect_reply(reply, if is_allowed { none } else { "wrong_status" })
+  if is_allowed { @runs[at].status = status }
+}
+
+// Usually the run has this status, but sometimes it's any run.
+fn Railway.draw_run(edit self, status: Status) -> Int {
+  fitting = List.filled_by(@runs.size, at => at).filter(at => @runs[at].status == status)
+  if fitting.is_empty() or @one_in(8) { return @rng.below(@runs.size) }
+  fitting[@rng.below(fitting.size)]
+}
+
+// Someone makes one change. There are always two runs to plan.
+pub fn Railway.step(edit self) {
+  while @runs.count(run => run.status is :proposed) < 2 { @propose() }
+  match @rng.below(18) {
+    0 => @set_place(@rng.below(place_count))
+    1 => @set_class(@rng.below(class_count))
+    2 => @set_bin_type(@rng.below(bin_type_count))
+    3 => @set_locomotive(@rng.below(locomotive_count))
+    4 => @set_bridge(@rng.below(@sections.size))
+    5 => @set_rating(@rng.below(@sections.size), @rng.below(class_count))
+    6..=8 => @correct_count(@rng.below(report_count))
+    9 => @end(@draw_run(:booked), :completed)
+    10 => @end(@draw_run(:booked), :canceled)
+    11 => @end(@draw_run(:proposed), :canceled)
+    else => @book(@draw_run(:proposed))
+  }
 }
 
 pub fn build(take clients: Clients, seed: u64) -> Railway {
