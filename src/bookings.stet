@@ -53,12 +53,11 @@ fn load_for(wanted: [Wanted], lots: [Lot]) -> List<Pickup> {
 fn book(officer: Officer, edit tx: Tx, id: Int, booking: Booking) -> Run {
   run = runs.find(edit tx, officer, id)
   run.must_be(:proposed)
-  locomotive = survey.free_locomotives(edit tx, officer)
-      .first_where(each => each.id == booking.locomotive_id)
+  facts = survey.read_facts(edit tx, officer, id)
+  locomotive = facts.locomotives.first_where(each => each.id == booking.locomotive_id)
     else fail error.conflict("that locomotive isn't in service and free", code: "not_free")
-  class = survey.class_of(edit tx, locomotive.id)
-  route = survey.route(edit tx, officer, id)
-  load = load_for(booking.pickups, survey.waiting_lots(edit tx, officer, id))
+  (route, class) = (facts.route, facts.class_of(locomotive))
+  load = load_for(booking.pickups, facts.lots)
 
   if train.first_breach(route, class, load) is some(breach) {
     limit = breach.limit

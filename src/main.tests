@@ -2,6 +2,7 @@
 import error
 import json { Json }
 import keys { FakeKeys }
+import sim
 import sql
 import tasks
 import server/access_test { Customer }
@@ -598,6 +599,18 @@ test "the database itself refuses to edit a booked train, or to reopen a run" {
 
     expect commits(["update run set status = 'canceled', locomotive_id = 2 where id = 2"])
     expect not commits(["update run set status = 'booked' where id = 2"])
+  })
+}
+
+test "a route that has lost a section is neither planned nor booked" {
+  Sim.allow_panics(2)
+  with_railway(people => {
+    _ = report(people.grower, ridge, 11)
+    _ = propose(people.officer, [collect(ridge), pass(creek), pass(flat)])
+    expect book(people.officer, 1, babinda, [(1, 11)]).text_at("code") == "over_limit"
+    expect commits(["update stop set section_id = null where position = 1"])
+    expect people.officer.get("/runs/1/plan").status() == 500
+    expect book(people.officer, 1, babinda, [(1, 11)]).status() == 500
   })
 }
 

@@ -7,7 +7,7 @@ import ./access { Officer }
 import ./fleet { Locomotive }
 import ./planning
 import ./runs
-import ./survey
+import ./survey { Facts }
 import ./train { Class, Lot, Pickup, Stop }
 import ./views { LimitView, Named, Trailing }
 
@@ -16,25 +16,12 @@ pub fn add_routes(edit router: http.Router<Text>) {
   router.with(http.Options { slow: :cut }, group => group.read("GET /runs/:id/plan", show_plan))
 }
 
-data Facts {
-  route: List<Stop>,
-  lots: List<Lot>,
-  locomotives: List<Locomotive>,
-  classes: List<Class>,
-}
-
 // A plan saves nothing, and is worked out afresh each time.
 fn show_plan(officer: Officer, request: http.Request, id: Int) -> PlanView {
   facts = db.snapshot(tx => {
     run = runs.find(edit tx, officer, id)
     run.must_be(:proposed)
-    locomotives = survey.free_locomotives(edit tx, officer)
-    Facts {
-      route: survey.route(edit tx, officer, run.id),
-      lots: survey.waiting_lots(edit tx, officer, run.id),
-      classes: survey.classes_of(edit tx, locomotives),
-      locomotives,
-    }
+    survey.read_facts(edit tx, officer, run.id)
   })
 
   request.compute(() => answer(facts))

@@ -8,6 +8,45 @@ import ./loading
 import ./train { Class, Lot, Pickup, Section, Stop }
 import ./units { Cm, Kg }
 
+// All that a plan or a booking is decided from: a run's route, the bins that are waiting for it,
+// and the free locomotives with their classes. A proof can't see what a query returns, so what the
+// proofs take for granted about the rows is checked here, each time that they're read.
+pub data Facts {
+  route: List<Stop>,
+  lots: List<Lot>,
+  locomotives: List<Locomotive>,
+  classes: List<Class>,
+}
+  // No section goes unchecked, and every bin has at least one to cross.
+  where every at in 0..route.size { (route[at].onward is none) == (at == route.size - 1) },
+    every lot in lots { lot.stop < route.size - 1 },
+    // Nothing is listed twice.
+    every at in 1..lots.size { lots[at - 1].report_id < lots[at].report_id },
+    every at in 1..locomotives.size { locomotives[at - 1].id < locomotives[at].id },
+    every at in 1..classes.size { classes[at - 1].id < classes[at].id },
+    // The classes are just those of the locomotives.
+    every locomotive in locomotives {
+      any class in classes { class.id == locomotive.class_id }
+    },
+    every class in classes {
+      any locomotive in locomotives { class.id == locomotive.class_id }
+    }
+
+pub fn Facts.class_of(self, locomotive: Locomotive) -> Class {
+  @classes.first_where(class => class.id == locomotive.class_id)
+    else panic("each free locomotive's class was read")
+}
+
+pub fn read_facts(edit tx: Tx, officer: Officer, run_id: Int) -> Facts {
+  locomotives = free_locomotives(edit tx, officer)
+  Facts {
+    route: route(edit tx, officer, run_id),
+    lots: waiting_lots(edit tx, officer, run_id),
+    classes: classes_of(edit tx, locomotives),
+    locomotives,
+  }
+}
+
 data StopRow is Row {
   place_id: Int,
   name: Text,
@@ -63,7 +102,7 @@ pub fn route(edit tx: Tx, officer: Officer, run_id: Int) -> List<Stop> {
 }
 
 // The bins that no run has booked, at the stops where this one collects.
-pub fn waiting_lots(edit tx: Tx, officer: Officer, run_id: Int) -> List<Lot> {
+fn waiting_lots(edit tx: Tx, officer: Officer, run_id: Int) -> List<Lot> {
   tx.all<Lot>("""
     select report.id as report_id, stop.position as stop, report.cut_at, report.waiting as bins,
       bin_type.weight_kg as bin_kg, bin_type.length_cm as bin_cm
@@ -71,6 +110,7 @@ pub fn waiting_lots(edit tx: Tx, officer: Officer, run_id: Int) -> List<Lot> {
     join {access.all_reports(officer)} on report.siding_id = stop.place_id
     join {access.bin_types()} on bin_type.id = report.bin_type_id
     where stop.run_id = {run_id} and stop.collects and report.waiting > 0
+    order by report.id
     """)
 }
 
@@ -88,7 +128,7 @@ pub fn booked_load(edit tx: Tx, officer: Officer, run_id: Int) -> List<Pickup> {
   loading.everything(lots)
 }
 
-pub fn free_locomotives(edit tx: Tx, officer: Officer) -> List<Locomotive> {
+fn free_locomotives(edit tx: Tx, officer: Officer) -> List<Locomotive> {
   tx.all<Locomotive>("""
     select * from {access.locomotives()}
     where in_service and not exists (
@@ -104,7 +144,7 @@ pub fn class_of(edit tx: Tx, locomotive_id: Int) -> Class {
     """))
 }
 
-pub fn classes_of(edit tx: Tx, locomotives: [Locomotive]) -> List<Class> {
+fn classes_of(edit tx: Tx, locomotives: [Locomotive]) -> List<Class> {
   ids = locomotives.map(locomotive => locomotive.class_id)
   tx.all<Class>("select * from {access.classes()} where id = any({ids}) order by id")
 }
