@@ -101,6 +101,9 @@ fn best_choice(route: [Stop], classes: [Class], lots: [Lot]) -> Choice? {
 
 fn limiting_for(route: [Stop], class: Class, lots: [Lot]) -> Limiting? {
   claim (result is none) == is_safe(route, class, everything(lots))
+  claim if result is some(named) {
+    named.class == class and named.breach.is_by(route, class, everything(lots))
+  }
 
   Limiting { class, breach: try loading.limiting(limits_for(route, class), lots) }
 }
@@ -126,6 +129,7 @@ pub fn plan(route: [Stop], classes: [Class], lots: [Lot]) -> Plan {
   claim every at, verdict in result.verdicts {
     verdict.class == classes[at]
       and (verdict.breach is none) == is_safe(route, classes[at], result.load)
+      and if verdict.breach is some(breach) { breach.is_by(route, classes[at], result.load) }
   }
 
   claim (any class in classes { is_safe(route, class, result.load) })
@@ -153,7 +157,7 @@ pub fn plan(route: [Stop], classes: [Class], lots: [Lot]) -> Plan {
     classes.has(named.class)
       and limits_for(route, named.class).has(named.breach.limit)
       and named.breach.needed == demand(named.breach.limit, full)
-      and named.breach.needed > named.breach.limit.allowed
+      and named.breach.is_by(route, named.class, full)
   }
 
   queue = oldest_first(lots)

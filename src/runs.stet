@@ -146,6 +146,21 @@ fn show_run(officer: Officer, edit tx: Tx, id: Int) -> RunView {
 // which booked runs it affects.
 
 fn limit_broken_now(edit tx: Tx, officer: Officer, run: Run) -> LimitView? {
+  // A booked run has a warning exactly if its train isn't safe, and the warning is true.
+  claim if succeeds and run.status is :booked {
+    any survey.class_of(_, locomotive_id) returned class {
+      any survey.route(_, _, routed_id) returned route {
+        any survey.booked_load(_, _, loaded_id) returned load {
+          run.locomotive_id == locomotive_id
+            and routed_id == run.id
+            and loaded_id == run.id
+            and (result is none) == train.is_safe(route, class, load)
+            and if result is some(shown) { shown.is_true_of(route, class, load) }
+        }
+      }
+    }
+  }
+
   if run.status is not :booked { return none }
   locomotive_id = run.locomotive_id else panic("a constraint gives a booked run a locomotive")
   class = survey.class_of(edit tx, locomotive_id)

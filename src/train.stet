@@ -66,11 +66,46 @@ pub spec fn is_safe(route: [Stop], class: Class, load: [Pickup]) -> Bool {
   every at in 0..route.size { is_safe_at(route[at], at, class, load) }
 }
 
-// ## Limits
-// The code works with one list of all that restricts a class on a route.
-
 pub type Kind = loop_length | bridge | haul | unrated
 pub Kind is Json
+
+// What a limit of this kind allows, or none if there's no such limit at the stop.
+spec fn recorded(stop: Stop, kind: Kind, class: Class) -> Int? {
+  match kind {
+    :loop_length => if stop.waits { stop.loop_cm else 0 } else { none }
+    :bridge => try (try stop.onward).bridge_kg
+    :haul => try (try stop.onward).haul_kg.get(class.id)
+    :unrated => if (try stop.onward).haul_kg.has(class.id) { none } else { 0 }
+  }
+}
+
+// The length or weight that a limit of this kind is compared with.
+spec fn measured(at: Int, kind: Kind, class: Class, load: [Pickup]) -> Int {
+  match kind {
+    :loop_length => class.length_cm + trailing_cm(load, at)
+    :bridge | :unrated => class.weight_kg + trailing_kg(load, at)
+    :haul => trailing_kg(load, at)
+  }
+}
+
+// The route has this limit at this stop, the train has that length or weight there, and it's more.
+pub spec fn breaks(
+  route: [Stop],
+  class: Class,
+  load: [Pickup],
+  at: Int,
+  kind: Kind,
+  allowed: Int,
+  needed: Int,
+) -> Bool {
+  0 <= at < route.size
+    and recorded(route[at], kind, class) == allowed
+    and measured(at, kind, class, load) == needed
+    and needed > allowed
+}
+
+// ## Limits
+// The code works with one list of all that restricts a class on a route.
 
 // A loop's limit is in centimetres and applies at its stop. The others are in kilograms, and apply
 // to the section after it. `locomotive` is how much of `allowed` the locomotive itself uses.
@@ -97,9 +132,17 @@ pub fn Limit.needed_by(self, load: [Pickup]) -> Int {
   @locomotive + load.sum(pickup => pickup.collect * @per_bin(pickup.lot))
 }
 
+// The limit says what's recorded at its stop, and measures any load as its kind should.
+spec fn describes(limit: Limit, stop: Stop, class: Class) -> Bool {
+  recorded(stop, limit.kind, class) == limit.allowed and every load: List<Pickup> {
+    demand(limit, load) == measured(limit.stop, limit.kind, class, load)
+  }
+}
+
 // A missing loop or a missing rating allows nothing, so even a locomotive alone breaks it.
 fn limits_at(stop: Stop, at: Size, class: Class) -> List<Limit> {
   claim every load: List<Pickup> { meets(result, load) == is_safe_at(stop, at, class, load) }
+  claim every limit in result { limit.stop == at and describes(limit, stop, class) }
 
   var limits = List<Limit>()
   if stop.waits {
@@ -123,6 +166,9 @@ fn limits_at(stop: Stop, at: Size, class: Class) -> List<Limit> {
 // In the order that the train meets them.
 pub fn limits_for(route: [Stop], class: Class) -> List<Limit> {
   claim every load: List<Pickup> { meets(result, load) == is_safe(route, class, load) }
+  claim every limit in result {
+    limit.stop < route.size and describes(limit, route[limit.stop], class)
+  }
 
   var limits = List<Limit>()
   for at, stop in route { limits.append(limits_at(stop, at, class)) }
@@ -133,8 +179,13 @@ pub fn limits_for(route: [Stop], class: Class) -> List<Limit> {
 // A limit that a train breaks, and the weight or length that the train has there.
 pub data Breach { limit: Limit, needed: Int }
 
+pub spec fn Breach.is_by(self, route: [Stop], class: Class, load: [Pickup]) -> Bool {
+  breaks(route, class, load, @limit.stop, @limit.kind, @limit.allowed, @needed)
+}
+
 pub fn first_breach(route: [Stop], class: Class, load: [Pickup]) -> Breach? {
   claim (result is none) == is_safe(route, class, load)
+  claim if result is some(breach) { breach.is_by(route, class, load) }
 
   limit = try limits_for(route, class).first_where(each => each.needed_by(load) > each.allowed)
   Breach { limit, needed: limit.needed_by(load) }

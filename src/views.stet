@@ -18,7 +18,24 @@ pub data LimitView {
 
 pub LimitView is Json { writes_null = true }
 
+// All that the officer is told is true: this train breaks that limit, by that much, at that place.
+pub spec fn LimitView.is_true_of(self, route: [Stop], class: Class, load: [Pickup]) -> Bool {
+  if not train.breaks(route, class, load, @stop, @kind, @allowed, @needed) { return false }
+  stop = route[@stop]
+  is_labeled = if @kind is :loop_length {
+    @section is none and @unit == "cm"
+  } else {
+    @section?.id == stop.onward?.id and @section?.name == stop.onward?.name and @unit == "kg"
+  }
+
+  is_labeled and @class_id == class.id and @place.id == stop.place_id and @place.name == stop.name
+}
+
 pub fn limit(route: [Stop], class: Class, breach: Breach) -> LimitView {
+  claim every load: List<Pickup> {
+    if breach.is_by(route, class, load) { result.is_true_of(route, class, load) }
+  }
+
   stop = route[breach.limit.stop]
   is_loop = breach.limit.kind is :loop_length
   LimitView {
