@@ -2,7 +2,7 @@
 part proofs/planning
 
 import ./loading { everything, is_better, is_load_of }
-import ./train { Breach, Class, Lot, Pickup, Stop, demand, is_safe, limits_for }
+import ./train { Breach, Class, Lot, Pickup, Stop, is_safe, limits_for, weigh_the_same }
 
 // `breach` is the first limit that the class would break with the plan's load, if there is one.
 pub data Verdict { class: Class, breach: Breach? }
@@ -14,6 +14,15 @@ pub data Plan {
   load: List<Pickup>,       // One for each lot, oldest first.
   verdicts: List<Verdict>,  // One for each class.
   limiting: Limiting?,
+}
+
+// There's a verdict on each class, and it's true of the plan's load.
+pub spec fn Plan.judges(self, route: [Stop], classes: [Class]) -> Bool {
+  @verdicts.size == classes.size and every at, verdict in @verdicts {
+    verdict.class == classes[at]
+      and (verdict.breach is none) == is_safe(route, classes[at], @load)
+      and if verdict.breach is some(breach) { breach.is_by(route, classes[at], @load) }
+  }
 }
 
 // Cane that was cut at the same time goes in the order that it was reported.
@@ -117,7 +126,7 @@ fn furthest_obstacle(route: [Stop], classes: [Class], lots: [Lot]) -> Limiting? 
 }
 
 pub fn plan(route: [Stop], classes: [Class], lots: [Lot]) -> Plan {
-  spec full = everything(oldest_first(lots))
+  spec full = everything(lots)
 
   // Every bin is either collected or left.
   claim is_permutation(result.load.map(pickup => pickup.lot), lots)
@@ -125,13 +134,7 @@ pub fn plan(route: [Stop], classes: [Class], lots: [Lot]) -> Plan {
     == lots.sum(lot => lot.bins)
 
   // A class is offered exactly if it's safe with the load, and bins are only collected if one is.
-  claim result.verdicts.size == classes.size
-  claim every at, verdict in result.verdicts {
-    verdict.class == classes[at]
-      and (verdict.breach is none) == is_safe(route, classes[at], result.load)
-      and if verdict.breach is some(breach) { breach.is_by(route, classes[at], result.load) }
-  }
-
+  claim result.judges(route, classes)
   claim (any class in classes { is_safe(route, class, result.load) })
     or every pickup in result.load { pickup.collect == 0 }
 
@@ -146,6 +149,10 @@ pub fn plan(route: [Stop], classes: [Class], lots: [Lot]) -> Plan {
     }
   }
 
+  // If some class can run the route at all, one is offered.
+  claim (any class in classes { is_safe(route, class, []) })
+    == any class in classes { is_safe(route, class, result.load) }
+
   // Nothing is left if some class can collect it all, and otherwise a real limit is named.
   claim if any class in classes { is_safe(route, class, full) } {
     result.limiting is none and every pickup in result.load { pickup.leave() == 0 }
@@ -153,10 +160,10 @@ pub fn plan(route: [Stop], classes: [Class], lots: [Lot]) -> Plan {
     classes.is_empty() or result.limiting is not none
   }
 
+  claim if every pickup in result.load { pickup.leave() == 0 } { weigh_the_same(result.load, full) }
   claim if result.limiting is some(named) {
     classes.has(named.class)
       and limits_for(route, named.class).has(named.breach.limit)
-      and named.breach.needed == demand(named.breach.limit, full)
       and named.breach.is_by(route, named.class, full)
   }
 
@@ -166,6 +173,7 @@ pub fn plan(route: [Stop], classes: [Class], lots: [Lot]) -> Plan {
     none => (queue.map(lot => Pickup { lot, collect: 0 }), furthest_obstacle(route, classes, queue))
   }
 
+  proof order_is_ignored(queue, lots)
   proof adds_up(queue, load)
   proof everything_is_best(queue, load)
   verdicts = classes.map(class => Verdict { class, breach: train.first_breach(route, class, load) })

@@ -1,14 +1,17 @@
 // Answers which locomotives can make a proposed run, and which bins to leave if none can take all.
+part proofs/plans
+
 import json { Json }
 import server/db
 import server/http
 import server/verbs { Verbs }
 import ./access { Officer }
 import ./fleet { Locomotive }
+import ./loading
 import ./planning
 import ./runs
 import ./survey { Facts }
-import ./train { Class, Lot, Pickup, Stop }
+import ./train { Pickup, Stop }
 import ./views { LimitView, Named, Trailing }
 
 pub fn add_routes(edit router: http.Router<Text>) {
@@ -55,31 +58,44 @@ fn pickup_view(route: [Stop], pickup: Pickup) -> PickupView {
   }
 }
 
-spec fn is_safe_for(facts: Facts, locomotive_id: Int, load: [Pickup]) -> Bool {
+// Some free locomotive is safe with this load.
+spec fn can_run(facts: Facts, load: [Pickup]) -> Bool {
+  any locomotive in facts.locomotives { facts.is_safe_for(locomotive.id, load) }
+}
+
+// The locomotive is free, and its class breaks this limit with the load.
+spec fn is_stopped_by(facts: Facts, locomotive_id: Int, limit: LimitView, load: [Pickup]) -> Bool {
   any locomotive in facts.locomotives {
     locomotive.id == locomotive_id and any class in facts.classes {
-      class.id == locomotive.class_id and train.is_safe(facts.route, class, load)
+      class.id == locomotive.class_id and limit.is_true_of(facts.route, class, load)
     }
   }
 }
 
-fn answer(facts: Facts) -> PlanView {
-  spec load = planning.plan(facts.route, facts.classes, facts.lots).load
+spec fn is_listed(
+  locomotive: Locomotive,
+  is_safe: Bool,
+  offered: [Named],
+  refused: [Unsuitable],
+) -> Bool {
+  if is_safe {
+    any each in offered { each.id == locomotive.id and each.name == locomotive.name }
+  } else {
+    any each in refused { each.id == locomotive.id and each.name == locomotive.name }
+  }
+}
 
-  // The reply shows the planned load, and offers only locomotives that are safe with it.
-  claim result.pickups.size == load.size
-  claim every at, shown in result.pickups {
-    shown.report_id == load[at].lot.report_id
-      and shown.collect == load[at].collect
-      and shown.collect + shown.leave == load[at].lot.bins
+// Each free locomotive is either offered or unsuitable, as the plan's verdict on its class says.
+fn split_locomotives(facts: Facts, plan: planning.Plan) -> (List<Named>, List<Unsuitable>) {
+  proved require plan.judges(facts.route, facts.classes)
+  claim result.0.size + result.1.size == facts.locomotives.size
+  claim every offered in result.0 { facts.is_safe_for(offered.id, plan.load) }
+  claim every refused in result.1 { is_stopped_by(facts, refused.id, refused.limit, plan.load) }
+  claim every locomotive in facts.locomotives {
+    is_listed(locomotive, facts.is_safe_for(locomotive.id, plan.load), result.0, result.1)
   }
 
-  claim every offered in result.locomotives { is_safe_for(facts, offered.id, load) }
-  claim result.bins.reported == facts.lots.sum(lot => lot.bins)
-  claim result.bins.collected == load.sum(pickup => pickup.collect)
-  claim result.bins.collected + result.bins.left == result.bins.reported
-
-  plan = planning.plan(facts.route, facts.classes, facts.lots)
+  proof ids_are_keys(facts)
   var locomotives = List<Named>(), unsuitable = List<Unsuitable>()
   for Locomotive { id, name, class_id, .. } in facts.locomotives {
     verdict = plan.verdicts.first_where(each => each.class.id == class_id)
@@ -96,12 +112,83 @@ fn answer(facts: Facts) -> PlanView {
     }
   }
 
+  (locomotives, unsuitable)
+}
+
+fn answer(facts: Facts) -> PlanView {
+  spec load = planning.plan(facts.route, facts.classes, facts.lots).load
+  spec full = loading.everything(facts.lots)
+
+  // The reply shows the planned load, and the train that it makes.
+  claim result.pickups.size == load.size
+  claim every at, shown in result.pickups {
+    shown.report_id == load[at].lot.report_id
+      and shown.collect == load[at].collect
+      and shown.collect + shown.leave == load[at].lot.bins
+  }
+
+  claim every at, shown in result.pickups {
+    shown.cut_at == load[at].lot.cut_at
+      and shown.siding_id == facts.route.get(load[at].lot.stop)?.place_id
+  }
+
+  claim result.train.size == facts.route.size
+  claim every at, shown in result.train { shown.is_true_of(facts.route[at], at, load) }
+
+  // No bin is lost, and each one that's collected is behind the locomotive on the last section.
+  claim result.bins.reported == facts.lots.sum(lot => lot.bins)
+  claim result.bins.collected == load.sum(pickup => pickup.collect)
+  claim result.bins.collected + result.bins.left == result.bins.reported
+  claim if result.train.size >= 2 {
+    result.train[result.train.size - 2].bins == result.bins.collected
+  }
+
+  // A free locomotive is offered exactly if it's safe with that load. Otherwise the reply says why.
+  claim result.locomotives.size + result.unsuitable.size == facts.locomotives.size
+  claim every offered in result.locomotives { facts.is_safe_for(offered.id, load) }
+  claim every refused in result.unsuitable { is_stopped_by(facts, refused.id, refused.limit, load) }
+  claim every locomotive in facts.locomotives {
+    is_listed(
+      locomotive,
+      facts.is_safe_for(locomotive.id, load),
+      result.locomotives,
+      result.unsuitable,
+    )
+  }
+
+  // If a free locomotive can collect everything, the officer is told so, and is offered that one.
+  claim (result.outcome is :collects_all) == can_run(facts, full)
+  claim every locomotive in facts.locomotives {
+    if facts.is_safe_for(locomotive.id, full) {
+      result.bins.left == 0 and any offered in result.locomotives { offered.id == locomotive.id }
+    }
+  }
+
+  // The reply only gives up if no free locomotive could run the route even with no bins.
+  claim (result.outcome is :no_locomotive) == not can_run(facts, [])
+  claim (result.outcome is :no_locomotive) == result.locomotives.is_empty()
+  claim if result.outcome is :no_locomotive { result.bins.collected == 0 }
+  claim if result.outcome is :leaves_bins { result.bins.left > 0 }
+
+  // Whenever there's a locomotive to hold back, a limit is blamed, and the full train breaks it.
+  claim (result.limiting is none)
+    == (result.outcome is :collects_all or facts.locomotives.is_empty())
+  claim if result.limiting is some(limit) {
+    any locomotive in facts.locomotives { is_stopped_by(facts, locomotive.id, limit, full) }
+  }
+
+  plan = planning.plan(facts.route, facts.classes, facts.lots)
+  (locomotives, unsuitable) = split_locomotives(facts, plan)
   bins = Totals {
     reported: facts.lots.sum(lot => Int(lot.bins)),
     collected: plan.load.sum(pickup => Int(pickup.collect)),
     left: plan.load.sum(pickup => Int(pickup.leave())),
   }
 
+  proof all_are_aboard(facts, plan.load)
+  proof outcomes(facts, plan.load)
+  proof blames_a_locomotive(facts)
+  proof offers_any(facts, plan.load, locomotives, unsuitable)
   PlanView {
     outcome: if locomotives.is_empty() {
       :no_locomotive

@@ -33,8 +33,19 @@ pub data Facts {
     }
 
 pub fn Facts.class_of(self, locomotive: Locomotive) -> Class {
+  claim @classes.has(result) and result.id == locomotive.class_id
+
   @classes.first_where(class => class.id == locomotive.class_id)
     else panic("each free locomotive's class was read")
+}
+
+// The locomotive is free, and its own class is safe on the route with this load.
+pub spec fn Facts.is_safe_for(self, locomotive_id: Int, load: [Pickup]) -> Bool {
+  any locomotive in @locomotives {
+    locomotive.id == locomotive_id and any class in @classes {
+      class.id == locomotive.class_id and train.is_safe(@route, class, load)
+    }
+  }
 }
 
 pub fn read_facts(edit tx: Tx, officer: Officer, run_id: Int) -> Facts {

@@ -51,6 +51,13 @@ pub spec fn trailing_cm(load: [Pickup], stop: Int) -> Int {
   load.sum(pickup => if pickup.lot.stop <= stop { pickup.collect * pickup.lot.bin_cm } else { 0 })
 }
 
+// The two loads make trains of the same weight and length all the way.
+pub spec fn weigh_the_same(a: [Pickup], b: [Pickup]) -> Bool {
+  every stop: Int {
+    trailing_kg(a, stop) == trailing_kg(b, stop) and trailing_cm(a, stop) == trailing_cm(b, stop)
+  }
+}
+
 spec fn can_cross(section: Section, class: Class, bins_kg: Int) -> Bool {
   can_pull = section.haul_kg.get(class.id) is some(haul_kg) and bins_kg <= haul_kg
   can_pull and if section.bridge_kg is some(bridge_kg) { class.weight_kg + bins_kg <= bridge_kg }

@@ -57,8 +57,15 @@ pub fn limit(route: [Stop], class: Class, breach: Breach) -> LimitView {
 // What's behind the locomotive once it has collected at a stop.
 pub data Trailing is Json { place_id: Int, bins: Int, weight_kg: Int, length_cm: Int }
 
+pub spec fn Trailing.is_true_of(self, stop: Stop, at: Int, load: [Pickup]) -> Bool {
+  @place_id == stop.place_id
+    and @bins == load.sum(pickup => if pickup.lot.stop <= at { pickup.collect } else { 0 })
+    and @weight_kg == trailing_kg(load, at)
+    and @length_cm == trailing_cm(load, at)
+}
+
 fn trailing(stop: Stop, at: Int, load: [Pickup]) -> Trailing {
-  claim result.weight_kg == trailing_kg(load, at) and result.length_cm == trailing_cm(load, at)
+  claim result.is_true_of(stop, at, load)
 
   aboard = load.filter(pickup => pickup.lot.stop <= at)
   Trailing {
@@ -70,5 +77,8 @@ fn trailing(stop: Stop, at: Int, load: [Pickup]) -> Trailing {
 }
 
 pub fn train_along(route: [Stop], load: [Pickup]) -> List<Trailing> {
+  claim result.size == route.size
+  claim every at, shown in result { shown.is_true_of(route[at], at, load) }
+
   List.filled_by(route.size, at => trailing(route[at], at, load))
 }

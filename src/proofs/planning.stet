@@ -20,3 +20,9 @@ proof fn adds_up(lots: [Lot], load: [Pickup]) {
 
   if lots.size > 0 { adds_up(lots[..lots.size - 1], load[..load.size - 1]) }
 }
+
+// Sorting the lots doesn't change the full train.
+proof fn order_is_ignored(a: [Lot], b: [Lot]) {
+  require is_permutation(a, b)
+  claim weigh_the_same(everything(a), everything(b))
+}
