@@ -175,19 +175,26 @@ pub fn reports_seen_by(caller: GrowerOrOfficer) -> sql.Writable<Reports, sql.Eve
 pub fn all_reports(_: Officer) -> sql.Writable<Reports, sql.Everyone> { Reports.rows() }
 
 // ## Runs
-// Traffic officers share all of these, and nobody else sees them.
+// Traffic officers share all of these, and nobody else sees them. main.stet lists the functions
+// that may edit them.
 
 pub type Runs {}
 Runs is tables.Shared { name = "run" }
 
-pub fn runs(_: Officer) -> sql.Writable<Runs, sql.Everyone> { Runs.rows() }
+pub fn runs(_: Officer) -> sql.Rows<Runs> { Runs.rows().read_only() }
+
+pub fn runs_to_edit(_: Officer) -> sql.Writable<Runs, sql.Everyone> { Runs.rows() }
 
 pub type Stops {}
 Stops is tables.Shared { name = "stop" }
 
-pub fn stops(_: Officer) -> sql.Writable<Stops, sql.Everyone> { Stops.rows() }
+pub fn stops(_: Officer) -> sql.Rows<Stops> { Stops.rows().read_only() }
+
+pub fn stops_to_edit(_: Officer) -> sql.Writable<Stops, sql.Everyone> { Stops.rows() }
 
 pub type Pickups {}
 Pickups is tables.Shared { name = "pickup" }
 
-pub fn pickups(_: Officer) -> sql.Writable<Pickups, sql.Everyone> { Pickups.rows() }
+pub fn pickups(_: Officer) -> sql.Rows<Pickups> { Pickups.rows().read_only() }
+
+pub fn pickups_to_edit(_: Officer) -> sql.Writable<Pickups, sql.Everyone> { Pickups.rows() }

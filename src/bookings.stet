@@ -7,8 +7,8 @@ import server/http
 import server/verbs { Verbs }
 import ./access { Officer }
 import ./runs { Run, Status }
-import ./survey
-import ./train { Class, Lot, Pickup, Stop }
+import ./survey { Facts }
+import ./train { Lot, Pickup }
 import ./units { Bins }
 
 pub fn add_routes(edit router: http.Router<Text>) {
@@ -28,10 +28,43 @@ pub fn add_routes(edit router: http.Router<Text>) {
 data Wanted is Json { report_id: Int, collect: Bins }
 data Booking is Json { locomotive_id: Int, pickups: List<Wanted> }
 
+// What's saved for a booking.
+pub data Train { locomotive_id: Int, load: List<Pickup> }
+
+// No report is listed twice, and each has at least the bins that are asked for.
+spec fn are_waiting(wanted: [Wanted], lots: [Lot]) -> Bool {
+  wanted.all_distinct(each => each.report_id) and every each in wanted {
+    each.collect == 0
+      or any lot in lots { lot.report_id == each.report_id and each.collect <= lot.bins }
+  }
+}
+
+// The load has the bins that were asked for and no others, weighed as their reports say.
+spec fn is_as_wanted(load: [Pickup], wanted: [Wanted], lots: [Lot]) -> Bool {
+  asked = wanted.filter(each => each.collect > 0)
+  load.size == asked.size and every at, pickup in load {
+    lots.has(pickup.lot)
+      and pickup.lot.report_id == asked[at].report_id
+      and pickup.collect == asked[at].collect
+  }
+}
+
 fn load_for(wanted: [Wanted], lots: [Lot]) -> List<Pickup> {
+  proved require lots.all_distinct(lot => lot.report_id)
+  claim succeeds == are_waiting(wanted, lots)
+  claim if succeeds { is_as_wanted(result, wanted, lots) }
+
   waiting = Map.of(lots, lot => (lot.report_id, lot))
+  prove every lot in lots { waiting.get(lot.report_id) == lot }
   var load = List<Pickup>(), seen = Set<Int>()
-  for Wanted { report_id, collect } in wanted {
+  for done, Wanted { report_id, collect } in wanted {
+    invariant every id: Int {
+      seen.has(id) == any at in 0..done { wanted[at].report_id == id }
+    }
+
+    invariant are_waiting(wanted[..done], lots)
+    invariant is_as_wanted(load, wanted[..done], lots)
+
     if seen.has(report_id) { fail error.bad_request("report {report_id} is listed twice") }
     seen.add(report_id)
     if collect == 0 { continue }
@@ -50,16 +83,32 @@ fn load_for(wanted: [Wanted], lots: [Lot]) -> List<Pickup> {
 }
 
 // The plan may be out of date, or the officer may have changed it, so the train is checked afresh.
-fn book(officer: Officer, edit tx: Tx, id: Int, booking: Booking) -> Run {
-  run = runs.find(edit tx, officer, id)
-  run.must_be(:proposed)
-  facts = survey.read_facts(edit tx, officer, id)
+fn checked_train(facts: Facts, booking: Booking) -> Train {
+  claim if succeeds {
+    result.locomotive_id == booking.locomotive_id
+      and are_waiting(booking.pickups, facts.lots)
+      and is_as_wanted(result.load, booking.pickups, facts.lots)
+      and facts.is_safe_for(result.locomotive_id, result.load)
+  }
+
+  // A safe train is never refused.
+  claim every load: List<Pickup> {
+    if are_waiting(booking.pickups, facts.lots)
+        and is_as_wanted(load, booking.pickups, facts.lots)
+        and facts.is_safe_for(booking.locomotive_id, load) {
+      succeeds
+    }
+  }
+
+  proof survey.ids_are_keys(facts)
   locomotive = facts.locomotives.first_where(each => each.id == booking.locomotive_id)
     else fail error.conflict("that locomotive isn't in service and free", code: "not_free")
-  (route, class) = (facts.route, facts.class_of(locomotive))
   load = load_for(booking.pickups, facts.lots)
+  prove every other: List<Pickup> {
+    if is_as_wanted(other, booking.pickups, facts.lots) { other == load }
+  }
 
-  if train.first_breach(route, class, load) is some(breach) {
+  if train.first_breach(facts.route, facts.class_of(locomotive), load) is some(breach) {
     limit = breach.limit
     fail error.conflict(
       "the {limit.kind} limit at stop {limit.stop} allows {limit.allowed}, and this train needs {breach.needed}",
@@ -67,30 +116,51 @@ fn book(officer: Officer, edit tx: Tx, id: Int, booking: Booking) -> Run {
     )
   }
 
-  booked = Run { id, status: :booked, locomotive_id: locomotive.id }
-  tx.save(access.runs(officer), run, booked)
-  hold_bins(edit tx, officer, id, route, class, load)
-  booked
+  Train { locomotive_id: locomotive.id, load }
+}
+
+fn book(officer: Officer, edit tx: Tx, id: Int, booking: Booking) -> Run {
+  // What's saved is what the officer asked for.
+  claim before save_booking(_, _, _, saved) {
+    saved.locomotive_id == booking.locomotive_id and any survey.read_facts(_, _, _) returned facts {
+      is_as_wanted(saved.load, booking.pickups, facts.lots)
+    }
+  }
+
+  claim if succeeds { save_booking returned _ }
+
+  run = runs.find(edit tx, officer, id)
+  run.must_be(:proposed)
+  facts = survey.read_facts(edit tx, officer, run.id)
+  save_booking(edit tx, officer, run, checked_train(facts, booking))
 }
 
 data PickupRow is Row { run_id: Int, report_id: Int, bins: Int }
 
-// This is the only way that bins join a run. It takes the route and the class just to require that
-// the train is safe, which each caller has to prove.
-fn hold_bins(
-  edit tx: Tx,
-  officer: Officer,
-  run_id: Int,
-  route: [Stop],
-  class: Class,
-  load: [Pickup],
-) {
-  proved require train.is_safe(route, class, load)
+// This is the only way that a locomotive or bins join a run. main.stet has the rule for its
+// callers.
+fn save_booking(edit tx: Tx, officer: Officer, run: Run, saved: Train) -> Run {
+  claim before Tx.save<access.Runs, sql.Everyone, Run>(_, _, _, after) {
+    after.id == run.id and after.locomotive_id == saved.locomotive_id
+  }
 
-  rows =
-    load.map(pickup => PickupRow { run_id, report_id: pickup.lot.report_id, bins: pickup.collect })
-  _ = tx.insert_all(access.pickups(officer), rows)
-  recount(edit tx, officer, run_id)
+  claim before Tx.insert_all<access.Pickups, sql.Everyone, PickupRow>(_, _, added, _) {
+    added.size == saved.load.size and every at, row in added {
+      row.run_id == run.id
+        and row.report_id == saved.load[at].lot.report_id
+        and row.bins == saved.load[at].collect
+    }
+  }
+
+  booked = Run { id: run.id, status: :booked, locomotive_id: saved.locomotive_id }
+  tx.save(access.runs_to_edit(officer), run, booked)
+  rows = saved.load.map(pickup => {
+    PickupRow { run_id: run.id, report_id: pickup.lot.report_id, bins: pickup.collect }
+  })
+
+  _ = tx.insert_all(access.pickups_to_edit(officer), rows)
+  recount(edit tx, officer, run.id)
+  booked
 }
 
 // Brings the totals of a run's reports up to date. The database refuses a change that forgets to.
@@ -127,7 +197,7 @@ fn cancel(officer: Officer, edit tx: Tx, id: Int) -> Run {
 // A completed run's bins are collected, and a canceled run's go back to waiting.
 fn end(edit tx: Tx, officer: Officer, run: Run, status: Status) -> Run {
   ended = Run { ..run, status }
-  tx.save(access.runs(officer), run, ended)
+  tx.save(access.runs_to_edit(officer), run, ended)
   recount(edit tx, officer, run.id)
   ended
 }

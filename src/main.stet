@@ -16,7 +16,23 @@ import ./fleet
 import ./plans
 import ./reports
 import ./runs
+import ./survey
 import ./track
+
+// Whichever route books a run, the locomotive that's saved is free, and its own class is safe with
+// the bins that are saved, going by what the same transaction read for that run.
+claim before bookings.save_booking(_, _, run, saved) inside db.change {
+  any survey.read_facts(_, _, run_id) returned facts {
+    run_id == run.id
+      and facts.is_safe_for(saved.locomotive_id, saved.load)
+      and every pickup in saved.load { facts.lots.has(pickup.lot) }
+  }
+}
+
+// There's no other way to put bins or a locomotive on a run, or to change its route.
+claim never uses access.pickups_to_edit except [bookings.save_booking]
+claim never uses access.runs_to_edit except [runs.propose, bookings.save_booking, bookings.end]
+claim never uses access.stops_to_edit except [runs.propose]
 
 fn add_routes(edit router: http.Router<Text>) {
   accounts.add_routes(edit router)

@@ -95,7 +95,7 @@ fn split_locomotives(facts: Facts, plan: planning.Plan) -> (List<Named>, List<Un
     is_listed(locomotive, facts.is_safe_for(locomotive.id, plan.load), result.0, result.1)
   }
 
-  proof ids_are_keys(facts)
+  proof survey.ids_are_keys(facts)
   var locomotives = List<Named>(), unsuitable = List<Unsuitable>()
   for Locomotive { id, name, class_id, .. } in facts.locomotives {
     verdict = plan.verdicts.first_where(each => each.class.id == class_id)

@@ -95,14 +95,14 @@ fn propose(officer: Officer, edit tx: Tx, new: Proposal) -> Created<Added> {
 
   run = row.required(
     tx.execute_one<Added>(
-      "insert into {access.runs(officer)} (status) values ('proposed') returning id"
+      "insert into {access.runs_to_edit(officer)} (status) values ('proposed') returning id"
     )
   )
   stops = List.filled_by(new.stops.size, at => {
     StopRow { run_id: run.id, position: at, call: new.stops[at], section_id: section_ids.get(at) }
   })
 
-  _ = tx.insert_all(access.stops(officer), stops)
+  _ = tx.insert_all(access.stops_to_edit(officer), stops)
   Created(run)
 }
 
@@ -111,7 +111,7 @@ fn propose(officer: Officer, edit tx: Tx, new: Proposal) -> Created<Added> {
 data Filter is http.Query { status: Status? = none }
 
 fn list_runs(officer: Officer, filter: Filter, paging: Paging) -> Page<Run> {
-  var rows = access.runs(officer).read_only()
+  var rows = access.runs(officer)
   if filter.status is some(status) { rows = rows.where("status = {status}") }
   db.page<Run>(rows, "id", paging.page())
 }

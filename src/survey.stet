@@ -32,6 +32,21 @@ pub data Facts {
       any locomotive in locomotives { class.id == locomotive.class_id }
     }
 
+pub proof fn ids_are_keys(facts: Facts) {
+  claim facts.lots.all_distinct(lot => lot.report_id)
+  claim every a in facts.classes {
+    every b in facts.classes {
+      if a.id == b.id { a == b }
+    }
+  }
+
+  claim every a in facts.locomotives {
+    every b in facts.locomotives {
+      if a.id == b.id { a.class_id == b.class_id }
+    }
+  }
+}
+
 pub fn Facts.class_of(self, locomotive: Locomotive) -> Class {
   claim @classes.has(result) and result.id == locomotive.class_id
 

@@ -1,20 +1,6 @@
 // Lemmas for the claims about a plan's reply.
 part of plans
 
-proof fn ids_are_keys(facts: Facts) {
-  claim every a in facts.classes {
-    every b in facts.classes {
-      if a.id == b.id { a == b }
-    }
-  }
-
-  claim every a in facts.locomotives {
-    every b in facts.locomotives {
-      if a.id == b.id { a.class_id == b.class_id }
-    }
-  }
-}
-
 // A plan's claims are about classes, and the reply's are about locomotives.
 proof fn classes_stand_for_locomotives(facts: Facts, load: [Pickup]) {
   claim can_run(facts, load)
