@@ -44,6 +44,39 @@ pub proof fn none_is_better(limits: [Limit], lots: [Lot], load: [Pickup], other:
   }
 }
 
+// The bin that's left could have had the place of the one that's taken, since it's no heavier, no
+// longer, and at the same siding or a later one.
+pub spec fn displaces(taken: Pickup, left: Pickup) -> Bool {
+  taken.collect > 0
+    and left.collect < left.lot.bins
+    and left.lot.stop >= taken.lot.stop
+    and left.lot.bin_kg <= taken.lot.bin_kg
+    and left.lot.bin_cm <= taken.lot.bin_cm
+}
+
+pub spec fn keeps_the_queue(load: [Pickup]) -> Bool {
+  every later in 0..load.size {
+    every at in 0..later { not displaces(load[later], load[at]) }
+  }
+}
+
+pub proof fn none_is_displaced(limits: [Limit], load: [Pickup]) {
+  require favors_earlier(limits, load) and meets(limits, load)
+  claim keeps_the_queue(load)
+
+  prove every later in 0..load.size {
+    every at in 0..later { not displaces(load[later], load[at]) }
+  } by {
+    prove every limit in limits {
+      demand(limit, load[..at + 1]) + load[later].collect * limit.per_bin(load[later].lot)
+        <= limit.allowed
+    } by {
+      prove demand(limit, load[..at + 1]) <= demand(limit, load[..later])
+      prove demand(limit, load[..later + 1]) <= demand(limit, load)
+    }
+  }
+}
+
 // `spare` has what's left of each limit.
 fn bins_that_fit(limits: [Limit], spare: [Size], lot: Lot) -> Bins {
   require spare.size == limits.size

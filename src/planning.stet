@@ -1,7 +1,7 @@
 // Chooses a run's load among all the classes on offer, oldest cane first.
 part proofs/planning
 
-import ./loading { everything, is_better, is_load_of }
+import ./loading { everything, is_better, is_load_of, keeps_the_queue }
 import ./train { Breach, Class, Lot, Pickup, Stop, is_safe, limits_for, weigh_the_same }
 
 // `breach` is the first limit that the class would break with the plan's load, if there is one.
@@ -46,7 +46,10 @@ fn beats(a: [Pickup], b: [Pickup]) -> Bool {
 
 fn best_load(route: [Stop], class: Class, lots: [Lot]) -> List<Pickup>? {
   claim (result is none) == not is_safe(route, class, [])
-  claim if result is some(load) { is_load_of(lots, load) and is_safe(route, class, load) }
+  claim if result is some(load) {
+    is_load_of(lots, load) and is_safe(route, class, load) and keeps_the_queue(load)
+  }
+
   claim every other: List<Pickup> {
     if is_load_of(lots, other) and is_safe(route, class, other) {
       result is some(load) and not is_better(other, load)
@@ -55,6 +58,7 @@ fn best_load(route: [Stop], class: Class, lots: [Lot]) -> List<Pickup>? {
 
   limits = limits_for(route, class)
   load = try loading.fill(limits, lots)
+  proof loading.none_is_displaced(limits, load)
   prove every other: List<Pickup> {
     if is_load_of(lots, other) and train.meets(limits, other) { not is_better(other, load) }
   } by {
@@ -73,6 +77,7 @@ fn best_choice(route: [Stop], classes: [Class], lots: [Lot]) -> Choice? {
     classes.has(best.class)
       and is_load_of(lots, best.load)
       and is_safe(route, best.class, best.load)
+      and keeps_the_queue(best.load)
   }
 
   claim every other: List<Pickup> {
@@ -149,6 +154,13 @@ pub fn plan(route: [Stop], classes: [Class], lots: [Lot]) -> Plan {
     }
   }
 
+  // No grower's cane is left while younger cane takes a place that it could have had.
+  claim every taken in result.load {
+    every left in result.load {
+      if left.lot.cut_at < taken.lot.cut_at { not loading.displaces(taken, left) }
+    }
+  }
+
   // If some class can run the route at all, one is offered.
   claim (any class in classes { is_safe(route, class, []) })
     == any class in classes { is_safe(route, class, result.load) }
@@ -174,6 +186,7 @@ pub fn plan(route: [Stop], classes: [Class], lots: [Lot]) -> Plan {
   }
 
   proof order_is_ignored(queue, lots)
+  proof queue_is_by_age(load)
   proof adds_up(queue, load)
   proof everything_is_best(queue, load)
   verdicts = classes.map(class => Verdict { class, breach: train.first_breach(route, class, load) })

@@ -26,3 +26,13 @@ proof fn order_is_ignored(a: [Lot], b: [Lot]) {
   require is_permutation(a, b)
   claim weigh_the_same(everything(a), everything(b))
 }
+
+proof fn queue_is_by_age(load: [Pickup]) {
+  require keeps_the_queue(load)
+  require every at in 1..load.size { load[at - 1].lot.cut_at <= load[at].lot.cut_at }
+  claim every taken in load {
+    every left in load {
+      if left.lot.cut_at < taken.lot.cut_at { not loading.displaces(taken, left) }
+    }
+  }
+}
