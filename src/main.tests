@@ -9,6 +9,7 @@ import server/access_test { Customer }
 import server/db { Schema }
 import server/scenarios { Reply, TestClient, anonymous, as_user }
 import server/test_db
+import server/two_worlds
 import ./railway { Clients, Railway }
 
 with scenarios
@@ -819,3 +820,47 @@ test "each route keeps growers apart" {
 }
 
 fn with_track(scene: fn()) { with_railway(_ => scene()) }
+
+// ## What one grower can learn of another
+
+// The owner of the secret is Ann, and her neighbor Bo tries to learn it.
+fn with_neighbors(
+  except: [Str],
+  scene: concurrent fn(edit two_worlds.Worlds, TestClient, TestClient),
+) {
+  two_worlds.run(with_track, worlds => {
+    (ann, bo) = (add_account("ann", :grower), add_account("bo", :grower))
+    _ = report(bo, ridge, 2)
+    scene(edit worlds, ann, bo)
+    for bins in [0, 4, 10] {
+      _ = bo.patch("/reports/2", json.object().put("bins", bins).finish())
+    }
+
+    worlds.also_get(["/reports?limit=1", "/reports?siding_id={ridge}", "/reports?open=true"])
+  }, except)
+}
+
+// Ids come from one counter, so adding a report tells a grower how many there are (NOTES.md).
+test "a grower can't tell that another has a report, except by adding one" {
+  set_time_limit(5m)
+  with_neighbors(except: ["POST /reports"], (worlds, ann, bo) => {
+    _ = worlds.secretly(owner: ann, outsiders: [bo], () => report(ann, ridge, 5))
+  })
+}
+
+test "a grower can't tell what another's report says, or whether its bins are booked" {
+  set_time_limit(5m)
+  with_neighbors(except: [], (worlds, ann, bo) => {
+    officer = add_account("omar", :traffic_officer)
+    _ = propose(officer, down_the_line)
+    _ = worlds.secretly_either(
+      owner: ann,
+      outsiders: [bo],
+      () => report(ann, creek, 9, "2027-03-01T01:00:00Z"),
+      () => {
+        _ = report(ann, ridge, 5)
+        book(officer, 1, tully, [(2, 3)])
+      },
+    )
+  })
+}
