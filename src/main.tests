@@ -819,6 +819,57 @@ test "each route keeps growers apart" {
   ])
 }
 
+// Sends each of track staff's requests once, for the access test to copy.
+fn extend_railway(staff: TestClient, name: Str) {
+  place = json.object().put("name", name).finish()
+  for (path, body) in [
+    ("/places", place),
+    ("/classes", vehicle(name, 18_000, 600)),
+    ("/bin-types", vehicle(name, 6_000, 300)),
+    ("/locomotives", locomotive(name, 1)),
+  ] {
+    id = staff.post(path, body).int_at("id")
+    expect staff.put("{path}/{id}", body).status() == 204
+    if path != "/places" { continue }
+
+    spur = "/sections/{staff.post("/sections", section(name, id, mill)).int_at("id")}"
+    expect staff.put(spur, json.object().put("name", name).put("bridge_kg", 1).finish()).status()
+      == 204
+    expect staff.put("{spur}/ratings/1", `{"forward_kg":1}`).status() == 204
+  }
+}
+
+// Each role is refused by every route but those listed here, so this covers routes that are added.
+fn set_up_roles(name: Str) -> Customer {
+  (staff, officer) =
+    (add_account("{name} staff", :track_staff), add_account("{name} officer", :traffic_officer))
+  grower = add_account(name, :grower)
+  extend_railway(staff, name)
+  wanted = [ridge, creek].map(siding_id => (report(grower, siding_id, 5).int_at("id"), 1))
+  run_id = propose(officer, down_the_line).int_at("id")
+  expect book(officer, run_id, tully, wanted).status() == 200
+  expect officer.post("/runs/{run_id}/complete", "").status() == 200
+  _ = propose(officer, down_the_line)
+
+  railway_routes = "/places/* /sections/* /classes/* /bin-types/* /locomotives/*"
+  Customer {
+    people: [officer, staff, grower],
+    staff: [admin()],
+    staff_only: ["/accounts/*"],
+    refused: [
+      (grower, "POST PUT PATCH DELETE /* except /reports/*"),
+      (grower, "GET /* except /reports/* /healthz {railway_routes}"),
+      (staff, "/* except /healthz {railway_routes}"),
+      (officer, "POST PUT PATCH DELETE /* except /runs/* /reports/:id"),
+    ],
+  }
+}
+
+test "no route, however new, is open to a role that it isn't listed for" {
+  set_time_limit(5m)
+  access_test.run(with_track, set_up_roles, [:shared("/*")])
+}
+
 fn with_track(scene: fn()) { with_railway(_ => scene()) }
 
 // ## What one grower can learn of another
