@@ -390,6 +390,11 @@ fn book(officer: TestClient, run_id: Int, locomotive_id: Int, wanted: [(Int, Int
   officer.post("/runs/{run_id}/book", body)
 }
 
+// Sends two requests at once, in each order that the simulation finds, and returns their statuses.
+fn at_once(send: concurrent fn(Int) -> Reply) -> List<Int> {
+  simulate(only: [], () => tasks.map_index(2, at => send(at).status()))
+}
+
 test "a booking takes its bins and its locomotive out of later plans" {
   with_railway(people => {
     officer = people.officer
@@ -438,9 +443,9 @@ test "officers who book at once can't share bins, a locomotive or a run" {
       _ = propose(other, down_the_line)
     }
 
-    statuses = tasks.map_index(2, at => {
-      if at == 0 { return book(people.officer, 1, tully, [(1, 5)]).status() }
-      book(other, run_id, locomotive_id, [(report_id, 5)]).status()
+    statuses = at_once(at => {
+      if at == 0 { return book(people.officer, 1, tully, [(1, 5)]) }
+      book(other, run_id, locomotive_id, [(report_id, 5)])
     })
 
     expect statuses.sorted() == [200, 409]
@@ -452,9 +457,9 @@ test "a grower can't withdraw bins while an officer books them" {
   with_railway(people => {
     _ = report(people.grower, ridge, 8)
     _ = propose(people.officer, down_the_line)
-    statuses = tasks.map_index(2, at => {
-      if at == 0 { return book(people.officer, 1, tully, [(1, 5)]).status() }
-      people.grower.patch("/reports/1", `{"bins":0}`).status()
+    statuses = at_once(at => {
+      if at == 0 { return book(people.officer, 1, tully, [(1, 5)]) }
+      people.grower.patch("/reports/1", `{"bins":0}`)
     })
 
     expect statuses.sorted() == [200, 409]
@@ -504,9 +509,33 @@ test "a run that's completed and canceled at once ends just one way" {
     _ = propose(people.officer, down_the_line)
     _ = book(people.officer, 1, tully, [(1, 5)])
     paths = ["/runs/1/complete", "/runs/1/cancel"]
-    statuses = tasks.map_index(2, at => people.officer.post(paths[at], "").status())
+    statuses = at_once(at => people.officer.post(paths[at], ""))
     expect statuses.sorted() == [200, 409]
     expect tally(people.grower, 1) == if statuses[0] == 200 { (3, 0, 5) } else { (8, 0, 0) }
+  })
+}
+
+test "a run that's booked and canceled at once keeps no bins" {
+  with_railway(people => {
+    _ = report(people.grower, ridge, 8)
+    _ = propose(people.officer, down_the_line)
+    statuses = at_once(at => {
+      if at == 0 { return book(people.officer, 1, tully, [(1, 5)]) }
+      people.officer.post("/runs/1/cancel", "")
+    })
+
+    run = people.officer.get("/runs/1")
+    expect statuses == [if run.int_at("pickups.size") == 1 { 200 } else { 409 }, 200]
+    expect run.text_at("status") == "canceled" and tally(people.grower, 1) == (8, 0, 0)
+  })
+}
+
+test "two runs that share a report at once are both booked, and both counted" {
+  with_railway(people => {
+    _ = report(people.grower, ridge, 8)
+    for _ in 0..2 { _ = propose(people.officer, down_the_line) }
+    statuses = at_once(at => book(people.officer, at + 1, [tully, babinda][at], [(1, 3 + 2 * at)]))
+    expect statuses == [200, 200] and tally(people.grower, 1) == (0, 8, 0)
   })
 }
 
