@@ -29,5 +29,6 @@
 - Track staff may lower a limit under a booked run. The run stays booked, with a warning, and can still be completed. Taking its locomotive out of service gives no warning.
 - A report's count can't be corrected to less than its booked and collected bins.
 - If a place stops being a siding, its bins stay waiting, and no new run can collect there.
-- A report has up to 10,000 bins, and a grower up to 500 reports with bins waiting. A weight is at most 100,000 t, and a length 100 km.
+- A grower who has 500 reports with bins waiting can't add or reopen another. A canceled run still gives its bins back, which may take them past 500.
+- A report has up to 10,000 bins. A weight is at most 100,000 t, and a length 100 km.
 - An account has one role, and an admin only manages accounts. Nothing is ever deleted.

@@ -235,6 +235,14 @@ test "a grower's open reports are limited, even by reopening one" {
     _ = people.grower.patch("/reports/1", `{"bins":0}`)
     expect report(people.grower, ridge, 1).status() == 201
     expect people.grower.patch("/reports/1", `{"bins":1}`).text_at("code") == "over_quota"
+
+    // A canceled run gives its bins back even if that takes their grower over the limit.
+    _ = propose(people.officer, down_the_line)
+    expect book(people.officer, 1, tully, [(2, 1)]).status() == 200
+    expect report(people.grower, ridge, 1).status() == 201
+    expect people.officer.post("/runs/1/cancel", "").status() == 200
+    expect tally(people.grower, 2) == (1, 0, 0)
+    expect report(people.grower, ridge, 1).text_at("code") == "over_quota"
   })
 }
 
