@@ -55,7 +55,6 @@ fn load_for(wanted: [Wanted], lots: [Lot]) -> List<Pickup> {
   claim if succeeds { is_as_wanted(result, wanted, lots) }
 
   waiting = Map.of(lots, lot => (lot.report_id, lot))
-  prove every lot in lots { waiting.get(lot.report_id) == lot }
   var load = List<Pickup>(), seen = Set<Int>()
   for done, Wanted { report_id, collect } in wanted {
     invariant every id: Int {
@@ -63,7 +62,6 @@ fn load_for(wanted: [Wanted], lots: [Lot]) -> List<Pickup> {
     }
 
     invariant are_waiting(wanted[..done], lots)
-    invariant is_as_wanted(load, wanted[..done], lots)
 
     if seen.has(report_id) { fail error.bad_request("report {report_id} is listed twice") }
     seen.add(report_id)

@@ -70,9 +70,6 @@ pub proof fn none_is_displaced(limits: [Limit], load: [Pickup]) {
     prove every limit in limits {
       demand(limit, load[..at + 1]) + load[later].collect * limit.per_bin(load[later].lot)
         <= limit.allowed
-    } by {
-      prove demand(limit, load[..at + 1]) <= demand(limit, load[..later])
-      prove demand(limit, load[..later + 1]) <= demand(limit, load)
     }
   }
 }

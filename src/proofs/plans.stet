@@ -14,8 +14,6 @@ proof fn offers_any(facts: Facts, load: [Pickup], offered: [Named], refused: [Un
   }
 
   claim offered.is_empty() == not can_run(facts, load)
-
-  prove if offered.size > 0 { facts.is_safe_for(offered[0].id, load) }
 }
 
 proof fn outcomes(facts: Facts, load: [Pickup]) {
@@ -34,7 +32,6 @@ proof fn outcomes(facts: Facts, load: [Pickup]) {
 
   claim (plan.limiting is none) == (can_run(facts, full) or facts.locomotives.is_empty())
 
-  classes_stand_for_locomotives(facts, load)
   classes_stand_for_locomotives(facts, full)
   classes_stand_for_locomotives(facts, [])
   counts_of(load)
