@@ -116,7 +116,10 @@ pub fn fill(limits: [Limit], lots: [Lot]) -> List<Pickup>? {
   load
 }
 
+// The claims about a full train call this, so it has its own.
 pub fn everything(lots: [Lot]) -> List<Pickup> {
+  claim is_load_of(lots, result) and every pickup in result { pickup.collect == pickup.lot.bins }
+
   lots.map(lot => Pickup { lot, collect: lot.bins })
 }
 
