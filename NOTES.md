@@ -6,6 +6,7 @@
 - **If a train collects and waits at the same stop, which comes first?** Taken as collecting, so it has to fit the loop with the new bins on.
 - **Is it the oldest cane or the most cane?** Taken as the oldest: one more old bin outweighs any number of younger ones, both in loading a train and in choosing a locomotive.
 - **Do empty bins and brake vans count?** The spec's train only grows, so it starts as a locomotive alone and sets nothing down.
+- **May a grower learn how many reports there are?** Taken as yes. Reports are numbered from one counter, which also orders cane of the same age, so the id of a new one shows how many others have been made, but not whose they are or what they say.
 
 ## Rules that must always hold
 1. No train is offered or booked that's too heavy for a bridge, or for its locomotive to pull, with the load that it carries on that section.
@@ -15,6 +16,7 @@
 5. A plan never leaves older cane to make room for younger.
 6. When a plan leaves bins, the limit that it blames is one that the full train would really break.
 7. Only track staff change the limits, only traffic officers book runs, and no grower sees or changes another's reports.
+8. A booked run has a locomotive, and keeps the locomotive and bins that were checked. A run that has ended is never reopened.
 
 ## Other rules
 - The limiting section is the one whose limit would by itself leave the most bins, for the class with the best load. Ties go to the first class recorded, and then the first limit on the route.

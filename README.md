@@ -68,15 +68,35 @@ A plan has:
 
 ## What's proved and what's tested
 
-**Proved,** for any route, locomotives and bins, as they were read from the database:
-- A locomotive is offered only if, with the planned load, it meets every bridge and haul limit with the bins that it has at that point, and fits every loop where it waits. A booking's bins are saved only if its train does too.
-- In a plan, bins collected and bins left equal the bins reported, for each report and in total.
-- If some free class can collect everything, the plan leaves nothing.
-- No free class could safely collect more from one report without collecting less from one that's at least as old.
-- If there's a free class and none can collect everything, the plan finds a limit that the full train breaks.
+The numbers are those of the rules in NOTES.md. A train is *safe* if it meets every bridge and haul limit with the bins that it has at that point, and fits every loop where it waits.
 
-**Checked by the database at every change:** each report's waiting, booked and collected bins add up to its count and agree with the runs that hold them, and a locomotive is booked on one run at a time.
+**Proved of a plan's reply,** for any route, free locomotives and waiting bins:
+- Each free locomotive is offered if it's safe with the planned load. Otherwise it's listed as unsuitable, with a limit that it breaks (1, 2).
+- Bins collected and bins left equal the bins reported, for each report and in total. `train` has the true number, weight and length of the bins after each stop (3).
+- The outcome is `collects_all` exactly if a free locomotive can safely collect everything. Then no bin is left, and each such locomotive is offered. It's `no_locomotive` exactly if none could run the route even with no bins (4).
+- No free locomotive could safely collect more from one report without collecting less from one that's at least as old. No bin is left for a younger one that's at least as heavy and as long, at the same siding or an earlier one (5).
+- If there's a free locomotive and none can collect everything, a limit is named, and otherwise none is. The full train breaks it behind one of those locomotives, and its kind, place, section and figures are true (6).
 
-**Only tested:** reading the limits and bins from the database, including a rating's direction, and the SQL that saves a booking; that the limit named is the most restrictive one, and how it's labeled; that every locomotive of a suitable class is listed; warnings; who may do what; and races, retries and crashes. Plans are also compared with a model that tries every load. test/largest.py runs 200 stops, 20 classes and 10,000 reports through the built server, where a plan takes about a second.
+**Proved of a booking:**
+- The locomotive and the bins that are saved are exactly those that the officer asked for. The locomotive is free, and the bins are waiting where the run collects (3).
+- That locomotive's own class is safe with those bins, going by what the same transaction read for that run. This covers routes that are added later, since only one function may put a locomotive or bins on a run (1, 2).
+- The check of the train never refuses a safe one whose locomotive is free and whose bins are waiting, if each report is listed once.
+- A booked run's `over_limit` is set exactly if its train is no longer safe, and it names a limit that the train breaks.
 
-The rule for a safe train is in src/train.stet, and src/loading.stet and src/planning.stet choose the load. NOTES.md has the open questions and the smaller rules.
+**Where the proofs stop.** They start from the route, locomotives and bins as they were read, and end at the reply before it's written as JSON, or at the rows that are handed to the database. They can't see what a SQL statement does, and say nothing of a request that panics or runs out of time.
+
+**Checked each time that a plan or a booking reads the database:** every stop but the last has a section, no bins are collected at the last, no report, locomotive or class is read twice, and the classes are just those of the free locomotives. Otherwise the request fails with 500.
+
+**Checked by the database at every change:**
+- Each report's waiting, booked and collected bins add up to its count, and agree with the runs that hold them (3).
+- A booked or completed run has a locomotive, which can't be swapped, and the number of bins that it holds from a report can't be edited. A run's status never goes back, and an ended run's never changes (8).
+- A locomotive is booked on one run at a time, and no run collects where no section follows.
+
+**Only tested:**
+- Reading from the database, the SQL that saves a booking or ends a run, and the list of warnings. src/railway.tests builds random railways through the routes, books runs and changes limits, and compares the replies with a model. Those have ratings that differ by direction, places that are passed twice, reports that are split between runs, and two types of bin.
+- That the limiting section is the most restrictive one, that an unsuitable locomotive's or a warning's limit is the first on the route, and how ties are settled. The model, in src/model.tests, tries every load, including where a loop or a rating is missing.
+- Who may do what (7). Each role is tried on every route, including any that's added. Two tests check that a grower's replies are the same whatever another has reported, apart from a new report's id.
+- Races, retries and crashes.
+- The largest input. test/largest.py runs 200 stops, 20 classes and 10,000 reports through the built server, where a plan takes about a second.
+
+The rule for a safe train is in src/train.stet, and src/loading.stet and src/planning.stet choose the load. The claims on a plan's reply are in src/plans.stet, and those on a booking in src/bookings.stet and src/main.stet. NOTES.md has the open questions and the smaller rules.

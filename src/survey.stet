@@ -32,6 +32,7 @@ pub data Facts {
       any locomotive in locomotives { class.id == locomotive.class_id }
     }
 
+// The lists are in order of id, so an id names just one item.
 pub proof fn ids_are_keys(facts: Facts) {
   claim facts.lots.all_distinct(lot => lot.report_id)
   claim every a in facts.classes {
