@@ -342,6 +342,20 @@ test "when none fits, a plan names the section and leaves the youngest cane" {
   })
 }
 
+test "a plan doesn't blame a section that has room for the bins that are left" {
+  with_railway(people => {
+    _ = people.staff.post("/bin-types", vehicle("Small", 3_000, 200))
+    _ = report(people.grower, ridge, 15, "2027-03-01T02:00:00Z")
+    small = `{"siding_id":3,"bin_type_id":2,"bins":18,"cut_at":"2027-03-01T06:00:00Z"}`
+    _ = people.grower.post("/reports", small)
+    plan = plan_for(people.officer, down_the_line)
+
+    // Every bin would be too much for Mill Straight, but the bridge has stopped five by then.
+    expect offered(plan) == ["Babinda"] and pickups(plan) == [(1, 10, 5), (2, 18, 0)]
+    expect plan.text_at("limiting.section.name") == "Creek Bridge"
+  })
+}
+
 test "a loop limits a train only if it waits there" {
   with_railway(people => {
     _ = people.staff.put("/places/{creek}", `{"name":"Creek","has_siding":true,"loop_cm":2100}`)
