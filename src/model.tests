@@ -80,6 +80,17 @@ fn World.cost(self, limit: Broken) -> Int {
   @cane.sum(each => each.bins) - load.sum()
 }
 
+// The limits that one more bin of some cane would break, with no younger cane on the train.
+fn World.in_the_way(self, class: Int, load: [Int]) -> List<Broken> {
+  var found = List<Broken>()
+  for at, each in @cane {
+    if load[at] == each.bins { continue }
+    found.append(@broken(class, load[..at] + [load[at] + 1] + List.filled(load.size - at - 1, 0)))
+  }
+
+  found
+}
+
 pub data Best { load: List<Int>, limiting: Broken? }
 
 // `cane` has to be oldest first, and `free` lists classes in the order that they were recorded.
@@ -87,7 +98,9 @@ pub fn World.best(self, free: [Int]) -> Best {
   (full, empty) = (@cane.map(each => each.bins), @cane.map(_ => 0))
   for load in @loads() {
     class = free.first_where(class => @broken(class, load).is_empty()) else continue
-    limiting = @broken(class, full).sorted_by(limit => -@cost(limit)).first()
+    in_the_way = @in_the_way(class, load)
+    causes = @broken(class, full).filter(limit => in_the_way.any(each => each.is_same_limit(limit)))
+    limiting = causes.sorted_by(limit => -@cost(limit)).first()
     return Best { load, limiting }
   }
 

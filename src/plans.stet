@@ -177,6 +177,20 @@ fn answer(facts: Facts) -> PlanView {
     any locomotive in facts.locomotives { is_stopped_by(facts, locomotive.id, limit, full) }
   }
 
+  // The officer is never sent to a limit that isn't in the way. It leaves a bin behind a locomotive
+  // that's offered, or if none is, it stops one that has no bins.
+  claim if result.limiting is some(limit) {
+    any class in facts.classes {
+      class.id == limit.class_id
+        and if result.outcome is :no_locomotive {
+          train.stops_locomotive(class, limit.stop, limit.kind, limit.allowed)
+        } else {
+          train.is_safe(facts.route, class, load)
+            and train.turns_away(class, load, limit.stop, limit.kind, limit.allowed)
+        }
+    }
+  }
+
   plan = planning.plan(facts.route, facts.classes, facts.lots)
   (locomotives, unsuitable) = split_locomotives(facts, plan)
   bins = Totals {

@@ -111,6 +111,23 @@ pub spec fn breaks(
     and needed > allowed
 }
 
+// The locomotive would break this limit with no bins at all.
+pub spec fn stops_locomotive(class: Class, at: Int, kind: Kind, allowed: Int) -> Bool {
+  measured(at, kind, class, []) > allowed
+}
+
+// This limit is a reason that the load leaves a bin. That bin would break it, even if the train had
+// none of the bins that come later in the load.
+pub spec fn turns_away(class: Class, load: [Pickup], at: Int, kind: Kind, allowed: Int) -> Bool {
+  any turn in 0..load.size {
+    lot = load[turn].lot
+    one_more = if kind is :loop_length { lot.bin_cm } else { lot.bin_kg }
+    load[turn].collect < lot.bins
+      and lot.stop <= at
+      and measured(at, kind, class, load[..turn + 1]) + one_more > allowed
+  }
+}
+
 // ## Limits
 // The code works with one list of all that restricts a class on a route.
 
