@@ -14,12 +14,12 @@
 3. Bins collected and bins left always equal the bins reported. No bin is lost, or given to two runs.
 4. If a free locomotive can collect everything, the officer is told so, and a plan leaves no bin.
 5. A plan never leaves older cane to make room for younger.
-6. When a plan leaves bins, the limit that it blames is one that the full train would really break.
+6. When a plan leaves bins, the limit that it blames is really in the way: one of those bins would break it, even with no younger cane on the train.
 7. Only track staff change the limits, only traffic officers book runs, and no grower sees or changes another's reports.
 8. A booked run has a locomotive, and keeps the locomotive and bins that were checked. A run that has ended is never reopened.
 
 ## Other rules
-- The limiting section is the one whose limit would by itself leave the most bins, for the class with the best load. Ties go to the first class recorded, and then the first limit on the route.
+- Of the limits that are in the way of the class with the best load, a plan names the one that would by itself leave the most bins. Its `needed` is for a train with every bin. Ties go to the first class recorded, and then the first limit on the route.
 - If no class can run the route even with no bins, the plan names what stops the class that gets furthest. If no locomotive is free, it names nothing.
 - Cane's age is the `cut_at` that its grower gives, which may be up to 5 minutes ahead of the server's clock. Cane of the same age goes in the order reported.
 - A report may be split between runs. A younger bin is collected where an older one can't be, if it's lighter, shorter or beyond the limit.

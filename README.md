@@ -75,7 +75,8 @@ The numbers are those of the rules in NOTES.md. A train is *safe* if it meets ev
 - Bins collected and bins left equal the bins reported, for each report and in total. `train` has the true number, weight and length of the bins after each stop (3).
 - The outcome is `collects_all` exactly if a free locomotive can safely collect everything. Then no bin is left, and each such locomotive is offered. It's `no_locomotive` exactly if none could run the route even with no bins (4).
 - No free locomotive could safely collect more from one report without collecting less from one that's at least as old. No bin is left for a younger one that's at least as heavy and as long, at the same siding or an earlier one (5).
-- If there's a free locomotive and none can collect everything, a limit is named, and otherwise none is. The full train breaks it behind one of those locomotives, and its kind, place, section and figures are true (6).
+- If there's a free locomotive and none can collect everything, a limit is named, and otherwise none is. The full train breaks it behind one of those locomotives, and its kind, place, section and figures are true.
+- That limit is really in the way. Behind a locomotive that's offered, one of the bins that are left would break it, even with no younger cane on the train. If none is offered, it stops a locomotive that has no bins (6).
 
 **Proved of a booking:**
 - The locomotive and the bins that are saved are exactly those that the officer asked for. The locomotive is free, and the bins are waiting where the run collects (3).
@@ -94,7 +95,7 @@ The numbers are those of the rules in NOTES.md. A train is *safe* if it meets ev
 
 **Only tested:**
 - Reading from the database, the SQL that saves a booking or ends a run, and the list of warnings. src/railway.tests builds random railways through the routes, books runs and changes limits, and compares the replies with a model. Those have ratings that differ by direction, places that are passed twice, reports that are split between runs, and two types of bin.
-- That the limiting section is the most restrictive one, that an unsuitable locomotive's or a warning's limit is the first on the route, and how ties are settled. The model, in src/model.tests, tries every load, including where a loop or a rating is missing.
+- Which limit is named when several are in the way, that an unsuitable locomotive's or a warning's limit is the first on the route, and how ties are settled. The model, in src/model.tests, tries every load, including where a loop or a rating is missing.
 - Who may do what (7). Each role is tried on every route, including any that's added. Two tests check that a grower's replies are the same whatever another has reported, apart from a new report's id.
 - Races, retries and crashes.
 - The largest input. test/largest.py runs 200 stops, 20 classes and 10,000 reports through the built server, where a plan takes about a second.

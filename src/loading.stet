@@ -1,5 +1,5 @@
 // Chooses the bins that one class of locomotive collects, and finds the limit that holds it back.
-import ./train { Breach, Limit, Lot, Pickup, demand, meets }
+import ./train { Limit, Lot, Pickup, demand, meets }
 import ./units { Bins }
 
 // No bin that a lot leaves could have joined the bins of the lots before it. So a later lot never
@@ -123,25 +123,42 @@ pub fn everything(lots: [Lot]) -> List<Pickup> {
   lots.map(lot => Pickup { lot, collect: lot.bins })
 }
 
-// How many bins this limit would leave behind if it were the only one. If it stops the locomotive
-// itself, that counts as more than all of them.
+// A bin that's left would break this limit, even with none of the later lots' bins.
+pub spec fn holds_back(limit: Limit, load: [Pickup]) -> Bool {
+  any at in 0..load.size {
+    load[at].collect < load[at].lot.bins
+      and demand(limit, load[..at + 1]) + limit.per_bin(load[at].lot) > limit.allowed
+  }
+}
+
+fn is_in_the_way(limit: Limit, load: [Pickup]) -> Bool {
+  claim result == holds_back(limit, load)
+
+  var needed: Int = limit.locomotive
+  for done, pickup in load {
+    invariant needed == demand(limit, load[..done])
+
+    per_bin = limit.per_bin(pickup.lot)
+    needed += pickup.collect * per_bin
+    if pickup.leave() > 0 and needed + per_bin > limit.allowed { return true }
+  }
+
+  false
+}
+
+// How many bins this limit would leave behind if it were the only one.
 fn severity(limit: Limit, lots: [Lot]) -> Int {
-  load = fill([limit], lots) else return Int.max_value()
+  load = fill([limit], lots) else panic("the locomotive alone meets each limit that its load does")
   load.sum(pickup => Int(pickup.leave()))
 }
 
-// Of the limits that a train with every bin would break, returns the one that by itself leaves the
-// most bins behind, or the first such on the route.
-pub fn limiting(limits: [Limit], lots: [Lot]) -> Breach? {
-  claim (result is none) == meets(limits, everything(lots))
-  claim if result is some(breach) {
-    limits.has(breach.limit)
-      and breach.needed == demand(breach.limit, everything(lots))
-      and breach.needed > breach.limit.allowed
-  }
+// Of the limits that hold back some of a load from `fill`, returns the one that by itself would
+// leave the most bins behind, or the first such on the route. A train with every bin may break
+// others too, which never come into it because these have already turned its bins away.
+pub fn limiting(limits: [Limit], load: [Pickup]) -> Limit? {
+  claim (result is none) == every limit in limits { not holds_back(limit, load) }
+  claim if result is some(worst) { limits.has(worst) and holds_back(worst, load) }
 
-  full = everything(lots)
-  broken = limits.filter(limit => limit.needed_by(full) > limit.allowed)
-  worst = try broken.max_by(limit => severity(limit, lots))
-  Breach { limit: worst, needed: worst.needed_by(full) }
+  lots = load.map(pickup => pickup.lot)
+  limits.filter(limit => is_in_the_way(limit, load)).max_by(limit => severity(limit, lots))
 }

@@ -23,16 +23,24 @@ test "a light bin may use room that a heavy one can't" {
   expect counts([haul(0, 24)], [lot(0, 3, tonnes: 10), lot(0, 3, tonnes: 4)]) == [2, 1]
 }
 
-test "the limiting section is the one that costs the most bins, and the first of equals" {
-  lots = [lot(0, 3), lot(1, 20)]
-  expect limiting([haul(0, 10), haul(1, 50)], lots)
-    == Breach { limit: haul(1, 50), needed: 115_000 }
-  expect limiting([haul(1, 54), haul(2, 50)], lots)?.limit == haul(1, 54)
-  expect limiting([haul(0, 15), haul(1, 115)], lots) is none
+fn blamed(limits: [Limit], lots: [Lot]) -> Limit? {
+  limiting(limits, fill(limits, lots) else panic("the locomotive alone breaks a limit"))
 }
 
-test "a limit that stops the locomotive itself outranks any other" {
+test "the limiting section is the one that costs the most bins, and the first of equals" {
+  lots = [lot(0, 3), lot(1, 20)]
+  expect blamed([haul(0, 10), haul(1, 50)], lots) == haul(1, 50)
+  expect blamed([haul(1, 54), haul(2, 50)], lots) == haul(1, 54)
+  expect blamed([haul(0, 15), haul(1, 115)], lots) is none
+}
+
+test "a limit isn't blamed for being filled by later lots that are all collected" {
+  lots = [lot(0, 20, tonnes: 10), lot(1, 15, tonnes: 4)]
+  expect counts([haul(0, 100), haul(1, 160)], lots) == [10, 15]
+  expect blamed([haul(0, 100), haul(1, 160)], lots) == haul(0, 100)
+}
+
+test "a locomotive that breaks a limit by itself has no load" {
   bridge = Limit { stop: 1, kind: :bridge, allowed: 18_000, locomotive: 20_000 }
   expect fill([haul(0, 1), bridge], [lot(0, 3)]) is none
-  expect limiting([haul(0, 1), bridge], [lot(0, 3)])?.limit == bridge
 }

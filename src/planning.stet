@@ -1,14 +1,26 @@
 // Chooses a run's load among all the classes on offer, oldest cane first.
 part proofs/planning
 
-import ./loading { everything, is_better, is_load_of, keeps_the_queue }
-import ./train { Breach, Class, Lot, Pickup, Stop, is_safe, limits_for, weigh_the_same }
+import ./loading { everything, favors_earlier, is_better, is_load_of, keeps_the_queue }
+import ./train {
+  Breach, Class, Limit, Lot, Pickup, Stop, demand, is_safe, limits_for, weigh_the_same,
+}
 
 // `breach` is the first limit that the class would break with the plan's load, if there is one.
 pub data Verdict { class: Class, breach: Breach? }
 
 // What keeps `class` from collecting every bin.
 pub data Limiting { class: Class, breach: Breach }
+
+pub spec fn Limiting.turns_away(self, load: [Pickup]) -> Bool {
+  limit = @breach.limit
+  train.turns_away(@class, load, limit.stop, limit.kind, limit.allowed)
+}
+
+pub spec fn Limiting.stops_locomotive(self) -> Bool {
+  limit = @breach.limit
+  train.stops_locomotive(@class, limit.stop, limit.kind, limit.allowed)
+}
 
 pub data Plan {
   load: List<Pickup>,       // One for each lot, oldest first.
@@ -47,7 +59,10 @@ fn beats(a: [Pickup], b: [Pickup]) -> Bool {
 fn best_load(route: [Stop], class: Class, lots: [Lot]) -> List<Pickup>? {
   claim (result is none) == not is_safe(route, class, [])
   claim if result is some(load) {
-    is_load_of(lots, load) and is_safe(route, class, load) and keeps_the_queue(load)
+    is_load_of(lots, load)
+      and is_safe(route, class, load)
+      and keeps_the_queue(load)
+      and favors_earlier(limits_for(route, class), load)
   }
 
   claim every other: List<Pickup> {
@@ -78,6 +93,7 @@ fn best_choice(route: [Stop], classes: [Class], lots: [Lot]) -> Choice? {
       and is_load_of(lots, best.load)
       and is_safe(route, best.class, best.load)
       and keeps_the_queue(best.load)
+      and favors_earlier(limits_for(route, best.class), best.load)
   }
 
   claim every other: List<Pickup> {
@@ -113,20 +129,47 @@ fn best_choice(route: [Stop], classes: [Class], lots: [Lot]) -> Choice? {
   best
 }
 
-fn limiting_for(route: [Stop], class: Class, lots: [Lot]) -> Limiting? {
-  claim (result is none) == is_safe(route, class, everything(lots))
+// The officer is shown how far a train with every bin would be over the limit.
+fn blame(class: Class, limit: Limit, lots: [Lot]) -> Limiting {
+  Limiting { class, breach: Breach { limit, needed: limit.needed_by(everything(lots)) } }
+}
+
+fn limiting_for(route: [Stop], best: Choice, lots: [Lot]) -> Limiting? {
+  proved require is_load_of(lots, best.load) and is_safe(route, best.class, best.load)
+  proved require favors_earlier(limits_for(route, best.class), best.load)
+  claim (result is none) == every pickup in best.load { pickup.leave() == 0 }
   claim if result is some(named) {
-    named.class == class and named.breach.is_by(route, class, everything(lots))
+    named.class == best.class
+      and named.breach.is_by(route, best.class, everything(lots))
+      and limits_for(route, best.class).has(named.breach.limit)
+      and named.turns_away(best.load)
   }
 
-  Limiting { class, breach: try loading.limiting(limits_for(route, class), lots) }
+  limit = try loading.limiting(limits_for(route, best.class), best.load)
+  proof full_train_is_over(limit, lots, best.load)
+  proof holding_back_turns_away(route, best.class, limit, best.load)
+  blame(best.class, limit, lots)
+}
+
+// The first limit that the class breaks even with no bins.
+fn obstacle_for(route: [Stop], class: Class, lots: [Lot]) -> Limiting? {
+  claim (result is none) == is_safe(route, class, [])
+  claim if result is some(named) {
+    named.class == class
+      and named.breach.is_by(route, class, everything(lots))
+      and limits_for(route, class).has(named.breach.limit)
+      and named.stops_locomotive()
+  }
+
+  limit = try limits_for(route, class).first_where(each => each.locomotive > each.allowed)
+  blame(class, limit, lots)
 }
 
 // When no class can run the route, this is what stops the one that gets furthest.
 fn furthest_obstacle(route: [Stop], classes: [Class], lots: [Lot]) -> Limiting? {
-  claim (result is none) == every class in classes { is_safe(route, class, everything(lots)) }
+  claim (result is none) == every class in classes { is_safe(route, class, []) }
 
-  obstacles = classes.filter_map(class => limiting_for(route, class, lots))
+  obstacles = classes.filter_map(class => obstacle_for(route, class, lots))
   obstacles.max_by(obstacle => obstacle.breach.limit.stop)
 }
 
@@ -179,9 +222,18 @@ pub fn plan(route: [Stop], classes: [Class], lots: [Lot]) -> Plan {
       and named.breach.is_by(route, named.class, full)
   }
 
+  // That limit is really in the way.
+  claim if result.limiting is some(named) {
+    if any class in classes { is_safe(route, class, []) } {
+      is_safe(route, named.class, result.load) and named.turns_away(result.load)
+    } else {
+      named.stops_locomotive()
+    }
+  }
+
   queue = oldest_first(lots)
   (load, limiting) = match take best_choice(route, classes, queue) {
-    some(best) => (best.load, limiting_for(route, best.class, queue))
+    some(best) => (best.load, limiting_for(route, best, queue))
     none => (queue.map(lot => Pickup { lot, collect: 0 }), furthest_obstacle(route, classes, queue))
   }
 

@@ -56,6 +56,12 @@ test "if no class can run the route, the obstacle is the one that's furthest alo
   expect made.limiting?.class == light and made.limiting?.breach.limit.stop == 1
 }
 
+test "a limit that stops the locomotive itself outranks any other" {
+  route = [stop_before(), stop_before(bridge_kg: 17_000), mill]
+  named = plan(route, [light], [lot(1, 0, 30, hour: 0)]).limiting?.breach
+  expect (named?.limit.stop, named?.limit.kind, named?.needed) == (1, :bridge, 168_000)
+}
+
 test "a plan may have no classes, or no bins" {
   route = [stop_before(), mill]
   expect plan(route, [], [lot(1, 0, 2, hour: 0)]).collected() == [(1, 0)]

@@ -72,6 +72,20 @@ spec fn is_stopped_by(facts: Facts, locomotive_id: Int, limit: LimitView, load: 
   }
 }
 
+// The limit leaves a bin behind a locomotive that's offered, or if no locomotive can run the route,
+// it stops one that has no bins.
+spec fn is_in_the_way(facts: Facts, limit: LimitView, load: [Pickup]) -> Bool {
+  any class in facts.classes {
+    class.id == limit.class_id
+      and if can_run(facts, []) {
+        train.is_safe(facts.route, class, load)
+          and train.turns_away(class, load, limit.stop, limit.kind, limit.allowed)
+      } else {
+        train.stops_locomotive(class, limit.stop, limit.kind, limit.allowed)
+      }
+  }
+}
+
 spec fn is_listed(
   locomotive: Locomotive,
   is_safe: Bool,
@@ -177,19 +191,8 @@ fn answer(facts: Facts) -> PlanView {
     any locomotive in facts.locomotives { is_stopped_by(facts, locomotive.id, limit, full) }
   }
 
-  // The officer is never sent to a limit that isn't in the way. It leaves a bin behind a locomotive
-  // that's offered, or if none is, it stops one that has no bins.
-  claim if result.limiting is some(limit) {
-    any class in facts.classes {
-      class.id == limit.class_id
-        and if result.outcome is :no_locomotive {
-          train.stops_locomotive(class, limit.stop, limit.kind, limit.allowed)
-        } else {
-          train.is_safe(facts.route, class, load)
-            and train.turns_away(class, load, limit.stop, limit.kind, limit.allowed)
-        }
-    }
-  }
+  // The officer is never sent to a limit that isn't in the way.
+  claim if result.limiting is some(limit) { is_in_the_way(facts, limit, load) }
 
   plan = planning.plan(facts.route, facts.classes, facts.lots)
   (locomotives, unsuitable) = split_locomotives(facts, plan)
@@ -202,6 +205,7 @@ fn answer(facts: Facts) -> PlanView {
   proof all_are_aboard(facts, plan.load)
   proof outcomes(facts, plan.load)
   proof blames_a_locomotive(facts)
+  proof blames_a_cause(facts, plan.load)
   proof offers_any(facts, plan.load, locomotives, unsuitable)
   PlanView {
     outcome: if locomotives.is_empty() {

@@ -36,3 +36,40 @@ proof fn queue_is_by_age(load: [Pickup]) {
     }
   }
 }
+
+proof fn full_train_is_over(limit: Limit, lots: [Lot], load: [Pickup]) {
+  spec full = everything(lots)
+
+  require is_load_of(lots, load) and loading.holds_back(limit, load)
+
+  claim demand(limit, full) > limit.allowed
+
+  prove every at in 0..load.size {
+    if load[at].collect < load[at].lot.bins {
+      demand(limit, load[..at + 1]) + limit.per_bin(load[at].lot) <= demand(limit, full)
+    }
+  } by {
+    full_is_heaviest(limit, load, full, at)
+    prove demand(limit, full[..at + 1]) <= demand(limit, full)
+  }
+}
+
+proof fn full_is_heaviest(limit: Limit, load: [Pickup], full: [Pickup], count: Int) {
+  require 0 <= count <= load.size and load.size == full.size
+  require every at in 0..load.size {
+    load[at].lot == full[at].lot and load[at].collect <= full[at].collect
+  }
+
+  claim demand(limit, load[..count]) <= demand(limit, full[..count])
+
+  if count > 0 { full_is_heaviest(limit, load, full, count - 1) }
+}
+
+// Restates what a limit does to a load in the terms of the route.
+proof fn holding_back_turns_away(route: [Stop], class: Class, limit: Limit, load: [Pickup]) {
+  require limits_for(route, class).has(limit)
+  require demand(limit, load) <= limit.allowed and loading.holds_back(limit, load)
+  claim train.turns_away(class, load, limit.stop, limit.kind, limit.allowed)
+
+  prove every at in 0..load.size { demand(limit, load[..at + 1]) <= demand(limit, load) }
+}

@@ -64,3 +64,15 @@ proof fn counts_of(load: [Pickup]) {
   claim (load.sum(pickup => pickup.leave()) == 0) == every pickup in load { pickup.leave() == 0 }
   claim (load.sum(pickup => pickup.collect) == 0) == every pickup in load { pickup.collect == 0 }
 }
+
+proof fn blames_a_cause(facts: Facts, load: [Pickup]) {
+  spec plan = planning.plan(facts.route, facts.classes, facts.lots)
+
+  require load == plan.load
+
+  claim if plan.limiting is some(named) {
+    is_in_the_way(facts, views.limit(facts.route, named.class, named.breach), load)
+  }
+
+  classes_stand_for_locomotives(facts, [])
+}
