@@ -46,6 +46,18 @@ test "only an admin hands out tokens, and a new token ends the last one" {
   })
 }
 
+test "the first admin can't be given a second token" {
+  with_server(() => {
+    reply = admin().post("/accounts/1/token", "")
+    expect reply.status() == 409 and reply.text_at("code") == "token_is_a_setting"
+
+    // Any other admin's token can be replaced.
+    ada = add_account("ada", :admin)
+    expect ada.post("/accounts/2/token", "").status() == 201
+    expect ada.get("/places").status() == 401
+  })
+}
+
 // ## The railway
 
 test "only track staff add a place" {
