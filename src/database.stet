@@ -171,5 +171,14 @@ pub Migrations is db.Schema {
       "old.status = 'proposed' or new.locomotive_id is not distinct from old.locomotive_id",
     ),
     db_rules.on_update("pickup_is_final", "pickup", "false"),
+    // The first admin's token is ADMIN_TOKEN. A stored one would work beside it, and outlast it.
+    db.step(
+      "first_admin_has_one_token",
+      """
+        update account set token_hash = null where id = 1;
+        alter table account add constraint first_admin_has_one_token
+          check (id <> 1 or token_hash is null)
+        """,
+    ),
   ]
 }

@@ -620,6 +620,14 @@ fn commits(statements: [sql.Statement]) -> Bool {
   true
 }
 
+test "the database itself refuses to store a token for the first admin" {
+  with_server(() => {
+    _ = add_account("ada", :admin)
+    expect not commits(["update account set token_hash = 'a' where id = 1"])
+    expect commits(["update account set token_hash = 'a' where id = 2"])
+  })
+}
+
 test "the database itself refuses a booked run with no locomotive" {
   with_railway(people => {
     _ = propose(people.officer, down_the_line)
