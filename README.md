@@ -40,11 +40,11 @@ api $grower GET /reports/1     # 8 bins: 4 waiting and 4 collected
 
 ## Routes
 
-Weights are whole kilograms, and lengths whole centimetres. A list takes `limit` and `after`, which is the last page's `next`. A write that's repeated with the same `Idempotency-Key` header is done once.
+Weights are whole kilograms, and lengths whole centimetres. A list takes `limit` and `after`, which is the last page's `next`. A write that's repeated with the same `Idempotency-Key` header within a day is done once, except that each request for a token makes a new one.
 
 | Who | Routes | Notes |
 |-|-|-|
-| `admin` | `POST /accounts`, `POST /accounts/:id/token` | A new token ends the last one |
+| `admin` | `POST /accounts`, `POST /accounts/:id/token` | A new token ends the last one. Account 1's token is `ADMIN_TOKEN`, and is replaced only by changing that |
 | `track_staff` | `POST /places`, `/sections`, `/classes`, `/locomotives` and `/bin-types`, and `PUT` on each with `/:id` | Anyone who's signed in may `GET` these lists. `PUT` replaces all the fields, except a section's ends. `bridge_kg` is null if there's no bridge. A bin's weight is that of a full one |
 | `track_staff` | `PUT /sections/:id/ratings/:class_id` | The weight of bins that the class can pull. Forward is from `from_id` to `to_id`. Anyone who's signed in may `GET /sections/:id/ratings` |
 | `grower` | `POST /reports` | |
@@ -92,6 +92,7 @@ The numbers are those of the rules in NOTES.md. A train is *safe* if it meets ev
 - Each report's waiting, booked and collected bins add up to its count, and agree with the runs that hold them (3).
 - A booked or completed run has a locomotive, which can't be swapped, and the number of bins that it holds from a report can't be edited. A run's status never goes back, and an ended run's never changes (8).
 - A locomotive is booked on one run at a time, and no run collects where no section follows.
+- Account 1 has no token but `ADMIN_TOKEN`.
 
 **Only tested:**
 - Reading from the database, the SQL that saves a booking or ends a run, and the list of warnings. src/railway.tests builds random railways through the routes, books runs and changes limits, and compares the replies with a model. Those have ratings that differ by direction, places that are passed twice, reports that are split between runs, and two types of bin.
