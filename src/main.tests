@@ -221,6 +221,13 @@ test "a time of cutting from long ago reads back" {
   })
 }
 
+test "a time of cutting that's before the year 0 in UTC is refused" {
+  with_railway(people => {
+    reply = report(people.grower, ridge, 5, "0000-01-01T00:00:00+10:00")
+    expect reply.status() == 400 and reply.text_at("field") == "cut_at"
+  })
+}
+
 test "a report is seen and corrected by its grower and by officers, and by nobody else" {
   with_railway(people => {
     neighbor = add_account("ned", :grower)
