@@ -5,6 +5,7 @@ import keys { FakeKeys }
 import sim
 import sql
 import tasks
+import time
 import server/access_test { Customer }
 import server/db { Schema }
 import server/scenarios { Reply, TestClient, anonymous, as_user }
@@ -372,6 +373,28 @@ test "a plan doesn't blame a section that has room for the bins that are left" {
     // Every bin would be too much for Mill Straight, but the bridge has stopped five by then.
     expect offered(plan) == ["Babinda"] and pickups(plan) == [(1, 10, 5), (2, 18, 0)]
     expect plan.text_at("limiting.section.name") == "Creek Bridge"
+  })
+}
+
+type MinutesAhead = Int where -1_439 <= it <= 1_439
+
+test "an officer can read any time of cutting that's accepted" (ahead: MinutesAhead) {
+  sign = if ahead < 0 { "-" } else { "+" }
+  offset = "{sign}{(ahead.abs() / 60).zero_pad(2)}:{(ahead.abs() % 60).zero_pad(2)}"
+  with_railway(people => {
+    // In order of age, so that the plan lists them as they were sent.
+    var accepted = List<Moment?>()
+    for date in ["-000001-06-01", "0000-01-01", "0000-01-02", "1970-01-01", "9999-12-31"] {
+      cut_at = "{date}T00:00:00{offset}"
+      is_past = time.parse(cut_at) is some(moment) and moment <= Clock.now()
+      expect report(people.grower, ridge, 1, cut_at).status() == if is_past { 201 } else { 400 }
+      if is_past { accepted.push(time.parse(cut_at)) }
+    }
+
+    plan = plan_for(people.officer, down_the_line)
+    for at, moment in accepted {
+      expect time.parse(plan.text_at("pickups.{at}.cut_at")) == moment
+    }
   })
 }
 
