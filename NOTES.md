@@ -21,7 +21,7 @@
 ## Other rules
 - Of the limits that are in the way of the class with the best load, a plan names the one that would by itself leave the most bins. Its `needed` is for a train with every bin. Ties go to the first class recorded, and then the first limit on the route.
 - If no class can run the route even with no bins, the plan names what stops the class that gets furthest. If no locomotive is free, it names nothing.
-- Cane's age is the `cut_at` that its grower gives, which may be up to 5 minutes ahead of the server's clock. Cane of the same age goes in the order reported.
+- Cane's age is the `cut_at` that its grower gives, which may be from the year 0 in UTC to 5 minutes ahead of the server's clock. Cane of the same age goes in the order reported.
 - A report may be split between runs. A younger bin is collected where an older one can't be, if it's lighter, shorter or beyond the limit.
 - A run has 2 to 200 stops, each joined to the next by a section, and at most one section joins two places. It may pass a place again, but collects from a siding only once, and never at its last stop.
 - A run can't be proposed to wait where there's no loop. If its loop is removed later, that counts as a loop of length 0.

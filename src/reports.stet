@@ -60,7 +60,12 @@ fn check_quota(edit tx: Tx, rows: sql.Rows<access.Reports>, grower_id: Int) {
 }
 
 type SomeBins = Bins where it >= 1, "must be at least 1"
-data NewReport is Json { siding_id: Int, bin_type_id: Int, bins: SomeBins, cut_at: Moment }
+
+// Replies show times in UTC, and RFC 3339 can't write one before this.
+const start_of_year_0 = Moment.from_seconds(-62_167_219_200)
+type CutAt = Moment where it >= start_of_year_0, "is before the year 0"
+
+data NewReport is Json { siding_id: Int, bin_type_id: Int, bins: SomeBins, cut_at: CutAt }
 
 fn add_report(grower: Grower, edit tx: Tx, new: NewReport) -> Created<Added> {
   siding = tx.find<Place>(access.places().where("has_siding"), new.siding_id)
