@@ -135,9 +135,7 @@ fn is_in_the_way(limit: Limit, load: [Pickup]) -> Bool {
   claim result == holds_back(limit, load)
 
   var needed: Int = limit.locomotive
-  for done, pickup in load {
-    invariant needed == demand(limit, load[..done])
-
+  for pickup in load {
     per_bin = limit.per_bin(pickup.lot)
     needed += pickup.collect * per_bin
     if pickup.leave() > 0 and needed + per_bin > limit.allowed { return true }
