@@ -1,6 +1,11 @@
 # Notes
 
 ## Open questions about the spec
+- **Should a booked run be warned when its locomotive is taken out of service?** Taken as no, so the run looks fine though its locomotive may be in the workshop. It could be listed in `GET /warnings`.
+- **May a run that's already proposed collect at a place that has stopped being a siding?** Taken as yes: it's still planned and booked, with no warning, and only a new proposal is refused. The bins there stay waiting. A booking could be refused instead.
+- **Is a grower's `cut_at` to be trusted?** Taken as yes, however long ago it is. So a wrong year puts their bins ahead of everyone's, as does adding bins to an old report. There could be a greatest age.
+- **What if the crew took other bins than were booked?** A run is completed exactly as it was booked, so the officer cancels it, and books what they took on a new run. That's refused if the real train broke a limit, and its bins then show as waiting. Completing could take the real counts instead.
+- **Does an admin need to list accounts?** Taken as no. Access is ended by issuing a token and discarding it, which needs the account's id. So an account that was added with a stolen admin's token outlasts that token, unseen.
 - **What does a bridge limit weigh?** Taken as the whole train, locomotive included. That errs on the safe side for a short bridge. Axle loads aren't recorded.
 - **What if a class has no recorded load for a section?** Taken to mean that it may not run there in that direction, even with no bins.
 - **If a train collects and waits at the same stop, which comes first?** Taken as collecting, so it has to fit the loop with the new bins on.
@@ -27,10 +32,8 @@
 - A run can't be proposed to wait where there's no loop. If its loop is removed later, that counts as a loop of length 0.
 - Runs have no times. The officer says where a train waits, and a locomotive is free if it's in service and not on a booked run.
 - An officer may book other bins than the plan's, even younger ones. The limits still apply.
-- A run is completed exactly as it was booked. If the crew took other bins, cancel it, and book what they took on a new run.
-- Track staff may lower a limit under a booked run. The run stays booked, with a warning, and can still be completed. Taking its locomotive out of service gives no warning.
+- Track staff may lower a limit under a booked run. The run stays booked, with a warning, and can still be completed.
 - A report's count can't be corrected to less than its booked and collected bins.
-- If a place stops being a siding, its bins stay waiting, and no new run can collect there.
 - A grower who has 500 reports with bins waiting can't add or reopen another. A canceled run still gives its bins back, which may take them past 500.
 - A report has up to 10,000 bins. A weight is at most 100,000 t, and a length 100 km.
 - An account has one role, and an admin only manages accounts. Nothing is ever deleted.

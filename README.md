@@ -80,7 +80,7 @@ The numbers are those of the rules in NOTES.md. A train is *safe* if it meets ev
 
 **Proved of a booking:**
 - The locomotive and the bins that are saved are exactly those that the officer asked for. The locomotive is free, and the bins are waiting where the run collects (3).
-- That locomotive's own class is safe with those bins, going by what the same transaction read for that run. This covers routes that are added later, since only one function may put a locomotive or bins on a run (1, 2).
+- That locomotive's own class is safe with those bins, going by what the same transaction read for that run. This covers routes that are added later, since only the code that books, proposes or ends a run may change one (1, 2). That proposing and ending don't book a locomotive is only tested.
 - The check of the train never refuses a safe one whose locomotive is free and whose bins are waiting, if each report is listed once.
 - A booked run's `over_limit` is set exactly if its train is no longer safe, and it names a limit that the train breaks.
 
@@ -99,6 +99,6 @@ The numbers are those of the rules in NOTES.md. A train is *safe* if it meets ev
 - Which limit is named when several are in the way, that an unsuitable locomotive's or a warning's limit is the first on the route, and how ties are settled. The model, in src/model.tests, tries every load, including where a loop or a rating is missing.
 - Who may do what (7). Each role is tried on every route, including any that's added. Two tests check that a grower's replies are the same whatever another has reported, apart from a new report's id.
 - Races, retries and crashes.
-- The largest input. test/largest.py runs 200 stops, 20 classes and 10,000 reports through the built server, where a plan takes about a second.
+- A large input. test/largest.py runs 200 stops, 20 classes and 10,000 reports through the built server, where a plan takes about a second. Nothing limits how many reports a route has, but a booking can list only about 60,000.
 
 The rule for a safe train is in src/train.stet, and src/loading.stet and src/planning.stet choose the load. The claims on a plan's reply are in src/plans.stet, and those on a booking in src/bookings.stet and src/main.stet. NOTES.md has the open questions and the smaller rules.
