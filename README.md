@@ -44,7 +44,7 @@ Weights are whole kilograms, and lengths whole centimetres. A list takes `limit`
 
 | Who | Routes | Notes |
 |-|-|-|
-| `admin` | `POST /accounts`, `POST /accounts/:id/token` | A new token ends the last one. Account 1's token is `ADMIN_TOKEN`, and is replaced only by changing that |
+| `admin` | `GET /accounts`, `POST /accounts`, `POST /accounts/:id/token` | The list has each account's `id`, `name` and `role`. A new token ends the last one. Account 1's token is `ADMIN_TOKEN`, and is replaced only by changing that |
 | `track_staff` | `POST /places`, `/sections`, `/classes`, `/locomotives` and `/bin-types`, and `PUT` on each with `/:id` | Anyone who's signed in may `GET` these lists. `PUT` replaces all the fields, except a section's ends. `bridge_kg` is null if there's no bridge. A bin's weight is that of a full one |
 | `track_staff` | `PUT /sections/:id/ratings/:class_id` | The weight of bins that the class can pull. Forward is from `from_id` to `to_id`. Anyone who's signed in may `GET /sections/:id/ratings` |
 | `grower` | `POST /reports` | |

@@ -59,6 +59,23 @@ test "the first admin can't be given a second token" {
   })
 }
 
+test "an admin sees who has access, a page at a time, and nothing of their tokens" {
+  with_server(() => {
+    others = [
+      add_account("Trevor", :track_staff),
+      add_account("Gina", :grower),
+      add_account("Tess", :traffic_officer),
+    ]
+    first = admin().get("/accounts?limit=3")
+    expect first.json_at("items")
+      == `[{"id":1,"name":"admin","role":"admin"},{"id":2,"name":"Trevor","role":"track_staff"},`
+        + `{"id":3,"name":"Gina","role":"grower"}]`
+    expect admin().get("/accounts?limit=3&after={first.text_at("next")}").json_at("items")
+      == `[{"id":4,"name":"Tess","role":"traffic_officer"}]`
+    for other in others { expect other.get("/accounts").status() == 403 }
+  })
+}
+
 // ## The railway
 
 test "only track staff add a place" {
@@ -844,6 +861,7 @@ test "a random railway agrees with the model as runs are booked and limits chang
 
 // Each route that's for some roles only, with those roles.
 const restricted_routes: List<(Text, List<Role>)> = [
+  ("GET /accounts", [:admin]),
   ("POST /accounts", [:admin]),
   ("POST /accounts/99/token", [:admin]),
   ("POST /places", [:track_staff]),
