@@ -20,12 +20,14 @@ import ./survey
 import ./track
 
 // Whichever route books a run, the locomotive that's saved is free, and its own class is safe with
-// the bins that are saved, going by what the same transaction read for that run.
+// the bins that are saved, going by what the same transaction read for that run. Every place where
+// it collects is still a siding.
 claim before bookings.save_booking(_, _, run, saved) inside db.change {
   any survey.read_facts(_, _, run_id) returned facts {
     run_id == run.id
       and facts.is_safe_for(saved.locomotive_id, saved.load)
       and every pickup in saved.load { facts.lots.has(pickup.lot) }
+      and every stop in facts.route { stop.has_siding or not stop.collects }
   }
 }
 

@@ -824,6 +824,73 @@ test "a booked run isn't warned of its locomotive's withdrawal, and may end with
   })
 }
 
+// ## README.md's example
+// Run 1 goes from the mill (place 2) to Creek (1), collects and waits there, and comes back over a
+// 100 t bridge. Report 1 has 8 bins, and report 2 has 9 that are older.
+
+const to_creek_and_back = [pass(2), collect(1, waits: true), pass(2)]
+
+fn with_example(scene: fn(People)) {
+  with_server(() => {
+    (staff, grower) = (add_account("Trevor", :track_staff), add_account("Gina", :grower))
+    officer = add_account("Tess", :traffic_officer)
+    _ = staff.post("/places", `{"name":"Creek","has_siding":true,"loop_cm":9000}`)
+    _ = staff.post("/places", `{"name":"Mill"}`)
+    _ = staff.post("/sections", section("Creek Bridge", 1, 2, 100_000))
+    _ = staff.post("/classes", vehicle("Clyde 18t", 18_000, 600))
+    _ = staff.post("/locomotives", locomotive("Tully", 1))
+    _ = staff.put("/sections/1/ratings/1", `{"forward_kg":300000,"backward_kg":200000}`)
+    _ = staff.post("/bin-types", vehicle("Standard", 6_000, 300))
+    _ = report(grower, 1, 8, "2026-08-03T09:00:00+10:00")
+    _ = report(grower, 1, 9, "2026-08-03T05:00:00+10:00")
+    expect propose(officer, to_creek_and_back).status() == 201
+    scene(People { staff, officer, grower })
+  })
+}
+
+fn book_example(officer: TestClient) -> Reply { book(officer, 1, tully, [(2, 9), (1, 4)]) }
+
+// Creek keeps its loop either way.
+fn set_creek(staff: TestClient, has_siding: Bool) {
+  body = json.object().put("name", "Creek").put("has_siding", has_siding).put("loop_cm", 9_000)
+  expect staff.put("/places/1", body.finish()).status() == 204
+}
+
+// ## Closed sidings
+
+fn names_closed_stop(reply: Reply, stop: Int) -> Bool {
+  (reply.status(), reply.text_at("code")) == (409, "siding_closed")
+    and reply.text_at("error") == "stop {stop} collects at a place that's no longer a siding"
+}
+
+test "a run that collects at a closed siding is neither planned nor booked until it reopens" {
+  with_example(people => {
+    officer = people.officer
+    set_creek(people.staff, has_siding: false)
+    expect names_closed_stop(officer.get("/runs/1/plan"), 1)
+    expect names_closed_stop(book_example(officer), 1)
+    expect names_closed_stop(book(officer, 1, 99, []), 1)
+
+    only_waits = plan_for(officer, [pass(2), Stop { place_id: 1, waits: true }, pass(2)])
+    expect only_waits.json_at("bins") == `{"reported":0,"collected":0,"left":0}`
+
+    set_creek(people.staff, has_siding: true)
+    expect officer.get("/runs/1/plan").json_at("bins") == `{"reported":17,"collected":13,"left":4}`
+    expect book_example(officer).status() == 200
+  })
+}
+
+test "the first stop that collects at a closed siding is named, even if it has no bins" {
+  with_railway(people => {
+    stops = [pass(ridge), pass(creek), collect(flat), pass(creek), collect(ridge), pass(creek)]
+    _ = propose(people.officer, stops)
+    _ = people.staff.put("/places/{ridge}", `{"name":"Ridge"}`)
+    expect names_closed_stop(people.officer.get("/runs/1/plan"), 4)
+    _ = people.staff.put("/places/{flat}", `{"name":"Flat"}`)
+    expect names_closed_stop(people.officer.get("/runs/1/plan"), 2)
+  })
+}
+
 // ## Random railways
 
 fn with_random_railway(seed: u64, scene: fn(edit Railway)) {

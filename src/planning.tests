@@ -4,7 +4,16 @@ import ./units { Bins, Cm, Kg }
 
 const light = Class { id: 1, weight_kg: 18_000, length_cm: 600 }
 const heavy = Class { id: 2, weight_kg: 40_000, length_cm: 1_000 }
-const mill = Stop { place_id: 9, name: "Place", waits: false, loop_cm: none, onward: none }
+
+const mill = Stop {
+  place_id: 9,
+  name: "Place",
+  collects: false,
+  has_siding: false,
+  waits: false,
+  loop_cm: none,
+  onward: none,
+}
 
 // The light class can pull 50 tonnes over this, and the heavy one 100.
 fn stop_before(bridge_kg: Kg? = none) -> Stop {

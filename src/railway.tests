@@ -18,6 +18,8 @@ const report_count = 7
 // A ring, with one section across it.
 const joined_places = [(0, 1), (1, 2), (2, 3), (3, 0), (0, 2)]
 
+data Place { has_siding: Bool, loop_cm: Int? }
+
 // `haul_kg` is by class and by the place that the train leaves.
 data Section { from: Int, to: Int, bridge_kg: Int?, haul_kg: Map<(Int, Int), Int?> }
 data Locomotive { class: Int, in_service: Bool }
@@ -40,7 +42,7 @@ pub data Clients { staff: TestClient, officer: TestClient, growers: List<TestCli
 pub type Railway {
   clients: Clients,
   rng: random.Rng,
-  loops_cm: List<Int?> = [],
+  places: List<Place> = [],
   sections: List<Section> = [],
   classes: List<Vehicle> = [],
   bin_types: List<Vehicle> = [],
@@ -57,6 +59,10 @@ fn Railway.section_after(self, run: Run, stop: Int) -> Int? {
 fn Railway.is_free(self, locomotive: Int) -> Bool {
   @locomotives[locomotive].in_service
     and not @runs.any(run => run.status is :booked and run.locomotive == locomotive)
+}
+
+fn Railway.collects_at_closed_siding(self, run: Run) -> Bool {
+  run.calls.any(call => call.collects and not @places[call.place].has_siding)
 }
 
 fn Railway.held(self, report: Int, status: Status) -> Int {
@@ -78,7 +84,7 @@ fn Railway.world(self, run: Run, bins_of: fn(Int) -> Int) -> World {
       Track { bridge_kg: section.bridge_kg, haul_kg }
     })
 
-    Leg { waits: call.waits, loop_cm: @loops_cm[call.place], onward }
+    Leg { waits: call.waits, loop_cm: @places[call.place].loop_cm, onward }
   })
 
   var cane = List<Cane>()
@@ -232,7 +238,11 @@ pub fn Railway.expect_agreement(self) {
   for at, run in @runs {
     if run.status is :proposed {
       plan = officer.get("/runs/{at + 1}/plan")
-      expect json.decode_strict<PlanReply>(plan.body) == @plan_reply(run)
+      if @collects_at_closed_siding(run) {
+        expect_reply(plan, "siding_closed")
+      } else {
+        expect json.decode_strict<PlanReply>(plan.body) == @plan_reply(run)
+      }
     } else if run.status is :booked {
       expect json.decode<RunReply>(officer.get("/runs/{at + 1}").body) == @run_reply(run)
     }
@@ -277,10 +287,19 @@ fn record<T>(
   }
 }
 
+fn Railway.record_place(edit self, at: Int, place: Place) {
+  body = json.object().put("has_siding", place.has_siding).put("loop_cm", place.loop_cm)
+  record(@clients.staff, "/places", edit @places, at, place, body)
+}
+
 fn Railway.set_place(edit self, at: Int) {
-  loop_cm = @draw_limit(missing_one_in: 4)
-  body = json.object().put("has_siding", true).put("loop_cm", loop_cm)
-  record(@clients.staff, "/places", edit @loops_cm, at, loop_cm, body)
+  @record_place(at, Place { has_siding: true, loop_cm: @draw_limit(missing_one_in: 4) })
+}
+
+fn Railway.close_or_reopen_siding(edit self) {
+  closed = @places.find_where(place => not place.has_siding)
+  at = if closed is some(first) and @one_in(2) { first } else { @rng.below(place_count) }
+  @record_place(at, Place { ..@places[at], has_siding: not @places[at].has_siding })
 }
 
 fn Railway.draw_vehicle(edit self) -> (Vehicle, json.Writer) {
@@ -378,8 +397,8 @@ pub fn Railway.propose(edit self) {
   var calls = List<Call>(), place = @rng.below(place_count)
   for stop in 0..size {
     is_collected = calls.any(call => call.collects and call.place == place)
-    collects = stop < size - 1 and not is_collected and not @one_in(3)
-    calls.push(Call { place, collects, waits: @loops_cm[place] is not none and @one_in(3) })
+    collects = stop < size - 1 and @places[place].has_siding and not is_collected and not @one_in(3)
+    calls.push(Call { place, collects, waits: @places[place].loop_cm is not none and @one_in(3) })
 
     sections = @sections.filter(each => each.from == place or each.to == place)
     section = sections[@rng.below(sections.size)]
@@ -396,6 +415,7 @@ pub fn Railway.propose(edit self) {
 
 fn Railway.booking_refusal(self, run: Run, locomotive: Int, held: Map<Int, Int>) -> Str? {
   if run.status is not :proposed { return "wrong_status" }
+  if @collects_at_closed_siding(run) { return "siding_closed" }
   if not @is_free(locomotive) { return "not_free" }
   for report, bins in held {
     is_on_run = run.calls.any(call => call.collects and call.place == @reports[report].siding)
@@ -446,8 +466,11 @@ fn Railway.draw_run(edit self, status: Status) -> Int {
 
 // Someone makes one change. There are always two runs to plan.
 pub fn Railway.step(edit self) {
-  while @runs.count(run => run.status is :proposed) < 2 { @propose() }
-  match @rng.below(18) {
+  while @runs.count(run => run.status is :proposed and not @collects_at_closed_siding(run)) < 2 {
+    @propose()
+  }
+
+  match @rng.below(20) {
     0 => @set_place(@rng.below(place_count))
     1 => @set_class(@rng.below(class_count))
     2 => @set_bin_type(@rng.below(bin_type_count))
@@ -458,6 +481,7 @@ pub fn Railway.step(edit self) {
     9 => @end(@draw_run(:booked), :completed)
     10 => @end(@draw_run(:booked), :canceled)
     11 => @end(@draw_run(:proposed), :canceled)
+    12 => @close_or_reopen_siding()
     else => @book(@draw_run(:proposed))
   }
 }

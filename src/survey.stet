@@ -1,4 +1,5 @@
 // Reads what a run depends on, as it stands now, into the terms of train.stet.
+import error
 import sql { Row }
 import server/db { Tx }
 import server/row
@@ -64,10 +65,35 @@ pub spec fn Facts.is_safe_for(self, locomotive_id: Int, load: [Pickup]) -> Bool 
   }
 }
 
+// The first stop that collects at a place which is no longer a siding.
+fn first_closed_stop(stops: [Stop]) -> Int? {
+  claim (result is none) == every stop in stops { stop.has_siding or not stop.collects }
+  claim if result is some(at) {
+    stops[at].collects
+      and not stops[at].has_siding
+      and every stop in stops[..at] { stop.has_siding or not stop.collects }
+  }
+
+  stops.find_where(stop => stop.collects and not stop.has_siding)
+}
+
+// Refuses a run that collects at a closed siding, so that it's neither planned nor booked.
 pub fn read_facts(edit tx: Tx, officer: Officer, run_id: Int) -> Facts {
+  claim if succeeds {
+    every stop in result.route { stop.has_siding or not stop.collects }
+  }
+
+  stops = route(edit tx, officer, run_id)
+  if first_closed_stop(stops) is some(at) {
+    fail error.conflict(
+      "stop {at} collects at a place that's no longer a siding",
+      code: "siding_closed",
+    )
+  }
+
   locomotives = free_locomotives(edit tx, officer)
   Facts {
-    route: route(edit tx, officer, run_id),
+    route: stops,
     lots: waiting_lots(edit tx, officer, run_id),
     classes: classes_of(edit tx, locomotives),
     locomotives,
@@ -77,6 +103,8 @@ pub fn read_facts(edit tx: Tx, officer: Officer, run_id: Int) -> Facts {
 data StopRow is Row {
   place_id: Int,
   name: Text,
+  collects: Bool,
+  has_siding: Bool,
   waits: Bool,
   loop_cm: Cm?,
   section_id: Int?,
@@ -94,7 +122,7 @@ fn StopRow.onward(self) -> Section? {
 
 pub fn route(edit tx: Tx, officer: Officer, run_id: Int) -> List<Stop> {
   rows = tx.all<StopRow>("""
-    select stop.place_id, place.name, stop.waits, place.loop_cm,
+    select stop.place_id, place.name, stop.collects, place.has_siding, stop.waits, place.loop_cm,
       stop.section_id, section.name as section_name, section.bridge_kg
     from {access.stops(officer)}
     join {access.places()} on place.id = stop.place_id
@@ -114,6 +142,8 @@ pub fn route(edit tx: Tx, officer: Officer, run_id: Int) -> List<Stop> {
     Stop {
       place_id: stop.place_id,
       name: stop.name,
+      collects: stop.collects,
+      has_siding: stop.has_siding,
       waits: stop.waits,
       loop_cm: stop.loop_cm,
       onward: stop.onward(),

@@ -16,6 +16,8 @@ pub data Section {
 pub data Stop {
   place_id: Int,
   name: Text,
+  collects: Bool,
+  has_siding: Bool,
   waits: Bool,
   loop_cm: Cm?,
   onward: Section?,  // The last stop has none.

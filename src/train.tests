@@ -7,10 +7,18 @@ fn bins_at(stop: Size, bins: Bins) -> Pickup {
 
 fn stop_before(haul_kg: Kg, bridge_kg: Kg? = none) -> Stop {
   onward = Section { id: 1, name: "Bank", bridge_kg, haul_kg: Map.of_pairs([(class.id, haul_kg)]) }
-  Stop { place_id: 1, name: "Place", waits: false, loop_cm: none, onward }
+  Stop { ..mill, place_id: 1, onward }
 }
 
-const mill = Stop { place_id: 9, name: "Place", waits: false, loop_cm: none, onward: none }
+const mill = Stop {
+  place_id: 9,
+  name: "Place",
+  collects: false,
+  has_siding: false,
+  waits: false,
+  loop_cm: none,
+  onward: none,
+}
 
 fn broken(route: [Stop], load: [Pickup]) -> (Int, Kind, Int)? {
   breach = try first_breach(route, class, load)
