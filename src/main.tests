@@ -800,21 +800,23 @@ test "a warning follows the booked locomotive's class, and ends when the change 
       run.int_at("over_limit.needed"),
     ) == expected
     expect officer.get("/warnings").json_at("items")
-      == `[{"run_id":1,"over_limit":` + run.json_at("over_limit") + "}]"
+      == `[{"run_id":1,"over_limit":`
+        + run.json_at("over_limit")
+        + `,"out_of_service":false,"closed_sidings":[]}]`
 
     expect people.staff.put(path, as_built[path]).status() == 204
     expect officer.get("/warnings").int_at("items.size") == 0
   })
 }
 
-test "a booked run isn't warned of its locomotive's withdrawal, and may end with a warning" {
+test "a booked run is warned of its locomotive's withdrawal, and may end with a warning" {
   with_railway(people => {
     officer = people.officer
     _ = report(people.grower, ridge, 10)
     _ = propose(officer, down_the_line)
     _ = book(officer, 1, babinda, [(1, 10)])
     _ = people.staff.put("/locomotives/2", locomotive("Babinda", 2, in_service: false))
-    expect officer.get("/warnings").int_at("items.size") == 0
+    expect officer.get("/warnings").int_at("items.size") == 1
 
     _ = people.staff.put("/classes/2", vehicle("Heavy", 40_001, 1_000))
     expect officer.get("/warnings").int_at("items.size") == 1
@@ -888,6 +890,72 @@ test "the first stop that collects at a closed siding is named, even if it has n
     expect names_closed_stop(people.officer.get("/runs/1/plan"), 4)
     _ = people.staff.put("/places/{flat}", `{"name":"Flat"}`)
     expect names_closed_stop(people.officer.get("/runs/1/plan"), 2)
+  })
+}
+
+// ## Booked runs that can't go
+
+// What a run or a warning says under `out_of_service`, `closed_sidings` and `over_limit`.
+fn trouble(reply: Reply, prefix: Str = "") -> (Text, Text, (Text, Int, Int, Int)?) {
+  (
+    reply.json_at("{prefix}out_of_service"),
+    reply.json_at("{prefix}closed_sidings"),
+    over_limit(reply, prefix),
+  )
+}
+
+// The limit's kind and stop, and what's allowed and needed.
+fn over_limit(reply: Reply, prefix: Str = "") -> (Text, Int, Int, Int)? {
+  path = "{prefix}over_limit"
+  if reply.json_at(path) == "null" { return none }
+  (
+    reply.text_at("{path}.kind"),
+    reply.int_at("{path}.stop"),
+    reply.int_at("{path}.allowed"),
+    reply.int_at("{path}.needed"),
+  )
+}
+
+test "a run that can't go is listed once, with every reason, until it ends" {
+  with_example(people => {
+    (staff, officer) = (people.staff, people.officer)
+    _ = book_example(officer)
+    _ = staff.put("/locomotives/1", locomotive("Tully", 1, in_service: false))
+    expect officer.get("/warnings").json_at("items")
+      == `[{"run_id":1,"over_limit":null,"out_of_service":true,"closed_sidings":[]}]`
+
+    set_creek(staff, has_siding: false)
+    _ = staff.put("/sections/1", `{"name":"Creek Bridge","bridge_kg":90000}`)
+    (warnings, run) = (officer.get("/warnings"), officer.get("/runs/1"))
+    expect warnings.int_at("items.size") == 1 and run.text_at("status") == "booked"
+    expect trouble(warnings, "items.0.") == ("true", "[1]", ("bridge", 1, 90_000, 96_000))
+    expect trouble(run) == trouble(warnings, "items.0.")
+
+    expect officer.post("/runs/1/complete", "").status() == 200
+    expect trouble(officer.get("/runs/1")) == ("false", "[]", none)
+    expect officer.get("/warnings").json_at("items") == "[]"
+  })
+}
+
+test "a warning lists the closed sidings that have bins booked, in the order of collecting" {
+  with_railway(people => {
+    (staff, officer) = (people.staff, people.officer)
+    for siding_id in [ridge, ridge, creek, flat] { _ = report(people.grower, siding_id, 1) }
+    stops = [pass(ridge), collect(creek), collect(flat), pass(creek), collect(ridge), pass(creek)]
+    for _ in 0..2 { _ = propose(officer, stops) }
+    expect book(officer, 1, tully, [(1, 1), (2, 1), (3, 0), (4, 1)]).status() == 200
+
+    _ = staff.put("/places/{creek}", `{"name":"Creek"}`)
+    expect officer.get("/warnings").json_at("items") == "[]"
+
+    _ = staff.put("/places/{ridge}", `{"name":"Ridge"}`)
+    _ = staff.put("/places/{flat}", `{"name":"Flat"}`)
+    expect officer.get("/warnings").json_at("items")
+      == `[{"run_id":1,"over_limit":null,"out_of_service":false,"closed_sidings":[3,1]}]`
+    expect trouble(officer.get("/runs/2")) == ("false", "[]", none)
+
+    _ = officer.post("/runs/1/cancel", "")
+    expect trouble(officer.get("/runs/1")) == ("false", "[]", none)
   })
 }
 

@@ -140,9 +140,17 @@ data RunReply is Json {
   locomotive_id: Int?,
   pickups: List<Wanted>,
   over_limit: LimitReply?,
+  out_of_service: Bool,
+  closed_sidings: List<Int>,
 }
 
-data Warning is Json { run_id: Int, over_limit: LimitReply }
+data Warning is Json {
+  run_id: Int,
+  over_limit: LimitReply?,
+  out_of_service: Bool,
+  closed_sidings: List<Int>,
+}
+
 data Tally is Json { bins: Int, waiting: Int, booked: Int, collected: Int }
 
 fn named(path: Str, at: Int) -> Named { Named { id: at + 1, name: "{path} {at}" } }
@@ -212,6 +220,20 @@ fn Railway.over_limit(self, run: Run) -> LimitReply? {
   @limit_reply(run, try @first_broken(run))
 }
 
+fn Railway.is_out_of_service(self, run: Run) -> Bool {
+  run.status is :booked and run.locomotive is some(at) and not @locomotives[at].in_service
+}
+
+fn Railway.closed_sidings(self, run: Run) -> List<Int> {
+  if run.status is not :booked { return [] }
+  closed = run.calls.filter(call => call.collects and not @places[call.place].has_siding)
+  closed
+    .filter(
+      call => run.held.any((report, bins) => bins > 0 and @reports[report].siding == call.place)
+    )
+    .map(call => call.place + 1)
+}
+
 fn Railway.run_reply(self, run: Run) -> RunReply {
   pickups = run.held.map((report, collect) => Wanted { report_id: report + 1, collect })
   RunReply {
@@ -219,6 +241,8 @@ fn Railway.run_reply(self, run: Run) -> RunReply {
     locomotive_id: run.locomotive.map(at => at + 1),
     pickups: pickups.filter(each => each.collect > 0).sorted_by(each => each.report_id),
     over_limit: @over_limit(run),
+    out_of_service: @is_out_of_service(run),
+    closed_sidings: @closed_sidings(run),
   }
 }
 
@@ -247,8 +271,9 @@ pub fn Railway.expect_agreement(self) {
       expect json.decode<RunReply>(officer.get("/runs/{at + 1}").body) == @run_reply(run)
     }
 
-    if @over_limit(run) is some(over_limit) {
-      warnings.push(Warning { run_id: at + 1, over_limit })
+    RunReply { over_limit, out_of_service, closed_sidings, .. } = @run_reply(run)
+    if over_limit is not none or out_of_service or not closed_sidings.is_empty() {
+      warnings.push(Warning { run_id: at + 1, over_limit, out_of_service, closed_sidings })
     }
   }
 

@@ -10,7 +10,7 @@ import ./access { Officer }
 import ./api { Added, Paging }
 import ./survey
 import ./track { Place, Section }
-import ./train
+import ./train { Class, Pickup, Stop }
 import ./views { LimitView }
 
 pub fn add_routes(edit router: http.Router<Text>) {
@@ -125,6 +125,8 @@ data RunView {
   stops: List<Call>,
   pickups: List<Held>,
   over_limit: LimitView?,
+  out_of_service: Bool,
+  closed_sidings: List<Int>,
 }
 
 RunView is Json { writes_null = true }
@@ -137,39 +139,119 @@ fn show_run(officer: Officer, edit tx: Tx, id: Int) -> RunView {
     select report_id, bins as collect from {access.pickups(officer)}
     where run_id = {id} order by report_id
     """)
-  over_limit = limit_broken_now(edit tx, officer, run)
-  RunView { id, status: run.status, locomotive_id: run.locomotive_id, stops, pickups, over_limit }
+  warning = warning_for(edit tx, officer, run)
+  RunView {
+    id,
+    status: run.status,
+    locomotive_id: run.locomotive_id,
+    stops,
+    pickups,
+    over_limit: warning?.over_limit,
+    out_of_service: warning?.out_of_service else false,
+    closed_sidings: warning?.closed_sidings else [],
+  }
 }
 
-// ## Limits that change after a booking
-// Track staff are never refused a lower limit, since the track is as it is. The officers are shown
-// which booked runs it affects.
+// ## Changes after a booking
+// Track staff are never refused a lower limit, a withdrawn locomotive or a closed siding, since the
+// railway is as it is. The officers are shown which booked runs it affects.
 
-fn limit_broken_now(edit tx: Tx, officer: Officer, run: Run) -> LimitView? {
-  // A booked run has a warning exactly if its train isn't safe, and the warning is true.
+data Warning {
+  run_id: Int,
+  over_limit: LimitView?,
+  out_of_service: Bool,
+  closed_sidings: List<Int>,
+}
+
+Warning is Json { writes_null = true }
+
+// The load has bins from this stop, which is no longer a siding.
+spec fn is_cut_off(route: [Stop], load: [Pickup], at: Int) -> Bool {
+  0 <= at < route.size
+    and not route[at].has_siding
+    and any pickup in load { pickup.lot.stop == at and pickup.collect > 0 }
+}
+
+spec fn cut_off_places(route: [Stop], load: [Pickup]) -> [Int] {
+  range_list(0, route.size).filter(at => is_cut_off(route, load, at)).map(at => route[at].place_id)
+}
+
+spec fn can_go(route: [Stop], class: Class, load: [Pickup], in_service: Bool) -> Bool {
+  train.is_safe(route, class, load)
+    and in_service
+    and every at in 0..route.size { not is_cut_off(route, load, at) }
+}
+
+spec fn Warning.is_true_of(
+  self,
+  route: [Stop],
+  class: Class,
+  load: [Pickup],
+  in_service: Bool,
+) -> Bool {
+  views.is_verdict_on(@over_limit, route, class, load)
+    and @out_of_service == not in_service
+    and @closed_sidings == cut_off_places(route, load)
+}
+
+fn closed_sidings(route: [Stop], load: [Pickup]) -> List<Int> {
+  claim result == cut_off_places(route, load)
+  claim result.is_empty() == every at in 0..route.size { not is_cut_off(route, load, at) }
+
+  var ids = List<Int>()
+  for at, stop in route {
+    if not stop.has_siding and load.any(pickup => pickup.lot.stop == at and pickup.collect > 0) {
+      ids.push(stop.place_id)
+    }
+  }
+
+  ids
+}
+
+fn warning_for(edit tx: Tx, officer: Officer, run: Run) -> Warning? {
+  // A booked run has a warning exactly if it can't go, and all that the warning says is true.
   claim if succeeds and run.status is :booked {
     any survey.class_of(_, locomotive_id) returned class {
-      any survey.route(_, _, routed_id) returned route {
-        any survey.booked_load(_, _, loaded_id) returned load {
-          run.locomotive_id == locomotive_id
-            and routed_id == run.id
-            and loaded_id == run.id
-            and (result is none) == train.is_safe(route, class, load)
-            and if result is some(shown) { shown.is_true_of(route, class, load) }
+      any survey.is_in_service(_, serviced_id) returned in_service {
+        any survey.route(_, _, routed_id) returned route {
+          any survey.booked_load(_, _, loaded_id) returned load {
+            run.locomotive_id == locomotive_id
+              and serviced_id == locomotive_id
+              and routed_id == run.id
+              and loaded_id == run.id
+              and (result is none) == can_go(route, class, load, in_service)
+              and if result is some(warning) {
+                warning.run_id == run.id and warning.is_true_of(route, class, load, in_service)
+              }
+          }
         }
       }
     }
   }
 
+  claim if succeeds and run.status is not :booked { result is none }
+
   if run.status is not :booked { return none }
   locomotive_id = run.locomotive_id else panic("a constraint gives a booked run a locomotive")
   class = survey.class_of(edit tx, locomotive_id)
   route = survey.route(edit tx, officer, run.id)
-  breach = try train.first_breach(route, class, survey.booked_load(edit tx, officer, run.id))
-  views.limit(route, class, breach)
+  load = survey.booked_load(edit tx, officer, run.id)
+  warning = Warning {
+    run_id: run.id,
+    over_limit: views.over_limit(route, class, load),
+    out_of_service: not survey.is_in_service(edit tx, locomotive_id),
+    closed_sidings: closed_sidings(route, load),
+  }
+
+  if warning.over_limit is none
+      and not warning.out_of_service
+      and warning.closed_sidings.is_empty() {
+    return none
+  }
+
+  warning
 }
 
-data Warning { run_id: Int, over_limit: LimitView }
 data Warnings is Json { items: List<Warning> }
 
 // This isn't paged, since there's at most one booked run for each locomotive.
@@ -178,8 +260,8 @@ fn list_warnings(officer: Officer, edit tx: Tx) -> Warnings {
   for run in tx.all<Run>(
     "select * from {access.runs(officer)} where status = 'booked' order by id"
   ) {
-    over_limit = limit_broken_now(edit tx, officer, run) else continue
-    items.push(Warning { run_id: run.id, over_limit })
+    warning = warning_for(edit tx, officer, run) else continue
+    items.push(warning)
   }
 
   Warnings { items }

@@ -194,6 +194,10 @@ fn free_locomotives(edit tx: Tx, officer: Officer) -> List<Locomotive> {
     """)
 }
 
+pub fn is_in_service(edit tx: Tx, locomotive_id: Int) -> Bool {
+  row.required(tx.find<Locomotive>(access.locomotives(), locomotive_id)).in_service
+}
+
 pub fn class_of(edit tx: Tx, locomotive_id: Int) -> Class {
   row.required(tx.one<Class>("""
     select * from {access.classes()}

@@ -54,6 +54,19 @@ pub fn limit(route: [Stop], class: Class, breach: Breach) -> LimitView {
   }
 }
 
+// A limit is shown exactly if the train isn't safe, and then it's one that the train breaks.
+pub spec fn is_verdict_on(shown: LimitView?, route: [Stop], class: Class, load: [Pickup]) -> Bool {
+  (shown is none) == train.is_safe(route, class, load)
+    and if shown is some(broken) { broken.is_true_of(route, class, load) }
+}
+
+// The first limit on the route that the train breaks.
+pub fn over_limit(route: [Stop], class: Class, load: [Pickup]) -> LimitView? {
+  claim is_verdict_on(result, route, class, load)
+
+  limit(route, class, try train.first_breach(route, class, load))
+}
+
 // What's behind the locomotive once it has collected at a stop.
 pub data Trailing is Json { place_id: Int, bins: Int, weight_kg: Int, length_cm: Int }
 
