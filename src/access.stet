@@ -198,3 +198,12 @@ Pickups is tables.Shared { name = "pickup" }
 pub fn pickups(_: Officer) -> sql.Rows<Pickups> { Pickups.rows().read_only() }
 
 pub fn pickups_to_edit(_: Officer) -> sql.Writable<Pickups, sql.Everyone> { Pickups.rows() }
+
+pub type Collections {}
+Collections is tables.Shared { name = "collection" }
+
+pub fn collections(_: Officer) -> sql.Rows<Collections> { Collections.rows().read_only() }
+
+pub fn collections_to_edit(_: Officer) -> sql.Writable<Collections, sql.Everyone> {
+  Collections.rows()
+}

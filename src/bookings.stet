@@ -133,9 +133,22 @@ fn book(officer: Officer, edit tx: Tx, id: Int, booking: Booking) -> Run {
   save_booking(edit tx, officer, run, checked_train(facts, booking))
 }
 
+// A row of what a run booked, or of what it brought in.
 data PickupRow is Row { run_id: Int, report_id: Int, bins: Int }
 
-// This is the only way that a locomotive or bins join a run. main.stet has the rule for its
+spec fn are_rows_of(rows: [PickupRow], run_id: Int, load: [Pickup]) -> Bool {
+  rows.size == load.size and every at, row in rows {
+    row.run_id == run_id
+      and row.report_id == load[at].lot.report_id
+      and row.bins == load[at].collect
+  }
+}
+
+fn rows_of(run_id: Int, load: [Pickup]) -> List<PickupRow> {
+  load.map(pickup => PickupRow { run_id, report_id: pickup.lot.report_id, bins: pickup.collect })
+}
+
+// This is the only way that a locomotive or bins are booked. main.stet has the rule for its
 // callers.
 fn save_booking(edit tx: Tx, officer: Officer, run: Run, saved: Train) -> Run {
   claim before Tx.save<access.Runs, sql.Everyone, Run>(_, _, _, after) {
@@ -143,35 +156,31 @@ fn save_booking(edit tx: Tx, officer: Officer, run: Run, saved: Train) -> Run {
   }
 
   claim before Tx.insert_all<access.Pickups, sql.Everyone, PickupRow>(_, _, added, _) {
-    added.size == saved.load.size and every at, row in added {
-      row.run_id == run.id
-        and row.report_id == saved.load[at].lot.report_id
-        and row.bins == saved.load[at].collect
-    }
+    are_rows_of(added, run.id, saved.load)
   }
 
   booked = Run { id: run.id, status: :booked, locomotive_id: saved.locomotive_id }
   tx.save(access.runs_to_edit(officer), run, booked)
-  rows = saved.load.map(pickup => {
-    PickupRow { run_id: run.id, report_id: pickup.lot.report_id, bins: pickup.collect }
-  })
-
-  _ = tx.insert_all(access.pickups_to_edit(officer), rows)
+  _ = tx.insert_all(access.pickups_to_edit(officer), rows_of(run.id, saved.load))
   recount(edit tx, officer, run.id)
   booked
 }
 
 // Brings the totals of a run's reports up to date. The database refuses a change that forgets to.
 fn recount(edit tx: Tx, officer: Officer, run_id: Int) {
-  pickups = access.pickups(officer)
+  (pickups, collections) = (access.pickups(officer), access.collections(officer))
   tx.execute("""
     update {access.all_reports(officer)}
-    set (booked, collected) = (
-      select coalesce(sum(pickup.bins) filter (where run.status = 'booked'), 0),
-        coalesce(sum(pickup.bins) filter (where run.status = 'completed'), 0)
-      from {pickups} join {access.runs(officer)} on run.id = pickup.run_id
-      where pickup.report_id = report.id)
-    where id in (select pickup.report_id from {pickups} where pickup.run_id = {run_id})
+    set booked = (
+        select coalesce(sum(pickup.bins), 0)
+        from {pickups} join {access.runs(officer)} on run.id = pickup.run_id
+        where pickup.report_id = report.id and run.status = 'booked'),
+      collected = (
+        select coalesce(sum(collection.bins), 0) from {collections}
+        where collection.report_id = report.id)
+    where id in (
+      select pickup.report_id from {pickups} where pickup.run_id = {run_id}
+      union select collection.report_id from {collections} where collection.run_id = {run_id})
     """)
 }
 
@@ -180,7 +189,17 @@ fn recount(edit tx: Tx, officer: Officer, run_id: Int) {
 fn complete(officer: Officer, edit tx: Tx, id: Int) -> Run {
   run = runs.find(edit tx, officer, id)
   run.must_be(:booked)
-  end(edit tx, officer, run, :completed)
+  save_completion(edit tx, officer, run, survey.booked_load(edit tx, officer, run.id))
+}
+
+// This is the only way that bins are collected.
+fn save_completion(edit tx: Tx, officer: Officer, run: Run, load: [Pickup]) -> Run {
+  claim before Tx.insert_all<access.Collections, sql.Everyone, PickupRow>(_, _, added, _) {
+    are_rows_of(added, run.id, load)
+  }
+
+  _ = tx.insert_all(access.collections_to_edit(officer), rows_of(run.id, load))
+  end(edit tx, officer, run, :completed, load.sum(pickup => Int(pickup.collect)))
 }
 
 fn cancel(officer: Officer, edit tx: Tx, id: Int) -> Run {
@@ -189,13 +208,15 @@ fn cancel(officer: Officer, edit tx: Tx, id: Int) -> Run {
     fail error.conflict("the run is already {run.status}", code: "wrong_status")
   }
 
-  end(edit tx, officer, run, :canceled)
+  end(edit tx, officer, run, :canceled, none)
 }
 
-// A completed run's bins are collected, and a canceled run's go back to waiting.
-fn end(edit tx: Tx, officer: Officer, run: Run, status: Status) -> Run {
-  ended = Run { ..run, status }
-  tx.save(access.runs_to_edit(officer), run, ended)
+// The run's bins are no longer booked, so any that weren't collected go back to waiting.
+fn end(edit tx: Tx, officer: Officer, run: Run, status: Status, collected_bins: Int?) -> Run {
+  tx.must_change("""
+    update {access.runs_to_edit(officer)} set status = {status}, collected_bins = {collected_bins}
+    where id = {run.id}
+    """)
   recount(edit tx, officer, run.id)
-  ended
+  Run { ..run, status }
 }

@@ -180,5 +180,61 @@ pub Migrations is db.Schema {
           check (id <> 1 or token_hash is null)
         """,
     ),
+    // `pickup` is what was booked, and `collection` is what came in. Earlier runs came in as
+    // booked. An older build wouldn't record what came in, so the constraint stops it completing a
+    // run.
+    db.step(
+      "create_collection",
+      """
+        alter table run add column collected_bins bigint,
+          add constraint completed_run_is_counted
+            check ((status = 'completed') = (collected_bins is not null)) not valid;
+        create table collection (
+          run_id bigint not null references run,
+          report_id bigint not null references report,
+          bins bigint not null check (bins > 0),
+          primary key (run_id, report_id));
+        create index collection_by_report on collection (report_id);
+        insert into collection (run_id, report_id, bins)
+          select run_id, report_id, bins from pickup join run on run.id = pickup.run_id
+          where run.status = 'completed';
+        update run
+          set collected_bins = (select coalesce(sum(bins), 0) from pickup where run_id = run.id)
+          where status = 'completed'
+        """,
+    ).block_rollback(),
+    db.step(
+      "validate_collected_bins",
+      "alter table run validate constraint completed_run_is_counted",
+    ),
+    db_rules.always(
+      "collected_bins_came_in",
+      "report",
+      "collected = (select coalesce(sum(bins), 0) from collection where report_id = report.id)",
+    ),
+    db_rules.drop("collected_bins_add_up"),
+    // A run's total is fixed as it's completed, so no row can join or leave its collection later.
+    db_rules.always(
+      "collection_adds_up",
+      "run",
+      """
+        coalesce(collected_bins, 0)
+          = (select coalesce(sum(bins), 0) from collection where run_id = run.id)
+        """,
+    ),
+    db_rules.on_update(
+      "run_keeps_its_count",
+      "run",
+      "old.collected_bins is null or new.collected_bins is not distinct from old.collected_bins",
+    ),
+    db_rules.on_update("collection_is_final", "collection", "false"),
+    db_rules.on_delete("collection_is_kept", "collection", "false"),
+    // No total counts the pickups of a run that has ended.
+    db_rules.on_delete("pickup_is_kept", "pickup", "false"),
+    db_rules.on_insert(
+      "pickup_is_booked",
+      "pickup",
+      "exists (select 1 from run where run.id = new.run_id and run.status = 'booked')",
+    ),
   ]
 }

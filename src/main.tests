@@ -557,7 +557,9 @@ test "a completed run's bins are collected once, and its locomotive is free agai
     _ = propose(officer, down_the_line)
     expect officer.post("/runs/1/complete", "").status() == 409
     _ = book(officer, 1, babinda, [(1, 10)])
+    expect officer.get("/runs/1").json_at("collected") == "null"
     expect officer.post("/runs/1/complete", "").text_at("status") == "completed"
+    expect officer.get("/runs/1").json_at("collected") == `[{"report_id":1,"collect":10}]`
     expect officer.post("/runs/1/complete", "").status() == 409
     expect officer.post("/runs/1/cancel", "").status() == 409
     expect tally(people.grower, 1) == (4, 0, 10)
@@ -648,7 +650,9 @@ test "the database itself refuses to lose or invent a bin" {
       expect db.execute("update report set booked = 4") fails error.Error { .. }
       expect db.execute("update report set collected = 1") fails error.Error { .. }
       expect db.execute("delete from pickup") fails error.Error { .. }
-      expect db.execute("update run set status = 'completed'") fails error.Error { .. }
+      expect db.execute(
+        "update run set status = 'completed', collected_bins = 0"
+      ) fails error.Error { .. }
       expect db.execute("update report set bins = 5") == 1
     }
   })
@@ -680,7 +684,7 @@ test "the database itself refuses a booked run with no locomotive" {
     _ = propose(people.officer, down_the_line)
     expect not commits(["update run set status = 'booked'"])
     expect not commits(["insert into run (status) values ('booked')"])
-    expect not commits(["insert into run (status) values ('completed')"])
+    expect not commits(["insert into run (status, collected_bins) values ('completed', 0)"])
     expect commits(["update run set status = 'booked', locomotive_id = 1"])
     expect not commits(["update run set locomotive_id = null"])
   })
@@ -694,7 +698,7 @@ test "the database itself refuses to collect where no section follows" {
   })
 }
 
-// Each of these keeps the bins' totals right, so only the rule in question can refuse it.
+// Each of these keeps the bins' totals right, so it isn't refused just for those.
 test "the database itself refuses to edit a booked train, or to reopen a run" {
   with_railway(people => {
     _ = report(people.grower, ridge, 8)
@@ -708,17 +712,86 @@ test "the database itself refuses to edit a booked train, or to reopen a run" {
     ])
 
     expect commits([
-      "update run set status = 'completed' where id = 1",
+      "update run set status = 'completed', collected_bins = 5 where id = 1",
+      "insert into collection values (1, 1, 5)",
       "update report set booked = 0, collected = 5",
     ])
     expect not commits([
-      "update run set status = 'canceled' where id = 1",
+      "update run set status = 'canceled', collected_bins = null where id = 1",
+      "delete from collection",
       "update report set collected = 0",
     ])
 
     expect commits(["update run set status = 'canceled', locomotive_id = 2 where id = 2"])
     expect not commits(["update run set status = 'booked' where id = 2"])
   })
+}
+
+test "the database itself refuses to change what a completed run booked or brought in" {
+  with_railway(people => {
+    for _ in 0..2 {
+      _ = report(people.grower, ridge, 8)
+      _ = propose(people.officer, down_the_line)
+    }
+
+    _ = book(people.officer, 1, tully, [(1, 5)])
+    _ = people.officer.post("/runs/1/complete", "")
+    expect not commits(["delete from pickup"])
+    expect not commits(["insert into pickup values (1, 2, 1)"])
+    expect not commits(["update report set collected = 4 where id = 1"])
+
+    // Each of these keeps the reports' totals right.
+    swap_totals: sql.Statement = "update report set collected = 5 - collected"
+    expect not commits(["update collection set report_id = 2", swap_totals])
+    expect not commits([
+      "delete from collection",
+      "insert into collection values (1, 2, 5)",
+      swap_totals,
+    ])
+
+    one_more: sql.Statement = "update report set collected = 1 where id = 2"
+    expect not commits(["insert into collection values (1, 2, 1)", one_more])
+    expect not commits(["insert into collection values (2, 2, 1)", one_more])
+    expect not commits([
+      "insert into collection values (1, 2, 1)",
+      "update run set collected_bins = 6 where id = 1",
+      one_more,
+    ])
+  })
+}
+
+// Run 1 was completed, 2 is booked, 3 was canceled, and 4 was completed with no bins.
+const runs_from_before_collections: Sql = """
+  insert into place (name, has_siding) values ('Creek', true), ('Mill', false);
+  insert into section (name, from_id, to_id) values ('Line', 1, 2);
+  insert into locomotive_class (name, weight_kg, length_cm) values ('Light', 18000, 600);
+  insert into bin_type (name, weight_kg, length_cm) values ('Standard', 6000, 300);
+  insert into locomotive (name, class_id, in_service) values ('Tully', 1, true);
+  insert into report (grower_id, siding_id, bin_type_id, cut_at, bins)
+    values (1, 1, 1, now(), 8), (1, 1, 1, now(), 9);
+  insert into run (status, locomotive_id)
+    values ('completed', 1), ('booked', 1), ('canceled', 1), ('completed', 1);
+  insert into stop select id, 0, 1, true, false, 1 from run;
+  insert into stop select id, 1, 2, false, false, null from run;
+  with added as (insert into pickup values (1, 2, 9), (1, 1, 4), (2, 1, 3), (3, 1, 1))
+  update report set booked = totals.booked, collected = totals.collected
+    from (values (1, 3, 4), (2, 0, 9)) totals (id, booked, collected) where totals.id = report.id
+  """
+
+test "a run that was completed before collections were recorded came in as booked" {
+  test_db.run(
+    main,
+    database.Migrations.steps[..17],
+    inserts: [runs_from_before_collections],
+    () => {
+      officer = add_account("tess", :traffic_officer)
+      expect [1, 2, 3, 4].map(id => officer.get("/runs/{id}").json_at("collected"))
+        == [`[{"report_id":1,"collect":4},{"report_id":2,"collect":9}]`, "null", "null", "[]"]
+      expect tally(officer, 1) == (1, 3, 4)
+      expect officer.post("/runs/2/complete", "").status() == 200
+      expect tally(officer, 1) == (1, 0, 7) and tally(officer, 2) == (0, 0, 9)
+    },
+  )
 }
 
 test "a route that has lost a section is neither planned nor booked" {

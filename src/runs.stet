@@ -124,12 +124,21 @@ data RunView {
   locomotive_id: Int?,
   stops: List<Call>,
   pickups: List<Held>,
+  collected: List<Held>?,
   over_limit: LimitView?,
   out_of_service: Bool,
   closed_sidings: List<Int>,
 }
 
 RunView is Json { writes_null = true }
+
+fn collected_by(edit tx: Tx, officer: Officer, run: Run) -> List<Held>? {
+  if run.status is not :completed { return none }
+  tx.all<Held>("""
+    select report_id, bins as collect from {access.collections(officer)}
+    where run_id = {run.id} order by report_id
+    """)
+}
 
 fn show_run(officer: Officer, edit tx: Tx, id: Int) -> RunView {
   run = find(edit tx, officer, id)
@@ -146,6 +155,7 @@ fn show_run(officer: Officer, edit tx: Tx, id: Int) -> RunView {
     locomotive_id: run.locomotive_id,
     stops,
     pickups,
+    collected: collected_by(edit tx, officer, run),
     over_limit: warning?.over_limit,
     out_of_service: warning?.out_of_service else false,
     closed_sidings: warning?.closed_sidings else [],
