@@ -50,9 +50,13 @@ Weights are whole kilograms, and lengths whole centimetres. A list takes `limit`
 | `grower` | `POST /reports` | |
 | `grower`, `traffic_officer` | `GET /reports?siding_id=&open=`, `GET /reports/:id`, `PATCH /reports/:id` | A grower reaches only their own. `PATCH` corrects `bins`, and 0 withdraws the report |
 | `traffic_officer` | `POST /runs`, `GET /runs?status=`, `GET /runs/:id`, `GET /runs/:id/plan` | A run's `pickups` are as they were booked, and `collected` is what came in, or null unless it's completed. A plan saves nothing. If a run collects at a place that's no longer a siding, its plan and any booking get 409 `siding_closed`, naming the first such stop |
-| `traffic_officer` | `POST /runs/:id/book`, `/complete` and `/cancel` | A run is `proposed`, `booked`, and then `completed`, unless it's `canceled` |
+| `traffic_officer` | `POST /runs/:id/book`, `/complete` and `/cancel` | A run is `proposed`, `booked`, and then `completed`, unless it's `canceled`. A completion is described below |
 | `traffic_officer` | `GET /warnings` | Booked runs that can't go. Each has `over_limit`, the first limit that its train now breaks, or null; `out_of_service`, for its locomotive; and `closed_sidings`, the places where it has bins booked that are no longer sidings. `GET /runs/:id` has the same three, which are null, false and empty unless the run is booked |
 | Anyone | `GET /healthz` | |
+
+A completion may have a body with `pickups`, in the form of a booking's, to say what really came in. With no body, or no `pickups`, the run came in as booked.
+- The list is everything that came in, and may be empty. Booked bins that it leaves out go back to waiting.
+- It may name any report at a stop where the run collects, even a later one, or one at a closed siding. A report can give what this run booked from it, plus what it has waiting. More gets 409 `not_waiting`, and a report that's listed twice gets 400.
 
 A plan has:
 

@@ -12,13 +12,12 @@ import ./train { Lot, Pickup }
 import ./units { Bins }
 
 pub fn add_routes(edit router: http.Router<Text>) {
-  // A booking lists each report that it collects from, and there may be thousands.
-  router.with(
-    http.Options { max_body: 2 << 20, cpu: 2s },
-    group => group.change("POST /runs/:id/book", book),
-  )
+  // These list each report that a run collects from, and there may be thousands.
+  router.with(http.Options { max_body: 2 << 20, cpu: 2s }, group => {
+    group.change("POST /runs/:id/book", book)
+    group.change("POST /runs/:id/complete", complete)
+  })
 
-  router.change("POST /runs/:id/complete", complete)
   router.change("POST /runs/:id/cancel", cancel)
 }
 
@@ -186,10 +185,48 @@ fn recount(edit tx: Tx, officer: Officer, run_id: Int) {
 
 // ## Ending a run
 
-fn complete(officer: Officer, edit tx: Tx, id: Int) -> Run {
+// `pickups` is everything that came in. A null is refused, since it may stand for an empty list.
+data Completion { pickups: List<Wanted>? = none }
+Completion is Json { null_is_none = false }
+
+fn complete(
+  officer: Officer,
+  edit tx: Tx,
+  id: Int,
+  body: http.Body,
+  sent: http.Later<Completion>,
+) -> Run {
+  completion = if body.bytes.is_empty() { Completion {} } else { sent.read() }
+  record_completion(edit tx, officer, id, completion)
+}
+
+fn record_completion(edit tx: Tx, officer: Officer, id: Int, completion: Completion) -> Run {
+  // What's saved is what the officer listed, from the bins that this run booked or that were
+  // waiting. With no list, it's what was booked.
+  claim before save_completion(_, _, run, saved) {
+    run.status is :booked and match completion.pickups {
+      some(listed) => any survey.collectable_lots(_, _, run_id, _) returned lots {
+        run_id == run.id and are_waiting(listed, lots) and is_as_wanted(saved, listed, lots)
+      }
+      none => any survey.booked_load(_, _, run_id) returned booked {
+        run_id == run.id and saved == booked
+      }
+    }
+  }
+
+  claim if succeeds { save_completion returned _ }
+
   run = runs.find(edit tx, officer, id)
   run.must_be(:booked)
-  save_completion(edit tx, officer, run, survey.booked_load(edit tx, officer, run.id))
+  load = match completion.pickups {
+    none => survey.booked_load(edit tx, officer, run.id)
+    some(listed) => {
+      report_ids = listed.map(each => each.report_id)
+      load_for(listed, survey.collectable_lots(edit tx, officer, run.id, report_ids))
+    }
+  }
+
+  save_completion(edit tx, officer, run, load)
 }
 
 // This is the only way that bins are collected.

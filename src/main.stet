@@ -34,6 +34,7 @@ claim before bookings.save_booking(_, _, run, saved) inside db.change {
 // There's no other way to put bins or a locomotive on a run, or to change its route.
 claim never uses access.pickups_to_edit except [bookings.save_booking]
 claim never uses access.collections_to_edit except [bookings.save_completion]
+claim never uses bookings.save_completion except [bookings.record_completion]
 claim never uses access.runs_to_edit except [runs.propose, bookings.save_booking, bookings.end]
 claim never uses access.stops_to_edit except [runs.propose]
 

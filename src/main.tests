@@ -465,9 +465,12 @@ const babinda = 2
 data Wanted is Json { report_id: Int, collect: Int }
 
 // `wanted` has reports' ids, each with the bins to collect.
+fn listed(wanted: [(Int, Int)]) -> List<Wanted> {
+  wanted.map(((report_id, bins)) => Wanted { report_id, collect: bins })
+}
+
 fn book(officer: TestClient, run_id: Int, locomotive_id: Int, wanted: [(Int, Int)]) -> Reply {
-  listed = wanted.map(((report_id, bins)) => Wanted { report_id, collect: bins })
-  body = json.object().put("locomotive_id", locomotive_id).put("pickups", listed).finish()
+  body = json.object().put("locomotive_id", locomotive_id).put("pickups", listed(wanted)).finish()
   officer.post("/runs/{run_id}/book", body)
 }
 
@@ -1005,6 +1008,7 @@ test "a run that can't go is listed once, with every reason, until it ends" {
     expect trouble(run) == trouble(warnings, "items.0.")
 
     expect officer.post("/runs/1/complete", "").status() == 200
+    expect bins_of(officer, 1, "collected") == bins_of(officer, 1, "pickups")
     expect trouble(officer.get("/runs/1")) == ("false", "[]", none)
     expect officer.get("/warnings").json_at("items") == "[]"
   })
@@ -1029,6 +1033,152 @@ test "a warning lists the closed sidings that have bins booked, in the order of 
 
     _ = officer.post("/runs/1/cancel", "")
     expect trouble(officer.get("/runs/1")) == ("false", "[]", none)
+  })
+}
+
+// ## What really came in
+
+fn complete(officer: TestClient, run_id: Int, came_in: [(Int, Int)]) -> Reply {
+  officer.post("/runs/{run_id}/complete", json.object().put("pickups", listed(came_in)).finish())
+}
+
+// A run's `pickups` or `collected`, as reports' ids with their bins.
+fn bins_of(officer: TestClient, run_id: Int, field: Str) -> List<(Int, Int)> {
+  list = json.decode_strict<List<Wanted>>(officer.get("/runs/{run_id}").json_at(field))
+  list.map(each => (each.report_id, each.collect))
+}
+
+fn is_refused(reply: Reply, code: Str) -> Bool {
+  (reply.status(), reply.text_at("code")) == (409, code)
+}
+
+fn with_booked_example(scene: fn(People)) {
+  with_example(people => {
+    expect book_example(people.officer).status() == 200
+    scene(people)
+  })
+}
+
+test "booked bins that didn't come in go back to waiting, and the record can't be changed" {
+  with_booked_example(people => {
+    officer = people.officer
+    expect complete(officer, 1, [(2, 7)]).status() == 200
+    expect is_refused(complete(officer, 1, [(2, 9), (1, 1)]), "wrong_status")
+    expect tally(officer, 2) == (2, 0, 7) and tally(officer, 1) == (8, 0, 0)
+    expect bins_of(officer, 1, "pickups") == [(1, 4), (2, 9)]
+    expect bins_of(officer, 1, "collected") == [(2, 7)]
+  })
+}
+
+test "extra bins are recorded, even if they put the train over a limit" {
+  with_booked_example(people => {
+    expect complete(people.officer, 1, [(2, 9), (1, 6)]).status() == 200
+    expect tally(people.grower, 1) == (2, 0, 6)
+    expect people.officer.get("/warnings").json_at("items") == "[]"
+    expect over_limit(people.officer.get("/runs/1")) is none
+  })
+}
+
+test "what came in can't include bins that another run has booked" {
+  with_booked_example(people => {
+    officer = people.officer
+    _ = people.staff.post("/locomotives", locomotive("Babinda", 1))
+    _ = propose(officer, to_creek_and_back)
+    expect book(officer, 2, babinda, [(1, 3)]).status() == 200
+
+    expect is_refused(complete(officer, 1, [(2, 9), (1, 6)]), "not_waiting")
+    expect officer.get("/runs/1").text_at("status") == "booked"
+    expect tally(officer, 1) == (1, 7, 0) and tally(officer, 2) == (0, 9, 0)
+
+    expect complete(officer, 1, [(2, 9), (1, 5)]).status() == 200
+    expect tally(officer, 1) == (0, 3, 5)
+  })
+}
+
+test "bins that were reported after the booking can come in" {
+  with_booked_example(people => {
+    officer = people.officer
+    expect report(people.grower, 1, 2).int_at("id") == 3
+    expect complete(officer, 1, [(3, 1), (3, 1)]).status() == 400
+    for body in [
+      `{"pickup":[]}`,
+      `{"pickups":[],"locomotive_id":1}`,
+      `{"pickups":null}`,
+      `{"pickups":[{"report_id":1,"collect":-1}]}`,
+      `{"pickups":[{"report_id":1,"collect":1,"leave":7}]}`,
+      `{"pickups":[`,
+    ] {
+      expect (body, officer.post("/runs/1/complete", body).status()) == (body, 400)
+    }
+
+    expect complete(officer, 1, [(2, 9), (1, 0), (3, 2)]).status() == 200
+    expect tally(officer, 1) == (8, 0, 0) and tally(officer, 3) == (0, 0, 2)
+    expect bins_of(officer, 1, "collected") == [(2, 9), (3, 2)]
+  })
+}
+
+test "a run may come in with no bins" {
+  with_booked_example(people => {
+    officer = people.officer
+    expect complete(officer, 1, []).status() == 200
+    expect tally(officer, 1) == (8, 0, 0) and tally(officer, 2) == (9, 0, 0)
+    expect officer.get("/runs/1").json_at("collected") == "[]"
+    _ = propose(officer, to_creek_and_back)
+    expect book(officer, 2, tully, [(2, 9)]).status() == 200
+  })
+}
+
+test "a run came in as booked if there's no body, or no list in it" {
+  body = each("", `{}`)
+  with_booked_example(people => {
+    expect people.officer.post("/runs/1/complete", body).status() == 200
+    expect bins_of(people.officer, 1, "collected") == [(1, 4), (2, 9)]
+  })
+}
+
+test "bins come in only from where the run collects, even if that siding has closed" {
+  with_railway(people => {
+    officer = people.officer
+    for siding_id in [ridge, creek, flat] { _ = report(people.grower, siding_id, 2) }
+    _ = propose(officer, [collect(ridge), pass(creek), collect(flat), pass(mill)])
+    _ = book(officer, 1, tully, [(1, 2)])
+    _ = people.staff.put("/places/{flat}", `{"name":"Flat"}`)
+    expect is_refused(complete(officer, 1, [(2, 1)]), "not_waiting")
+    expect is_refused(complete(officer, 1, [(99, 1)]), "not_waiting")
+    expect complete(officer, 1, [(3, 2), (2, 0), (1, 1)]).status() == 200
+    expect bins_of(officer, 1, "collected") == [(1, 1), (3, 2)]
+  })
+}
+
+test "a waiting bin that's recorded as it's taken some other way goes just one way" {
+  // What else happens to report 1's four waiting bins, and its tally if that comes first.
+  (rival, if_lost) = each(("book", (0, 8, 0)), ("complete", (0, 4, 4)), ("withdraw", (0, 4, 0)))
+  with_booked_example(people => {
+    officer = people.officer
+    _ = people.staff.post("/locomotives", locomotive("Babinda", 1))
+    _ = propose(officer, to_creek_and_back)
+    if rival == "complete" { _ = book(officer, 2, babinda, []) }
+    statuses = at_once(at => {
+      if at == 0 { return complete(officer, 1, [(1, 5)]) }
+      match rival {
+        "book" => book(officer, 2, babinda, [(1, 4)])
+        "complete" => complete(officer, 2, [(1, 4)])
+        else => people.grower.patch("/reports/1", `{"bins":4}`)
+      }
+    })
+
+    expect statuses.sorted() == [200, 409]
+    expect tally(officer, 1) == if statuses[0] == 200 { (3, 0, 5) } else { if_lost }
+  })
+}
+
+test "a run that's completed twice at once keeps just one list" {
+  with_booked_example(people => {
+    lists = [(1, 8), (2, 3)]
+    statuses = at_once(at => complete(people.officer, 1, [lists[at]]))
+    expect statuses.sorted() == [200, 409]
+    expect bins_of(people.officer, 1, "collected")
+      == [lists[if statuses[0] == 200 { 0 } else { 1 }]]
   })
 }
 

@@ -185,6 +185,31 @@ pub fn booked_load(edit tx: Tx, officer: Officer, run_id: Int) -> List<Pickup> {
   loading.everything(lots)
 }
 
+// In order of report, so that none is listed twice.
+pub type DistinctLots = List<Lot>
+  where every at in 1..it.size { it[at - 1].report_id < it[at].report_id }
+
+// The bins that a booked run can have brought in from these reports: what it booked from each, and
+// what that has waiting. A report has to be at a stop where the run collects, even a closed one.
+pub fn collectable_lots(
+  edit tx: Tx,
+  officer: Officer,
+  run_id: Int,
+  report_ids: [Int],
+) -> DistinctLots {
+  tx.all<Lot>("""
+    select report.id as report_id, stop.position as stop, report.cut_at,
+      report.waiting + coalesce(pickup.bins, 0) as bins,
+      bin_type.weight_kg as bin_kg, bin_type.length_cm as bin_cm
+    from {access.stops(officer)}
+    join {access.all_reports(officer)} on report.siding_id = stop.place_id
+    join {access.bin_types()} on bin_type.id = report.bin_type_id
+    left join {access.pickups(officer)} on pickup.run_id = stop.run_id and pickup.report_id = report.id
+    where stop.run_id = {run_id} and stop.collects and report.id = any({report_ids})
+    order by report.id
+    """)
+}
+
 fn free_locomotives(edit tx: Tx, officer: Officer) -> List<Locomotive> {
   tx.all<Locomotive>("""
     select * from {access.locomotives()}
