@@ -57,6 +57,7 @@ Weights are whole kilograms, and lengths whole centimetres. A list takes `limit`
 A completion may have a body with `pickups`, in the form of a booking's, to say what really came in. With no body, or no `pickups`, the run came in as booked.
 - The list is everything that came in, and may be empty. Booked bins that it leaves out go back to waiting.
 - It may name any report at a stop where the run collects, even a later one, or one at a closed siding. A report can give what this run booked from it, plus what it has waiting. More gets 409 `not_waiting`, and a report that's listed twice gets 400.
+- No limit refuses it. The reply's `over_limit` is the first limit on the route that the real train breaks, as limits now stand, or null.
 
 A plan has:
 

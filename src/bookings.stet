@@ -10,6 +10,7 @@ import ./runs { Run, Status }
 import ./survey { Facts }
 import ./train { Lot, Pickup }
 import ./units { Bins }
+import ./views { LimitView }
 
 pub fn add_routes(edit router: http.Router<Text>) {
   // These list each report that a run collects from, and there may be thousands.
@@ -189,18 +190,21 @@ fn recount(edit tx: Tx, officer: Officer, run_id: Int) {
 data Completion { pickups: List<Wanted>? = none }
 Completion is Json { null_is_none = false }
 
+data Completed { id: Int, status: Status, locomotive_id: Int, over_limit: LimitView? }
+Completed is Json { writes_null = true }
+
 fn complete(
   officer: Officer,
   edit tx: Tx,
   id: Int,
   body: http.Body,
   sent: http.Later<Completion>,
-) -> Run {
+) -> Completed {
   completion = if body.bytes.is_empty() { Completion {} } else { sent.read() }
   record_completion(edit tx, officer, id, completion)
 }
 
-fn record_completion(edit tx: Tx, officer: Officer, id: Int, completion: Completion) -> Run {
+fn record_completion(edit tx: Tx, officer: Officer, id: Int, completion: Completion) -> Completed {
   // What's saved is what the officer listed, from the bins that this run booked or that were
   // waiting. With no list, it's what was booked.
   claim before save_completion(_, _, run, saved) {
@@ -214,7 +218,18 @@ fn record_completion(edit tx: Tx, officer: Officer, id: Int, completion: Complet
     }
   }
 
-  claim if succeeds { save_completion returned _ }
+  // It's saved, and the reply names a limit exactly if the train that was saved isn't safe.
+  claim if succeeds {
+    any save_completion(_, _, run, saved) returned _ {
+      any survey.class_of(_, locomotive_id) returned class {
+        any survey.route(_, _, routed_id) returned route {
+          run.locomotive_id == locomotive_id
+            and routed_id == run.id
+            and views.is_verdict_on(result.over_limit, route, class, saved)
+        }
+      }
+    }
+  }
 
   run = runs.find(edit tx, officer, id)
   run.must_be(:booked)
@@ -226,7 +241,12 @@ fn record_completion(edit tx: Tx, officer: Officer, id: Int, completion: Complet
     }
   }
 
-  save_completion(edit tx, officer, run, load)
+  // No limit refuses it, since the train has already run.
+  locomotive_id = run.booked_locomotive()
+  route = survey.route(edit tx, officer, run.id)
+  over_limit = views.over_limit(route, survey.class_of(edit tx, locomotive_id), load)
+  ended = save_completion(edit tx, officer, run, load)
+  Completed { id: ended.id, status: ended.status, locomotive_id, over_limit }
 }
 
 // This is the only way that bins are collected.

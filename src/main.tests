@@ -1007,7 +1007,8 @@ test "a run that can't go is listed once, with every reason, until it ends" {
     expect trouble(warnings, "items.0.") == ("true", "[1]", ("bridge", 1, 90_000, 96_000))
     expect trouble(run) == trouble(warnings, "items.0.")
 
-    expect officer.post("/runs/1/complete", "").status() == 200
+    reply = officer.post("/runs/1/complete", "")
+    expect reply.status() == 200 and reply.json_at("over_limit") == run.json_at("over_limit")
     expect bins_of(officer, 1, "collected") == bins_of(officer, 1, "pickups")
     expect trouble(officer.get("/runs/1")) == ("false", "[]", none)
     expect officer.get("/warnings").json_at("items") == "[]"
@@ -1062,7 +1063,9 @@ fn with_booked_example(scene: fn(People)) {
 test "booked bins that didn't come in go back to waiting, and the record can't be changed" {
   with_booked_example(people => {
     officer = people.officer
-    expect complete(officer, 1, [(2, 7)]).status() == 200
+    reply = complete(officer, 1, [(2, 7)])
+    expect reply.status() == 200
+    expect reply.body == `{"id":1,"status":"completed","locomotive_id":1,"over_limit":null}`
     expect is_refused(complete(officer, 1, [(2, 9), (1, 1)]), "wrong_status")
     expect tally(officer, 2) == (2, 0, 7) and tally(officer, 1) == (8, 0, 0)
     expect bins_of(officer, 1, "pickups") == [(1, 4), (2, 9)]
@@ -1072,7 +1075,13 @@ test "booked bins that didn't come in go back to waiting, and the record can't b
 
 test "extra bins are recorded, even if they put the train over a limit" {
   with_booked_example(people => {
-    expect complete(people.officer, 1, [(2, 9), (1, 6)]).status() == 200
+    // A retry is told of the limit too.
+    officer = people.officer.with_header("idempotency-key", "k")
+    for _ in 0..2 {
+      reply = complete(officer, 1, [(2, 9), (1, 6)])
+      expect reply.status() == 200 and over_limit(reply) == ("bridge", 1, 100_000, 108_000)
+    }
+
     expect tally(people.grower, 1) == (2, 0, 6)
     expect people.officer.get("/warnings").json_at("items") == "[]"
     expect over_limit(people.officer.get("/runs/1")) is none

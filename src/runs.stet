@@ -37,6 +37,10 @@ pub fn Run.must_be(self, status: Status) {
   }
 }
 
+pub fn Run.booked_locomotive(self) -> Int {
+  @locomotive_id else panic("a constraint gives a booked run a locomotive")
+}
+
 // ## Proposing
 
 const max_stops = 200
@@ -242,7 +246,7 @@ fn warning_for(edit tx: Tx, officer: Officer, run: Run) -> Warning? {
   claim if succeeds and run.status is not :booked { result is none }
 
   if run.status is not :booked { return none }
-  locomotive_id = run.locomotive_id else panic("a constraint gives a booked run a locomotive")
+  locomotive_id = run.booked_locomotive()
   class = survey.class_of(edit tx, locomotive_id)
   route = survey.route(edit tx, officer, run.id)
   load = survey.booked_load(edit tx, officer, run.id)

@@ -1,8 +1,12 @@
 // How a train and its limits are shown to a traffic officer.
 import json { Json }
+import server/row_ids
 import ./train { Breach, Class, Kind, Pickup, Stop, trailing_cm, trailing_kg }
 
 pub data Named is Json { id: Int, name: Text }
+
+// Nothing is ever deleted, so a repeated change may be sent the names that it was first sent.
+pub Named is row_ids.Searchable { skip name }
 
 // `place` is the loop's, or where the section begins.
 pub data LimitView {
