@@ -27,12 +27,13 @@ data Report { siding: Int, bin_type: Int, hour: Int, bins: Int }
 data Call { place: Int, collects: Bool, waits: Bool }
 type Status = proposed | booked | completed | canceled
 
-// `held` has the bins that the run was booked with, by report.
+// `held` has the bins that the run was booked with, by report, and `came_in` those that it brought.
 data Run {
   calls: List<Call>,
   status: Status = :proposed,
   locomotive: Int? = none,
   held: Map<Int, Int> = Map(),
+  came_in: Map<Int, Int> = Map(),
 }
 
 fn Run.holds(self, report: Int) -> Int { @held.get(report) else 0 }
@@ -65,12 +66,18 @@ fn Railway.collects_at_closed_siding(self, run: Run) -> Bool {
   run.calls.any(call => call.collects and not @places[call.place].has_siding)
 }
 
-fn Railway.held(self, report: Int, status: Status) -> Int {
-  @runs.filter(run => run.status == status).sum(run => run.holds(report))
+fn Railway.is_on_run(self, run: Run, report: Int) -> Bool {
+  run.calls.any(call => call.collects and call.place == @reports[report].siding)
 }
 
+fn Railway.booked(self, report: Int) -> Int {
+  @runs.filter(run => run.status is :booked).sum(run => run.holds(report))
+}
+
+fn Railway.collected(self, report: Int) -> Int { @runs.sum(run => run.came_in.get(report) else 0) }
+
 fn Railway.waiting(self, report: Int) -> Int {
-  @reports[report].bins - @held(report, :booked) - @held(report, :completed)
+  @reports[report].bins - @booked(report) - @collected(report)
 }
 
 // The run's route, and the reports with bins where it collects. `bins_of` says how many each has.
@@ -139,6 +146,7 @@ data RunReply is Json {
   status: Status,
   locomotive_id: Int?,
   pickups: List<Wanted>,
+  collected: List<Wanted>?,
   over_limit: LimitReply?,
   out_of_service: Bool,
   closed_sidings: List<Int>,
@@ -234,12 +242,20 @@ fn Railway.closed_sidings(self, run: Run) -> List<Int> {
     .map(call => call.place + 1)
 }
 
+fn as_sent(bins: Map<Int, Int>) -> List<Wanted> {
+  bins.map((report, collect) => Wanted { report_id: report + 1, collect })
+}
+
+fn as_shown(bins: Map<Int, Int>) -> List<Wanted> {
+  as_sent(bins).filter(each => each.collect > 0).sorted_by(each => each.report_id)
+}
+
 fn Railway.run_reply(self, run: Run) -> RunReply {
-  pickups = run.held.map((report, collect) => Wanted { report_id: report + 1, collect })
   RunReply {
     status: run.status,
     locomotive_id: run.locomotive.map(at => at + 1),
-    pickups: pickups.filter(each => each.collect > 0).sorted_by(each => each.report_id),
+    pickups: as_shown(run.held),
+    collected: if run.status is :completed { as_shown(run.came_in) } else { none },
     over_limit: @over_limit(run),
     out_of_service: @is_out_of_service(run),
     closed_sidings: @closed_sidings(run),
@@ -250,12 +266,13 @@ fn Railway.tally(self, report: Int) -> Tally {
   Tally {
     bins: @reports[report].bins,
     waiting: @waiting(report),
-    booked: @held(report, :booked),
-    collected: @held(report, :completed),
+    booked: @booked(report),
+    collected: @collected(report),
   }
 }
 
-// Compares each open run and its plan, the warnings, and every report's bins.
+// Compares each proposed run's plan, each booked or completed run, the warnings, and every report's
+// bins.
 pub fn Railway.expect_agreement(self) {
   officer = @clients.officer
   var warnings = List<Warning>()
@@ -267,7 +284,7 @@ pub fn Railway.expect_agreement(self) {
       } else {
         expect json.decode_strict<PlanReply>(plan.body) == @plan_reply(run)
       }
-    } else if run.status is :booked {
+    } else if run.status is :booked | :completed {
       expect json.decode<RunReply>(officer.get("/runs/{at + 1}").body) == @run_reply(run)
     }
 
@@ -443,8 +460,7 @@ fn Railway.booking_refusal(self, run: Run, locomotive: Int, held: Map<Int, Int>)
   if @collects_at_closed_siding(run) { return "siding_closed" }
   if not @is_free(locomotive) { return "not_free" }
   for report, bins in held {
-    is_on_run = run.calls.any(call => call.collects and call.place == @reports[report].siding)
-    if bins > (if is_on_run { @waiting(report) } else { 0 }) { return "not_waiting" }
+    if bins > (if @is_on_run(run, report) { @waiting(report) } else { 0 }) { return "not_waiting" }
   }
 
   if @first_broken(Run { ..run, locomotive, held }) is none { none } else { "over_limit" }
@@ -464,8 +480,7 @@ fn Railway.book(edit self, at: Int) {
 
   if @one_in(4) { held.increment(@rng.below(report_count)) }
 
-  wanted = held.map((report, collect) => Wanted { report_id: report + 1, collect })
-  body = json.object().put("locomotive_id", locomotive + 1).put("pickups", wanted).finish()
+  body = json.object().put("locomotive_id", locomotive + 1).put("pickups", as_sent(held)).finish()
   refusal = @booking_refusal(@runs[at], locomotive, held)
   expect_reply(@clients.officer.post("/runs/{at + 1}/book", body), refusal)
   if refusal is none {
@@ -473,13 +488,49 @@ fn Railway.book(edit self, at: Int) {
   }
 }
 
-fn Railway.end(edit self, at: Int, status: Status) {
-  was = @runs[at].status
-  is_allowed = was is :booked or (was is :proposed and status is :canceled)
-  verb = if status is :completed { "complete" } else { "cancel" }
-  reply = @clients.officer.post("/runs/{at + 1}/{verb}", "")
+fn Railway.most_from(self, run: Run, report: Int) -> Int {
+  if @is_on_run(run, report) { run.holds(report) + @waiting(report) } else { 0 }
+}
+
+fn Railway.completion_refusal(self, run: Run, came_in: Map<Int, Int>) -> Str? {
+  if run.status is not :booked { return "wrong_status" }
+  if came_in.any((report, bins) => bins > @most_from(run, report)) { "not_waiting" } else { none }
+}
+
+// Leaves out some reports, and sometimes has a bin more than there could be.
+fn Railway.draw_came_in(edit self, run: Run) -> Map<Int, Int> {
+  var came_in = Map<Int, Int>()
+  for report in reverse 0..report_count {
+    most = @most_from(run, report)
+    if not @one_in(4) {
+      came_in[report] = if @one_in(2) { most } else { @draw(0, most) }
+    }
+  }
+
+  if @one_in(3) { came_in.increment(@rng.below(report_count)) }
+  came_in
+}
+
+fn Railway.complete(edit self, at: Int) {
+  run = @runs[at]
+  is_listed = not @one_in(3)
+  came_in = if is_listed { @draw_came_in(run) } else { run.held }
+  body = if is_listed { json.object().put("pickups", as_sent(came_in)).finish() } else { "" }
+  refusal = @completion_refusal(run, came_in)
+  reply = @clients.officer.post("/runs/{at + 1}/complete", body)
+  expect_reply(reply, refusal)
+  if refusal is not none { return }
+
+  expect json.decode<LimitReply?>(reply.json_at("over_limit"))
+    == @over_limit(Run { ..run, held: came_in })
+  @runs[at] = Run { ..run, status: :completed, came_in }
+}
+
+fn Railway.cancel(edit self, at: Int) {
+  is_allowed = @runs[at].status is :proposed | :booked
+  reply = @clients.officer.post("/runs/{at + 1}/cancel", "")
   expect_reply(reply, if is_allowed { none } else { "wrong_status" })
-  if is_allowed { @runs[at].status = status }
+  if is_allowed { @runs[at].status = :canceled }
 }
 
 // Usually the run has this status, but sometimes it's any run.
@@ -495,7 +546,7 @@ pub fn Railway.step(edit self) {
     @propose()
   }
 
-  match @rng.below(20) {
+  match @rng.below(22) {
     0 => @set_place(@rng.below(place_count))
     1 => @set_class(@rng.below(class_count))
     2 => @set_bin_type(@rng.below(bin_type_count))
@@ -503,10 +554,10 @@ pub fn Railway.step(edit self) {
     4 => @set_bridge(@rng.below(@sections.size))
     5 => @set_rating(@rng.below(@sections.size), @rng.below(class_count))
     6..=8 => @correct_count(@rng.below(report_count))
-    9 => @end(@draw_run(:booked), :completed)
-    10 => @end(@draw_run(:booked), :canceled)
-    11 => @end(@draw_run(:proposed), :canceled)
-    12 => @close_or_reopen_siding()
+    9..=11 => @complete(@draw_run(:booked))
+    12 => @cancel(@draw_run(:booked))
+    13 => @cancel(@draw_run(:proposed))
+    14 => @close_or_reopen_siding()
     else => @book(@draw_run(:proposed))
   }
 }
