@@ -16,8 +16,12 @@ import ./views { LimitView }
 pub fn add_routes(edit router: http.Router<Text>) {
   router.read("GET /runs", list_runs)
   router.change("POST /runs", propose)
-  router.query("GET /runs/:id", show_run)
-  router.query("GET /warnings", list_warnings)
+
+  // These check a booked train again, so they get the time that its booking had.
+  router.with(http.Options { cpu: 2s }, group => {
+    group.query("GET /runs/:id", show_run)
+    group.query("GET /warnings", list_warnings)
+  })
 }
 
 pub type Status = proposed | booked | completed | canceled

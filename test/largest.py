@@ -59,6 +59,16 @@ def set_bridges(staff, sections, bridge_kg):
         call(staff, "PUT", f"/sections/{n}", {"name": f"s{n}", "bridge_kg": bridge_kg})
 
 
+def set_sidings(staff, has_siding):
+    for n in range(1, STOPS + 1):
+        place = {"name": f"p{n}", "has_siding": has_siding, "loop_cm": 10_000_000}
+        call(staff, "PUT", f"/places/{n}", place)
+
+
+def as_shown(pickups):
+    return sorted((each for each in pickups if each["collect"]), key=lambda each: each["report_id"])
+
+
 def report_bins():
     for _ in range(GROWERS):
         grower = add_account("grower")
@@ -102,10 +112,23 @@ def main():
     timed(officer, "POST", f"{run}/book", {"locomotive_id": 1, "pickups": wanted})
     assert timed(officer, "GET", run)["over_limit"] is None
     assert timed(officer, "GET", "/warnings") == {"items": []}
-    timed(officer, "POST", f"{run}/complete")
+
+    # Every siding closes, though only the first ten have bins.
+    set_sidings(staff, False)
+    closed = {"over_limit": None, "out_of_service": False, "closed_sidings": list(range(1, 11))}
+    assert timed(officer, "GET", "/warnings") == {"items": [{"run_id": 1, **closed}]}
+
+    # The crew left the 50 oldest bins and took all the others, which is 50 too many for the bridge.
+    came_in = [{"report_id": each["report_id"], "collect": BINS_EACH} for each in pickups[50:]]
+    limit = timed(officer, "POST", f"{run}/complete", {"pickups": came_in})["over_limit"]
+    assert limit["stop"] == STOPS - 2 and limit["needed"] - limit["allowed"] == 50 * BIN_KG
+    shown = timed(officer, "GET", run)
+    assert shown["pickups"] == as_shown(wanted) and shown["collected"] == as_shown(came_in)
+
+    set_sidings(staff, True)
     again = call(officer, "POST", "/runs", {"stops": stops})["id"]
     plan = call(officer, "GET", f"/runs/{again}/plan")
-    assert plan["bins"] == {"reported": 100, "collected": 100, "left": 0}
+    assert plan["bins"] == {"reported": 50, "collected": 50, "left": 0}
 
 
 with open("server.log", "w") as log:
