@@ -86,24 +86,35 @@ The numbers are those of the rules in NOTES.md. A train is *safe* if it meets ev
 **Proved of a booking:**
 - The locomotive and the bins that are saved are exactly those that the officer asked for. The locomotive is free, and the bins are waiting where the run collects (3).
 - That locomotive's own class is safe with those bins, going by what the same transaction read for that run. This covers routes that are added later, since only the code that books, proposes or ends a run may change one (1, 2). That proposing and ending don't book a locomotive is only tested.
+- Every place where the run collects is still a siding, going by the same transaction (10).
 - The check of the train never refuses a safe one whose locomotive is free and whose bins are waiting, if each report is listed once.
-- A booked run's `over_limit` is set exactly if its train is no longer safe, and it names a limit that the train breaks.
+
+**Proved of a warning:**
+- A run has one exactly if it's booked, and its train is no longer safe, its locomotive is out of service, or it has bins booked at a closed siding (9).
+- Its `over_limit` is set exactly if the train isn't safe, and names a limit that the train breaks. `out_of_service` is as it was read, and `closed_sidings` has just those places, in route order. Copying these into `GET /warnings` and `GET /runs/:id` is only tested.
+
+**Proved of a completion:**
+- Only a booked run's bins are recorded, and no other code records any.
+- The bins that are saved are exactly those that the officer listed, or with no list, those that were booked. No report gives more than the most that was read for it. That this is what the run booked from it plus what it has waiting is only tested (3).
+- The reply's `over_limit` is set exactly if the train that was saved isn't safe, and names a limit that it breaks.
 
 **Where the proofs stop.** They start from the route, locomotives and bins as they were read, and end at the reply before it's written as JSON, or at the rows that are handed to the database. They can't see what a SQL statement does, and say nothing of a request that panics or runs out of time.
 
-**Checked each time that a plan or a booking reads the database:** every stop but the last has a section, no bins are collected at the last, no report, locomotive or class is read twice, and the classes are just those of the free locomotives. Otherwise the request fails with 500.
+**Checked each time that a plan or a booking reads the database:** every stop but the last has a section, no bins are collected at the last, no report, locomotive or class is read twice, and the classes are just those of the free locomotives. A completion checks that no listed report is read twice. Otherwise the request fails with 500.
 
 **Checked by the database at every change:**
-- Each report's waiting, booked and collected bins add up to its count, and agree with the runs that hold them (3).
-- A booked or completed run has a locomotive, which can't be swapped, and the number of bins that it holds from a report can't be edited. A run's status never goes back, and an ended run's never changes (8).
+- Each report's waiting, booked and collected bins add up to its count, and agree with what booked runs hold and completed runs brought in (3).
+- A booked or completed run has a locomotive, which can't be swapped, and the bins that it booked from a report can't be edited or deleted. Nothing can be added to an ended run's booking, and what came in can't be edited, deleted or added to. A run's status never goes back, and an ended run's never changes (8).
 - A locomotive is booked on one run at a time, and no run collects where no section follows.
 - Account 1 has no token but `ADMIN_TOKEN`.
 
 **Only tested:**
-- Reading from the database, the SQL that saves a booking or ends a run, and the list of warnings. src/railway.tests builds random railways through the routes, books runs and changes limits, and compares the replies with a model. Those have ratings that differ by direction, places that are passed twice, reports that are split between runs, and two types of bin.
-- Which limit is named when several are in the way, that an unsuitable locomotive's or a warning's limit is the first on the route, and how ties are settled. The model, in src/model.tests, tries every load, including where a loop or a rating is missing.
+- Reading from the database, the SQL that saves a booking or ends a run, and the list of warnings. src/railway.tests builds random railways through the routes, books and completes runs, changes limits and closes sidings, and compares the replies with a model. Those have ratings that differ by direction, places that are passed twice, reports that are split between runs, and two types of bin.
+- Which limit is named when several are in the way, that an unsuitable locomotive's, a warning's or a completion's limit is the first on the route, and how ties are settled. The model, in src/model.tests, tries every load, including where a loop or a rating is missing.
+- That a plan gets `siding_closed` just when it should, and which stop is named (10). That no limit refuses a completion.
+- That runs which were completed before `collected` existed came in as booked.
 - Who may do what (7). Each role is tried on every route, including any that's added. Two tests check that a grower's replies are the same whatever another has reported, apart from a new report's id.
 - Races, retries and crashes.
-- A large input. test/largest.py runs 200 stops, 20 classes and 10,000 reports through the built server, where a plan takes about a second. Nothing limits how many reports a route has, but a booking can list only about 60,000.
+- A large input. test/largest.py runs 200 stops, 20 classes and 10,000 reports through the built server, where a plan takes about a second. Nothing limits how many reports a route has, but a booking or a completion can list only about 60,000.
 
-The rule for a safe train is in src/train.stet, and src/loading.stet and src/planning.stet choose the load. The claims on a plan's reply are in src/plans.stet, and those on a booking in src/bookings.stet and src/main.stet. NOTES.md has the open questions and the smaller rules.
+The rule for a safe train is in src/train.stet, and src/loading.stet and src/planning.stet choose the load. The claims on a plan's reply are in src/plans.stet, those on a booking or a completion in src/bookings.stet and src/main.stet, and those on a warning in src/runs.stet. NOTES.md has the open questions and the smaller rules.
