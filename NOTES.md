@@ -1,19 +1,22 @@
 # Notes
 
 ## Open questions about the spec
-- **Is `"pickups": null` in a completion the same as no `pickups`?** Taken as no: it gets 400, as it does in a booking. Some clients write an empty list as null, and a completion can't be corrected afterwards.
+None.
 
 ## Rules that must always hold
 1. No train is offered or booked that's too heavy for a bridge, or for its locomotive to pull, with the load that it carries on that section.
 2. No train is offered or booked that's too long for a loop where it's due to wait.
 3. Bins collected and bins left always equal the bins reported. Each is waiting, booked or collected, exactly once, and recording what came in never takes a bin from another run.
-4. If a free locomotive can collect everything, the officer is told so, and a plan leaves no bin.
+4. If a free locomotive can collect everything, the officer is told so, and a plan leaves no bin. Where the officer names locomotives, only those count.
 5. A plan never leaves older cane to make room for younger.
 6. When a plan leaves bins, the limit that it blames is really in the way: one of those bins would break it, even with no younger cane on the train.
 7. Only track staff change the limits, only traffic officers book runs, only admins list accounts, and no grower sees or changes another's reports.
 8. A booked run has a locomotive. Its locomotive and bins stay on record as they were checked, even after it ends. A run that has ended is never reopened, and what came in can't be changed.
 9. A booked run is in the warnings exactly when it's over a limit, its locomotive is out of service, or it has bins booked at a closed siding.
 10. No run is planned or booked while it collects at a place that's no longer a siding.
+11. Each of several trains meets every limit with its own load. No locomotive or bin is on two trains, and the bins on the trains plus those left equal the bins reported.
+12. Several trains leave a bin only if none of them could take it, even with its younger cane taken off.
+13. Trains that are sent together are all booked, or nothing changes and no run is made. If nothing has changed since they were planned, they're accepted.
 
 ## Other rules
 - A bridge limit weighs the whole train, locomotive included. A train starts as a locomotive alone, and sets nothing down.
@@ -30,7 +33,10 @@
 - An officer may book other bins than the plan's, even younger ones. The limits still apply.
 - Track staff may lower a limit, withdraw the locomotive or close a siding under a booked run. The run stays booked, with a warning, and can still be completed.
 - If a run passes a closed siding twice, its place in `closed_sidings` is that of the stop that collects there.
-- A booking of a proposed run gets `siding_closed` before its locomotive, bins and limits are looked at.
+- A plan or a booking, of one train or several, gets 400 for a query or a body that can't be read, then `wrong_status`, then `siding_closed`. Only then are its locomotives, bins and limits looked at. Those two codes are about the run, so they name no train in `field`.
+- Every locomotive in `locomotive_ids` has to be free, even one that would get no train. An empty `locomotive_id` is malformed, and an id such as 0 is just unknown.
+- Trains that are refused together may use up run ids, so ids can have gaps.
+- `"pickups": null` gets 400, in a completion as in a booking.
 - A booking or a completion may list any report with 0 bins. If its list has several faults, the first one decides the reply.
 - A report's count can't be corrected to less than its booked and collected bins.
 - A grower who has 500 reports with bins waiting can't add or reopen another. A run that's canceled, or comes in short, still gives its bins back, which may take them past 500.
