@@ -99,8 +99,7 @@ fn checked_train(facts: Facts, booking: Booking) -> Train {
   }
 
   proof survey.ids_are_keys(facts)
-  locomotive = facts.locomotives.first_where(each => each.id == booking.locomotive_id)
-    else fail error.conflict("that locomotive isn't in service and free", code: "not_free")
+  locomotive = facts.free_locomotive(booking.locomotive_id)
   load = load_for(booking.pickups, facts.lots)
   prove every other: List<Pickup> {
     if is_as_wanted(other, booking.pickups, facts.lots) { other == load }

@@ -980,9 +980,12 @@ fn trouble(reply: Reply, prefix: Str = "") -> (Text, Text, (Text, Int, Int, Int)
   )
 }
 
-// The limit's kind and stop, and what's allowed and needed.
 fn over_limit(reply: Reply, prefix: Str = "") -> (Text, Int, Int, Int)? {
-  path = "{prefix}over_limit"
+  limit_at(reply, "{prefix}over_limit")
+}
+
+// The limit's kind and stop, and what's allowed and needed.
+fn limit_at(reply: Reply, path: Str) -> (Text, Int, Int, Int)? {
   if reply.json_at(path) == "null" { return none }
   (
     reply.text_at("{path}.kind"),
@@ -1188,6 +1191,93 @@ test "a run that's completed twice at once keeps just one list" {
     expect statuses.sorted() == [200, 409]
     expect bins_of(people.officer, 1, "collected")
       == [lists[if statuses[0] == 200 { 0 } else { 1 }]]
+  })
+}
+
+// ## A branch with more cane than one train can take
+//
+//     Mill (1) -- Flat (2, siding, 140 m loop) -- 200 t bridge -- End (3, siding)
+//
+// Locomotives 1 to 3 are 40 t, 24 t and 18 t. Report 1 is 30 bins at End, and report 2 is 85
+// younger ones at Flat. Run 1 goes out and back, and collects on its way home.
+
+const out_and_back = [pass(1), pass(2), collect(3), collect(2), pass(1)]
+
+fn with_branch(scene: fn(People)) {
+  with_server(() => {
+    (staff, grower) = (add_account("trevor", :track_staff), add_account("gina", :grower))
+    officer = add_account("tess", :traffic_officer)
+    _ = staff.post("/places", `{"name":"Mill"}`)
+    _ = staff.post("/places", `{"name":"Flat","has_siding":true,"loop_cm":14000}`)
+    _ = staff.post("/places", `{"name":"End","has_siding":true}`)
+    _ = staff.post("/sections", section("Main", 1, 2))
+    _ = staff.post("/sections", section("Branch", 2, 3, 200_000))
+    fleet = [(40_000, 1_100, 900_000), (24_000, 750, 500_000), (18_000, 650, 350_000)]
+    for at, (weight_kg, length_cm, haul_kg) in fleet {
+      id = at + 1
+      _ = staff.post("/classes", vehicle("Class {id}", weight_kg, length_cm))
+      _ = staff.post("/locomotives", locomotive("No. {id}", id))
+      rating = json.object().put("forward_kg", haul_kg).put("backward_kg", haul_kg).finish()
+      for section_id in 1..=2 { _ = staff.put("/sections/{section_id}/ratings/{id}", rating) }
+    }
+
+    _ = staff.post("/bin-types", vehicle("Standard", 7_500, 350))
+    _ = report(grower, 3, 30, "2027-03-01T05:00:00Z")
+    _ = report(grower, 2, 85, "2027-03-01T06:00:00Z")
+    expect propose(officer, out_and_back).status() == 201
+    scene(People { staff, officer, grower })
+  })
+}
+
+fn withdraw(staff: TestClient, id: Int) {
+  expect staff.put("/locomotives/{id}", locomotive("No. {id}", id, in_service: false)).status()
+    == 204
+}
+
+fn unrate_heaviest(staff: TestClient) {
+  expect staff.put("/sections/2/ratings/1", `{}`).status() == 204
+}
+
+// ## A locomotive's own plan
+
+test "a locomotive's own plan is made as if no other were free" {
+  with_branch(people => {
+    plan = people.officer.get("/runs/1/plan")
+    expect offered(plan) == ["No. 3"] and pickups(plan) == [(1, 24, 6), (2, 22, 63)]
+
+    own = people.officer.get("/runs/1/plan?locomotive_id=1")
+    expect own.text_at("outcome") == "leaves_bins" and offered(own) == ["No. 1"]
+    expect own.json_at("unsuitable") == "[]" and pickups(own) == [(1, 21, 9), (2, 85, 0)]
+    expect limit_at(own, "limiting") == ("bridge", 2, 200_000, 265_000)
+  })
+}
+
+test "a locomotive that can't run the route has a plan with no bins" {
+  with_branch(people => {
+    unrate_heaviest(people.staff)
+    own = people.officer.get("/runs/1/plan?locomotive_id=1")
+    expect own.text_at("outcome") == "no_locomotive" and own.int_at("bins.collected") == 0
+    expect limit_at(own, "limiting") == ("unrated", 1, 0, 40_000)
+  })
+}
+
+test "only a free locomotive has a plan of its own" {
+  with_branch(people => {
+    officer = people.officer
+    for id in ["x", "", "1.5", "1,2", "99999999999999999999", "1&locomotive_id=2"] {
+      expect (id, officer.get("/runs/1/plan?locomotive_id={id}").status()) == (id, 400)
+    }
+
+    withdraw(people.staff, 2)
+    _ = propose(officer, out_and_back)
+    _ = book(officer, 2, 3, [])
+    for id in [9, 0, 2, 3] {
+      expect is_refused(officer.get("/runs/1/plan?locomotive_id={id}"), "not_free")
+    }
+
+    _ = people.staff.put("/places/3", `{"name":"End"}`)
+    expect names_closed_stop(officer.get("/runs/1/plan?locomotive_id=9"), 2)
+    expect is_refused(officer.get("/runs/2/plan?locomotive_id=9"), "wrong_status")
   })
 }
 

@@ -20,12 +20,22 @@ pub fn add_routes(edit router: http.Router<Text>) {
 }
 
 // A plan saves nothing, and is worked out afresh each time.
-fn show_plan(officer: Officer, request: http.Request, id: Int) -> PlanView {
-  facts = db.snapshot(tx => {
-    run = runs.find(edit tx, officer, id)
+fn facts_to_plan(officer: Officer, run_id: Int) -> Facts {
+  db.snapshot(tx => {
+    run = runs.find(edit tx, officer, run_id)
     run.must_be(:proposed)
     survey.read_facts(edit tx, officer, run.id)
   })
+}
+
+data PlanQuery { locomotive_id: Int? = none }
+PlanQuery is http.Query { null_is_none = false }
+
+fn show_plan(officer: Officer, request: http.Request, id: Int, query: PlanQuery) -> PlanView {
+  var facts = facts_to_plan(officer, id)
+  if query.locomotive_id is some(locomotive_id) {
+    facts = facts.with_only(facts.free_locomotive(locomotive_id))
+  }
 
   request.compute(() => answer(facts))
 }

@@ -56,6 +56,21 @@ pub fn Facts.class_of(self, locomotive: Locomotive) -> Class {
     else panic("each free locomotive's class was read")
 }
 
+// Refuses a locomotive that's unknown, out of service or on a booked run.
+pub fn Facts.free_locomotive(self, id: Int) -> Locomotive {
+  claim succeeds == any locomotive in @locomotives { locomotive.id == id }
+  claim if succeeds { @locomotives.has(result) and result.id == id }
+
+  @locomotives.first_where(each => each.id == id)
+    else fail error.conflict("that locomotive isn't in service and free", code: "not_free")
+}
+
+// The facts as they'd be if no other locomotive were free.
+pub fn Facts.with_only(take self, locomotive: Locomotive) -> Facts {
+  class = @class_of(locomotive)
+  Facts { route: take @route, lots: take @lots, locomotives: [locomotive], classes: [class] }
+}
+
 // The locomotive is free, and its own class is safe on the route with this load.
 pub spec fn Facts.is_safe_for(self, locomotive_id: Int, load: [Pickup]) -> Bool {
   any locomotive in @locomotives {
