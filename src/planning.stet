@@ -7,7 +7,8 @@ import ./train {
 }
 
 // `breach` is the first limit that the class would break with the plan's load, if there is one.
-pub data Verdict { class: Class, breach: Breach? }
+// `could_collect` is the number of bins in the plan that it would have by itself.
+pub data Verdict { class: Class, breach: Breach?, could_collect: Int }
 
 // What keeps `class` from collecting every bin.
 pub data Limiting { class: Class, breach: Breach }
@@ -85,10 +86,14 @@ fn best_load(route: [Stop], class: Class, lots: [Lot]) -> List<Pickup>? {
 
 data Choice { class: Class, load: List<Pickup> }
 
-// Returns none if no class can run the route, even with no bins.
-fn best_choice(route: [Stop], classes: [Class], lots: [Lot]) -> Choice? {
-  claim (result is none) == every class in classes { not is_safe(route, class, []) }
-  claim if result is some(best) {
+// `best` is none if no class can run the route, even with no bins. `bins` has the size of each
+// class's own best load.
+data Contest { best: Choice?, bins: List<Int> }
+
+fn compare(route: [Stop], classes: [Class], lots: [Lot]) -> Contest {
+  claim result.bins.size == classes.size
+  claim (result.best is none) == every class in classes { not is_safe(route, class, []) }
+  claim if result.best is some(best) {
     classes.has(best.class)
       and is_load_of(lots, best.load)
       and is_safe(route, best.class, best.load)
@@ -97,12 +102,12 @@ fn best_choice(route: [Stop], classes: [Class], lots: [Lot]) -> Choice? {
   }
 
   claim every other: List<Pickup> {
-    if result is some(best) and is_load_of(lots, other) and is_better(other, best.load) {
+    if result.best is some(best) and is_load_of(lots, other) and is_better(other, best.load) {
       every class in classes { not is_safe(route, class, other) }
     }
   }
 
-  var best: Choice? = none
+  var best: Choice? = none, bins = List<Int>()
   for done, class in classes {
     invariant every other: List<Pickup> {
       if is_load_of(lots, other) and any tried in classes[..done] { is_safe(route, tried, other) } {
@@ -110,7 +115,12 @@ fn best_choice(route: [Stop], classes: [Class], lots: [Lot]) -> Choice? {
       }
     }
 
-    load = best_load(route, class, lots) else continue
+    load = best_load(route, class, lots) else {
+      bins.push(0)
+      continue
+    }
+
+    bins.push(load.sum(pickup => Int(pickup.collect)))
     if best is some(leader) and not beats(load, leader.load) {
       prove every other: List<Pickup> {
         if other.size == lots.size and not is_better(other, load) {
@@ -126,7 +136,7 @@ fn best_choice(route: [Stop], classes: [Class], lots: [Lot]) -> Choice? {
     best = Choice { class, load }
   }
 
-  best
+  Contest { best, bins }
 }
 
 // The officer is shown how far a train with every bin would be over the limit.
@@ -232,7 +242,8 @@ pub fn plan(route: [Stop], classes: [Class], lots: [Lot]) -> Plan {
   }
 
   queue = oldest_first(lots)
-  (load, limiting) = match take best_choice(route, classes, queue) {
+  contest = compare(route, classes, queue)
+  (load, limiting) = match take contest.best {
     some(best) => (best.load, limiting_for(route, best, queue))
     none => (queue.map(lot => Pickup { lot, collect: 0 }), furthest_obstacle(route, classes, queue))
   }
@@ -241,6 +252,14 @@ pub fn plan(route: [Stop], classes: [Class], lots: [Lot]) -> Plan {
   proof queue_is_by_age(load)
   proof adds_up(queue, load)
   proof everything_is_best(queue, load)
-  verdicts = classes.map(class => Verdict { class, breach: train.first_breach(route, class, load) })
+  verdicts = List.filled_by(classes.size, at => {
+    class = classes[at]
+    Verdict {
+      class,
+      breach: train.first_breach(route, class, load),
+      could_collect: contest.bins[at],
+    }
+  })
+
   Plan { load, verdicts, limiting }
 }

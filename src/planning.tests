@@ -151,6 +151,7 @@ fn expect_agreement(drawn: World) {
   for id, verdict in made.verdicts {
     expect verdict.breach.map(breach => as_broken(verdict.class, breach))
       == world.broken(id, best.load).first()
+    expect verdict.could_collect == world.best([id]).load.sum()
   }
 
   expect made.verdicts.size == 2

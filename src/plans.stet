@@ -42,7 +42,7 @@ fn show_plan(officer: Officer, request: http.Request, id: Int, query: PlanQuery)
 
 type Outcome = collects_all | leaves_bins | no_locomotive
 data Totals { reported: Int, collected: Int, left: Int }
-data Unsuitable { id: Int, name: Text, limit: LimitView }
+data Unsuitable { id: Int, name: Text, limit: LimitView, could_collect: Int }
 data PickupView { report_id: Int, siding_id: Int, cut_at: Moment, collect: Int, leave: Int }
 
 data PlanView {
@@ -131,6 +131,7 @@ fn split_locomotives(facts: Facts, plan: planning.Plan) -> (List<Named>, List<Un
           id,
           name,
           limit: views.limit(facts.route, verdict.class, breach),
+          could_collect: verdict.could_collect,
         })
       }
     }

@@ -125,7 +125,7 @@ data LimitReply is Json {
   needed: Int,
 }
 
-data Unsuitable { id: Int, name: Text, limit: LimitReply }
+data Unsuitable { id: Int, name: Text, limit: LimitReply, could_collect: Int }
 data Totals { reported: Int, collected: Int, left: Int }
 data Pickup { report_id: Int, siding_id: Int, cut_at: Moment, collect: Int, leave: Int }
 data Trailing { place_id: Int, bins: Int, weight_kg: Int, length_cm: Int }
@@ -180,17 +180,28 @@ fn Railway.limit_reply(self, run: Run, broken: Broken) -> LimitReply {
   }
 }
 
-fn Railway.plan_reply(self, run: Run) -> PlanReply {
-  world = @world(run, report => @waiting(report))
-  free = List.filled_by(locomotive_count, at => at).filter(at => @is_free(at))
+fn Railway.free(self) -> List<Int> {
+  List.filled_by(locomotive_count, at => at).filter(at => @is_free(at))
+}
+
+fn Railway.waiting_for(self, run: Run) -> World { @world(run, report => @waiting(report)) }
+
+fn Railway.plan_reply(self, run: Run) -> PlanReply { @plan_among(run, @waiting_for(run), @free()) }
+
+// The plan for the world's cane, if just these locomotives were free.
+fn Railway.plan_among(self, run: Run, world: World, free: [Int]) -> PlanReply {
   best = world.best(free.map(at => @locomotives[at].class).sorted())
 
   var locomotives = List<Named>(), unsuitable = List<Unsuitable>()
   for at in free {
     Named { id, name } = named("/locomotives", at)
-    match world.broken(@locomotives[at].class, best.load).first() {
+    class = @locomotives[at].class
+    match world.broken(class, best.load).first() {
       none => locomotives.push(Named { id, name })
-      some(broken) => unsuitable.push(Unsuitable { id, name, limit: @limit_reply(run, broken) })
+      some(broken) => {
+        could_collect = world.best([class]).load.sum()
+        unsuitable.push(Unsuitable { id, name, limit: @limit_reply(run, broken), could_collect })
+      }
     }
   }
 
