@@ -25,7 +25,7 @@ pub fn add_routes(edit router: http.Router<Text>) {
 // ## Booking
 
 // The officer names the bins, so that a report which came after the plan can't change the train.
-data Wanted is Json { report_id: Int, collect: Bins }
+pub data Wanted is Json { report_id: Int, collect: Bins }
 data Booking is Json { locomotive_id: Int, pickups: List<Wanted> }
 
 // What's saved for a booking.

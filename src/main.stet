@@ -16,6 +16,7 @@ import ./fleet
 import ./plans
 import ./reports
 import ./runs
+import ./shares
 import ./survey
 import ./track
 
@@ -45,6 +46,7 @@ fn add_routes(edit router: http.Router<Text>) {
   reports.add_routes(edit router)
   runs.add_routes(edit router)
   plans.add_routes(edit router)
+  shares.add_routes(edit router)
   bookings.add_routes(edit router)
   router.health("/healthz", () => true)
 }

@@ -1290,6 +1290,101 @@ test "only a free locomotive has a plan of its own" {
   })
 }
 
+// ## Planning several trains
+
+data Booking is Json { locomotive_id: Int, pickups: List<Wanted> }
+
+// Each train's locomotive, and its reports' ids with the bins to collect.
+type Trains = List<(Int, List<(Int, Int)>)>
+
+fn trains_in(reply: Reply) -> Trains {
+  json.decode<List<Booking>>(reply.json_at("trains")).map(train => {
+    (train.locomotive_id, train.pickups.map(each => (each.report_id, each.collect)))
+  })
+}
+
+// Each report's id, with the bins that no train takes.
+fn left_in(reply: Reply) -> List<(Int, Int)> {
+  List.filled_by(reply.int_at("left.size"), at => {
+    (reply.int_at("left.{at}.report_id"), reply.int_at("left.{at}.leave"))
+  })
+}
+
+test "a second train takes what the first leaves, behind the lightest locomotive that can" {
+  with_branch(people => {
+    reply = people.officer.get("/runs/1/trains")
+    expect trains_in(reply) == [(3, [(1, 24), (2, 22)]), (1, [(1, 6), (2, 63)])]
+    expect reply.text_at("trains.0.name") == "No. 3"
+    expect limit_at(reply, "trains.0.limiting") == ("haul", 3, 350_000, 862_500)
+    expect limit_at(reply, "trains.1.limiting") is none
+    expect reply.json_at("trains.1.train.3")
+      == `{"place_id":2,"bins":69,"weight_kg":517500,"length_cm":24150}`
+    expect reply.json_at("bins") == `{"reported":115,"collected":115,"left":0}`
+    expect reply.json_at("left") == "[]"
+    expect tally(people.grower, 1) == (30, 0, 0)
+
+    _ = people.grower.patch("/reports/2", `{"bins":50}`)
+    expect trains_in(people.officer.get("/runs/1/trains"))
+      == [(3, [(1, 24), (2, 22)]), (2, [(1, 6), (2, 28)])]
+  })
+}
+
+test "each train has to fit the loop by itself" {
+  with_branch(people => {
+    _ = propose(people.officer, [pass(1), pass(2), collect(3), collect(2, waits: true), pass(1)])
+    reply = people.officer.get("/runs/2/trains")
+    expect trains_in(reply) == [(3, [(1, 24), (2, 14)]), (2, [(1, 6), (2, 31)]), (1, [(2, 36)])]
+    expect limit_at(reply, "trains.2.limiting") == ("loop_length", 3, 14_000, 15_100)
+    expect reply.json_at("bins") == `{"reported":115,"collected":111,"left":4}`
+    expect reply.json_at("left")
+      == `[{"report_id":2,"siding_id":2,"cut_at":"2027-03-01T06:00:00.000Z","leave":4}]`
+  })
+}
+
+test "a locomotive that's unrated or out of service gets no train" {
+  with_branch(people => {
+    officer = people.officer
+    unrate_heaviest(people.staff)
+    reply = officer.get("/runs/1/trains")
+    expect trains_in(reply) == [(3, [(1, 24), (2, 22)]), (2, [(1, 6), (2, 60)])]
+    expect left_in(reply) == [(2, 3)]
+
+    for id in 1..=3 { withdraw(people.staff, id) }
+    none_free = officer.get("/runs/1/trains")
+    expect trains_in(none_free) == [] and left_in(none_free) == [(1, 30), (2, 85)]
+    expect none_free.json_at("bins") == `{"reported":115,"collected":0,"left":115}`
+  })
+}
+
+// Adds locomotives 4 to 12, of the lightest class, and more cane at End than all could take.
+fn crowd_the_branch(people: People) {
+  for id in 4..=12 {
+    _ = people.staff.post("/locomotives", locomotive("No. {id}", 3))
+  }
+
+  _ = people.grower.patch("/reports/1", `{"bins":1000}`)
+}
+
+test "there are at most ten trains, and the lowest id goes first among equals" {
+  with_branch(people => {
+    crowd_the_branch(people)
+    reply = people.officer.get("/runs/1/trains")
+    expect trains_in(reply).map(train => train.0) == [3, 4, 5, 6, 7, 8, 9, 10, 11, 12]
+    expect left_in(reply) == [(1, 760)]
+  })
+}
+
+test "several trains are planned only for a proposed run whose sidings are open" {
+  with_branch(people => {
+    officer = people.officer
+    expect officer.get("/runs/2/trains").status() == 404
+    _ = people.staff.put("/places/3", `{"name":"End"}`)
+    expect names_closed_stop(officer.get("/runs/1/trains"), 2)
+    _ = officer.post("/runs/1/cancel", "")
+    expect is_refused(officer.get("/runs/1/trains"), "wrong_status")
+  })
+}
+
 // ## Random railways
 
 fn with_random_railway(seed: u64, scene: fn(edit Railway)) {
@@ -1349,6 +1444,7 @@ const restricted_routes: List<(Text, List<Role>)> = [
   ("POST /runs", [:traffic_officer]),
   ("GET /runs/1", [:traffic_officer]),
   ("GET /runs/1/plan", [:traffic_officer]),
+  ("GET /runs/1/trains", [:traffic_officer]),
   ("POST /runs/1/book", [:traffic_officer]),
   ("POST /runs/1/complete", [:traffic_officer]),
   ("POST /runs/1/cancel", [:traffic_officer]),

@@ -39,7 +39,7 @@ pub spec fn Plan.judges(self, route: [Stop], classes: [Class]) -> Bool {
 }
 
 // Cane that was cut at the same time goes in the order that it was reported.
-fn oldest_first(lots: [Lot]) -> List<Lot> {
+pub fn oldest_first(lots: [Lot]) -> List<Lot> {
   claim is_permutation(result, lots)
   claim every at in 1..result.size { result[at - 1].cut_at <= result[at].cut_at }
 
@@ -159,6 +159,15 @@ fn limiting_for(route: [Stop], best: Choice, lots: [Lot]) -> Limiting? {
   proof full_train_is_over(limit, lots, best.load)
   proof holding_back_turns_away(route, best.class, limit, best.load)
   blame(best.class, limit, lots)
+}
+
+// The load and the limit that a plan would have if this were the only class.
+pub data OwnPlan { class: Class, load: List<Pickup>, limiting: Limiting? }
+
+// The own plan of the first class that can take the best load. `queue` is already oldest first.
+pub fn best_own_plan(route: [Stop], classes: [Class], queue: [Lot]) -> OwnPlan? {
+  best = try compare(route, classes, queue).best
+  OwnPlan { class: best.class, limiting: limiting_for(route, best, queue), load: best.load }
 }
 
 // The first limit that the class breaks even with no bins.

@@ -20,7 +20,7 @@ pub fn add_routes(edit router: http.Router<Text>) {
 }
 
 // A plan saves nothing, and is worked out afresh each time.
-fn facts_to_plan(officer: Officer, run_id: Int) -> Facts {
+pub fn facts_to_plan(officer: Officer, run_id: Int) -> Facts {
   db.snapshot(tx => {
     run = runs.find(edit tx, officer, run_id)
     run.must_be(:proposed)
@@ -41,7 +41,7 @@ fn show_plan(officer: Officer, request: http.Request, id: Int, query: PlanQuery)
 }
 
 type Outcome = collects_all | leaves_bins | no_locomotive
-data Totals { reported: Int, collected: Int, left: Int }
+pub data Totals { reported: Int, collected: Int, left: Int }
 data Unsuitable { id: Int, name: Text, limit: LimitView, could_collect: Int }
 data PickupView { report_id: Int, siding_id: Int, cut_at: Moment, collect: Int, leave: Int }
 

@@ -1,0 +1,66 @@
+// Answers how several trains could share the bins that are waiting for a proposed run.
+import json { Json }
+import server/http
+import server/verbs { Verbs }
+import ./access { Officer }
+import ./bookings { Wanted }
+import ./plans { Totals }
+import ./sharing { Share, Sharing }
+import ./survey { Facts }
+import ./train { Lot, Stop }
+import ./views { LimitView, Trailing }
+
+pub fn add_routes(edit router: http.Router<Text>) {
+  // This is a plan's work for each train.
+  router.with(http.Options { slow: :cut }, group => group.read("GET /runs/:id/trains", show_trains))
+}
+
+fn show_trains(officer: Officer, request: http.Request, id: Int) -> TrainsView {
+  facts = plans.facts_to_plan(officer, id)
+  request.compute(() => answer(facts, sharing.among_all(facts)))
+}
+
+data TrainView {
+  locomotive_id: Int,
+  name: Text,
+  pickups: List<Wanted>,
+  limiting: LimitView?,
+  train: List<Trailing>,
+}
+
+TrainView is Json { writes_null = true }
+
+data LeftView { report_id: Int, siding_id: Int, cut_at: Moment, leave: Int }
+data TrainsView is Json { trains: List<TrainView>, bins: Totals, left: List<LeftView> }
+
+fn train_view(route: [Stop], share: Share) -> TrainView {
+  plan = share.plan
+  aboard = plan.load.filter(pickup => pickup.collect > 0)
+  TrainView {
+    locomotive_id: share.locomotive.id,
+    name: share.locomotive.name,
+    pickups: aboard.map(pickup => Wanted {
+      report_id: pickup.lot.report_id,
+      collect: pickup.collect,
+    }),
+    limiting: plan.limiting.map(named => views.limit(route, named.class, named.breach)),
+    train: views.train_along(route, plan.load),
+  }
+}
+
+fn left_view(route: [Stop], lot: Lot) -> LeftView {
+  siding_id = route[lot.stop].place_id
+  LeftView { report_id: lot.report_id, siding_id, cut_at: lot.cut_at, leave: lot.bins }
+}
+
+fn answer(facts: Facts, made: Sharing) -> TrainsView {
+  TrainsView {
+    trains: made.trains.map(share => train_view(facts.route, share)),
+    bins: Totals {
+      reported: facts.lots.sum(lot => Int(lot.bins)),
+      collected: made.trains.sum(share => share.plan.load.sum(pickup => Int(pickup.collect))),
+      left: made.left.sum(lot => Int(lot.bins)),
+    },
+    left: made.left.filter(lot => lot.bins > 0).map(lot => left_view(facts.route, lot)),
+  }
+}
