@@ -1348,11 +1348,13 @@ test "a locomotive that's unrated or out of service gets no train" {
     reply = officer.get("/runs/1/trains")
     expect trains_in(reply) == [(3, [(1, 24), (2, 22)]), (2, [(1, 6), (2, 60)])]
     expect left_in(reply) == [(2, 3)]
+    expect trains_in(officer.get("/runs/1/trains?locomotive_ids=1,3")) == [(3, [(1, 24), (2, 22)])]
 
     for id in 1..=3 { withdraw(people.staff, id) }
     none_free = officer.get("/runs/1/trains")
     expect trains_in(none_free) == [] and left_in(none_free) == [(1, 30), (2, 85)]
     expect none_free.json_at("bins") == `{"reported":115,"collected":0,"left":115}`
+    expect is_refused(officer.get("/runs/1/trains?locomotive_ids=3"), "not_free")
   })
 }
 
@@ -1374,12 +1376,40 @@ test "there are at most ten trains, and the lowest id goes first among equals" {
   })
 }
 
+test "named locomotives are the only ones used, in the order given" {
+  with_branch(people => {
+    expect trains_in(people.officer.get("/runs/1/trains?locomotive_ids=1,2,3"))
+      == [(1, [(1, 21), (2, 85)]), (2, [(1, 9)])]
+
+    alone = people.officer.get("/runs/1/trains?locomotive_ids=2")
+    expect trains_in(alone) == [(2, [(1, 23), (2, 43)])] and left_in(alone) == [(1, 7), (2, 42)]
+
+    // No bins would be left for the last of these.
+    expect is_refused(people.officer.get("/runs/1/trains?locomotive_ids=1,2,9"), "not_free")
+  })
+}
+
+test "a list of locomotives has 1 to 10 different ids" {
+  with_branch(people => {
+    crowd_the_branch(people)
+    ten = "12,11,10,9,8,7,6,5,4,1"
+    for ids in ["2,2", "2,02", "", ",", "1,", "1,x", "1, 2", "1&locomotive_ids=2", "{ten},2"] {
+      reply = people.officer.get("/runs/1/trains?locomotive_ids={ids.replace(" ", "%20")}")
+      expect (ids, reply.status(), reply.text_at("field")) == (ids, 400, "locomotive_ids")
+    }
+
+    reply = people.officer.get("/runs/1/trains?locomotive_ids={ten.percent_encode()}")
+    expect trains_in(reply).map(train => "{train.0}").join(",") == ten
+  })
+}
+
 test "several trains are planned only for a proposed run whose sidings are open" {
   with_branch(people => {
     officer = people.officer
     expect officer.get("/runs/2/trains").status() == 404
     _ = people.staff.put("/places/3", `{"name":"End"}`)
     expect names_closed_stop(officer.get("/runs/1/trains"), 2)
+    expect names_closed_stop(officer.get("/runs/1/trains?locomotive_ids=9"), 2)
     _ = officer.post("/runs/1/cancel", "")
     expect is_refused(officer.get("/runs/1/trains"), "wrong_status")
   })

@@ -1,4 +1,5 @@
 // Answers how several trains could share the bins that are waiting for a proposed run.
+import error
 import json { Json }
 import server/http
 import server/verbs { Verbs }
@@ -15,9 +16,30 @@ pub fn add_routes(edit router: http.Router<Text>) {
   router.with(http.Options { slow: :cut }, group => group.read("GET /runs/:id/trains", show_trains))
 }
 
-fn show_trains(officer: Officer, request: http.Request, id: Int) -> TrainsView {
+data TrainsQuery { locomotive_ids: Text? = none }
+TrainsQuery is http.Query { null_is_none = false }
+
+// Reads a list such as "3,1".
+fn parse_ids(text: Str) -> List<Int>? {
+  var ids = List<Int>()
+  for part in text.split(',') {
+    id = try part.to_int()
+    if ids.has(id) or ids.size == sharing.max_trains { return none }
+    ids.push(id)
+  }
+
+  ids
+}
+
+fn TrainsQuery.ids(self) -> List<Int>? {
+  text = try @locomotive_ids
+  error.check_field("locomotive_ids", parse_ids(text), "must have 1 to 10 different ids")
+}
+
+fn show_trains(officer: Officer, request: http.Request, id: Int, query: TrainsQuery) -> TrainsView {
+  ids = query.ids()
   facts = plans.facts_to_plan(officer, id)
-  request.compute(() => answer(facts, sharing.among_all(facts)))
+  request.compute(() => answer(facts, sharing.share(facts, ids)))
 }
 
 data TrainView {

@@ -34,7 +34,7 @@ fn next_train(facts: Facts, candidates: [Locomotive], lots: [Lot]) -> Share? {
 }
 
 // Each train has the lightest of the unused locomotives that a plan would offer.
-pub fn among_all(facts: Facts) -> Sharing {
+fn among_all(facts: Facts) -> Sharing {
   lightest_first = facts.locomotives.sorted_by(each => (facts.class_of(each).weight_kg, each.id))
   var sharing = Sharing(facts)
   while sharing.trains.size < max_trains {
@@ -44,4 +44,20 @@ pub fn among_all(facts: Facts) -> Sharing {
   }
 
   sharing
+}
+
+// Only these locomotives are used, in this order. One that would take no bins gets no train.
+fn among(facts: Facts, ids: [Int]) -> Sharing {
+  named = ids.map(id => facts.free_locomotive(id))
+  var sharing = Sharing(facts)
+  for locomotive in named {
+    sharing.add(next_train(facts, [locomotive], sharing.left) else continue)
+  }
+
+  sharing
+}
+
+// Refuses any of `ids` that isn't a free locomotive's.
+pub fn share(facts: Facts, ids: List<Int>?) -> Sharing {
+  if ids is some(listed) { among(facts, listed) } else { among_all(facts) }
 }
