@@ -7,6 +7,7 @@ import server/http
 import server/verbs { Verbs }
 import ./access { Officer }
 import ./runs { Run, Status }
+import ./sharing
 import ./survey { Facts }
 import ./train { Lot, Pickup }
 import ./units { Bins }
@@ -16,6 +17,7 @@ pub fn add_routes(edit router: http.Router<Text>) {
   // These list each report that a run collects from, and there may be thousands.
   router.with(http.Options { max_body: 2 << 20, cpu: 2s }, group => {
     group.change("POST /runs/:id/book", book)
+    group.change("POST /runs/:id/trains", book_trains)
     group.change("POST /runs/:id/complete", complete)
   })
 
@@ -130,6 +132,26 @@ fn book(officer: Officer, edit tx: Tx, id: Int, booking: Booking) -> Run {
   run.must_be(:proposed)
   facts = survey.read_facts(edit tx, officer, run.id)
   save_booking(edit tx, officer, run, checked_train(facts, booking))
+}
+
+type Bookings = List<Booking> where 1 <= it.size <= sharing.max_trains, "must have 1 to 10 trains"
+data Trains is Json { trains: Bookings }
+data Booked is Json { runs: List<Run> }
+
+// The facts are read again for each train, so it can't have an earlier one's locomotive or bins. A
+// refusal rolls back the whole transaction.
+fn book_trains(officer: Officer, edit tx: Tx, id: Int, sent: Trains) -> Booked {
+  first = runs.find(edit tx, officer, id)
+  first.must_be(:proposed)
+  var booked = List<Run>()
+  for at, booking in sent.trains {
+    run = if at == 0 { first } else { runs.propose_again(edit tx, officer, first) }
+    facts = survey.read_facts(edit tx, officer, run.id)
+    checked = checked_train(facts, booking) catch e { fail error.with_field(e, "trains[{at}]") }
+    booked.push(save_booking(edit tx, officer, run, checked))
+  }
+
+  Booked { runs: booked }
 }
 
 // A row of what a run booked, or of what it brought in.

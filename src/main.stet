@@ -36,8 +36,8 @@ claim before bookings.save_booking(_, _, run, saved) inside db.change {
 claim never uses access.pickups_to_edit except [bookings.save_booking]
 claim never uses access.collections_to_edit except [bookings.save_completion]
 claim never uses bookings.save_completion except [bookings.record_completion]
-claim never uses access.runs_to_edit except [runs.propose, bookings.save_booking, bookings.end]
-claim never uses access.stops_to_edit except [runs.propose]
+claim never uses access.runs_to_edit except [runs.add_run, bookings.save_booking, bookings.end]
+claim never uses access.stops_to_edit except [runs.propose, runs.propose_again]
 
 fn add_routes(edit router: http.Router<Text>) {
   accounts.add_routes(edit router)

@@ -1415,6 +1415,132 @@ test "several trains are planned only for a proposed run whose sidings are open"
   })
 }
 
+// ## Booking several trains
+
+const two_trains: Trains = [(3, [(1, 24), (2, 22)]), (1, [(1, 6), (2, 63)])]
+
+fn book_trains(officer: TestClient, run_id: Int, trains: Trains) -> Reply {
+  bookings =
+    trains.map(((locomotive_id, wanted)) => Booking { locomotive_id, pickups: listed(wanted) })
+  officer.post("/runs/{run_id}/trains", json.object().put("trains", bookings).finish())
+}
+
+fn is_untouched(officer: TestClient) -> Bool {
+  officer.get("/runs").json_at("items") == `[{"id":1,"status":"proposed","locomotive_id":null}]`
+    and [1, 2].map(id => tally(officer, id)) == [(30, 0, 0), (85, 0, 0)]
+}
+
+test "trains that are booked together are booked once, and are then ordinary runs" {
+  with_branch(people => {
+    officer = people.officer
+    for _ in 0..2 {
+      reply = book_trains(officer.with_header("idempotency-key", "k"), 1, two_trains)
+      expect reply.status() == 200
+      expect reply.json_at("runs")
+        == `[{"id":1,"status":"booked","locomotive_id":3},{"id":2,"status":"booked","locomotive_id":1}]`
+      expect officer.get("/runs").json_at("items") == reply.json_at("runs")
+    }
+
+    for at, (_, wanted) in two_trains {
+      expect officer.get("/runs/{at + 1}").json_at("stops") == json.encode(out_and_back)
+      expect bins_of(officer, at + 1, "pickups") == wanted
+    }
+
+    expect tally(officer, 1) == (0, 30, 0) and tally(officer, 2) == (0, 85, 0)
+    expect is_refused(book_trains(officer, 1, two_trains), "wrong_status")
+
+    withdraw(people.staff, 1)
+    expect officer.get("/warnings").json_at("items")
+      == `[{"run_id":2,"over_limit":null,"out_of_service":true,"closed_sidings":[]}]`
+    expect officer.post("/runs/2/cancel", "").status() == 200
+    expect tally(officer, 1) == (6, 24, 0) and tally(officer, 2) == (63, 22, 0)
+    expect officer.get("/runs/1").text_at("status") == "booked"
+  })
+}
+
+test "the first train that's refused is named, and none is booked" {
+  with_branch(people => {
+    officer = people.officer
+    seconds: Trains = [(1, [(1, 7), (2, 63)]), (3, [(1, 6), (2, 10)]), (2, [(1, 6), (2, 63)])]
+    for at, code in ["not_waiting", "not_free", "over_limit"] {
+      for rest in [seconds[..0], seconds[1..2]] {
+        reply = book_trains(officer, 1, [two_trains[0], seconds[at]] + rest)
+        expect is_refused(reply, code) and reply.text_at("field") == "trains[1]"
+      }
+    }
+
+    expect book_trains(officer, 1, [(9, []), (9, [])]).text_at("field") == "trains[0]"
+    twice = book_trains(officer, 1, two_trains + [(2, [(1, 0), (1, 0)])])
+    expect twice.status() == 400 and twice.text_at("field") == "trains[2]"
+    expect is_untouched(officer)
+
+    _ = people.staff.put("/places/3", `{"name":"End"}`)
+    expect names_closed_stop(book_trains(officer, 1, two_trains), 2)
+    expect names_closed_stop(book_trains(officer, 1, [(9, [])]), 2)
+  })
+}
+
+test "1 to 10 trains are sent, each with just a locomotive and pickups" {
+  with_branch(people => {
+    officer = people.officer
+    for second in [
+      `{"locomotive_id":1}`,
+      `{"locomotive_id":1,"pickups":null}`,
+      `{"locomotive_id":1,"pickups":[],"name":"No. 1"}`,
+      `{"locomotive_id":1,"pickups":[{"report_id":1,"collect":-1}]}`,
+    ] {
+      reply = officer.post(
+        "/runs/1/trains",
+        `{"trains":[{"locomotive_id":3,"pickups":[]},` + second + "]}",
+      )
+      expect reply.status() == 400 and reply.text_at("field").starts_with("trains[1]")
+    }
+
+    for body in [`{"trains":[]}`, `{"trains":null}`, `{}`] {
+      expect (body, officer.post("/runs/1/trains", body).status()) == (body, 400)
+    }
+
+    expect is_untouched(officer)
+
+    crowd_the_branch(people)
+    planned = trains_in(officer.get("/runs/1/trains"))
+    expect book_trains(officer, 1, planned + [(1, [])]).status() == 400
+    expect book_trains(officer, 1, planned).int_at("runs.size") == 10
+  })
+}
+
+// The reports' booked bins, and the number of runs.
+fn bookings_made(officer: TestClient) -> (Int, Int, Int) {
+  (tally(officer, 1).1, tally(officer, 2).1, officer.get("/runs").int_at("items.size"))
+}
+
+test "trains that race with another booking are all booked, or none is" {
+  // The rival wants the same run, the second train's locomotive, or one of the bins.
+  (run_id, locomotive_id, bins) = each((1, 2, 0), (2, 1, 0), (2, 2, 1))
+  with_branch(people => {
+    officer = people.officer
+    _ = propose(officer, out_and_back)
+    statuses = at_once(at => {
+      if at == 0 { return book_trains(officer, 1, two_trains) }
+      book_trains(officer, run_id, [(locomotive_id, [(2, bins)])])
+    })
+
+    expect statuses.sorted() == [200, 409]
+    expect bookings_made(officer) == if statuses[0] == 200 { (30, 85, 3) } else { (0, bins, 2) }
+  })
+}
+
+test "trains are booked together and once, whatever fails along the way" {
+  set_time_limit(5m)
+  with_branch(people => {
+    booker = people.officer.with_header("idempotency-key", "k")
+    _ = simulate(() => book_trains(booker, 1, two_trains))
+    expect bookings_made(people.officer) is (0, 0, 1) | (30, 85, 2)
+    expect book_trains(booker, 1, two_trains).int_at("runs.size") == 2
+    expect bookings_made(people.officer) == (30, 85, 2)
+  })
+}
+
 // ## Random railways
 
 fn with_random_railway(seed: u64, scene: fn(edit Railway)) {
@@ -1475,6 +1601,7 @@ const restricted_routes: List<(Text, List<Role>)> = [
   ("GET /runs/1", [:traffic_officer]),
   ("GET /runs/1/plan", [:traffic_officer]),
   ("GET /runs/1/trains", [:traffic_officer]),
+  ("POST /runs/1/trains", [:traffic_officer]),
   ("POST /runs/1/book", [:traffic_officer]),
   ("POST /runs/1/complete", [:traffic_officer]),
   ("POST /runs/1/cancel", [:traffic_officer]),

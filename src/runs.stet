@@ -91,6 +91,14 @@ fn sections_between(calls: [Call], sections: [Section]) -> List<Int> {
   ids
 }
 
+fn add_run(edit tx: Tx, officer: Officer) -> Run {
+  row.required(
+    tx.execute_one<Run>(
+      "insert into {access.runs_to_edit(officer)} (status) values ('proposed') returning *"
+    )
+  )
+}
+
 fn propose(officer: Officer, edit tx: Tx, new: Proposal) -> Created<Added> {
   place_ids = new.stops.map(call => call.place_id)
   check_calls(
@@ -101,17 +109,24 @@ fn propose(officer: Officer, edit tx: Tx, new: Proposal) -> Created<Added> {
     select * from {access.sections()} where from_id = any({place_ids}) and to_id = any({place_ids})
     """))
 
-  run = row.required(
-    tx.execute_one<Added>(
-      "insert into {access.runs_to_edit(officer)} (status) values ('proposed') returning id"
-    )
-  )
+  run = add_run(edit tx, officer)
   stops = List.filled_by(new.stops.size, at => {
     StopRow { run_id: run.id, position: at, call: new.stops[at], section_id: section_ids.get(at) }
   })
 
   _ = tx.insert_all(access.stops_to_edit(officer), stops)
-  Created(run)
+  Created(Added { id: run.id })
+}
+
+// Proposes a new run with the same stops as another.
+pub fn propose_again(edit tx: Tx, officer: Officer, original: Run) -> Run {
+  stops = tx.all<StopRow>("select * from {access.stops(officer)} where run_id = {original.id}")
+  run = add_run(edit tx, officer)
+  _ = tx.insert_all(
+    access.stops_to_edit(officer),
+    stops.map(stop => StopRow { ..stop, run_id: run.id }),
+  )
+  run
 }
 
 // ## Looking
