@@ -1574,6 +1574,16 @@ test "a random railway agrees with the model as runs are booked and limits chang
   })
 }
 
+test "several trains on a random railway agree with the model, and are accepted" (seed: u64) {
+  set_time_limit(120s)
+  with_random_railway(seed, built => {
+    for _ in 0..12 {
+      built.clear_a_branch()
+      built.step()
+    }
+  })
+}
+
 // ## Who may do what
 
 // Each route that's for some roles only, with those roles.

@@ -7,7 +7,8 @@ import server/scenarios { Reply, TestClient }
 import ./model { Broken, Cane, Leg, Track, Vehicle, World }
 
 // ## The copy
-// Everything here is named by its position in a list, and the server's id is one more.
+// Everything here is named by its position in a list, and the server's id is one more. Only a run
+// keeps its own id, since trains that are refused may use some up.
 
 const place_count = 4
 const class_count = 3
@@ -29,6 +30,7 @@ type Status = proposed | booked | completed | canceled
 
 // `held` has the bins that the run was booked with, by report, and `came_in` those that it brought.
 data Run {
+  id: Int,
   calls: List<Call>,
   status: Status = :proposed,
   locomotive: Int? = none,
@@ -142,6 +144,17 @@ data PlanReply is Json {
 
 data Wanted is Json { report_id: Int, collect: Int }
 
+data TrainReply {
+  locomotive_id: Int,
+  name: Text,
+  pickups: List<Wanted>,
+  limiting: LimitReply?,
+  train: List<Trailing>,
+}
+
+data Left { report_id: Int, siding_id: Int, cut_at: Moment, leave: Int }
+data TrainsReply is Json { trains: List<TrainReply>, bins: Totals, left: List<Left> }
+
 data RunReply is Json {
   status: Status,
   locomotive_id: Int?,
@@ -234,6 +247,50 @@ fn Railway.plan_among(self, run: Run, world: World, free: [Int]) -> PlanReply {
   }
 }
 
+// The lightest of the locomotives that a plan would offer, and then the one with the lowest id.
+fn Railway.lightest_offered(self, run: Run, world: World, free: [Int]) -> Int? {
+  offered = @plan_among(run, world, free).locomotives.map(each => each.id - 1)
+  offered.min_by(at => (@classes[@locomotives[at].class].kg, at))
+}
+
+fn Railway.trains_reply(self, run: Run, listed: List<Int>?) -> TrainsReply {
+  var world = @waiting_for(run), unused = copy (listed else @free()), trains = List<TrainReply>()
+  reported = world.cane.sum(each => each.bins)
+  loop {
+    next = if listed is none { @lightest_offered(run, world, unused) } else { unused.first() }
+    locomotive = next else break
+    unused.retain(at => at != locomotive)
+    own = @plan_among(run, world, [locomotive])
+    if own.bins.collected == 0 {
+      if listed is none { break }
+      continue
+    }
+
+    for at, pickup in own.pickups { world.cane[at].bins = pickup.leave }
+    world.cane.retain(each => each.bins > 0)
+    taken = own.pickups.filter(each => each.collect > 0)
+    trains.push(TrainReply {
+      locomotive_id: locomotive + 1,
+      name: named("/locomotives", locomotive).name,
+      pickups: taken.map(each => Wanted { report_id: each.report_id, collect: each.collect }),
+      limiting: own.limiting,
+      train: own.train,
+    })
+  }
+
+  left = world.cane.map(each => {
+    siding_id = @reports[each.report_id - 1].siding + 1
+    Left { report_id: each.report_id, siding_id, cut_at: cut_at(each.hour), leave: each.bins }
+  })
+
+  waiting = left.sum(each => each.leave)
+  TrainsReply {
+    trains,
+    bins: Totals { reported, collected: reported - waiting, left: waiting },
+    left,
+  }
+}
+
 fn Railway.over_limit(self, run: Run) -> LimitReply? {
   if run.status is not :booked { return none }
   @limit_reply(run, try @first_broken(run))
@@ -287,21 +344,21 @@ fn Railway.tally(self, report: Int) -> Tally {
 pub fn Railway.expect_agreement(self) {
   officer = @clients.officer
   var warnings = List<Warning>()
-  for at, run in @runs {
+  for run in @runs {
     if run.status is :proposed {
-      plan = officer.get("/runs/{at + 1}/plan")
+      plan = officer.get("/runs/{run.id}/plan")
       if @collects_at_closed_siding(run) {
         expect_reply(plan, "siding_closed")
       } else {
         expect json.decode_strict<PlanReply>(plan.body) == @plan_reply(run)
       }
     } else if run.status is :booked | :completed {
-      expect json.decode<RunReply>(officer.get("/runs/{at + 1}").body) == @run_reply(run)
+      expect json.decode<RunReply>(officer.get("/runs/{run.id}").body) == @run_reply(run)
     }
 
     RunReply { over_limit, out_of_service, closed_sidings, .. } = @run_reply(run)
     if over_limit is not none or out_of_service or not closed_sidings.is_empty() {
-      warnings.push(Warning { run_id: at + 1, over_limit, out_of_service, closed_sidings })
+      warnings.push(Warning { run_id: run.id, over_limit, out_of_service, closed_sidings })
     }
   }
 
@@ -462,14 +519,19 @@ pub fn Railway.propose(edit self) {
     CallRequest { place_id: call.place + 1, collects: call.collects, waits: call.waits }
   })
 
-  expect @clients.officer.post("/runs", json.object().put("stops", stops).finish()).status() == 201
-  @runs.push(Run { calls })
+  reply = @clients.officer.post("/runs", json.object().put("stops", stops).finish())
+  expect reply.status() == 201
+  @runs.push(Run { id: reply.int_at("id"), calls })
 }
 
-fn Railway.booking_refusal(self, run: Run, locomotive: Int, held: Map<Int, Int>) -> Str? {
+fn Railway.plan_refusal(self, run: Run, locomotives: [Int]) -> Literal? {
   if run.status is not :proposed { return "wrong_status" }
   if @collects_at_closed_siding(run) { return "siding_closed" }
-  if not @is_free(locomotive) { return "not_free" }
+  if locomotives.all(at => @is_free(at)) { none } else { "not_free" }
+}
+
+fn Railway.booking_refusal(self, run: Run, locomotive: Int, held: Map<Int, Int>) -> Literal? {
+  if @plan_refusal(run, [locomotive]) is some(code) { return code }
   for report, bins in held {
     if bins > (if @is_on_run(run, report) { @waiting(report) } else { 0 }) { return "not_waiting" }
   }
@@ -493,11 +555,93 @@ fn Railway.book(edit self, at: Int) {
 
   body = json.object().put("locomotive_id", locomotive + 1).put("pickups", as_sent(held)).finish()
   refusal = @booking_refusal(@runs[at], locomotive, held)
-  expect_reply(@clients.officer.post("/runs/{at + 1}/book", body), refusal)
+  expect_reply(@clients.officer.post("/runs/{@runs[at].id}/book", body), refusal)
   if refusal is none {
     @runs[at] = Run { ..@runs[at], status: :booked, locomotive, held }
   }
 }
+
+// ## Several trains
+
+fn Railway.ask_for_own_plan(edit self, run: Run) {
+  locomotive = @rng.below(locomotive_count)
+  reply = @clients.officer.get("/runs/{run.id}/plan?locomotive_id={locomotive + 1}")
+  refusal = @plan_refusal(run, [locomotive])
+  expect_reply(reply, refusal)
+  if refusal is not none { return }
+  expect json.decode_strict<PlanReply>(reply.body)
+    == @plan_among(run, @waiting_for(run), [locomotive])
+}
+
+// Half of the time, this names some locomotives in any order. Returns the trains that are offered.
+fn Railway.ask_for_trains(edit self, run: Run) -> List<TrainReply> {
+  var order = List.filled_by(locomotive_count, at => at)
+  @rng.shuffle(edit order)
+  order.truncate(@draw(1, locomotive_count))
+  listed = if @one_in(2) { none } else { some(order) }
+  query = listed.map(all => "?locomotive_ids={all.map(at => "{at + 1}").join(",")}") else ""
+  reply = @clients.officer.get("/runs/{run.id}/trains{query}")
+  refusal = @plan_refusal(run, listed else [])
+  expect_reply(reply, refusal)
+  if refusal is not none { return [] }
+
+  shown = json.decode_strict<TrainsReply>(reply.body)
+  expect shown == @trains_reply(run, listed)
+  shown.trains
+}
+
+data Booking is Json { locomotive_id: Int, pickups: List<Wanted> }
+
+// Returns whether they were booked.
+fn Railway.send_trains(edit self, at: Int, trains: [Booking]) -> Bool {
+  before = copy @runs
+  run = before[at]
+  body = json.object().put("trains", trains).finish()
+  reply = @clients.officer.post("/runs/{run.id}/trains", body)
+  for place, train in trains {
+    locomotive = train.locomotive_id - 1
+    held = Map.of(train.pickups, each => (each.report_id - 1, each.collect))
+    if @booking_refusal(run, locomotive, held) is some(code) {
+      expect_reply(reply, code)
+      expect reply.text_at("field") == "trains[{place}]"
+      @runs = before
+      return false
+    }
+
+    booked = Run { ..run, status: :booked, locomotive, held }
+    if place == 0 { @runs[at] = booked } else { @runs.push(booked) }
+  }
+
+  expect_reply(reply, none)
+  expect reply.int_at("runs.size") == trains.size and reply.int_at("runs.0.id") == run.id
+  for added in before.size..@runs.size {
+    @runs[added].id = reply.int_at("runs.{added - before.size + 1}.id")
+    expect @runs[added].id > @runs[added - 1].id
+  }
+
+  true
+}
+
+// The planned trains have to be accepted. Often they're first sent with one of them changed.
+fn Railway.plan_and_book_trains(edit self, at: Int) {
+  planned = @ask_for_trains(@runs[at]).map(train => {
+    Booking { locomotive_id: train.locomotive_id, pickups: train.pickups }
+  })
+
+  if planned.is_empty() { return }
+  var changed = copy planned
+  edit train = changed[@rng.below(planned.size)]
+  if @one_in(2) {
+    train.locomotive_id = @draw(1, locomotive_count)
+  } else {
+    train.pickups[@rng.below(train.pickups.size)].collect += 1
+  }
+
+  if @one_in(2) and @send_trains(at, changed) { return }
+  expect @send_trains(at, planned)
+}
+
+// ## Ending runs, and taking turns
 
 fn Railway.most_from(self, run: Run, report: Int) -> Int {
   if @is_on_run(run, report) { run.holds(report) + @waiting(report) } else { 0 }
@@ -528,7 +672,7 @@ fn Railway.complete(edit self, at: Int) {
   came_in = if is_listed { @draw_came_in(run) } else { run.held }
   body = if is_listed { json.object().put("pickups", as_sent(came_in)).finish() } else { "" }
   refusal = @completion_refusal(run, came_in)
-  reply = @clients.officer.post("/runs/{at + 1}/complete", body)
+  reply = @clients.officer.post("/runs/{@runs[at].id}/complete", body)
   expect_reply(reply, refusal)
   if refusal is not none { return }
 
@@ -539,7 +683,7 @@ fn Railway.complete(edit self, at: Int) {
 
 fn Railway.cancel(edit self, at: Int) {
   is_allowed = @runs[at].status is :proposed | :booked
-  reply = @clients.officer.post("/runs/{at + 1}/cancel", "")
+  reply = @clients.officer.post("/runs/{@runs[at].id}/cancel", "")
   expect_reply(reply, if is_allowed { none } else { "wrong_status" })
   if is_allowed { @runs[at].status = :canceled }
 }
@@ -551,12 +695,28 @@ fn Railway.draw_run(edit self, status: Status) -> Int {
   fitting[@rng.below(fitting.size)]
 }
 
-// Someone makes one change. There are always two runs to plan.
-pub fn Railway.step(edit self) {
+fn Railway.keep_two_runs_to_plan(edit self) {
   while @runs.count(run => run.status is :proposed and not @collects_at_closed_siding(run)) < 2 {
     @propose()
   }
+}
 
+// An officer tries some plans and books several trains. Most such runs are then canceled, so that
+// there are locomotives for the next.
+pub fn Railway.clear_a_branch(edit self) {
+  @keep_two_runs_to_plan()
+  @ask_for_own_plan(@runs[@draw_run(:proposed)])
+  _ = @ask_for_trains(@runs[@draw_run(:proposed)])
+  @plan_and_book_trains(@draw_run(:proposed))
+  @expect_agreement()
+  for at in 0..@runs.size {
+    if @runs[at].status is :booked and not @one_in(8) { @cancel(at) }
+  }
+}
+
+// Someone makes one change.
+pub fn Railway.step(edit self) {
+  @keep_two_runs_to_plan()
   match @rng.below(22) {
     0 => @set_place(@rng.below(place_count))
     1 => @set_class(@rng.below(class_count))
