@@ -1,5 +1,5 @@
 #!/usr/bin/env python3
-"""Plans, books and completes the longest run allowed, with 10,000 reports and 20 classes."""
+"""Plans, books and completes the longest run allowed, with 10,000 reports, 20 classes and 10 trains."""
 import http.client, json, os, subprocess, time
 
 STOPS, CLASSES, GROWERS, REPORTS_EACH = 200, 20, 20, 500
@@ -78,6 +78,39 @@ def report_bins():
             call(grower, "POST", "/reports", report)
 
 
+def plan_trains(officer, run, total, query=""):
+    reply = timed(officer, "GET", f"{run}/trains{query}")
+    taken = [each["report_id"] for train in reply["trains"] for each in train["pickups"]]
+    assert len(set(taken + [each["report_id"] for each in reply["left"]])) == total
+    assert reply["bins"] == {"reported": total, "collected": len(taken), "left": total - len(taken)}
+    return reply["trains"]
+
+
+def share_among_trains(staff, officer, stops, total):
+    """Plans and books ten trains, and then cancels them."""
+    run = f"/runs/{call(officer, 'POST', '/runs', {'stops': stops})['id']}"
+
+    # Every bridge holds each train back. The lightest class is always among those that take the most.
+    set_bridges(staff, range(1, STOPS), 20_000 + CLASSES + 10 * BIN_KG)
+    assert [len(train["pickups"]) for train in plan_trains(officer, run, total)] == [10] * 10
+
+    # Only the last bridge does, and ten trains just take everything.
+    set_bridges(staff, range(1, STOPS - 1), 100_000_000)
+    set_bridges(staff, [STOPS - 1], 20_000 + CLASSES + total // 10 * BIN_KG)
+    named = plan_trains(officer, run, total, "?locomotive_ids=20,19,18,17,16,15,14,13,12,11")
+    assert [train["locomotive_id"] for train in named] == list(range(20, 10, -1))
+    trains = plan_trains(officer, run, total)
+    assert [train["locomotive_id"] for train in trains] == list(range(1, 11))
+    assert [len(train["pickups"]) for train in trains] == [total // 10] * 10
+
+    bookings = [{key: train[key] for key in ("locomotive_id", "pickups")} for train in trains]
+    booked = timed(officer, "POST", f"{run}/trains", {"trains": bookings})["runs"]
+    assert call(officer, "GET", "/reports?open=true")["items"] == []
+    assert timed(officer, "GET", "/warnings") == {"items": []}
+    for each in booked:
+        call(officer, "POST", f"/runs/{each['id']}/cancel")
+
+
 def main():
     wait_until_up()
     staff, officer = add_account("track_staff"), add_account("traffic_officer")
@@ -86,6 +119,7 @@ def main():
     total = GROWERS * REPORTS_EACH * BINS_EACH
     stops = [{"place_id": n, "collects": n < STOPS, "waits": True} for n in range(1, STOPS + 1)]
     run = f"/runs/{timed(officer, 'POST', '/runs', {'stops': stops})['id']}"
+    share_among_trains(staff, officer, stops, total)
 
     # Every bridge holds the train back, so each has to be weighed against the others.
     set_bridges(staff, range(1, STOPS), 20_001 + 10 * BIN_KG)
@@ -104,6 +138,9 @@ def main():
     assert plan["bins"] == {"reported": total, "collected": total - 100, "left": 100}
     assert plan["limiting"]["section"]["id"] == STOPS - 1
     assert plan["locomotives"] == [{"id": 1, "name": "l1"}]
+    assert [each["could_collect"] for each in plan["unsuitable"]] == [total - 101] * (CLASSES - 1)
+    own = timed(officer, "GET", f"{run}/plan?locomotive_id={CLASSES}")
+    assert own["bins"]["collected"] == total - 101
     pickups = plan["pickups"]
     newest_collected = max(each["cut_at"] for each in pickups if each["collect"])
     assert all(each["cut_at"] >= newest_collected for each in pickups if each["leave"])
