@@ -101,15 +101,28 @@ pub fn fill(limits: [Limit], lots: [Lot]) -> List<Pickup>? {
 
   if limits.any(limit => limit.locomotive > limit.allowed) { return none }
   var spare: List<Size> = limits.map(limit => Size(limit.allowed - limit.locomotive))
-  var load = List<Pickup>()
+  var load = List<Pickup>(), tight = 0
   for done, lot in lots {
     invariant is_load_of(lots[..done], load) and favors_earlier(limits, load)
     invariant every at in 0..limits.size {
       spare[at] == limits[at].allowed - demand(limits[at], load)
     }
 
+    // A limit that turned one lot's bins away usually does the next's too, so it's tried first.
+    // That matters for several trains, where most lots are already taken or don't fit.
+    if lot.bins == 0 or (limits.get(tight) is some(limit) and limit.per_bin(lot) > spare[tight]) {
+      load.push(Pickup { lot, collect: 0 })
+      continue
+    }
+
     collect = bins_that_fit(limits, spare, lot)
     for at, limit in limits { spare[at] -= collect * limit.per_bin(lot) }
+    if collect < lot.bins {
+      for at, limit in limits {
+        if limit.per_bin(lot) > spare[at] { tight = at }
+      }
+    }
+
     load.push(Pickup { lot, collect })
   }
 
