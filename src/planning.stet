@@ -84,6 +84,17 @@ fn best_load(route: [Stop], class: Class, lots: [Lot]) -> List<Pickup>? {
   load
 }
 
+// How many bins the class's own best load has.
+spec fn own_bins(route: [Stop], class: Class, queue: [Lot]) -> Int {
+  if best_load(route, class, queue) is some(load) { load.sum(pickup => pickup.collect) } else { 0 }
+}
+
+// What `own_bins` is for lots in any order. `plan` claims that it's what the class's own plan
+// collects.
+pub spec fn could_collect(route: [Stop], class: Class, lots: [Lot]) -> Int {
+  own_bins(route, class, oldest_first(lots))
+}
+
 data Choice { class: Class, load: List<Pickup> }
 
 // `best` is none if no class can run the route, even with no bins. `bins` has the size of each
@@ -92,6 +103,8 @@ data Contest { best: Choice?, bins: List<Int> }
 
 fn compare(route: [Stop], classes: [Class], lots: [Lot]) -> Contest {
   claim result.bins.size == classes.size
+  claim every at, class in classes { result.bins[at] == own_bins(route, class, lots) }
+  claim if result.best is some(best) { best_load(route, best.class, lots) == best.load }
   claim (result.best is none) == every class in classes { not is_safe(route, class, []) }
   claim if result.best is some(best) {
     classes.has(best.class)
@@ -221,6 +234,15 @@ pub fn plan(route: [Stop], classes: [Class], lots: [Lot]) -> Plan {
     every left in result.load {
       if left.lot.cut_at < taken.lot.cut_at { not loading.displaces(taken, left) }
     }
+  }
+
+  // A verdict says how many bins a plan would collect if its class were the only one.
+  claim every verdict in result.verdicts {
+    verdict.could_collect == could_collect(route, verdict.class, lots)
+  }
+
+  claim if classes.size == 1 {
+    result.load.sum(pickup => pickup.collect) == could_collect(route, classes[0], lots)
   }
 
   // If some class can run the route at all, one is offered.

@@ -82,6 +82,16 @@ spec fn is_stopped_by(facts: Facts, locomotive_id: Int, limit: LimitView, load: 
   }
 }
 
+// The locomotive is free, and a plan with only its class collects this many bins.
+spec fn could_collect(facts: Facts, locomotive_id: Int, bins: Int) -> Bool {
+  any locomotive in facts.locomotives {
+    locomotive.id == locomotive_id and any class in facts.classes {
+      class.id == locomotive.class_id
+        and bins == planning.could_collect(facts.route, class, facts.lots)
+    }
+  }
+}
+
 // The limit leaves a bin behind a locomotive that's offered, or if no locomotive can run the route,
 // it stops one that has no bins.
 spec fn is_in_the_way(facts: Facts, limit: LimitView, load: [Pickup]) -> Bool {
@@ -112,6 +122,11 @@ spec fn is_listed(
 // Each free locomotive is either offered or unsuitable, as the plan's verdict on its class says.
 fn split_locomotives(facts: Facts, plan: planning.Plan) -> (List<Named>, List<Unsuitable>) {
   proved require plan.judges(facts.route, facts.classes)
+  proved require every verdict in plan.verdicts {
+    verdict.could_collect == planning.could_collect(facts.route, verdict.class, facts.lots)
+  }
+
+  claim every refused in result.1 { could_collect(facts, refused.id, refused.could_collect) }
   claim result.0.size + result.1.size == facts.locomotives.size
   claim every offered in result.0 { facts.is_safe_for(offered.id, plan.load) }
   claim every refused in result.1 { is_stopped_by(facts, refused.id, refused.limit, plan.load) }
@@ -179,6 +194,15 @@ fn answer(facts: Facts) -> PlanView {
       result.locomotives,
       result.unsuitable,
     )
+  }
+
+  // An unsuitable locomotive's `could_collect` is what the reply collects when it's the only one.
+  claim every refused in result.unsuitable {
+    could_collect(facts, refused.id, refused.could_collect)
+  }
+
+  claim if facts.locomotives.size == 1 {
+    could_collect(facts, facts.locomotives[0].id, result.bins.collected)
   }
 
   // If a free locomotive can collect everything, the officer is told so, and is offered that one.

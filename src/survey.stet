@@ -67,6 +67,9 @@ pub fn Facts.free_locomotive(self, id: Int) -> Locomotive {
 
 // The facts as they'd be if no other locomotive were free.
 pub fn Facts.with_only(take self, locomotive: Locomotive) -> Facts {
+  claim identical(result.route, old @route) and result.lots == old @lots
+  claim result.locomotives == [locomotive] and result.classes == [(old self).class_of(locomotive)]
+
   class = @class_of(locomotive)
   Facts { route: take @route, lots: take @lots, locomotives: [locomotive], classes: [class] }
 }
