@@ -141,6 +141,22 @@ data Booked is Json { runs: List<Run> }
 // The facts are read again for each train, so it can't have an earlier one's locomotive or bins. A
 // refusal rolls back the whole transaction.
 fn book_trains(officer: Officer, edit tx: Tx, id: Int, sent: Trains) -> Booked {
+  // Each train that's saved is one that the officer asked for, and the reply has them all, in
+  // order.
+  claim before save_booking(_, _, _, saved) {
+    any booking in sent.trains {
+      saved.locomotive_id == booking.locomotive_id
+        and any survey.read_facts(_, _, _) returned facts {
+          is_as_wanted(saved.load, booking.pickups, facts.lots)
+        }
+    }
+  }
+
+  claim if succeeds {
+    result.runs.size == sent.trains.size
+      and every at, run in result.runs { run.locomotive_id == sent.trains[at].locomotive_id }
+  }
+
   first = runs.find(edit tx, officer, id)
   first.must_be(:proposed)
   var booked = List<Run>()

@@ -177,9 +177,39 @@ fn limiting_for(route: [Stop], best: Choice, lots: [Lot]) -> Limiting? {
 // The load and the limit that a plan would have if this were the only class.
 pub data OwnPlan { class: Class, load: List<Pickup>, limiting: Limiting? }
 
+// A train with one more bin of this lot wouldn't be safe, even with none of the later lots' bins.
+pub spec fn has_no_room(route: [Stop], class: Class, load: [Pickup], at: Int) -> Bool {
+  0 <= at < load.size and load[at].collect < load[at].lot.bins and every more: Pickup {
+    if more.lot == load[at].lot and more.collect > load[at].collect {
+      not is_safe(route, class, load[..at] + [more])
+    }
+  }
+}
+
+// The train is safe, and has no room for any bin that it leaves. A limit is named exactly if it
+// leaves one. That limit is really in the way.
+pub spec fn OwnPlan.is_sound(self, route: [Stop]) -> Bool {
+  is_safe(route, @class, @load)
+    and (every at, pickup in @load { pickup.leave() == 0 or has_no_room(route, @class, @load, at) })
+    and (@limiting is none) == (every pickup in @load { pickup.leave() == 0 })
+    and if @limiting is some(named) { named.class == @class and named.turns_away(@load) }
+}
+
 // The own plan of the first class that can take the best load. `queue` is already oldest first.
 pub fn best_own_plan(route: [Stop], classes: [Class], queue: [Lot]) -> OwnPlan? {
+  claim (result is none) == every class in classes { not is_safe(route, class, []) }
+  claim if result is some(own) {
+    classes.has(own.class) and is_load_of(queue, own.load) and own.is_sound(route)
+  }
+
+  claim every other: List<Pickup> {
+    if result is some(own) and is_load_of(queue, other) and is_better(other, own.load) {
+      every class in classes { not is_safe(route, class, other) }
+    }
+  }
+
   best = try compare(route, classes, queue).best
+  proof leaves_only_for_want_of_room(route, best.class, best.load)
   OwnPlan { class: best.class, limiting: limiting_for(route, best, queue), load: best.load }
 }
 

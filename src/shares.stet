@@ -5,8 +5,9 @@ import server/http
 import server/verbs { Verbs }
 import ./access { Officer }
 import ./bookings { Wanted }
+import ./planning
 import ./plans { Totals }
-import ./sharing { Share, Sharing }
+import ./sharing { Ids, Share, Sharing }
 import ./survey { Facts }
 import ./train { Lot, Stop }
 import ./views { LimitView, Trailing }
@@ -20,18 +21,14 @@ data TrainsQuery { locomotive_ids: Text? = none }
 TrainsQuery is http.Query { null_is_none = false }
 
 // Reads a list such as "3,1".
-fn parse_ids(text: Str) -> List<Int>? {
+fn parse_ids(text: Str) -> Ids? {
   var ids = List<Int>()
-  for part in text.split(',') {
-    id = try part.to_int()
-    if ids.has(id) or ids.size == sharing.max_trains { return none }
-    ids.push(id)
-  }
+  for part in text.split(',') { ids.push(try part.to_int()) }
 
-  ids
+  Ids.of(ids)
 }
 
-fn TrainsQuery.ids(self) -> List<Int>? {
+fn TrainsQuery.ids(self) -> Ids? {
   text = try @locomotive_ids
   error.check_field("locomotive_ids", parse_ids(text), "must have 1 to 10 different ids")
 }
@@ -39,7 +36,7 @@ fn TrainsQuery.ids(self) -> List<Int>? {
 fn show_trains(officer: Officer, request: http.Request, id: Int, query: TrainsQuery) -> TrainsView {
   ids = query.ids()
   facts = plans.facts_to_plan(officer, id)
-  request.compute(() => answer(facts, sharing.share(facts, ids)))
+  request.compute(() => answer(facts, ids))
 }
 
 data TrainView {
@@ -55,7 +52,27 @@ TrainView is Json { writes_null = true }
 data LeftView { report_id: Int, siding_id: Int, cut_at: Moment, leave: Int }
 data TrainsView is Json { trains: List<TrainView>, bins: Totals, left: List<LeftView> }
 
+// The reply names the train's locomotive, lists just the bins that it has, and is true of them.
+spec fn TrainView.shows(self, route: [Stop], share: Share) -> Bool {
+  load = share.plan.load
+  aboard = load.filter(pickup => pickup.collect > 0)
+  @locomotive_id == share.locomotive.id
+    and @name == share.locomotive.name
+    and @pickups.size == aboard.size
+    and (every at, shown in @pickups {
+      shown.report_id == aboard[at].lot.report_id and shown.collect == aboard[at].collect
+    })
+    and @train.size == route.size
+    and (every at, shown in @train { shown.is_true_of(route[at], at, load) })
+    and (@limiting is none) == (every pickup in load { pickup.leave() == 0 })
+    and if @limiting is some(limit) {
+      train.turns_away(share.plan.class, load, limit.stop, limit.kind, limit.allowed)
+    }
+}
+
 fn train_view(route: [Stop], share: Share) -> TrainView {
+  claim if share.plan.is_sound(route) { result.shows(route, share) }
+
   plan = share.plan
   aboard = plan.load.filter(pickup => pickup.collect > 0)
   TrainView {
@@ -75,7 +92,29 @@ fn left_view(route: [Stop], lot: Lot) -> LeftView {
   LeftView { report_id: lot.report_id, siding_id, cut_at: lot.cut_at, leave: lot.bins }
 }
 
-fn answer(facts: Facts, made: Sharing) -> TrainsView {
+fn answer(facts: Facts, ids: Ids?) -> TrainsView {
+  // The reply shows trains that are sound, and the bins that they leave.
+  claim if succeeds {
+    any sharing.share(_, _) returned made {
+      waiting = made.left.filter(lot => lot.bins > 0)
+      made.is_sound(facts, planning.oldest_first(facts.lots))
+        and result.trains.size == made.trains.size
+        and (every at, shown in result.trains { shown.shows(facts.route, made.trains[at]) })
+        and result.bins.collected == made.collected()
+        and result.left.size == waiting.size
+        and every at, shown in result.left {
+          shown.report_id == waiting[at].report_id and shown.leave == waiting[at].bins
+        }
+    }
+  }
+
+  // No bin is lost.
+  claim if succeeds {
+    result.bins.reported == facts.lots.sum(lot => lot.bins)
+      and result.bins.collected + result.bins.left == result.bins.reported
+  }
+
+  made = sharing.share(facts, ids)
   TrainsView {
     trains: made.trains.map(share => train_view(facts.route, share)),
     bins: Totals {

@@ -73,3 +73,8 @@ proof fn holding_back_turns_away(route: [Stop], class: Class, limit: Limit, load
 
   prove every at in 0..load.size { demand(limit, load[..at + 1]) <= demand(limit, load) }
 }
+
+proof fn leaves_only_for_want_of_room(route: [Stop], class: Class, load: [Pickup]) {
+  require favors_earlier(limits_for(route, class), load)
+  claim every at, pickup in load { pickup.leave() == 0 or has_no_room(route, class, load, at) }
+}
