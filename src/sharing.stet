@@ -5,7 +5,7 @@ import ./fleet { Locomotive }
 import ./loading
 import ./planning { OwnPlan }
 import ./survey { Facts }
-import ./train { Class, Lot, Pickup, Stop }
+import ./train { Class, Lot, Pickup }
 
 pub const max_trains = 10
 
@@ -105,14 +105,7 @@ fn classes_in_order(facts: Facts, locomotives: [Locomotive]) -> List<Class> {
   }
 
   var classes = List<Class>()
-  for done, locomotive in locomotives {
-    invariant every class in classes { facts.classes.has(class) }
-    invariant every each in locomotives[..done] {
-      any class in classes { class.id == each.class_id }
-    }
-
-    classes.push_unique(facts.class_of(locomotive))
-  }
+  for locomotive in locomotives { classes.push_unique(facts.class_of(locomotive)) }
 
   classes
 }
@@ -132,7 +125,6 @@ fn next_train(facts: Facts, candidates: [Locomotive], lots: [Lot]) -> Share? {
 
   proof survey.ids_are_keys(facts)
   classes = classes_in_order(facts, candidates)
-  proof bins_never_help(facts.route, classes)
   plan = try planning.best_own_plan(facts.route, classes, lots)
   if plan.load.all(pickup => pickup.collect == 0) {
     proof any_bin_is_better(plan.load)
