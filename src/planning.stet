@@ -177,6 +177,10 @@ fn limiting_for(route: [Stop], best: Choice, lots: [Lot]) -> Limiting? {
 // The load and the limit that a plan would have if this were the only class.
 pub data OwnPlan { class: Class, load: List<Pickup>, limiting: Limiting? }
 
+pub spec fn OwnPlan.full(self) -> [Pickup] {
+  @load.map(pickup => Pickup { lot: pickup.lot, collect: pickup.lot.bins })
+}
+
 // A train with one more bin of this lot wouldn't be safe, even with none of the later lots' bins.
 pub spec fn has_no_room(route: [Stop], class: Class, load: [Pickup], at: Int) -> Bool {
   0 <= at < load.size and load[at].collect < load[at].lot.bins and every more: Pickup {
@@ -187,12 +191,16 @@ pub spec fn has_no_room(route: [Stop], class: Class, load: [Pickup], at: Int) ->
 }
 
 // The train is safe, and has no room for any bin that it leaves. A limit is named exactly if it
-// leaves one. That limit is really in the way.
+// leaves one. That limit is really in the way, and a train with every bin breaks it.
 pub spec fn OwnPlan.is_sound(self, route: [Stop]) -> Bool {
   is_safe(route, @class, @load)
     and (every at, pickup in @load { pickup.leave() == 0 or has_no_room(route, @class, @load, at) })
     and (@limiting is none) == (every pickup in @load { pickup.leave() == 0 })
-    and if @limiting is some(named) { named.class == @class and named.turns_away(@load) }
+    and if @limiting is some(named) {
+      named.class == @class
+        and named.turns_away(@load)
+        and named.breach.is_by(route, @class, @full())
+    }
 }
 
 // The own plan of the first class that can take the best load. `queue` is already oldest first.
@@ -209,6 +217,7 @@ pub fn best_own_plan(route: [Stop], classes: [Class], queue: [Lot]) -> OwnPlan? 
   }
 
   best = try compare(route, classes, queue).best
+  prove OwnPlan { class: best.class, load: best.load, limiting: none }.full() == everything(queue)
   proof leaves_only_for_want_of_room(route, best.class, best.load)
   OwnPlan { class: best.class, limiting: limiting_for(route, best, queue), load: best.load }
 }

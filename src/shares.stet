@@ -67,6 +67,7 @@ spec fn TrainView.shows(self, route: [Stop], share: Share) -> Bool {
     and (@limiting is none) == (every pickup in load { pickup.leave() == 0 })
     and if @limiting is some(limit) {
       train.turns_away(share.plan.class, load, limit.stop, limit.kind, limit.allowed)
+        and limit.is_true_of(route, share.plan.class, share.plan.full())
     }
 }
 
