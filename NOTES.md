@@ -1,7 +1,7 @@
 # Notes
 
 ## Open questions about the spec
-None.
+- **Should planned trains be accepted if they're too long for a booking's body?** Taken as no. The body may be as large as a booking's, which is 2 MiB, so trains with over about 60,000 pickups between them get 413. They can be sent in smaller groups, each on a run of its own.
 
 ## Rules that must always hold
 1. No train is offered or booked that's too heavy for a bridge, or for its locomotive to pull, with the load that it carries on that section.
@@ -16,7 +16,7 @@ None.
 10. No run is planned or booked while it collects at a place that's no longer a siding.
 11. Each of several trains meets every limit with its own load. No locomotive or bin is on two trains, and the bins on the trains plus those left equal the bins reported.
 12. Several trains leave a bin only if none of them could take it, even with its younger cane taken off.
-13. Trains that are sent together are all booked, or nothing changes and no run is made. If nothing has changed since they were planned, they're accepted.
+13. Trains that are sent together are all booked, or nothing changes and no run is made. If nothing has changed since they were planned, they're accepted, provided that they fit in a booking's body.
 
 ## Other rules
 - A bridge limit weighs the whole train, locomotive included. A train starts as a locomotive alone, and sets nothing down.

@@ -1,6 +1,6 @@
 # Locomotives for Cane Runs
 
-An HTTP service, on Postgres, that finds the locomotives able to complete a cane collection run. It follows the train's weight and length from siding to siding, against each section's bridge limit, the load that each class can pull there, and each loop where the train waits. If no locomotive can take everything, it names the limiting section and proposes which bins to leave, collecting the oldest cane first.
+An HTTP service, on Postgres, that finds the locomotives able to complete a cane collection run. It follows the train's weight and length from siding to siding, against each section's bridge limit, the load that each class can pull there, and each loop where the train waits. If no locomotive can take everything, it names the limiting section and proposes which bins to leave, collecting the oldest cane first. It can also share the bins among several trains, and book those together.
 
 ## Running it
 
@@ -49,8 +49,9 @@ Weights are whole kilograms, and lengths whole centimetres. A list takes `limit`
 | `track_staff` | `PUT /sections/:id/ratings/:class_id` | The weight of bins that the class can pull. Forward is from `from_id` to `to_id`. Anyone who's signed in may `GET /sections/:id/ratings` |
 | `grower` | `POST /reports` | |
 | `grower`, `traffic_officer` | `GET /reports?siding_id=&open=`, `GET /reports/:id`, `PATCH /reports/:id` | A grower reaches only their own. `PATCH` corrects `bins`, and 0 withdraws the report |
-| `traffic_officer` | `POST /runs`, `GET /runs?status=`, `GET /runs/:id`, `GET /runs/:id/plan` | A run's `pickups` are as they were booked, and `collected` is what came in, or null unless it's completed. A plan saves nothing. If a run collects at a place that's no longer a siding, its plan and any booking get 409 `siding_closed`, naming the first such stop |
+| `traffic_officer` | `POST /runs`, `GET /runs?status=`, `GET /runs/:id`, `GET /runs/:id/plan?locomotive_id=` | A run's `pickups` are as they were booked, and `collected` is what came in, or null unless it's completed. A plan saves nothing. With `locomotive_id`, it's that locomotive's *own plan*, made as if no other were free. If a run collects at a place that's no longer a siding, its plan and any booking get 409 `siding_closed`, naming the first such stop |
 | `traffic_officer` | `POST /runs/:id/book`, `/complete` and `/cancel` | A run is `proposed`, `booked`, and then `completed`, unless it's `canceled`. A completion is described below |
+| `traffic_officer` | `GET /runs/:id/trains?locomotive_ids=`, `POST /runs/:id/trains` | Plans or books several trains for a proposed run, as described below |
 | `traffic_officer` | `GET /warnings` | Booked runs that can't go. Each has `over_limit`, the first limit that its train now breaks, or null; `out_of_service`, for its locomotive; and `closed_sidings`, the places where it has bins booked that are no longer sidings. `GET /runs/:id` has the same three, which are null, false and empty unless the run is booked |
 | Anyone | `GET /healthz` | |
 
@@ -65,11 +66,26 @@ A plan has:
 |-|-|
 | `outcome` | `collects_all`, `leaves_bins` or `no_locomotive` |
 | `locomotives` | The free locomotives that can pull the planned load |
-| `unsuitable` | The other free ones, each with the first limit that it would break with that load |
+| `unsuitable` | The other free ones, each with the first limit that it would break with that load, and `could_collect`, the number of bins in its own plan |
 | `limiting` | What stops a train from taking every bin, or null. Its `kind` is `bridge`, `haul`, `loop_length` or `unrated`, and `stop` counts from 0 |
 | `bins` | Those `reported` and still waiting where the run collects, and how many are `collected` and `left` |
 | `pickups` | How many to `collect` and to `leave` from each report, oldest first |
 | `train` | The bins behind the locomotive after each stop, with their weight and length |
+
+`GET /runs/:id/trains` shares the waiting bins among up to 10 trains, each with a different free locomotive, and saves nothing. Each runs the whole route by itself.
+- Trains are loaded in turn. Each takes its locomotive's own plan for the bins that the earlier ones leave. **Loading in turn may not find the fewest trains, or leave the fewest bins.**
+- Each has the lightest of the unused locomotives that a plan of those bins would offer, and then the one with the lowest id. Planning stops when the next train would have no bins.
+- With `locomotive_ids=3,1`, only those are used, in that order, and one that would take no bins gets no train. The list has 1 to 10 different ids. Here and in a plan, a malformed id gets 400, and a locomotive that's unknown or not free gets 409 `not_free`.
+
+| Field | Meaning |
+|-|-|
+| `trains` | Each has `locomotive_id`, `name`, `pickups`, and the `limiting` and `train` of its own plan. Its `pickups` are in a booking's form, oldest first, without zeros |
+| `bins` | As in a plan, for all the trains together |
+| `left` | The `report_id`, `siding_id`, `cut_at` and `leave` of each report that would still have bins waiting, oldest first |
+
+`POST /runs/:id/trains` takes `trains`, a list of 1 to 10 bookings, each with just `locomotive_id` and `pickups`. They needn't be the planned ones.
+- The first is booked on this run, and each other on a new run with the same stops. The reply's `runs` has a booking's reply for each, in order. From then on they're ordinary runs.
+- Each is judged as a booking would be once those before it were booked. The first that's refused gives the reply its status and code, with a `field` such as `trains[1]`, counting from 0. Then none is booked, and no run is made.
 
 ## What's proved and what's tested
 
@@ -82,12 +98,22 @@ The numbers are those of the rules in NOTES.md. A train is *safe* if it meets ev
 - No free locomotive could safely collect more from one report without collecting less from one that's at least as old. No bin is left for a younger one that's at least as heavy and as long, at the same siding or an earlier one (5).
 - If there's a free locomotive and none can collect everything, a limit is named, and otherwise none is. The full train breaks it behind one of those locomotives, and its kind, place, section and figures are true.
 - That limit is really in the way. Behind a locomotive that's offered, one of the bins that are left would break it, even with no younger cane on the train. If none is offered, it stops a locomotive that has no bins (6).
+- An unsuitable locomotive's `could_collect` is the number of bins that a plan collects when no other is free.
+
+**Proved of the reply for several trains,** whether or not their locomotives are named:
+- There are at most 10. Each has some bins, and a different free locomotive whose own class is safe with them. Its `pickups` are just those bins, and its `train` is true of them (11).
+- Each report's bins on the trains and in `left` add up to those that it has waiting, and so do the totals in `bins` (11).
+- If a report has bins left, no train would be safe with one more of them, even with its younger cane taken off (12).
+- A train has a `limiting` exactly if it leaves some of the bins that were waiting at its turn. That limit is really in the way, and its figures are true (6).
+
+The code that shares the bins is also proved to use only the locomotives that are named, if any are. If none are, it stops short of 10 trains only when no other free locomotive could safely take a bin.
 
 **Proved of a booking:**
 - The locomotive and the bins that are saved are exactly those that the officer asked for. The locomotive is free, and the bins are waiting where the run collects (3).
 - That locomotive's own class is safe with those bins, going by what the same transaction read for that run. This covers routes that are added later, since only the code that books, proposes or ends a run may change one (1, 2). That proposing and ending don't book a locomotive is only tested.
 - Every place where the run collects is still a siding, going by the same transaction (10).
 - The check of the train never refuses a safe one whose locomotive is free and whose bins are waiting, if each report is listed once.
+- Of several trains, each that's saved is one that the officer sent, and the last three points hold for it, going by what was read for its own run. The reply has each train's locomotive, in order.
 
 **Proved of a warning:**
 - A run has one exactly if it's booked, and its train is no longer safe, its locomotive is out of service, or it has bins booked at a closed siding (9).
@@ -111,10 +137,12 @@ The numbers are those of the rules in NOTES.md. A train is *safe* if it meets ev
 **Only tested:**
 - Reading from the database, the SQL that saves a booking or ends a run, and the list of warnings. src/railway.tests builds random railways through the routes, books and completes runs, changes limits and closes sidings, and compares the replies with a model. Those have ratings that differ by direction, places that are passed twice, reports that are split between runs, and two types of bin.
 - Which limit is named when several are in the way, that an unsuitable locomotive's, a warning's or a completion's limit is the first on the route, and how ties are settled. The model, in src/model.tests, tries every load, including where a loop or a rating is missing.
+- Which locomotive each of several trains gets, that its load and limit are exactly those of its own plan, and the `siding_id` and `cut_at` in `left`. Reading `locomotive_id` and `locomotive_ids`. The random railways compare these with the model.
+- That trains which are sent together are all booked or none is, that planned ones are accepted, that each new run has the same stops, and which train a refusal names (13). That they share no locomotive or bin is tested, and the database's checks above also refuse it (11).
 - That a plan gets `siding_closed` just when it should, and which stop is named (10). That no limit refuses a completion.
 - That runs which were completed before `collected` existed came in as booked.
 - Who may do what (7). Each role is tried on every route, including any that's added. Two tests check that a grower's replies are the same whatever another has reported, apart from a new report's id.
 - Races, retries and crashes.
-- A large input. test/largest.py runs 200 stops, 20 classes and 10,000 reports through the built server, where a plan takes about a second. Nothing limits how many reports a route has, but a booking or a completion can list only about 60,000.
+- A large input. test/largest.py runs 200 stops, 20 classes and 10,000 reports through the built server, where a plan takes about a second, and so does planning ten trains. Nothing limits how many reports a route has, but a booking, a completion, or all the trains that are sent together, can list only about 60,000. A longer list gets 413, even if it was planned.
 
-The rule for a safe train is in src/train.stet, and src/loading.stet and src/planning.stet choose the load. The claims on a plan's reply are in src/plans.stet, those on a booking or a completion in src/bookings.stet and src/main.stet, and those on a warning in src/runs.stet. NOTES.md has the open questions and the smaller rules.
+The rule for a safe train is in src/train.stet, and src/loading.stet and src/planning.stet choose the load, which src/sharing.stet does for each of several trains. The claims on a plan's reply are in src/plans.stet, those on several trains in src/shares.stet and src/sharing.stet, those on a booking or a completion in src/bookings.stet and src/main.stet, and those on a warning in src/runs.stet. NOTES.md has the open questions and the smaller rules.
