@@ -1,7 +1,7 @@
 # Notes
 
 ## Open questions about the spec
-- **Should planned trains be accepted if they're too long for a booking's body?** Taken as no. The body may be as large as a booking's, which is 2 MiB, so trains with over about 60,000 pickups between them get 413. They can be sent in smaller groups, each on a run of its own.
+- **May a report's siding or bin type be corrected once some of its bins are booked or collected?** Taken as no, though the ticket makes no exception. A run's record says where its bins are and what they weigh only through their reports, so that would change a train after it was checked, or what came in, against rule 8. It gets 409 `bins_taken`. To put such a slip right, an officer cancels the run first, or the count is lowered to the bins that are taken and the grower reports the rest again.
 
 ## Rules that must always hold
 1. No train is offered or booked that's too heavy for a bridge, or for its locomotive to pull, with the load that it carries on that section.
@@ -17,6 +17,8 @@
 11. Each of several trains meets every limit with its own load. No locomotive or bin is on two trains, and the bins on the trains plus those left equal the bins reported.
 12. Several trains leave a bin only if none of them could take it, even with its younger cane taken off.
 13. Trains that are sent together are all booked, or nothing changes and no run is made. If nothing has changed since they were planned, they're accepted, provided that they fit in a booking's body.
+14. After a correction, plans treat a report's waiting bins just as if they had been reported that way.
+15. A correction that's refused changes nothing, even in its good fields.
 
 ## Other rules
 - A bridge limit weighs the whole train, locomotive included. A train starts as a locomotive alone, and sets nothing down.
@@ -35,10 +37,13 @@
 - If a run passes a closed siding twice, its place in `closed_sidings` is that of the stop that collects there.
 - A plan or a booking, of one train or several, gets 400 for a query or a body that can't be read, then `wrong_status`, then `siding_closed`. Only then are its locomotives, bins and limits looked at. Those two codes are about the run, so they name no train in `field`.
 - Every locomotive in `locomotive_ids` has to be free, even one that would get no train. An empty `locomotive_id` is malformed, and an id such as 0 is just unknown.
+- Trains that are sent together have a booking's body, of 2 MiB, so over about 60,000 pickups between them get 413, even if they were planned. They can be sent in smaller groups, each on a run of its own.
 - Trains that are refused together may use up run ids, so ids can have gaps.
 - `"pickups": null` gets 400, in a completion as in a booking.
 - A booking or a completion may list any report with 0 bins. If its list has several faults, the first one decides the reply.
 - A report's count can't be corrected to less than its booked and collected bins.
+- While a report has bins booked or collected, its `cut_at` can still be corrected, and its siding and bin type may be sent as they are. Bins that a run gave back, by being canceled or coming in short, don't hold up a correction.
+- A correction gets 400 for a body that can't be read or has no field, then 404, then 400 for a bad siding, bin type or time, in that order, and then any 409. A closed siding is bad even if the report is already there.
 - A grower who has 500 reports with bins waiting can't add or reopen another. A run that's canceled, or comes in short, still gives its bins back, which may take them past 500.
 - A report has up to 10,000 bins. A weight is at most 100,000 t, and a length 100 km.
 - Reports are numbered from one counter, so the id of a new one shows a grower how many others have been made.
