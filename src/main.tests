@@ -273,6 +273,12 @@ test "a grower's open reports are limited, even by reopening one" {
     expect report(people.grower, ridge, 1).status() == 201
     expect people.grower.patch("/reports/1", `{"bins":1}`).text_at("code") == "over_quota"
 
+    // A correction that reopens nothing is allowed at the limit.
+    for id in [1, 2] {
+      expect people.grower.patch("/reports/{id}", `{"cut_at":"2027-03-01T04:00:00Z"}`).status()
+        == 200
+    }
+
     // A canceled run gives its bins back even if that takes their grower over the limit.
     _ = propose(people.officer, down_the_line)
     expect book(people.officer, 1, tully, [(2, 1)]).status() == 200
@@ -1538,6 +1544,101 @@ test "trains are booked together and once, whatever fails along the way" {
     expect bookings_made(people.officer) is (0, 0, 1) | (30, 85, 2)
     expect book_trains(booker, 1, two_trains).int_at("runs.size") == 2
     expect bookings_made(people.officer) == (30, 85, 2)
+  })
+}
+
+// ## Correcting a report
+//
+//     Mill (1) -- Flat (2, siding) -- 200 t bridge -- End (3, siding)        Spur (4, siding)
+//
+// The locomotive is 18 t and can pull 350 t. Bin type 1 is 7.5 t, and type 2 is 10 t. Report 1 is
+// 30 bins of type 1 at End, and report 2 is 30 more at Flat, cut an hour later. Run 1 goes out and
+// back.
+
+fn with_two_reports(scene: fn(People)) {
+  with_server(() => {
+    (staff, grower) = (add_account("trevor", :track_staff), add_account("gina", :grower))
+    officer = add_account("tess", :traffic_officer)
+    for name in ["Mill", "Flat", "End", "Spur"] {
+      _ = staff.post(
+        "/places",
+        json.object().put("name", name).put("has_siding", name != "Mill").finish(),
+      )
+    }
+
+    _ = staff.post("/sections", section("Main", 1, 2))
+    _ = staff.post("/sections", section("Branch", 2, 3, 200_000))
+    _ = staff.post("/classes", vehicle("Light", 18_000, 650))
+    _ = staff.post("/locomotives", locomotive("Tully", 1))
+    for id in 1..=2 {
+      _ = staff.put("/sections/{id}/ratings/1", `{"forward_kg":350000,"backward_kg":350000}`)
+    }
+
+    _ = staff.post("/bin-types", vehicle("Standard", 7_500, 350))
+    _ = staff.post("/bin-types", vehicle("Large", 10_000, 400))
+    _ = report(grower, 3, 30, "2026-08-03T05:00:00+10:00")
+    _ = report(grower, 2, 30, "2026-08-03T06:00:00+10:00")
+    expect pickups(plan_for(officer, out_and_back)) == [(1, 24, 6), (2, 22, 8)]
+    scene(People { staff, officer, grower })
+  })
+}
+
+const first_report: Str =
+  `{"id":1,"grower_id":3,"siding_id":3,"bin_type_id":1,"cut_at":"2026-08-02T19:00:00.000Z",`
+    + `"bins":30,"waiting":30,"booked":0,"collected":0}`
+
+fn is_bad_field(reply: Reply, field: Str) -> Bool {
+  (reply.status(), reply.text_at("field")) == (400, field)
+}
+
+test "a corrected time of cutting decides a report's turn, and a tie goes to the first reported" {
+  with_two_reports(people => {
+    (grower, officer) = (people.grower, people.officer)
+    expect grower.patch("/reports/2", `{"cut_at":"2026-08-03T04:00:00+10:00"}`).status() == 200
+    expect pickups(officer.get("/runs/1/plan")) == [(2, 30, 0), (1, 16, 14)]
+
+    for id in [2, 1] {
+      expect grower.patch("/reports/{id}", `{"cut_at":"2026-08-03T05:00:00+10:00"}`).status() == 200
+      expect pickups(officer.get("/runs/1/plan")) == [(1, 24, 6), (2, 22, 8)]
+    }
+  })
+}
+
+test "a time of cutting that's left out of a correction stays exactly as it is" {
+  year = each("0000", "0026", "2026")
+  with_two_reports(people => {
+    for (id, fraction) in [(1, "000002"), (2, "000001")] {
+      body = json.object().put("cut_at", "{year}-01-01T00:00:00.{fraction}Z").finish()
+      before = people.grower.patch("/reports/{id}", body).text_at("cut_at")
+      expect before.starts_with("{year}-01-01T00:00:00.000")
+      expect people.grower.patch("/reports/{id}", `{"bins":1}`).text_at("cut_at") == before
+    }
+
+    expect pickups(people.officer.get("/runs/1/plan")) == [(2, 1, 0), (1, 1, 0)]
+  })
+}
+
+test "a correction with a bad field or with none changes nothing" {
+  with_two_reports(people => {
+    for (body, field) in [
+      (`{"cut_at":"2999-08-03T05:00:00+10:00"}`, "cut_at"),
+      (`{"bins":20,"cut_at":"2027-03-01T09:06:00Z"}`, "cut_at"),
+      (`{"bins":20,"cut_at":"0000-01-01T00:00:00+10:00"}`, "cut_at"),
+      (`{"bins":20,"cut_at":"yesterday"}`, "cut_at"),
+      (`{"bins":20,"cut_at":null}`, "cut_at"),
+      (`{"bins":null,"cut_at":"2026-08-01T00:00:00Z"}`, "bins"),
+      (`{"bins":-1,"cut_at":"2026-08-01T00:00:00Z"}`, "bins"),
+      (`{"bins":10001,"cut_at":"2026-08-01T00:00:00Z"}`, "bins"),
+    ] {
+      expect (body, is_bad_field(people.grower.patch("/reports/1", body), field)) == (body, true)
+    }
+
+    for body in [`{}`, "", "null", `{"bins":20,"grower_id":4}`] {
+      expect (body, people.grower.patch("/reports/1", body).status()) == (body, 400)
+    }
+
+    expect people.grower.get("/reports/1").body == first_report
+    expect people.grower.patch("/reports/1", `{"cut_at":"2027-03-01T09:04:00Z"}`).status() == 200
   })
 }
 

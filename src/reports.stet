@@ -15,7 +15,7 @@ pub fn add_routes(edit router: http.Router<Text>) {
   router.read("GET /reports", list_reports)
   router.change("POST /reports", add_report)
   router.read("GET /reports/:id", show_report)
-  router.change("PATCH /reports/:id", correct_count)
+  router.change("PATCH /reports/:id", correct_report)
 }
 
 // A plan reads every open report on its route, so one grower mustn't be able to swamp it.
@@ -65,6 +65,12 @@ type SomeBins = Bins where it >= 1, "must be at least 1"
 const start_of_year_0 = Moment.from_seconds(-62_167_219_200)
 type CutAt = Moment where it >= start_of_year_0, "is before the year 0"
 
+fn check_cut_at(cut_at: CutAt) {
+  if cut_at > Clock.now() + clock_allowance {
+    fail error.with_field(error.bad_request("is in the future"), "cut_at")
+  }
+}
+
 data NewReport is Json { siding_id: Int, bin_type_id: Int, bins: SomeBins, cut_at: CutAt }
 
 fn add_report(grower: Grower, edit tx: Tx, new: NewReport) -> Created<Added> {
@@ -72,9 +78,7 @@ fn add_report(grower: Grower, edit tx: Tx, new: NewReport) -> Created<Added> {
   _ = error.check_field("siding_id", siding, "names no siding")
   bin_type = tx.one<Int>("select id from {access.bin_types()} where id = {new.bin_type_id}")
   _ = error.check_field("bin_type_id", bin_type, "names no type of bin")
-  if new.cut_at > Clock.now() + clock_allowance {
-    fail error.with_field(error.bad_request("is in the future"), "cut_at")
-  }
+  check_cut_at(new.cut_at)
 
   reports = access.own_reports(grower)
   check_quota(edit tx, reports.read_only(), grower.id)
@@ -84,22 +88,35 @@ fn add_report(grower: Grower, edit tx: Tx, new: NewReport) -> Created<Added> {
     """)))
 }
 
-data Count is Json { bins: Bins }
+// A field that's left out stays as it is. A count of 0 withdraws the report.
+data Correction { bins: Bins? = none, cut_at: CutAt? = none }
+Correction is Json { null_is_none = false }
 
-// Corrects a miscount. A count of 0 withdraws the report.
-fn correct_count(caller: GrowerOrOfficer, edit tx: Tx, id: Int, new: Count) -> Report {
-  reports = access.reports_seen_by(caller)
-  report = error.found(tx.find<Report>(reports, id))
-  taken = report.booked + report.collected
-  if new.bins < taken {
+fn Report.corrected(self, new: Correction) -> Report {
+  taken = @booked + @collected
+  bins = new.bins else @bins
+  if bins < taken {
     fail error.conflict("{taken} of its bins are booked or collected", code: "bins_taken")
   }
 
-  if report.waiting == 0 and new.bins > taken {
+  Report { ..self, cut_at: new.cut_at else @cut_at, bins, waiting: bins - taken }
+}
+
+fn correct_report(caller: GrowerOrOfficer, edit tx: Tx, id: Int, new: Correction) -> Report {
+  if new == Correction {} {
+    fail error.bad_request("a correction needs at least one field")
+  }
+
+  reports = access.reports_seen_by(caller)
+  report = error.found(tx.find<Report>(reports, id))
+  if new.cut_at is some(cut_at) { check_cut_at(cut_at) }
+
+  after = report.corrected(new)
+  if report.waiting == 0 and after.waiting > 0 {
     check_quota(edit tx, reports.read_only(), report.grower_id)
   }
 
-  row.required(
-    tx.execute_one<Report>("update {reports} set bins = {new.bins} where id = {id} returning *")
-  )
+  row.required(tx.execute_one<Report>("""
+    update {reports} set cut_at = {after.cut_at}, bins = {after.bins} where id = {id} returning *
+    """))
 }
