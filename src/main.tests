@@ -273,6 +273,9 @@ test "a grower's open reports are limited, even by reopening one" {
     expect report(people.grower, ridge, 1).status() == 201
     expect people.grower.patch("/reports/1", `{"bins":1}`).text_at("code") == "over_quota"
 
+    expect is_refused(people.officer.patch("/reports/1", `{"siding_id":2,"bins":1}`), "over_quota")
+    expect people.grower.get("/reports/1").int_at("siding_id") == ridge
+
     // A correction that reopens nothing is allowed at the limit.
     for id in [1, 2] {
       expect people.grower.patch("/reports/{id}", `{"cut_at":"2027-03-01T04:00:00Z"}`).status()
@@ -1591,6 +1594,52 @@ fn is_bad_field(reply: Reply, field: Str) -> Bool {
   (reply.status(), reply.text_at("field")) == (400, field)
 }
 
+test "a report that's moved is listed and planned at its new siding" {
+  with_two_reports(people => {
+    (grower, officer) = (people.grower, people.officer)
+    reply = grower.patch("/reports/1", `{"siding_id":2}`)
+    expect reply.status() == 200
+    expect reply.body == first_report.replace(`"siding_id":3`, `"siding_id":2`)
+    expect [2, 3].map(id => grower.get("/reports?siding_id={id}").int_at("items.size")) == [2, 0]
+    expect pickups(officer.get("/runs/1/plan")) == [(1, 30, 0), (2, 16, 14)]
+  })
+}
+
+test "a report that's moved off the route leaves the plan" {
+  with_two_reports(people => {
+    expect people.grower.patch("/reports/1", `{"siding_id":4}`).status() == 200
+    plan = people.officer.get("/runs/1/plan")
+    expect plan.text_at("outcome") == "collects_all" and plan.int_at("bins.reported") == 30
+    expect pickups(plan) == [(2, 30, 0)]
+  })
+}
+
+test "bins are weighed and measured as their corrected type, even if they were planned before" {
+  with_two_reports(people => {
+    expect people.grower.patch("/reports/1", `{"bin_type_id":2}`).status() == 200
+    plan = people.officer.get("/runs/1/plan")
+    expect pickups(plan) == [(1, 18, 12), (2, 22, 8)]
+    expect plan.json_at("train.3")
+      == `{"place_id":2,"bins":40,"weight_kg":345000,"length_cm":14900}`
+    expect is_refused(book(people.officer, 1, tully, [(1, 24), (2, 22)]), "over_limit")
+  })
+}
+
+test "an officer corrects every field at once, and the report is still its grower's" {
+  with_two_reports(people => {
+    body = `{"siding_id":3,"bin_type_id":2,"bins":10,"cut_at":"2026-08-03T04:00:00+10:00"}`
+    reply = people.officer.patch("/reports/2", body)
+    expect reply.body
+      == `{"id":2,"grower_id":3,"siding_id":3,"bin_type_id":2,"cut_at":"2026-08-02T18:00:00.000Z",`
+        + `"bins":10,"waiting":10,"booked":0,"collected":0}`
+    expect people.grower.get("/reports/2").body == reply.body
+
+    plan = people.officer.get("/runs/1/plan")
+    expect pickups(plan) == [(2, 10, 0), (1, 10, 20)]
+    expect limit_at(plan, "limiting") == ("bridge", 2, 200_000, 343_000)
+  })
+}
+
 test "a corrected time of cutting decides a report's turn, and a tie goes to the first reported" {
   with_two_reports(people => {
     (grower, officer) = (people.grower, people.officer)
@@ -1621,6 +1670,12 @@ test "a time of cutting that's left out of a correction stays exactly as it is" 
 test "a correction with a bad field or with none changes nothing" {
   with_two_reports(people => {
     for (body, field) in [
+      (`{"bins":20,"siding_id":1}`, "siding_id"),
+      (`{"bin_type_id":2,"siding_id":9}`, "siding_id"),
+      (`{"siding_id":null}`, "siding_id"),
+      (`{"siding_id":2,"bin_type_id":9}`, "bin_type_id"),
+      (`{"siding_id":2,"bin_type_id":null}`, "bin_type_id"),
+      (`{"siding_id":2,"bin_type_id":2,"cut_at":"2999-08-03T05:00:00+10:00"}`, "cut_at"),
       (`{"cut_at":"2999-08-03T05:00:00+10:00"}`, "cut_at"),
       (`{"bins":20,"cut_at":"2027-03-01T09:06:00Z"}`, "cut_at"),
       (`{"bins":20,"cut_at":"0000-01-01T00:00:00+10:00"}`, "cut_at"),
@@ -1639,6 +1694,81 @@ test "a correction with a bad field or with none changes nothing" {
 
     expect people.grower.get("/reports/1").body == first_report
     expect people.grower.patch("/reports/1", `{"cut_at":"2027-03-01T09:04:00Z"}`).status() == 200
+  })
+}
+
+test "a report at a closed siding can be corrected or moved away, and none is moved to it" {
+  with_two_reports(people => {
+    grower = people.grower
+    expect people.staff.put("/places/3", `{"name":"End"}`).status() == 204
+    for id in [2, 1] {
+      expect is_bad_field(grower.patch("/reports/{id}", `{"siding_id":3}`), "siding_id")
+    }
+
+    expect grower.patch("/reports/1", `{"bin_type_id":2}`).int_at("bin_type_id") == 2
+    expect grower.patch("/reports/1", `{"siding_id":2}`).int_at("siding_id") == 2
+  })
+}
+
+test "nobody but its grower or an officer moves a report" {
+  with_two_reports(people => {
+    others = [add_account("ned", :grower), people.staff, admin()]
+    expect others.map(other => other.patch("/reports/1", `{"siding_id":2}`).status())
+      == [404, 403, 403]
+    expect people.grower.get("/reports/1").body == first_report
+  })
+}
+
+// Books 24 bins of report 1 on run 1, and then may end the run.
+fn book_and_end(officer: TestClient, ending: Str) {
+  expect book(officer, 1, tully, [(1, 24)]).status() == 200
+  reply = match ending {
+    "still booked" => return
+    "canceled" => officer.post("/runs/1/cancel", "")
+    "came in empty" => complete(officer, 1, [])
+    "came in short" => complete(officer, 1, [(1, 1)])
+    else => panic("there's no such ending")
+  }
+
+  expect reply.status() == 200
+}
+
+test "bins that are booked or collected keep their siding and type, but not their time of cutting" {
+  ending = each("still booked", "came in short")
+  with_two_reports(people => {
+    (grower, officer) = (people.grower, people.officer)
+    book_and_end(officer, ending)
+    (before, run) = (grower.get("/reports/1").body, officer.get("/runs/1").body)
+    for body in [
+      `{"siding_id":2}`,
+      `{"siding_id":4,"bins":40}`,
+      `{"bin_type_id":2,"cut_at":"2026-08-01T00:00:00Z"}`,
+      `{"bins":0,"cut_at":"2026-08-01T00:00:00Z"}`,
+    ] {
+      for caller in [grower, officer] {
+        expect (body, is_refused(caller.patch("/reports/1", body), "bins_taken")) == (body, true)
+      }
+    }
+
+    expect is_bad_field(grower.patch("/reports/1", `{"siding_id":1,"bins":0}`), "siding_id")
+    expect grower.get("/reports/1").body == before
+
+    body = `{"siding_id":3,"bin_type_id":1,"bins":40,"cut_at":"2026-08-01T00:00:00Z"}`
+    reply = grower.patch("/reports/1", body)
+    expect reply.int_at("bins") == 40 and reply.text_at("cut_at") == "2026-08-01T00:00:00.000Z"
+    expect officer.get("/runs/1").body == run
+  })
+}
+
+test "a report whose bins were given back can be corrected, and the run's record stays" {
+  ending = each("canceled", "came in empty")
+  with_two_reports(people => {
+    officer = people.officer
+    book_and_end(officer, ending)
+    run = officer.get("/runs/1").body
+    expect people.grower.patch("/reports/1", `{"siding_id":2,"bin_type_id":2}`).status() == 200
+    expect officer.get("/runs/1").body == run
+    expect pickups(plan_for(officer, out_and_back)) == [(1, 30, 0), (2, 6, 24)]
   })
 }
 

@@ -65,6 +65,16 @@ type SomeBins = Bins where it >= 1, "must be at least 1"
 const start_of_year_0 = Moment.from_seconds(-62_167_219_200)
 type CutAt = Moment where it >= start_of_year_0, "is before the year 0"
 
+fn check_siding(edit tx: Tx, id: Int) {
+  siding = tx.find<Place>(access.places().where("has_siding"), id)
+  _ = error.check_field("siding_id", siding, "names no siding")
+}
+
+fn check_bin_type(edit tx: Tx, id: Int) {
+  bin_type = tx.one<Int>("select id from {access.bin_types()} where id = {id}")
+  _ = error.check_field("bin_type_id", bin_type, "names no type of bin")
+}
+
 fn check_cut_at(cut_at: CutAt) {
   if cut_at > Clock.now() + clock_allowance {
     fail error.with_field(error.bad_request("is in the future"), "cut_at")
@@ -74,10 +84,8 @@ fn check_cut_at(cut_at: CutAt) {
 data NewReport is Json { siding_id: Int, bin_type_id: Int, bins: SomeBins, cut_at: CutAt }
 
 fn add_report(grower: Grower, edit tx: Tx, new: NewReport) -> Created<Added> {
-  siding = tx.find<Place>(access.places().where("has_siding"), new.siding_id)
-  _ = error.check_field("siding_id", siding, "names no siding")
-  bin_type = tx.one<Int>("select id from {access.bin_types()} where id = {new.bin_type_id}")
-  _ = error.check_field("bin_type_id", bin_type, "names no type of bin")
+  check_siding(edit tx, new.siding_id)
+  check_bin_type(edit tx, new.bin_type_id)
   check_cut_at(new.cut_at)
 
   reports = access.own_reports(grower)
@@ -89,7 +97,13 @@ fn add_report(grower: Grower, edit tx: Tx, new: NewReport) -> Created<Added> {
 }
 
 // A field that's left out stays as it is. A count of 0 withdraws the report.
-data Correction { bins: Bins? = none, cut_at: CutAt? = none }
+data Correction {
+  siding_id: Int? = none,
+  bin_type_id: Int? = none,
+  bins: Bins? = none,
+  cut_at: CutAt? = none,
+}
+
 Correction is Json { null_is_none = false }
 
 fn Report.corrected(self, new: Correction) -> Report {
@@ -99,7 +113,25 @@ fn Report.corrected(self, new: Correction) -> Report {
     fail error.conflict("{taken} of its bins are booked or collected", code: "bins_taken")
   }
 
-  Report { ..self, cut_at: new.cut_at else @cut_at, bins, waiting: bins - taken }
+  // A run knows where its bins are and what they weigh only through their reports, so this would
+  // change a train after it was checked, or what came in.
+  siding_id = new.siding_id else @siding_id
+  bin_type_id = new.bin_type_id else @bin_type_id
+  if taken > 0 and (siding_id != @siding_id or bin_type_id != @bin_type_id) {
+    fail error.conflict(
+      "{taken} of its bins are booked or collected, so its siding and bin type can't change",
+      code: "bins_taken",
+    )
+  }
+
+  Report {
+    ..self,
+    siding_id,
+    bin_type_id,
+    cut_at: new.cut_at else @cut_at,
+    bins,
+    waiting: bins - taken,
+  }
 }
 
 fn correct_report(caller: GrowerOrOfficer, edit tx: Tx, id: Int, new: Correction) -> Report {
@@ -109,6 +141,8 @@ fn correct_report(caller: GrowerOrOfficer, edit tx: Tx, id: Int, new: Correction
 
   reports = access.reports_seen_by(caller)
   report = error.found(tx.find<Report>(reports, id))
+  if new.siding_id is some(siding_id) { check_siding(edit tx, siding_id) }
+  if new.bin_type_id is some(bin_type_id) { check_bin_type(edit tx, bin_type_id) }
   if new.cut_at is some(cut_at) { check_cut_at(cut_at) }
 
   after = report.corrected(new)
@@ -117,6 +151,9 @@ fn correct_report(caller: GrowerOrOfficer, edit tx: Tx, id: Int, new: Correction
   }
 
   row.required(tx.execute_one<Report>("""
-    update {reports} set cut_at = {after.cut_at}, bins = {after.bins} where id = {id} returning *
+    update {reports}
+    set siding_id = {after.siding_id}, bin_type_id = {after.bin_type_id}, cut_at = {after.cut_at},
+      bins = {after.bins}
+    where id = {id} returning *
     """))
 }
