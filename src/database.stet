@@ -236,5 +236,14 @@ pub Migrations is db.Schema {
       "pickup",
       "exists (select 1 from run where run.id = new.run_id and run.status = 'booked')",
     ),
+    // A run knows where its bins are and what they weigh only through their reports.
+    db_rules.on_update(
+      "taken_bins_keep_siding_and_type",
+      "report",
+      """
+        (new.siding_id = old.siding_id and new.bin_type_id = old.bin_type_id)
+          or old.booked + old.collected + new.booked + new.collected = 0
+        """,
+    ),
   ]
 }

@@ -1772,6 +1772,16 @@ test "a report whose bins were given back can be corrected, and the run's record
   })
 }
 
+test "the database itself refuses to change the siding or type of bins that a run has taken" {
+  (ending, is_allowed) = each(("still booked", false), ("came in short", false), ("canceled", true))
+  with_two_reports(people => {
+    book_and_end(people.officer, ending)
+    expect commits(["update report set siding_id = 2 where id = 1"]) == is_allowed
+    expect commits(["update report set bin_type_id = 2 where id = 1"]) == is_allowed
+    expect commits(["update report set siding_id = 4, bin_type_id = 2 where id = 2"])
+  })
+}
+
 // ## Random railways
 
 fn with_random_railway(seed: u64, scene: fn(edit Railway)) {
