@@ -1782,6 +1782,43 @@ test "the database itself refuses to change the siding or type of bins that a ru
   })
 }
 
+test "a report that's corrected as its bins are taken goes just one way" {
+  // Either change would stop the booking, but only the move would stop the completion.
+  (is_completion, body) =
+    each((false, `{"siding_id":4}`), (false, `{"bin_type_id":2}`), (true, `{"siding_id":4}`))
+  with_two_reports(people => {
+    officer = people.officer
+    if is_completion { _ = book(officer, 1, tully, []) }
+    statuses = at_once(at => {
+      if at == 0 { return people.grower.patch("/reports/1", body) }
+      if is_completion {
+        complete(officer, 1, [(1, 24)])
+      } else {
+        book(officer, 1, tully, [(1, 24)])
+      }
+    })
+
+    expect statuses.sorted() == [200, 409]
+    after = officer.get("/reports/1")
+    expect (after.int_at("siding_id") == 3 and after.int_at("bin_type_id") == 1)
+      == (statuses[0] == 409)
+    expect after.int_at("waiting") == if statuses[0] == 409 { 6 } else { 30 }
+  })
+}
+
+test "corrections of different fields at once are both kept" {
+  with_two_reports(people => {
+    statuses = at_once(at => {
+      if at == 0 { return people.grower.patch("/reports/1", `{"siding_id":2}`) }
+      people.officer.patch("/reports/1", `{"bin_type_id":2}`)
+    })
+
+    expect statuses == [200, 200]
+    expect people.grower.get("/reports/1").body
+      == first_report.replace(`"siding_id":3,"bin_type_id":1`, `"siding_id":2,"bin_type_id":2`)
+  })
+}
+
 // ## Random railways
 
 fn with_random_railway(seed: u64, scene: fn(edit Railway)) {
