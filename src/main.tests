@@ -1852,6 +1852,17 @@ test "a random railway agrees with the model as runs are booked and limits chang
   })
 }
 
+test "a random railway agrees with the model as reports are corrected" (seed: u64) {
+  set_time_limit(120s)
+  with_random_railway(seed, built => {
+    for _ in 0..20 {
+      built.step()
+      for _ in 0..2 { built.correct_report() }
+      built.expect_agreement()
+    }
+  })
+}
+
 test "several trains on a random railway agree with the model, and are accepted" (seed: u64) {
   set_time_limit(120s)
   with_random_railway(seed, built => {

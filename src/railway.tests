@@ -172,7 +172,15 @@ data Warning is Json {
   closed_sidings: List<Int>,
 }
 
-data Tally is Json { bins: Int, waiting: Int, booked: Int, collected: Int }
+data ReportReply is Json {
+  siding_id: Int,
+  bin_type_id: Int,
+  cut_at: Moment,
+  bins: Int,
+  waiting: Int,
+  booked: Int,
+  collected: Int,
+}
 
 fn named(path: Str, at: Int) -> Named { Named { id: at + 1, name: "{path} {at}" } }
 
@@ -330,8 +338,11 @@ fn Railway.run_reply(self, run: Run) -> RunReply {
   }
 }
 
-fn Railway.tally(self, report: Int) -> Tally {
-  Tally {
+fn Railway.report_reply(self, report: Int) -> ReportReply {
+  ReportReply {
+    siding_id: @reports[report].siding + 1,
+    bin_type_id: @reports[report].bin_type + 1,
+    cut_at: cut_at(@reports[report].hour),
     bins: @reports[report].bins,
     waiting: @waiting(report),
     booked: @booked(report),
@@ -339,8 +350,7 @@ fn Railway.tally(self, report: Int) -> Tally {
   }
 }
 
-// Compares each proposed run's plan, each booked or completed run, the warnings, and every report's
-// bins.
+// Compares each proposed run's plan, each booked or completed run, the warnings, and every report.
 pub fn Railway.expect_agreement(self) {
   officer = @clients.officer
   var warnings = List<Warning>()
@@ -363,8 +373,8 @@ pub fn Railway.expect_agreement(self) {
   }
 
   expect json.decode<List<Warning>>(officer.get("/warnings").json_at("items")) == warnings
-  expect json.decode<List<Tally>>(officer.get("/reports").json_at("items"))
-    == List.filled_by(report_count, report => @tally(report))
+  expect json.decode<List<ReportReply>>(officer.get("/reports").json_at("items"))
+    == List.filled_by(report_count, report => @report_reply(report))
 }
 
 // ## Track staff
@@ -497,6 +507,50 @@ fn Railway.correct_count(edit self, report: Int) {
   reply = @grower_of(report).patch("/reports/{report + 1}", body)
   expect_reply(reply, if bins < taken { "bins_taken" } else { none })
   if bins >= taken { @reports[report].bins = bins }
+}
+
+data Correction is Json { siding_id: Int?, bin_type_id: Int?, bins: Int?, cut_at: Moment? }
+
+fn Railway.sometimes(edit self, low: Int, high: Int) -> Int? {
+  if @one_in(2) { none } else { @draw(low, high) }
+}
+
+// Sends any of the four fields. The copy keeps no trace of what the report said before, so later
+// plans are compared with those for bins that were reported this way.
+pub fn Railway.correct_report(edit self) {
+  at = @rng.below(report_count)
+  before = @reports[at]
+  (siding, bin_type) = (@sometimes(0, place_count - 1), @sometimes(0, bin_type_count - 1))
+  (hour, bins) = (@sometimes(0, 3), @sometimes(0, 4))
+  body = json.encode(Correction {
+    siding_id: siding.map(each => each + 1),
+    bin_type_id: bin_type.map(each => each + 1),
+    bins,
+    cut_at: hour.map(cut_at),
+  })
+
+  caller = if @one_in(2) { @grower_of(at) } else { @clients.officer }
+  reply = caller.patch("/reports/{at + 1}", body)
+  if body == `{}` or (siding is some(place) and not @places[place].has_siding) {
+    expect reply.status() == 400
+    return
+  }
+
+  after = Report {
+    siding: siding else before.siding,
+    bin_type: bin_type else before.bin_type,
+    hour: hour else before.hour,
+    bins: bins else before.bins,
+  }
+
+  taken = @booked(at) + @collected(at)
+  is_same_load = (after.siding, after.bin_type) == (before.siding, before.bin_type)
+  if after.bins < taken or (taken > 0 and not is_same_load) {
+    return expect_reply(reply, "bins_taken")
+  }
+
+  @reports[at] = after
+  expect json.decode<ReportReply>(reply.body) == @report_reply(at)
 }
 
 data CallRequest is Json { place_id: Int, collects: Bool, waits: Bool }
