@@ -167,6 +167,13 @@ def main():
     plan = call(officer, "GET", f"/runs/{again}/plan")
     assert plan["bins"] == {"reported": 50, "collected": 50, "left": 0}
 
+    # The youngest of those becomes the oldest, with the most bins allowed, at the last siding.
+    report_id = plan["pickups"][-1]["report_id"]
+    correction = {"siding_id": STOPS - 1, "bin_type_id": 1, "bins": 10_000, "cut_at": "0000-01-01T00:00:00Z"}
+    timed(officer, "PATCH", f"/reports/{report_id}", correction)
+    first = call(officer, "GET", f"/runs/{again}/plan")["pickups"][0]
+    assert (first["report_id"], first["siding_id"], first["leave"]) == (report_id, STOPS - 1, 100)
+
 
 with open("server.log", "w") as log:
     server = subprocess.Popen([os.environ["PROGRAM"]], env={**os.environ, "ADMIN_TOKEN": ADMIN}, stderr=log)
