@@ -106,7 +106,33 @@ data Correction {
 
 Correction is Json { null_is_none = false }
 
+spec fn Report.keeps_taken_bins(self, new: Correction) -> Bool {
+  (@booked == 0 and @collected == 0)
+    or ((new.bins else @bins) >= @booked + @collected
+      and (new.siding_id is none or new.siding_id == @siding_id)
+      and (new.bin_type_id is none or new.bin_type_id == @bin_type_id))
+}
+
 fn Report.corrected(self, new: Correction) -> Report {
+  // A field that's sent is taken, and one that's left out stays, as do the id and the grower.
+  claim if succeeds {
+    result.id == @id
+      and result.grower_id == @grower_id
+      and result.siding_id == (new.siding_id else @siding_id)
+      and result.bin_type_id == (new.bin_type_id else @bin_type_id)
+      and result.bins == (new.bins else @bins)
+      and result.cut_at == (new.cut_at else @cut_at)
+  }
+
+  // No bin that a run has taken is lost, moved or given another weight, and nothing else is
+  // refused.
+  claim succeeds == @keeps_taken_bins(new)
+  claim if succeeds {
+    result.booked == @booked
+      and result.collected == @collected
+      and result.waiting + result.booked + result.collected == result.bins
+  }
+
   taken = @booked + @collected
   bins = new.bins else @bins
   if bins < taken {
