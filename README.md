@@ -48,12 +48,18 @@ Weights are whole kilograms, and lengths whole centimetres. A list takes `limit`
 | `track_staff` | `POST /places`, `/sections`, `/classes`, `/locomotives` and `/bin-types`, and `PUT` on each with `/:id` | Anyone who's signed in may `GET` these lists. `PUT` replaces all the fields, except a section's ends. `bridge_kg` is null if there's no bridge. A bin's weight is that of a full one |
 | `track_staff` | `PUT /sections/:id/ratings/:class_id` | The weight of bins that the class can pull. Forward is from `from_id` to `to_id`. Anyone who's signed in may `GET /sections/:id/ratings` |
 | `grower` | `POST /reports` | |
-| `grower`, `traffic_officer` | `GET /reports?siding_id=&open=`, `GET /reports/:id`, `PATCH /reports/:id` | A grower reaches only their own. `PATCH` corrects `bins`, and 0 withdraws the report |
+| `grower`, `traffic_officer` | `GET /reports?siding_id=&open=`, `GET /reports/:id`, `PATCH /reports/:id` | A grower reaches only their own. `PATCH` is a correction, which is described below |
 | `traffic_officer` | `POST /runs`, `GET /runs?status=`, `GET /runs/:id`, `GET /runs/:id/plan?locomotive_id=` | A run's `pickups` are as they were booked, and `collected` is what came in, or null unless it's completed. A plan saves nothing. With `locomotive_id`, it's that locomotive's *own plan*, made as if no other were free. If a run collects at a place that's no longer a siding, its plan and any booking get 409 `siding_closed`, naming the first such stop |
 | `traffic_officer` | `POST /runs/:id/book`, `/complete` and `/cancel` | A run is `proposed`, `booked`, and then `completed`, unless it's `canceled`. A completion is described below |
 | `traffic_officer` | `GET /runs/:id/trains?locomotive_ids=`, `POST /runs/:id/trains` | Plans or books several trains for a proposed run, as described below |
 | `traffic_officer` | `GET /warnings` | Booked runs that can't go. Each has `over_limit`, the first limit that its train now breaks, or null; `out_of_service`, for its locomotive; and `closed_sidings`, the places where it has bins booked that are no longer sidings. `GET /runs/:id` has the same three, which are null, false and empty unless the run is booked |
 | Anyone | `GET /healthz` | |
+
+A correction has any of `siding_id`, `bin_type_id`, `cut_at` and `bins`, and its reply is the whole report.
+- A field that's left out stays as it is. A null, or a body with none of them, gets 400.
+- Each that's sent is checked as in a new report, except that `bins` may be 0, which withdraws the report. So a report at a closed siding can be corrected or moved away, if that siding isn't sent.
+- The report keeps its id and its grower, and so its turn among cane of the same age.
+- **While any of its bins are booked or collected, its siding and bin type can't change,** and its count can't go below those bins. That gets 409 `bins_taken`. Cancel the run first, or lower the count and report the rest again.
 
 A completion may have a body with `pickups`, in the form of a booking's, to say what really came in. With no body, or no `pickups`, the run came in as booked.
 - The list is everything that came in, and may be empty. Booked bins that it leaves out go back to waiting.
@@ -124,6 +130,10 @@ The code that shares the bins is also proved to use only the locomotives that ar
 - The bins that are saved are exactly those that the officer listed, or with no list, those that were booked. No report gives more than the most that was read for it. That this is what the run booked from it plus what it has waiting is only tested (3).
 - The reply's `over_limit` is set exactly if the train that was saved isn't safe, and names a limit that it breaks.
 
+**Proved of the code that applies a correction to a report:**
+- Each field that's sent is taken. Those left out stay, as do the id, the grower, and the booked and collected bins, and the bins still add up (3).
+- It refuses exactly if the count would be less than the booked and collected bins, or if there are some and the siding or bin type would change (8). Checking the fields and the grower's quota, and saving the result, are only tested.
+
 **Where the proofs stop.** They start from the route, locomotives and bins as they were read, and end at the reply before it's written as JSON, or at the rows that are handed to the database. They can't see what a SQL statement does, and say nothing of a request that panics or runs out of time.
 
 **Checked each time that a plan or a booking reads the database:** every stop but the last has a section, no bins are collected at the last, no report, locomotive or class is read twice, and the classes are just those of the free locomotives. A completion checks that no listed report is read twice. Otherwise the request fails with 500.
@@ -131,6 +141,7 @@ The code that shares the bins is also proved to use only the locomotives that ar
 **Checked by the database at every change:**
 - Each report's waiting, booked and collected bins add up to its count, and agree with what booked runs hold and completed runs brought in (3).
 - A booked or completed run has a locomotive, which can't be swapped, and the bins that it booked from a report can't be edited or deleted. Nothing can be added to an ended run's booking, and what came in can't be edited, deleted or added to. A run's status never goes back, and an ended run's never changes (8).
+- A report's siding and bin type don't change while it has bins booked or collected (8).
 - A locomotive is booked on one run at a time, and no run collects where no section follows.
 - Account 1 has no token but `ADMIN_TOKEN`.
 
@@ -140,9 +151,10 @@ The code that shares the bins is also proved to use only the locomotives that ar
 - Which locomotive each of several trains gets, that its load and limit are exactly those of its own plan, and the `siding_id` and `cut_at` in `left`. Reading `locomotive_id` and `locomotive_ids`. The random railways compare these with the model.
 - That trains which are sent together are all booked or none is, that planned ones are accepted, that each new run has the same stops, and which train a refusal names (13). That they share no locomotive or bin is tested, and the database's checks above also refuse it (11).
 - That a plan gets `siding_closed` just when it should, and which stop is named (10). That no limit refuses a completion.
+- That plans treat corrected bins as if they had been reported that way (14), and that a refused correction changes nothing (15). The random railways correct reports between other changes, and compare the plans, runs and reports with the model.
 - That runs which were completed before `collected` existed came in as booked.
 - Who may do what (7). Each role is tried on every route, including any that's added. Two tests check that a grower's replies are the same whatever another has reported, apart from a new report's id.
 - Races, retries and crashes.
 - A large input. test/largest.py runs 200 stops, 20 classes and 10,000 reports through the built server, where a plan takes about a second, and so does planning ten trains. Nothing limits how many reports a route has, but a booking, a completion, or all the trains that are sent together, can list only about 60,000. A longer list gets 413, even if it was planned.
 
-The rule for a safe train is in src/train.stet, and src/loading.stet and src/planning.stet choose the load, which src/sharing.stet does for each of several trains. The claims on a plan's reply are in src/plans.stet, those on several trains in src/shares.stet and src/sharing.stet, those on a booking or a completion in src/bookings.stet and src/main.stet, and those on a warning in src/runs.stet. NOTES.md has the open questions and the smaller rules.
+The rule for a safe train is in src/train.stet, and src/loading.stet and src/planning.stet choose the load, which src/sharing.stet does for each of several trains. The claims on a plan's reply are in src/plans.stet, those on several trains in src/shares.stet and src/sharing.stet, those on a booking or a completion in src/bookings.stet and src/main.stet, those on a warning in src/runs.stet, and those on a correction in src/reports.stet. NOTES.md has the open questions and the smaller rules.
