@@ -95,14 +95,15 @@ A plan has:
 
 ## What's proved and what's tested
 
-The numbers are those of the rules in NOTES.md. A train is *safe* if it meets every bridge and haul limit with the bins that it has at that point, and fits every loop where it waits.
+The numbers are those of the rules in NOTES.md. A train is *safe* if it meets every bridge and haul limit with the bins that it has at that point, and fits every loop where it waits. A locomotive is *free* if it's in service and not on a booked run. The *full train* has every bin that's waiting where the run collects.
 
 **Proved of a plan's reply,** for any route, free locomotives and waiting bins:
 - Each free locomotive is offered if it's safe with the planned load. Otherwise it's listed as unsuitable, with a limit that it breaks (1, 2).
-- Bins collected and bins left equal the bins reported, for each report and in total. `train` has the true number, weight and length of the bins after each stop (3).
+- Bins collected and bins left equal the bins waiting, for each report and in total. `train` has the true number, weight and length of the bins after each stop (3).
 - The outcome is `collects_all` exactly if a free locomotive can safely collect everything. Then no bin is left, and each such locomotive is offered. It's `no_locomotive` exactly if none could run the route even with no bins (4).
-- No free locomotive could safely collect more from one report without collecting less from one that's at least as old. No bin is left for a younger one that's at least as heavy and as long, at the same siding or an earlier one (5).
-- If there's a free locomotive and none can collect everything, a limit is named, and otherwise none is. The full train breaks it behind one of those locomotives, and its kind, place, section and figures are true.
+- The oldest cane goes first. No free locomotive could safely collect more from one report without collecting less from one that's at least as old (5).
+- If a bin is left, no younger bin that's at least as heavy and as long is taken from its siding or an earlier one (5).
+- If there's a free locomotive and none can collect everything, a limit is named, and otherwise none is. The full train would break it behind one of the free locomotives, and its kind, place, section and figures are true.
 - That limit is really in the way. Behind a locomotive that's offered, one of the bins that are left would break it, even with no younger cane on the train. If none is offered, it stops a locomotive that has no bins (6).
 - An unsuitable locomotive's `could_collect` is the number of bins that a plan collects when no other is free.
 
@@ -112,14 +113,18 @@ The numbers are those of the rules in NOTES.md. A train is *safe* if it meets ev
 - If a report has bins left, no train would be safe with one more of them, even with its younger cane taken off (12).
 - A train has a `limiting` exactly if it leaves some of the bins that were waiting at its turn. That limit is really in the way, and its figures are true (6).
 
-The code that shares the bins is also proved to use only the locomotives that are named, if any are. If none are, it stops short of 10 trains only when no other free locomotive could safely take a bin.
+A reply with too few trains, or none, would meet all of those. Two more rules are proved of the code that loads the trains, but it's only tested that the reply follows them:
+- If locomotives are named, no others are used.
+- If none are named, there are fewer than 10 trains only when no other free locomotive could safely take a bin.
 
 **Proved of a booking:**
 - The locomotive and the bins that are saved are exactly those that the officer asked for. The locomotive is free, and the bins are waiting where the run collects (3).
-- That locomotive's own class is safe with those bins, going by what the same transaction read for that run. This covers routes that are added later, since only the code that books, proposes or ends a run may change one (1, 2). That proposing and ending don't book a locomotive is only tested.
-- Every place where the run collects is still a siding, going by the same transaction (10).
+- The train is safe, by the limits as they stand when it's booked (1, 2).
+- Every place where the run collects is still a siding (10).
 - The check of the train never refuses a safe one whose locomotive is free and whose bins are waiting, if each report is listed once.
-- Of several trains, each that's saved is one that the officer sent, and the last three points hold for it, going by what was read for its own run. The reply has each train's locomotive, in order.
+- When trains are sent together, each that's saved is one that the officer sent, and the three points just above hold for it. The reply has each train's locomotive, in order.
+
+An HTTP route that's added later can't book an unsafe train either, since only the code that books, proposes or ends a run may change one. That proposing and ending don't book a locomotive is only tested.
 
 **Proved of a warning:**
 - A run has one exactly if it's booked, and its train is no longer safe, its locomotive is out of service, or it has bins booked at a closed siding (9).
@@ -127,14 +132,14 @@ The code that shares the bins is also proved to use only the locomotives that ar
 
 **Proved of a completion:**
 - Only a booked run's bins are recorded, and no other code records any.
-- The bins that are saved are exactly those that the officer listed, or with no list, those that were booked. No report gives more than the most that was read for it. That this is what the run booked from it plus what it has waiting is only tested (3).
+- The bins that are saved are exactly those that the officer listed, or with no list, those that were booked. No report gives more bins than it has available. Working that number out, as what this run booked from it plus what it has waiting, is only tested (3).
 - The reply's `over_limit` is set exactly if the train that was saved isn't safe, and names a limit that it breaks.
 
 **Proved of the code that applies a correction to a report:**
 - Each field that's sent is taken. Those left out stay, as do the id, the grower, and the booked and collected bins, and the bins still add up (3).
 - It refuses exactly if the count would be less than the booked and collected bins, or if there are some and the siding or bin type would change (8). Checking the fields and the grower's quota, and saving the result, are only tested.
 
-**Where the proofs stop.** They start from the route, locomotives and bins as they were read, and end at the reply before it's written as JSON, or at the rows that are handed to the database. They can't see what a SQL statement does, and say nothing of a request that panics or runs out of time.
+**Where the proofs stop.** They start once the request, and the route, locomotives and bins, have been read. They end at the reply before it's written as JSON, or at the rows that are handed to the database. So they show that what a booking or a completion saves is right, but not that it does get saved. They can't see what a SQL statement does, and say nothing of a request that panics or runs out of time.
 
 **Checked each time that a plan or a booking reads the database:** every stop but the last has a section, no bins are collected at the last, no report, locomotive or class is read twice, and the classes are just those of the free locomotives. A completion checks that no listed report is read twice. Otherwise the request fails with 500.
 
@@ -146,9 +151,10 @@ The code that shares the bins is also proved to use only the locomotives that ar
 - Account 1 has no token but `ADMIN_TOKEN`.
 
 **Only tested:**
-- Reading from the database, the SQL that saves a booking or ends a run, and the list of warnings. src/railway.tests builds random railways through the routes, books and completes runs, changes limits and closes sidings, and compares the replies with a model. Those have ratings that differ by direction, places that are passed twice, reports that are split between runs, and two types of bin.
+- That a request acts on the run that it names, that only a proposed run is booked, and telling a completion that has a list from one that hasn't.
+- Reading from the database, saving a booking or the end of a run, and the list of warnings. src/railway.tests builds random railways through the routes, books and completes runs, changes limits and closes sidings, and compares the replies with a model. Those have ratings that differ by direction, places that are passed twice, reports that are split between runs, and two types of bin.
 - Which limit is named when several are in the way, that an unsuitable locomotive's, a warning's or a completion's limit is the first on the route, and how ties are settled. The model, in src/model.tests, tries every load, including where a loop or a rating is missing.
-- Which locomotive each of several trains gets, that its load and limit are exactly those of its own plan, and the `siding_id` and `cut_at` in `left`. Reading `locomotive_id` and `locomotive_ids`. The random railways compare these with the model.
+- Which locomotive each of several trains gets, and that a named one gets a train if it can take a bin. That each train's load and limit are exactly those of its own plan, and the `siding_id` and `cut_at` in `left`. That `locomotive_id` and `locomotive_ids` are read and obeyed. The random railways compare these with the model.
 - That trains which are sent together are all booked or none is, that planned ones are accepted, that each new run has the same stops, and which train a refusal names (13). That they share no locomotive or bin is tested, and the database's checks above also refuse it (11).
 - That a plan gets `siding_closed` just when it should, and which stop is named (10). That no limit refuses a completion.
 - That plans treat corrected bins as if they had been reported that way (14), and that a refused correction changes nothing (15). The random railways correct reports between other changes, and compare the plans, runs and reports with the model.
