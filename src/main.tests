@@ -1819,6 +1819,88 @@ test "corrections of different fields at once are both kept" {
   })
 }
 
+// ## What a run's record means
+// On the same railway, run 2 has run 1's route, but collects only at End.
+
+fn with_two_runs(scene: fn(People)) {
+  with_two_reports(people => {
+    expect propose(people.officer, [pass(1), pass(2), collect(3), pass(2), pass(1)]).status() == 201
+    scene(people)
+  })
+}
+
+data Source is Json { report_id: Int, siding_id: Int, bin_type_id: Int }
+
+// A run's `booked_as` or `collected_as`, as reports' ids with their sidings and bin types.
+fn sources_of(officer: TestClient, run_id: Int, field: Str) -> List<(Int, Int, Int)> {
+  list = json.decode_strict<List<Source>>(officer.get("/runs/{run_id}").json_at(field))
+  list.map(each => (each.report_id, each.siding_id, each.bin_type_id))
+}
+
+test "an ended run shows the siding and bin type that it was booked with" {
+  (ending, collected_as) = each(("canceled", "null"), ("came in empty", "[]"))
+  with_two_runs(people => {
+    officer = people.officer
+    book_and_end(officer, ending)
+    expect people.grower.patch("/reports/1", `{"siding_id":4,"bin_type_id":2}`).status() == 200
+    run = officer.get("/runs/1")
+    expect run.json_at("pickups") == `[{"report_id":1,"collect":24}]`
+    expect run.json_at("booked_as") == `[{"report_id":1,"siding_id":3,"bin_type_id":1}]`
+    expect run.json_at("collected_as") == collected_as
+    expect sources_of(officer, 2, "booked_as") == []
+  })
+}
+
+// Run 1 was booked with 24 bins of report 1, and came in with 20 of those and 5 of report 2. Run 2
+// was canceled, and report 3 has since been moved to Spur. Run 3 is booked.
+const runs_from_before_sources: List<Sql> = [
+  """
+    insert into place (name, has_siding)
+      values ('Mill', false), ('Flat', true), ('End', true), ('Spur', true);
+    insert into section (name, from_id, to_id) values ('Main', 1, 2), ('Branch', 2, 3);
+    insert into locomotive_class (name, weight_kg, length_cm) values ('Light', 18000, 650);
+    insert into bin_type (name, weight_kg, length_cm)
+      values ('Standard', 7500, 350), ('Large', 10000, 400);
+    insert into locomotive (name, class_id, in_service) values ('Tully', 1, true), ('Babinda', 1, true);
+    insert into report (grower_id, siding_id, bin_type_id, cut_at, bins)
+      values (1, 3, 1, now(), 30), (1, 2, 1, now(), 30), (1, 4, 2, now(), 30);
+    insert into run (status, locomotive_id) values ('booked', 1), ('booked', 2), ('proposed', null);
+    insert into stop select id, 0, 3, true, false, 2 from run;
+    insert into stop select id, 1, 2, true, false, 1 from run;
+    insert into stop select id, 2, 1, false, false, null from run
+    """,
+  """
+    with added as (insert into pickup values (1, 1, 24), (2, 3, 1))
+    update report set booked = (array[24, 0, 1])[id]
+    """,
+  """
+    with ended as (
+      update run set status = (array['completed', 'canceled'])[id], collected_bins = (array[25])[id]
+      where id < 3),
+    added as (insert into collection values (1, 2, 5), (1, 1, 20))
+    update report set booked = 0, collected = (array[20, 5, 0])[id]
+    """,
+  """
+    with booked as (update run set status = 'booked', locomotive_id = 1 where id = 3),
+    added as (insert into pickup values (3, 2, 7))
+    update report set booked = 7 where id = 2
+    """,
+]
+
+test "a run from before sidings and bin types were recorded has those of its reports at the upgrade" {
+  test_db.run(main, database.Migrations.steps[..28], inserts: runs_from_before_sources, () => {
+    officer = add_account("tess", :traffic_officer)
+    expect officer.patch("/reports/3", `{"siding_id":2,"bin_type_id":1}`).status() == 200
+    expect [1, 2, 3].map(id => sources_of(officer, id, "booked_as"))
+      == [[(1, 3, 1)], [(3, 4, 2)], [(2, 2, 1)]]
+    expect sources_of(officer, 1, "collected_as") == [(1, 3, 1), (2, 2, 1)]
+    expect bins_of(officer, 1, "collected") == [(1, 20), (2, 5)]
+
+    expect officer.post("/runs/3/complete", "").status() == 200
+    expect sources_of(officer, 3, "collected_as") == [(2, 2, 1)]
+  })
+}
+
 // ## Random railways
 
 fn with_random_railway(seed: u64, scene: fn(edit Railway)) {
