@@ -29,6 +29,7 @@ data Call { place: Int, collects: Bool, waits: Bool }
 type Status = proposed | booked | completed | canceled
 
 // `held` has the bins that the run was booked with, by report, and `came_in` those that it brought.
+// It keeps all the reports as they were when it was booked, and when it was completed.
 data Run {
   id: Int,
   calls: List<Call>,
@@ -36,6 +37,8 @@ data Run {
   locomotive: Int? = none,
   held: Map<Int, Int> = Map(),
   came_in: Map<Int, Int> = Map(),
+  when_booked: List<Report> = [],
+  when_completed: List<Report> = [],
 }
 
 fn Run.holds(self, report: Int) -> Int { @held.get(report) else 0 }
@@ -155,11 +158,15 @@ data TrainReply {
 data Left { report_id: Int, siding_id: Int, cut_at: Moment, leave: Int }
 data TrainsReply is Json { trains: List<TrainReply>, bins: Totals, left: List<Left> }
 
+data Source { report_id: Int, siding_id: Int, bin_type_id: Int }
+
 data RunReply is Json {
   status: Status,
   locomotive_id: Int?,
   pickups: List<Wanted>,
+  booked_as: List<Source>,
   collected: List<Wanted>?,
+  collected_as: List<Source>?,
   over_limit: LimitReply?,
   out_of_service: Bool,
   closed_sidings: List<Int>,
@@ -326,12 +333,22 @@ fn as_shown(bins: Map<Int, Int>) -> List<Wanted> {
   as_sent(bins).filter(each => each.collect > 0).sorted_by(each => each.report_id)
 }
 
+fn sources(bins: Map<Int, Int>, reports: [Report]) -> List<Source> {
+  as_shown(bins).map(each => {
+    Report { siding, bin_type, .. } = reports[each.report_id - 1]
+    Source { report_id: each.report_id, siding_id: siding + 1, bin_type_id: bin_type + 1 }
+  })
+}
+
 fn Railway.run_reply(self, run: Run) -> RunReply {
+  is_completed = run.status is :completed
   RunReply {
     status: run.status,
     locomotive_id: run.locomotive.map(at => at + 1),
     pickups: as_shown(run.held),
-    collected: if run.status is :completed { as_shown(run.came_in) } else { none },
+    booked_as: sources(run.held, run.when_booked),
+    collected: if is_completed { as_shown(run.came_in) } else { none },
+    collected_as: if is_completed { sources(run.came_in, run.when_completed) } else { none },
     over_limit: @over_limit(run),
     out_of_service: @is_out_of_service(run),
     closed_sidings: @closed_sidings(run),
@@ -350,7 +367,7 @@ fn Railway.report_reply(self, report: Int) -> ReportReply {
   }
 }
 
-// Compares each proposed run's plan, each booked or completed run, the warnings, and every report.
+// Compares each proposed run's plan, each run that was ever booked, the warnings, and every report.
 pub fn Railway.expect_agreement(self) {
   officer = @clients.officer
   var warnings = List<Warning>()
@@ -362,7 +379,7 @@ pub fn Railway.expect_agreement(self) {
       } else {
         expect json.decode_strict<PlanReply>(plan.body) == @plan_reply(run)
       }
-    } else if run.status is :booked | :completed {
+    } else if run.locomotive is not none {
       expect json.decode<RunReply>(officer.get("/runs/{run.id}").body) == @run_reply(run)
     }
 
@@ -515,7 +532,7 @@ fn Railway.sometimes(edit self, low: Int, high: Int) -> Int? {
   if @one_in(2) { none } else { @draw(low, high) }
 }
 
-// Sends any of the four fields. The copy keeps no trace of what the report said before, so later
+// Sends any of the four fields. Only runs keep a trace of what the report said before, so later
 // plans are compared with those for bins that were reported this way.
 pub fn Railway.correct_report(edit self) {
   at = @rng.below(report_count)
@@ -611,7 +628,7 @@ fn Railway.book(edit self, at: Int) {
   refusal = @booking_refusal(@runs[at], locomotive, held)
   expect_reply(@clients.officer.post("/runs/{@runs[at].id}/book", body), refusal)
   if refusal is none {
-    @runs[at] = Run { ..@runs[at], status: :booked, locomotive, held }
+    @runs[at] = Run { ..@runs[at], status: :booked, locomotive, held, when_booked: @reports }
   }
 }
 
@@ -662,7 +679,7 @@ fn Railway.send_trains(edit self, at: Int, trains: [Booking]) -> Bool {
       return false
     }
 
-    booked = Run { ..run, status: :booked, locomotive, held }
+    booked = Run { ..run, status: :booked, locomotive, held, when_booked: @reports }
     if place == 0 { @runs[at] = booked } else { @runs.push(booked) }
   }
 
@@ -732,7 +749,7 @@ fn Railway.complete(edit self, at: Int) {
 
   expect json.decode<LimitReply?>(reply.json_at("over_limit"))
     == @over_limit(Run { ..run, held: came_in })
-  @runs[at] = Run { ..run, status: :completed, came_in }
+  @runs[at] = Run { ..run, status: :completed, came_in, when_completed: @reports }
 }
 
 fn Railway.cancel(edit self, at: Int) {
