@@ -19,6 +19,7 @@
 13. Trains that are sent together are all booked, or nothing changes and no run is made. If nothing has changed since they were planned, they're accepted, provided that they fit in a booking's body.
 14. After a correction, plans treat a report's waiting bins just as if they had been reported that way.
 15. A correction that's refused changes nothing, even in its good fields.
+16. No correction changes a run's record of what it booked or what came in.
 
 ## Other rules
 - A bridge limit weighs the whole train, locomotive included. A train starts as a locomotive alone, and sets nothing down.

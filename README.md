@@ -49,7 +49,7 @@ Weights are whole kilograms, and lengths whole centimetres. A list takes `limit`
 | `track_staff` | `PUT /sections/:id/ratings/:class_id` | The weight of bins that the class can pull. Forward is from `from_id` to `to_id`. Anyone who's signed in may `GET /sections/:id/ratings` |
 | `grower` | `POST /reports` | |
 | `grower`, `traffic_officer` | `GET /reports?siding_id=&open=`, `GET /reports/:id`, `PATCH /reports/:id` | A grower reaches only their own. `PATCH` is a correction, which is described below |
-| `traffic_officer` | `POST /runs`, `GET /runs?status=`, `GET /runs/:id`, `GET /runs/:id/plan?locomotive_id=` | A run's `pickups` are as they were booked, and `collected` is what came in, or null unless it's completed. A plan saves nothing. With `locomotive_id`, it's that locomotive's *own plan*, made as if no other were free. If a run collects at a place that's no longer a siding, its plan and any booking get 409 `siding_closed`, naming the first such stop |
+| `traffic_officer` | `POST /runs`, `GET /runs?status=`, `GET /runs/:id`, `GET /runs/:id/plan?locomotive_id=` | A run's record is described below. A plan saves nothing. With `locomotive_id`, it's that locomotive's *own plan*, made as if no other were free. If a run collects at a place that's no longer a siding, its plan and any booking get 409 `siding_closed`, naming the first such stop |
 | `traffic_officer` | `POST /runs/:id/book`, `/complete` and `/cancel` | A run is `proposed`, `booked`, and then `completed`, unless it's `canceled`. A completion is described below |
 | `traffic_officer` | `GET /runs/:id/trains?locomotive_ids=`, `POST /runs/:id/trains` | Plans or books several trains for a proposed run, as described below |
 | `traffic_officer` | `GET /warnings` | Booked runs that can't go. Each has `over_limit`, the first limit that its train now breaks, or null; `out_of_service`, for its locomotive; and `closed_sidings`, the places where it has bins booked that are no longer sidings. `GET /runs/:id` has the same three, which are null, false and empty unless the run is booked |
@@ -65,6 +65,11 @@ A completion may have a body with `pickups`, in the form of a booking's, to say 
 - The list is everything that came in, and may be empty. Booked bins that it leaves out go back to waiting.
 - It may name any report at a stop where the run collects, even a later one, or one at a closed siding. A report can give what this run booked from it, plus what it has waiting. More gets 409 `not_waiting`, and a report that's listed twice gets 400.
 - No limit refuses it. The reply's `over_limit` is the first limit on the route that the real train breaks, as limits now stand, or null.
+
+A run's record, in `GET /runs/:id`, is never changed by a correction.
+- `pickups` are as they were booked, and `collected` is what came in, or null unless the run is completed.
+- `booked_as` has the `report_id` of each item of `pickups`, in the same order, with that report's `siding_id` and `bin_type_id` when the run was booked. `collected_as` does the same for `collected`, as they were when the run was completed, and is null until then.
+- A run from before those two fields existed has what its reports said at the upgrade.
 
 A plan has:
 

@@ -170,19 +170,25 @@ fn book_trains(officer: Officer, edit tx: Tx, id: Int, sent: Trains) -> Booked {
   Booked { runs: booked }
 }
 
-// A row of what a run booked, or of what it brought in.
-data PickupRow is Row { run_id: Int, report_id: Int, bins: Int }
+// A row of what a run booked, or of what it brought in. It has its own copy of the siding and the
+// bin type, since the report may be corrected later.
+data PickupRow is Row { run_id: Int, report_id: Int, bins: Int, siding_id: Int, bin_type_id: Int }
 
 spec fn are_rows_of(rows: [PickupRow], run_id: Int, load: [Pickup]) -> Bool {
   rows.size == load.size and every at, row in rows {
     row.run_id == run_id
       and row.report_id == load[at].lot.report_id
       and row.bins == load[at].collect
+      and row.siding_id == load[at].lot.siding_id
+      and row.bin_type_id == load[at].lot.bin_type_id
   }
 }
 
 fn rows_of(run_id: Int, load: [Pickup]) -> List<PickupRow> {
-  load.map(pickup => PickupRow { run_id, report_id: pickup.lot.report_id, bins: pickup.collect })
+  load.map(pickup => {
+    Lot { report_id, siding_id, bin_type_id, .. } = pickup.lot
+    PickupRow { run_id, report_id, bins: pickup.collect, siding_id, bin_type_id }
+  })
 }
 
 // This is the only way that a locomotive or bins are booked. main.stet has the rule for its

@@ -245,5 +245,30 @@ pub Migrations is db.Schema {
           or old.booked + old.collected + new.booked + new.collected = 0
         """,
     ),
+    // A run keeps its own copy of each report's siding and bin type, which the report's foreign
+    // keys have checked. Earlier runs take what their reports say now, so each table's rule against
+    // edits is lifted for that step. An older build wouldn't make the copy, so it can't add a row.
+    db_rules.drop("pickup_is_final"),
+    db.step(
+      "add_pickup_source",
+      """
+        alter table pickup add column siding_id bigint, add column bin_type_id bigint;
+        update pickup set siding_id = report.siding_id, bin_type_id = report.bin_type_id
+          from report where report.id = pickup.report_id;
+        alter table pickup alter column siding_id set not null, alter column bin_type_id set not null
+        """,
+    ).block_rollback(),
+    db_rules.on_update("pickup_never_changes", "pickup", "false"),
+    db_rules.drop("collection_is_final"),
+    db.step(
+      "add_collection_source",
+      """
+        alter table collection add column siding_id bigint, add column bin_type_id bigint;
+        update collection set siding_id = report.siding_id, bin_type_id = report.bin_type_id
+          from report where report.id = collection.report_id;
+        alter table collection alter column siding_id set not null, alter column bin_type_id set not null
+        """,
+    ).block_rollback(),
+    db_rules.on_update("collection_never_changes", "collection", "false"),
   ]
 }

@@ -1,5 +1,14 @@
 fn lot(stop: Size, bins: Bins, tonnes: Int = 5) -> Lot {
-  Lot { report_id: 1, stop, cut_at: Moment.epoch(), bins, bin_kg: tonnes * 1_000, bin_cm: 300 }
+  Lot {
+    report_id: 1,
+    siding_id: 1,
+    bin_type_id: 1,
+    stop,
+    cut_at: Moment.epoch(),
+    bins,
+    bin_kg: tonnes * 1_000,
+    bin_cm: 300,
+  }
 }
 
 fn haul(stop: Size, tonnes: Int) -> Limit {

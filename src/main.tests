@@ -725,7 +725,7 @@ test "the database itself refuses to edit a booked train, or to reopen a run" {
 
     expect commits([
       "update run set status = 'completed', collected_bins = 5 where id = 1",
-      "insert into collection values (1, 1, 5)",
+      "insert into collection values (1, 1, 5, 1, 1)",
       "update report set booked = 0, collected = 5",
     ])
     expect not commits([
@@ -749,23 +749,25 @@ test "the database itself refuses to change what a completed run booked or broug
     _ = book(people.officer, 1, tully, [(1, 5)])
     _ = people.officer.post("/runs/1/complete", "")
     expect not commits(["delete from pickup"])
-    expect not commits(["insert into pickup values (1, 2, 1)"])
+    expect not commits(["insert into pickup values (1, 2, 1, 1, 1)"])
     expect not commits(["update report set collected = 4 where id = 1"])
+    expect not commits(["update pickup set siding_id = 2"])
+    expect not commits(["update collection set siding_id = 2"])
 
     // Each of these keeps the reports' totals right.
     swap_totals: sql.Statement = "update report set collected = 5 - collected"
     expect not commits(["update collection set report_id = 2", swap_totals])
     expect not commits([
       "delete from collection",
-      "insert into collection values (1, 2, 5)",
+      "insert into collection values (1, 2, 5, 1, 1)",
       swap_totals,
     ])
 
     one_more: sql.Statement = "update report set collected = 1 where id = 2"
-    expect not commits(["insert into collection values (1, 2, 1)", one_more])
-    expect not commits(["insert into collection values (2, 2, 1)", one_more])
+    expect not commits(["insert into collection values (1, 2, 1, 1, 1)", one_more])
+    expect not commits(["insert into collection values (2, 2, 1, 1, 1)", one_more])
     expect not commits([
-      "insert into collection values (1, 2, 1)",
+      "insert into collection values (1, 2, 1, 1, 1)",
       "update run set collected_bins = 6 where id = 1",
       one_more,
     ])

@@ -23,7 +23,7 @@ fn stop_before(bridge_kg: Kg? = none) -> Stop {
 
 fn lot(report_id: Int, stop: Size, bins: Bins, hour: Int) -> Lot {
   cut_at = Moment.epoch() + 1h * hour
-  Lot { report_id, stop, cut_at, bins, bin_kg: 5_000, bin_cm: 300 }
+  Lot { report_id, siding_id: 1, bin_type_id: 1, stop, cut_at, bins, bin_kg: 5_000, bin_cm: 300 }
 }
 
 fn Plan.collected(self) -> List<(Int, Int)> {

@@ -139,7 +139,18 @@ fn list_runs(officer: Officer, filter: Filter, paging: Paging) -> Page<Run> {
   db.page<Run>(rows, "id", paging.page())
 }
 
-data Held is Json, Row { report_id: Int, collect: Int }
+data Held is Json { report_id: Int, collect: Int }
+
+// What a report said when its bins were booked, or when they came in.
+data Source is Json { report_id: Int, siding_id: Int, bin_type_id: Int }
+
+data Recorded is Row { report_id: Int, bins: Int, siding_id: Int, bin_type_id: Int }
+
+fn Recorded.held(self) -> Held { Held { report_id: @report_id, collect: @bins } }
+
+fn Recorded.source(self) -> Source {
+  Source { report_id: @report_id, siding_id: @siding_id, bin_type_id: @bin_type_id }
+}
 
 data RunView {
   id: Int,
@@ -147,7 +158,9 @@ data RunView {
   locomotive_id: Int?,
   stops: List<Call>,
   pickups: List<Held>,
+  booked_as: List<Source>,
   collected: List<Held>?,
+  collected_as: List<Source>?,
   over_limit: LimitView?,
   out_of_service: Bool,
   closed_sidings: List<Int>,
@@ -155,30 +168,31 @@ data RunView {
 
 RunView is Json { writes_null = true }
 
-fn collected_by(edit tx: Tx, officer: Officer, run: Run) -> List<Held>? {
+fn collected_by(edit tx: Tx, officer: Officer, run: Run) -> List<Recorded>? {
   if run.status is not :completed { return none }
-  tx.all<Held>("""
-    select report_id, bins as collect from {access.collections(officer)}
-    where run_id = {run.id} order by report_id
-    """)
+  tx.all<Recorded>(
+    "select * from {access.collections(officer)} where run_id = {run.id} order by report_id"
+  )
 }
 
 fn show_run(officer: Officer, edit tx: Tx, id: Int) -> RunView {
   run = find(edit tx, officer, id)
   stops =
     tx.all<Call>("select * from {access.stops(officer)} where run_id = {id} order by position")
-  pickups = tx.all<Held>("""
-    select report_id, bins as collect from {access.pickups(officer)}
-    where run_id = {id} order by report_id
-    """)
+  booked = tx.all<Recorded>(
+    "select * from {access.pickups(officer)} where run_id = {id} order by report_id"
+  )
+  collected = collected_by(edit tx, officer, run)
   warning = warning_for(edit tx, officer, run)
   RunView {
     id,
     status: run.status,
     locomotive_id: run.locomotive_id,
     stops,
-    pickups,
-    collected: collected_by(edit tx, officer, run),
+    pickups: booked.map(each => each.held()),
+    booked_as: booked.map(each => each.source()),
+    collected: collected.map(all => all.map(each => each.held())),
+    collected_as: collected.map(all => all.map(each => each.source())),
     over_limit: warning?.over_limit,
     out_of_service: warning?.out_of_service else false,
     closed_sidings: warning?.closed_sidings else [],

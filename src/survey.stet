@@ -179,7 +179,8 @@ pub fn route(edit tx: Tx, officer: Officer, run_id: Int) -> List<Stop> {
 // The bins that no run has booked, at the stops where this one collects.
 fn waiting_lots(edit tx: Tx, officer: Officer, run_id: Int) -> List<Lot> {
   tx.all<Lot>("""
-    select report.id as report_id, stop.position as stop, report.cut_at, report.waiting as bins,
+    select report.id as report_id, report.siding_id, report.bin_type_id,
+      stop.position as stop, report.cut_at, report.waiting as bins,
       bin_type.weight_kg as bin_kg, bin_type.length_cm as bin_cm
     from {access.stops(officer)}
     join {access.all_reports(officer)} on report.siding_id = stop.place_id
@@ -192,7 +193,8 @@ fn waiting_lots(edit tx: Tx, officer: Officer, run_id: Int) -> List<Lot> {
 // The bins that a run has booked. Each lot is just those, and not all that its report has.
 pub fn booked_load(edit tx: Tx, officer: Officer, run_id: Int) -> List<Pickup> {
   lots = tx.all<Lot>("""
-    select report.id as report_id, stop.position as stop, report.cut_at, pickup.bins,
+    select report.id as report_id, report.siding_id, report.bin_type_id,
+      stop.position as stop, report.cut_at, pickup.bins,
       bin_type.weight_kg as bin_kg, bin_type.length_cm as bin_cm
     from {access.pickups(officer)}
     join {access.all_reports(officer)} on report.id = pickup.report_id
@@ -216,8 +218,8 @@ pub fn collectable_lots(
   report_ids: [Int],
 ) -> DistinctLots {
   tx.all<Lot>("""
-    select report.id as report_id, stop.position as stop, report.cut_at,
-      report.waiting + coalesce(pickup.bins, 0) as bins,
+    select report.id as report_id, report.siding_id, report.bin_type_id,
+      stop.position as stop, report.cut_at, report.waiting + coalesce(pickup.bins, 0) as bins,
       bin_type.weight_kg as bin_kg, bin_type.length_cm as bin_cm
     from {access.stops(officer)}
     join {access.all_reports(officer)} on report.siding_id = stop.place_id

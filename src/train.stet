@@ -29,6 +29,8 @@ pub data Class is Row { id: Int, weight_kg: Kg, length_cm: Cm }
 // The bins of one report that are waiting for a train. `stop` is a position in the route.
 pub data Lot is Row {
   report_id: Int,
+  siding_id: Int,
+  bin_type_id: Int,
   stop: Size,
   cut_at: Moment,
   bins: Bins,

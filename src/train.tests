@@ -1,7 +1,17 @@
 const class = Class { id: 1, weight_kg: 20_000, length_cm: 700 }
 
 fn bins_at(stop: Size, bins: Bins) -> Pickup {
-  lot = Lot { report_id: stop, stop, cut_at: Moment.epoch(), bins, bin_kg: 5_000, bin_cm: 300 }
+  lot = Lot {
+    report_id: stop,
+    siding_id: 1,
+    bin_type_id: 1,
+    stop,
+    cut_at: Moment.epoch(),
+    bins,
+    bin_kg: 5_000,
+    bin_cm: 300,
+  }
+
   Pickup { lot, collect: bins }
 }
 
