@@ -1892,6 +1892,7 @@ const runs_from_before_sources: List<Sql> = [
 test "a run from before sidings and bin types were recorded has those of its reports at the upgrade" {
   test_db.run(main, database.Migrations.steps[..28], inserts: runs_from_before_sources, () => {
     officer = add_account("tess", :traffic_officer)
+    expect officer.patch("/reports/1", `{"bin_type_id":2}`).status() == 200
     expect officer.patch("/reports/3", `{"siding_id":2,"bin_type_id":1}`).status() == 200
     expect [1, 2, 3].map(id => sources_of(officer, id, "booked_as"))
       == [[(1, 3, 1)], [(3, 4, 2)], [(2, 2, 1)]]
@@ -1900,6 +1901,51 @@ test "a run from before sidings and bin types were recorded has those of its rep
 
     expect officer.post("/runs/3/complete", "").status() == 200
     expect sources_of(officer, 3, "collected_as") == [(2, 2, 1)]
+  })
+}
+
+// ## Correcting the type of bins that a run has taken
+
+fn set_type(grower: TestClient, bin_type_id: Int) -> Reply {
+  grower.patch("/reports/1", json.object().put("bin_type_id", bin_type_id).finish())
+}
+
+test "a booked run is warned of while its bins' corrected type puts it over a limit" {
+  with_two_runs(people => {
+    (grower, officer) = (people.grower, people.officer)
+    book_and_end(officer, "still booked")
+    expect set_type(grower, 2).status() == 200 and tally(grower, 1) == (6, 24, 0)
+    warnings = officer.get("/warnings")
+    expect warnings.int_at("items.size") == 1 and warnings.int_at("items.0.run_id") == 1
+    expect over_limit(warnings, "items.0.") == ("bridge", 2, 200_000, 258_000)
+    expect officer.get("/runs/1").text_at("status") == "booked"
+    expect sources_of(officer, 1, "booked_as") == [(1, 3, 1)]
+
+    expect set_type(grower, 1).status() == 200
+    expect officer.get("/warnings").json_at("items") == "[]"
+    expect is_refused(grower.patch("/reports/1", `{"siding_id":2,"bin_type_id":2}`), "bins_taken")
+    expect grower.get("/reports/1").int_at("bin_type_id") == 1
+  })
+}
+
+test "a completion goes by the corrected type, and its record outlasts a later correction" {
+  is_listed = each(false, true)
+  with_two_runs(people => {
+    (grower, officer) = (people.grower, people.officer)
+    book_and_end(officer, "still booked")
+    expect set_type(grower, 2).status() == 200
+    if is_listed {
+      expect over_limit(complete(officer, 1, [(1, 18)])) is none
+    } else {
+      expect over_limit(officer.post("/runs/1/complete", "")) == ("bridge", 2, 200_000, 258_000)
+    }
+
+    expect sources_of(officer, 1, "booked_as") == [(1, 3, 1)]
+    expect sources_of(officer, 1, "collected_as") == [(1, 3, 2)]
+    run = officer.get("/runs/1").body
+    expect set_type(grower, 1).status() == 200
+    expect officer.get("/runs/1").body == run
+    expect is_refused(grower.patch("/reports/1", `{"siding_id":2}`), "bins_taken")
   })
 }
 
