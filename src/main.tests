@@ -1993,6 +1993,14 @@ test "a random railway agrees with the model as reports are corrected" (seed: u6
   })
 }
 
+test "a random railway agrees with the model as booked bins are corrected and come in" (seed: u64) {
+  set_time_limit(120s)
+  with_random_railway(seed, built => {
+    for _ in 0..8 { built.book_correct_and_complete() }
+    built.expect_agreement()
+  })
+}
+
 test "several trains on a random railway agree with the model, and are accepted" (seed: u64) {
   set_time_limit(120s)
   with_random_railway(seed, built => {

@@ -532,10 +532,17 @@ fn Railway.sometimes(edit self, low: Int, high: Int) -> Int? {
   if @one_in(2) { none } else { @draw(low, high) }
 }
 
+// Usually the report has bins booked or collected, since a run then depends on it.
+fn Railway.draw_report(edit self) -> Int {
+  taken = List.filled_by(report_count, at => at).filter(at => @waiting(at) < @reports[at].bins)
+  if taken.is_empty() or @one_in(3) { return @rng.below(report_count) }
+  taken[@rng.below(taken.size)]
+}
+
 // Sends any of the four fields. Only runs keep a trace of what the report said before, so later
 // plans are compared with those for bins that were reported this way.
 pub fn Railway.correct_report(edit self) {
-  at = @rng.below(report_count)
+  at = @draw_report()
   before = @reports[at]
   (siding, bin_type) = (@sometimes(0, place_count - 1), @sometimes(0, bin_type_count - 1))
   (hour, bins) = (@sometimes(0, 3), @sometimes(0, 4))
@@ -561,8 +568,7 @@ pub fn Railway.correct_report(edit self) {
   }
 
   taken = @booked(at) + @collected(at)
-  is_same_load = (after.siding, after.bin_type) == (before.siding, before.bin_type)
-  if after.bins < taken or (taken > 0 and not is_same_load) {
+  if after.bins < taken or (taken > 0 and after.siding != before.siding) {
     return expect_reply(reply, "bins_taken")
   }
 
@@ -783,6 +789,16 @@ pub fn Railway.clear_a_branch(edit self) {
   for at in 0..@runs.size {
     if @runs[at].status is :booked and not @one_in(8) { @cancel(at) }
   }
+}
+
+// Planned trains are often at a limit, so a correction often puts one over it.
+pub fn Railway.book_correct_and_complete(edit self) {
+  @propose()
+  first = @runs.size - 1
+  @plan_and_book_trains(first)
+  for _ in 0..4 { @correct_report() }
+  @expect_agreement()
+  for at in first..@runs.size { @complete(at) }
 }
 
 // Someone makes one change.

@@ -109,8 +109,7 @@ Correction is Json { null_is_none = false }
 spec fn Report.keeps_taken_bins(self, new: Correction) -> Bool {
   (@booked == 0 and @collected == 0)
     or ((new.bins else @bins) >= @booked + @collected
-      and (new.siding_id is none or new.siding_id == @siding_id)
-      and (new.bin_type_id is none or new.bin_type_id == @bin_type_id))
+      and (new.siding_id is none or new.siding_id == @siding_id))
 }
 
 fn Report.corrected(self, new: Correction) -> Report {
@@ -124,8 +123,7 @@ fn Report.corrected(self, new: Correction) -> Report {
       and result.cut_at == (new.cut_at else @cut_at)
   }
 
-  // No bin that a run has taken is lost, moved or given another weight, and nothing else is
-  // refused.
+  // No bin that a run has taken is lost or moved, and nothing else is refused.
   claim succeeds == @keeps_taken_bins(new)
   claim if succeeds {
     result.booked == @booked
