@@ -1,7 +1,7 @@
 # Notes
 
 ## Open questions about the spec
-- **May a report's siding or bin type be corrected once some of its bins are booked or collected?** Taken as no, though the ticket makes no exception. A run's record says where its bins are and what they weigh only through their reports, so that would change a train after it was checked, or what came in, against rule 8. It gets 409 `bins_taken`. To put such a slip right, an officer cancels the run first, or the count is lowered to the bins that are taken and the grower reports the rest again.
+None.
 
 ## Rules that must always hold
 1. No train is offered or booked that's too heavy for a bridge, or for its locomotive to pull, with the load that it carries on that section.
@@ -12,7 +12,7 @@
 6. When a plan leaves bins, the limit that it blames is really in the way: one of those bins would break it, even with no younger cane on the train.
 7. Only track staff change the limits, only traffic officers book runs, only admins list accounts, and no grower sees or changes another's reports.
 8. A booked run has a locomotive. Its locomotive and bins stay on record as they were checked, even after it ends. A run that has ended is never reopened, and what came in can't be changed.
-9. A booked run is in the warnings exactly when it's over a limit, its locomotive is out of service, or it has bins booked at a closed siding.
+9. A booked run is in the warnings exactly when it's over a limit by its reports as they now stand, its locomotive is out of service, or it has bins booked at a closed siding.
 10. No run is planned or booked while it collects at a place that's no longer a siding.
 11. Each of several trains meets every limit with its own load. No locomotive or bin is on two trains, and the bins on the trains plus those left equal the bins reported.
 12. Several trains leave a bin only if none of them could take it, even with its younger cane taken off.
@@ -43,7 +43,7 @@
 - `"pickups": null` gets 400, in a completion as in a booking.
 - A booking or a completion may list any report with 0 bins. If its list has several faults, the first one decides the reply.
 - A report's count can't be corrected to less than its booked and collected bins.
-- While a report has bins booked or collected, its `cut_at` can still be corrected, and its siding and bin type may be sent as they are. Bins that a run gave back, by being canceled or coming in short, don't hold up a correction.
+- While a report has bins booked or collected, its `cut_at` can still be corrected, and its siding may be sent as it is. Bins that a run gave back, by being canceled or coming in short, don't hold up a correction.
 - A correction gets 400 for a body that can't be read or has no field, then 404, then 400 for a bad siding, bin type or time, in that order, and then any 409. A closed siding is bad even if the report is already there.
 - A grower who has 500 reports with bins waiting can't add or reopen another. A run that's canceled, or comes in short, still gives its bins back, which may take them past 500.
 - A report has up to 10,000 bins. A weight is at most 100,000 t, and a length 100 km.

@@ -59,7 +59,8 @@ A correction has any of `siding_id`, `bin_type_id`, `cut_at` and `bins`, and its
 - A field that's left out stays as it is. A null, or a body with none of them, gets 400.
 - Each that's sent is checked as in a new report, except that `bins` may be 0, which withdraws the report. So a report at a closed siding can be corrected or moved away, if that siding isn't sent.
 - The report keeps its id and its grower, and so its turn among cane of the same age.
-- **While any of its bins are booked or collected, its siding and bin type can't change,** and its count can't go below those bins. That gets 409 `bins_taken`. Cancel the run first, or lower the count and report the rest again.
+- **While any of its bins are booked or collected, its siding can't change,** and its count can't go below those bins. That gets 409 `bins_taken`. Cancel the run first, or lower the count and report the rest again.
+- Its bin type can always be corrected. A run that has booked its bins stays booked, and that run's warning and its completion's `over_limit` go by the corrected type.
 
 A completion may have a body with `pickups`, in the form of a booking's, to say what really came in. With no body, or no `pickups`, the run came in as booked.
 - The list is everything that came in, and may be empty. Booked bins that it leaves out go back to waiting.
@@ -142,7 +143,7 @@ An HTTP route that's added later can't book an unsafe train either, since only t
 
 **Proved of the code that applies a correction to a report:**
 - Each field that's sent is taken. Those left out stay, as do the id, the grower, and the booked and collected bins, and the bins still add up (3).
-- It refuses exactly if the count would be less than the booked and collected bins, or if there are some and the siding or bin type would change (8). Checking the fields and the grower's quota, and saving the result, are only tested.
+- It refuses exactly if the count would be less than the booked and collected bins, or if there are some and the siding would change (8). Checking the fields and the grower's quota, and saving the result, are only tested.
 
 **Where the proofs stop.** They start once the request, and the route, locomotives and bins, have been read. They end at the reply before it's written as JSON, or at the rows that are handed to the database. So they show that what a booking or a completion saves is right, but not that it does get saved. They can't see what a SQL statement does, and say nothing of a request that panics or runs out of time.
 
@@ -151,7 +152,7 @@ An HTTP route that's added later can't book an unsafe train either, since only t
 **Checked by the database at every change:**
 - Each report's waiting, booked and collected bins add up to its count, and agree with what booked runs hold and completed runs brought in (3).
 - A booked or completed run has a locomotive, which can't be swapped, and the bins that it booked from a report can't be edited or deleted. Nothing can be added to an ended run's booking, and what came in can't be edited, deleted or added to. A run's status never goes back, and an ended run's never changes (8).
-- A report's siding and bin type don't change while it has bins booked or collected (8).
+- A report's siding doesn't change while it has bins booked or collected (8).
 - A locomotive is booked on one run at a time, and no run collects where no section follows.
 - Account 1 has no token but `ADMIN_TOKEN`.
 

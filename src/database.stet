@@ -236,7 +236,6 @@ pub Migrations is db.Schema {
       "pickup",
       "exists (select 1 from run where run.id = new.run_id and run.status = 'booked')",
     ),
-    // A run knows where its bins are and what they weigh only through their reports.
     db_rules.on_update(
       "taken_bins_keep_siding_and_type",
       "report",
@@ -270,5 +269,12 @@ pub Migrations is db.Schema {
         """,
     ).block_rollback(),
     db_rules.on_update("collection_never_changes", "collection", "false"),
+    // A booked train is weighed by its reports, so bins that left its route would go unweighed.
+    db_rules.on_update(
+      "taken_bins_keep_siding",
+      "report",
+      "new.siding_id = old.siding_id or old.booked + old.collected + new.booked + new.collected = 0",
+    ),
+    db_rules.drop("taken_bins_keep_siding_and_type"),
   ]
 }

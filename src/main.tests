@@ -1735,7 +1735,7 @@ fn book_and_end(officer: TestClient, ending: Str) {
   expect reply.status() == 200
 }
 
-test "bins that are booked or collected keep their siding and type, but not their time of cutting" {
+test "bins that are booked or collected keep their siding, but not their time of cutting" {
   ending = each("still booked", "came in short")
   with_two_reports(people => {
     (grower, officer) = (people.grower, people.officer)
@@ -1744,7 +1744,7 @@ test "bins that are booked or collected keep their siding and type, but not thei
     for body in [
       `{"siding_id":2}`,
       `{"siding_id":4,"bins":40}`,
-      `{"bin_type_id":2,"cut_at":"2026-08-01T00:00:00Z"}`,
+      `{"siding_id":2,"bin_type_id":2,"cut_at":"2026-08-01T00:00:00Z"}`,
       `{"bins":0,"cut_at":"2026-08-01T00:00:00Z"}`,
     ] {
       for caller in [grower, officer] {
@@ -1774,25 +1774,23 @@ test "a report whose bins were given back can be corrected, and the run's record
   })
 }
 
-test "the database itself refuses to change the siding or type of bins that a run has taken" {
+test "the database itself refuses to change the siding of bins that a run has taken" {
   (ending, is_allowed) = each(("still booked", false), ("came in short", false), ("canceled", true))
   with_two_reports(people => {
     book_and_end(people.officer, ending)
     expect commits(["update report set siding_id = 2 where id = 1"]) == is_allowed
-    expect commits(["update report set bin_type_id = 2 where id = 1"]) == is_allowed
+    expect commits(["update report set bin_type_id = 2 where id = 1"])
     expect commits(["update report set siding_id = 4, bin_type_id = 2 where id = 2"])
   })
 }
 
-test "a report that's corrected as its bins are taken goes just one way" {
-  // Either change would stop the booking, but only the move would stop the completion.
-  (is_completion, body) =
-    each((false, `{"siding_id":4}`), (false, `{"bin_type_id":2}`), (true, `{"siding_id":4}`))
+test "a report that's moved as its bins are taken goes just one way" {
+  is_completion = each(false, true)
   with_two_reports(people => {
     officer = people.officer
     if is_completion { _ = book(officer, 1, tully, []) }
     statuses = at_once(at => {
-      if at == 0 { return people.grower.patch("/reports/1", body) }
+      if at == 0 { return people.grower.patch("/reports/1", `{"siding_id":4}`) }
       if is_completion {
         complete(officer, 1, [(1, 24)])
       } else {
@@ -1802,8 +1800,7 @@ test "a report that's corrected as its bins are taken goes just one way" {
 
     expect statuses.sorted() == [200, 409]
     after = officer.get("/reports/1")
-    expect (after.int_at("siding_id") == 3 and after.int_at("bin_type_id") == 1)
-      == (statuses[0] == 409)
+    expect (after.int_at("siding_id") == 3) == (statuses[0] == 409)
     expect after.int_at("waiting") == if statuses[0] == 409 { 6 } else { 30 }
   })
 }
@@ -1946,6 +1943,32 @@ test "a completion goes by the corrected type, and its record outlasts a later c
     expect set_type(grower, 1).status() == 200
     expect officer.get("/runs/1").body == run
     expect is_refused(grower.patch("/reports/1", `{"siding_id":2}`), "bins_taken")
+  })
+}
+
+test "a train that's booked as its bins are corrected to a heavier type is refused or warned of" {
+  with_two_runs(people => {
+    statuses = at_once(at => {
+      if at == 0 { set_type(people.grower, 2) } else { book(people.officer, 1, tully, [(1, 24)]) }
+    })
+
+    warnings = people.officer.get("/warnings").int_at("items.size")
+    expect (statuses[0], statuses[1], warnings) is (200, 409, 0) | (200, 200, 1)
+  })
+}
+
+test "a run that's completed as its bins' type is corrected records the type that it was weighed by" {
+  with_two_runs(people => {
+    officer = people.officer
+    book_and_end(officer, "still booked")
+    completer = officer.with_header("idempotency-key", "k")
+    statuses = at_once(at => {
+      if at == 0 { set_type(people.grower, 2) } else { completer.post("/runs/1/complete", "") }
+    })
+
+    expect statuses == [200, 200]
+    weighed_as = if over_limit(completer.post("/runs/1/complete", "")) is none { 1 } else { 2 }
+    expect sources_of(officer, 1, "collected_as") == [(1, 3, weighed_as)]
   })
 }
 

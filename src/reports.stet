@@ -137,13 +137,10 @@ fn Report.corrected(self, new: Correction) -> Report {
     fail error.conflict("{taken} of its bins are booked or collected", code: "bins_taken")
   }
 
-  // A run knows where its bins are and what they weigh only through their reports, so this would
-  // change a train after it was checked, or what came in.
   siding_id = new.siding_id else @siding_id
-  bin_type_id = new.bin_type_id else @bin_type_id
-  if taken > 0 and (siding_id != @siding_id or bin_type_id != @bin_type_id) {
+  if taken > 0 and siding_id != @siding_id {
     fail error.conflict(
-      "{taken} of its bins are booked or collected, so its siding and bin type can't change",
+      "{taken} of its bins are booked or collected, so its siding can't change",
       code: "bins_taken",
     )
   }
@@ -151,7 +148,7 @@ fn Report.corrected(self, new: Correction) -> Report {
   Report {
     ..self,
     siding_id,
-    bin_type_id,
+    bin_type_id: new.bin_type_id else @bin_type_id,
     cut_at: new.cut_at else @cut_at,
     bins,
     waiting: bins - taken,

@@ -190,7 +190,8 @@ fn waiting_lots(edit tx: Tx, officer: Officer, run_id: Int) -> List<Lot> {
     """)
 }
 
-// The bins that a run has booked. Each lot is just those, and not all that its report has.
+// The bins that a run has booked, of the types that their reports now give. Each lot is just those,
+// and not all that its report has.
 pub fn booked_load(edit tx: Tx, officer: Officer, run_id: Int) -> List<Pickup> {
   lots = tx.all<Lot>("""
     select report.id as report_id, report.siding_id, report.bin_type_id,
