@@ -1972,6 +1972,48 @@ test "a run that's completed as its bins' type is corrected records the type tha
   })
 }
 
+// ## Bins from a siding that a run only passed
+
+test "bins from a siding that a run only passed can come in, but can't be booked" {
+  with_two_runs(people => {
+    officer = people.officer
+    expect is_refused(book(officer, 2, tully, [(1, 24), (2, 1)]), "not_waiting")
+    expect book(officer, 2, tully, [(1, 24)]).status() == 200
+
+    // Flat's bins join on the way home, so they never cross the bridge.
+    reply = complete(officer, 2, [(1, 24), (2, 10)])
+    expect reply.status() == 200 and over_limit(reply) is none
+    expect tally(officer, 2) == (20, 0, 10)
+    expect sources_of(officer, 2, "collected_as") == [(1, 3, 1), (2, 2, 1)]
+    plan = officer.get("/runs/1/plan")
+    expect plan.text_at("outcome") == "collects_all" and pickups(plan) == [(1, 6, 0), (2, 20, 0)]
+  })
+}
+
+test "such bins have to be waiting on the route, and are weighed with the train" {
+  with_two_runs(people => {
+    officer = people.officer
+    _ = book(officer, 2, tully, [(1, 24)])
+    expect report(people.grower, 4, 5).int_at("id") == 3
+    expect is_refused(complete(officer, 2, [(3, 1)]), "not_waiting")
+    expect is_refused(complete(officer, 2, [(2, 31)]), "not_waiting")
+    reply = complete(officer, 2, [(1, 24), (2, 30)])
+    expect reply.status() == 200 and over_limit(reply) == ("haul", 3, 350_000, 405_000)
+  })
+}
+
+test "such bins join at the last stop that leaves their place, before any wait" {
+  with_railway(people => {
+    officer = people.officer
+    _ = report(people.grower, creek, 12)
+    wait = Stop { place_id: creek, waits: true }
+    _ = propose(officer, [wait, pass(ridge), wait, pass(flat), wait])
+    _ = book(officer, 1, tully, [])
+    reply = complete(officer, 1, [(1, 12)])
+    expect reply.status() == 200 and over_limit(reply) == ("loop_length", 2, 4_000, 4_200)
+  })
+}
+
 // ## Random railways
 
 fn with_random_railway(seed: u64, scene: fn(edit Railway)) {
