@@ -43,6 +43,13 @@ data Run {
 
 fn Run.holds(self, report: Int) -> Int { @held.get(report) else 0 }
 
+// The stop where a place's bins join the train, if any can.
+fn Run.joining_stop(self, place: Int) -> Int? {
+  leaving = @calls[..@calls.size - 1]
+  leaving.find_where(call => call.collects and call.place == place)
+    else leaving.find_last_where(call => call.place == place)
+}
+
 pub data Clients { staff: TestClient, officer: TestClient, growers: List<TestClient> }
 
 pub type Railway {
@@ -85,7 +92,7 @@ fn Railway.waiting(self, report: Int) -> Int {
   @reports[report].bins - @booked(report) - @collected(report)
 }
 
-// The run's route, and the reports with bins where it collects. `bins_of` says how many each has.
+// The run's route, and the reports whose bins can join it. `bins_of` says how many each has.
 fn Railway.world(self, run: Run, bins_of: fn(Int) -> Int) -> World {
   legs = List.filled_by(run.calls.size, stop => {
     call = run.calls[stop]
@@ -101,7 +108,7 @@ fn Railway.world(self, run: Run, bins_of: fn(Int) -> Int) -> World {
 
   var cane = List<Cane>()
   for at, report in @reports {
-    stop = run.calls.find_where(call => call.collects and call.place == report.siding) else continue
+    stop = run.joining_stop(report.siding) else continue
     bin = @bin_types[report.bin_type]
     cane.push(Cane { report_id: at + 1, stop, hour: report.hour, bins: bins_of(at), bin })
   }
@@ -212,7 +219,9 @@ fn Railway.free(self) -> List<Int> {
   List.filled_by(locomotive_count, at => at).filter(at => @is_free(at))
 }
 
-fn Railway.waiting_for(self, run: Run) -> World { @world(run, report => @waiting(report)) }
+fn Railway.waiting_for(self, run: Run) -> World {
+  @world(run, report => if @is_on_run(run, report) { @waiting(report) } else { 0 })
+}
 
 fn Railway.plan_reply(self, run: Run) -> PlanReply { @plan_among(run, @waiting_for(run), @free()) }
 
@@ -721,7 +730,8 @@ fn Railway.plan_and_book_trains(edit self, at: Int) {
 // ## Ending runs, and taking turns
 
 fn Railway.most_from(self, run: Run, report: Int) -> Int {
-  if @is_on_run(run, report) { run.holds(report) + @waiting(report) } else { 0 }
+  if run.joining_stop(@reports[report].siding) is none { return 0 }
+  run.holds(report) + @waiting(report)
 }
 
 fn Railway.completion_refusal(self, run: Run, came_in: Map<Int, Int>) -> Str? {
