@@ -64,7 +64,8 @@ A correction has any of `siding_id`, `bin_type_id`, `cut_at` and `bins`, and its
 
 A completion may have a body with `pickups`, in the form of a booking's, to say what really came in. With no body, or no `pickups`, the run came in as booked.
 - The list is everything that came in, and may be empty. Booked bins that it leaves out go back to waiting.
-- It may name any report at a stop where the run collects, even a later one, or one at a closed siding. A report can give what this run booked from it, plus what it has waiting. More gets 409 `not_waiting`, and a report that's listed twice gets 400.
+- It may name any report at a place that the route leaves, even a later report, or one at a closed siding. A report can give what this run booked from it, plus what it has waiting. More gets 409 `not_waiting`, as do bins from any other place, and a report that's listed twice gets 400.
+- If the run wasn't due to collect at that place, its bins count as joining the train at the last stop that leaves it, before any wait. **That's a guess.** If the crew took them on an earlier pass, the train may have broken a limit that `over_limit` doesn't show.
 - No limit refuses it. The reply's `over_limit` is the first limit on the route that the real train breaks, as limits now stand, or null.
 
 A run's record, in `GET /runs/:id`, is never changed by a correction.

@@ -1159,17 +1159,19 @@ test "a run came in as booked if there's no body, or no list in it" {
   })
 }
 
-test "bins come in only from where the run collects, even if that siding has closed" {
+test "bins come in only from a place that the route leaves, even if that siding has closed" {
   with_railway(people => {
     officer = people.officer
-    for siding_id in [ridge, creek, flat] { _ = report(people.grower, siding_id, 2) }
+    _ = people.staff.put("/places/{mill}", `{"name":"Mill","has_siding":true,"loop_cm":null}`)
+    for siding_id in [ridge, mill, flat, creek] { _ = report(people.grower, siding_id, 2) }
     _ = propose(officer, [collect(ridge), pass(creek), collect(flat), pass(mill)])
     _ = book(officer, 1, tully, [(1, 2)])
     _ = people.staff.put("/places/{flat}", `{"name":"Flat"}`)
+    _ = people.staff.put("/places/{creek}", `{"name":"Creek"}`)
     expect is_refused(complete(officer, 1, [(2, 1)]), "not_waiting")
     expect is_refused(complete(officer, 1, [(99, 1)]), "not_waiting")
-    expect complete(officer, 1, [(3, 2), (2, 0), (1, 1)]).status() == 200
-    expect bins_of(officer, 1, "collected") == [(1, 1), (3, 2)]
+    expect complete(officer, 1, [(3, 2), (2, 0), (1, 1), (4, 1)]).status() == 200
+    expect bins_of(officer, 1, "collected") == [(1, 1), (3, 2), (4, 1)]
   })
 }
 

@@ -211,7 +211,8 @@ pub type DistinctLots = List<Lot>
   where every at in 1..it.size { it[at - 1].report_id < it[at].report_id }
 
 // The bins that a booked run can have brought in from these reports: what it booked from each, and
-// what that has waiting. A report has to be at a stop where the run collects, even a closed one.
+// what that has waiting. A report has to be at a place that the route leaves, even a closed siding.
+// If the run doesn't collect there, its bins are taken to join at the last stop that leaves it.
 pub fn collectable_lots(
   edit tx: Tx,
   officer: Officer,
@@ -220,13 +221,16 @@ pub fn collectable_lots(
 ) -> DistinctLots {
   tx.all<Lot>("""
     select report.id as report_id, report.siding_id, report.bin_type_id,
-      stop.position as stop, report.cut_at, report.waiting + coalesce(pickup.bins, 0) as bins,
+      joining.position as stop, report.cut_at, report.waiting + coalesce(pickup.bins, 0) as bins,
       bin_type.weight_kg as bin_kg, bin_type.length_cm as bin_cm
-    from {access.stops(officer)}
-    join {access.all_reports(officer)} on report.siding_id = stop.place_id
+    from (
+      select distinct on (stop.place_id) stop.place_id, stop.position from {access.stops(officer)}
+      where stop.run_id = {run_id} and stop.section_id is not null
+      order by stop.place_id, stop.collects desc, stop.position desc) joining
+    join {access.all_reports(officer)} on report.siding_id = joining.place_id
     join {access.bin_types()} on bin_type.id = report.bin_type_id
-    left join {access.pickups(officer)} on pickup.run_id = stop.run_id and pickup.report_id = report.id
-    where stop.run_id = {run_id} and stop.collects and report.id = any({report_ids})
+    left join {access.pickups(officer)} on pickup.run_id = {run_id} and pickup.report_id = report.id
+    where report.id = any({report_ids})
     order by report.id
     """)
 }
