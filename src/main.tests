@@ -2016,6 +2016,32 @@ test "such bins join at the last stop that leaves their place, before any wait" 
   })
 }
 
+// ## Fields that are left out of a PUT
+
+test "leaving a field out doesn't close a siding, a loop or a direction" {
+  with_two_reports(people => {
+    (staff, officer) = (people.staff, people.officer)
+    plan = officer.get("/runs/1/plan").body
+    for (path, body, field) in [
+      ("/places/2", `{"name":"Flat","loop_cm":19000}`, "has_siding"),
+      ("/places/2", `{"name":"Flat","has_siding":true}`, "loop_cm"),
+      ("/sections/2/ratings/1", `{"forward_kg":350000}`, "backward_kg"),
+      ("/sections/2/ratings/1", `{"backward_kg":350000}`, "forward_kg"),
+    ] {
+      reply = staff.put(path, body)
+      expect reply.status() == 400 and reply.text_at("field") == field
+    }
+
+    expect officer.get("/runs/1/plan").body == plan
+    one_way = `{"forward_kg":350000,"backward_kg":null}`
+    expect staff.put("/sections/2/ratings/1", one_way).status() == 204
+    expect officer.get("/runs/1/plan").text_at("outcome") == "no_locomotive"
+    expect staff.post("/places", `{"name":"Junction"}`).status() == 201
+    expect staff.get("/places").json_at("items.4")
+      == `{"id":5,"name":"Junction","has_siding":false,"loop_cm":null}`
+  })
+}
+
 // ## Random railways
 
 fn with_random_railway(seed: u64, scene: fn(edit Railway)) {
