@@ -2042,6 +2042,30 @@ test "leaving a field out doesn't close a siding, a loop or a direction" {
   })
 }
 
+// The fields are read from the row as it's listed, so this covers any that are added.
+test "every PUT needs each field that it replaces, and changes nothing without one" {
+  path = each(restricted_routes.filter_map(((route, _)) => route.strip_prefix("PUT ")))
+  (list, _) = path.cut_last('/')
+  with_railway(people => {
+    staff = people.staff
+    before = staff.get(list)
+    var fields = json.decode<Map<Text, json.Tree>>(before.json_at("items.0"))
+    is_rating = list.ends_with("/ratings")
+    fixed: [Str] = if is_rating { ["section_id", "class_id"] } else { ["id", "from_id", "to_id"] }
+    fields.retain((name, _) => not fixed.has(name))
+    for name in fields.keys() {
+      var others = copy fields
+      _ = others.swap_remove(name)
+      reply = staff.put(path, json.encode(others))
+      expect (name, reply.status()) == (name, 400) and reply.text_at("field") == name
+      expect staff.get(list).body == before.body
+    }
+
+    expect staff.put(path, json.encode(fields)).status() == 204
+    expect staff.get(list).body == before.body
+  })
+}
+
 // ## Random railways
 
 fn with_random_railway(seed: u64, scene: fn(edit Railway)) {
