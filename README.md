@@ -45,8 +45,8 @@ Weights are whole kilograms, and lengths whole centimetres. A list takes `limit`
 | Who | Routes | Notes |
 |-|-|-|
 | `admin` | `GET /accounts`, `POST /accounts`, `POST /accounts/:id/token` | The list has each account's `id`, `name` and `role`. A new token ends the last one. Account 1's token is `ADMIN_TOKEN`, and is replaced only by changing that |
-| `track_staff` | `POST /places`, `/sections`, `/classes`, `/locomotives` and `/bin-types`, and `PUT` on each with `/:id` | Anyone who's signed in may `GET` these lists. `PUT` replaces all the fields, except a section's ends. `bridge_kg` is null if there's no bridge. A bin's weight is that of a full one |
-| `track_staff` | `PUT /sections/:id/ratings/:class_id` | The weight of bins that the class can pull. Forward is from `from_id` to `to_id`. Anyone who's signed in may `GET /sections/:id/ratings` |
+| `track_staff` | `POST /places`, `/sections`, `/classes`, `/locomotives` and `/bin-types`, and `PUT` on each with `/:id` | Anyone who's signed in may `GET` these lists. `PUT` needs and replaces all the fields, except a section's ends. A missing one gets 400, with its name in `field`. `loop_cm` is null if there's no loop, and `bridge_kg` if there's no bridge. A bin's weight is that of a full one |
+| `track_staff` | `PUT /sections/:id/ratings/:class_id` | The weight of bins that the class can pull. It needs both `forward_kg`, which is from `from_id` to `to_id`, and `backward_kg`. A null means that the class may not run that way. Anyone who's signed in may `GET /sections/:id/ratings` |
 | `grower` | `POST /reports` | |
 | `grower`, `traffic_officer` | `GET /reports?siding_id=&open=`, `GET /reports/:id`, `PATCH /reports/:id` | A grower reaches only their own. `PATCH` is a correction, which is described below |
 | `traffic_officer` | `POST /runs`, `GET /runs?status=`, `GET /runs/:id`, `GET /runs/:id/plan?locomotive_id=` | A run's record is described below. A plan saves nothing. With `locomotive_id`, it's that locomotive's *own plan*, made as if no other were free. If a run collects at a place that's no longer a siding, its plan and any booking get 409 `siding_closed`, naming the first such stop |

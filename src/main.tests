@@ -142,8 +142,9 @@ test "one section joins two places, and its bridge limit can't be dropped by acc
 
     _ = staff.post("/classes", vehicle("Light", 18_000, 600))
     expect staff.put("/sections/1/ratings/1", `{"forward_kg":1,"backward_kg":2}`).status() == 204
-    expect staff.put("/sections/1/ratings/1", `{"forward_kg":70000}`).status() == 204
-    expect staff.put("/sections/1/ratings/2", `{"forward_kg":70000}`).status() == 404
+    one_way = `{"forward_kg":70000,"backward_kg":null}`
+    expect staff.put("/sections/1/ratings/1", one_way).status() == 204
+    expect staff.put("/sections/1/ratings/2", one_way).status() == 404
     expect staff.get("/sections/1/ratings").json_at("items")
       == `[{"section_id":1,"class_id":1,"forward_kg":70000,"backward_kg":null}]`
   })
@@ -454,7 +455,7 @@ test "no locomotive is offered that's unrated or out of service" {
   with_railway(people => {
     _ = report(people.grower, ridge, 2)
     _ = people.staff.put("/locomotives/2", locomotive("Babinda", 2, in_service: false))
-    _ = people.staff.put("/sections/3/ratings/1", `{"backward_kg":30000}`)
+    _ = people.staff.put("/sections/3/ratings/1", `{"forward_kg":null,"backward_kg":30000}`)
     plan = plan_for(people.officer, down_the_line)
     expect plan.text_at("outcome") == "no_locomotive" and pickups(plan) == [(1, 0, 2)]
     expect plan.text_at("limiting.kind") == "unrated" and plan.int_at("limiting.section.id") == 3
@@ -826,7 +827,7 @@ test "officers are warned of a booked run that no longer fits" {
   (path, change, kind, needed) = each(
     ("/sections/2", `{"name":"Creek Bridge","bridge_kg":47999}`, "bridge", 48_000),
     ("/sections/1/ratings/1", `{"forward_kg":29999,"backward_kg":30000}`, "haul", 30_000),
-    ("/places/2", `{"name":"Creek"}`, "loop_length", 2_100),
+    ("/places/2", `{"name":"Creek","has_siding":false,"loop_cm":null}`, "loop_length", 2_100),
     ("/bin-types/1", `{"name":"Standard","weight_kg":6000,"length_cm":700}`, "loop_length", 4_100),
   )
   with_railway(people => {
@@ -947,6 +948,12 @@ fn set_creek(staff: TestClient, has_siding: Bool) {
 
 // ## Closed sidings
 
+// It's left with no siding and no loop.
+fn close_place(staff: TestClient, id: Int, name: Str) {
+  body = json.object().put("name", name).put("has_siding", false).int("loop_cm", none)
+  expect staff.put("/places/{id}", body.finish()).status() == 204
+}
+
 fn names_closed_stop(reply: Reply, stop: Int) -> Bool {
   (reply.status(), reply.text_at("code")) == (409, "siding_closed")
     and reply.text_at("error") == "stop {stop} collects at a place that's no longer a siding"
@@ -973,9 +980,9 @@ test "the first stop that collects at a closed siding is named, even if it has n
   with_railway(people => {
     stops = [pass(ridge), pass(creek), collect(flat), pass(creek), collect(ridge), pass(creek)]
     _ = propose(people.officer, stops)
-    _ = people.staff.put("/places/{ridge}", `{"name":"Ridge"}`)
+    close_place(people.staff, ridge, "Ridge")
     expect names_closed_stop(people.officer.get("/runs/1/plan"), 4)
-    _ = people.staff.put("/places/{flat}", `{"name":"Flat"}`)
+    close_place(people.staff, flat, "Flat")
     expect names_closed_stop(people.officer.get("/runs/1/plan"), 2)
   })
 }
@@ -1037,11 +1044,11 @@ test "a warning lists the closed sidings that have bins booked, in the order of 
     for _ in 0..2 { _ = propose(officer, stops) }
     expect book(officer, 1, tully, [(1, 1), (2, 1), (3, 0), (4, 1)]).status() == 200
 
-    _ = staff.put("/places/{creek}", `{"name":"Creek"}`)
+    close_place(staff, creek, "Creek")
     expect officer.get("/warnings").json_at("items") == "[]"
 
-    _ = staff.put("/places/{ridge}", `{"name":"Ridge"}`)
-    _ = staff.put("/places/{flat}", `{"name":"Flat"}`)
+    close_place(staff, ridge, "Ridge")
+    close_place(staff, flat, "Flat")
     expect officer.get("/warnings").json_at("items")
       == `[{"run_id":1,"over_limit":null,"out_of_service":false,"closed_sidings":[3,1]}]`
     expect trouble(officer.get("/runs/2")) == ("false", "[]", none)
@@ -1166,8 +1173,8 @@ test "bins come in only from a place that the route leaves, even if that siding 
     for siding_id in [ridge, mill, flat, creek] { _ = report(people.grower, siding_id, 2) }
     _ = propose(officer, [collect(ridge), pass(creek), collect(flat), pass(mill)])
     _ = book(officer, 1, tully, [(1, 2)])
-    _ = people.staff.put("/places/{flat}", `{"name":"Flat"}`)
-    _ = people.staff.put("/places/{creek}", `{"name":"Creek"}`)
+    close_place(people.staff, flat, "Flat")
+    close_place(people.staff, creek, "Creek")
     expect is_refused(complete(officer, 1, [(2, 1)]), "not_waiting")
     expect is_refused(complete(officer, 1, [(99, 1)]), "not_waiting")
     expect complete(officer, 1, [(3, 2), (2, 0), (1, 1), (4, 1)]).status() == 200
@@ -1248,7 +1255,8 @@ fn withdraw(staff: TestClient, id: Int) {
 }
 
 fn unrate_heaviest(staff: TestClient) {
-  expect staff.put("/sections/2/ratings/1", `{}`).status() == 204
+  expect staff.put("/sections/2/ratings/1", `{"forward_kg":null,"backward_kg":null}`).status()
+    == 204
 }
 
 // ## A locomotive's own plan
@@ -1297,7 +1305,7 @@ test "only a free locomotive has a plan of its own" {
       expect is_refused(officer.get("/runs/1/plan?locomotive_id={id}"), "not_free")
     }
 
-    _ = people.staff.put("/places/3", `{"name":"End"}`)
+    close_place(people.staff, 3, "End")
     expect names_closed_stop(officer.get("/runs/1/plan?locomotive_id=9"), 2)
     expect is_refused(officer.get("/runs/2/plan?locomotive_id=9"), "wrong_status")
   })
@@ -1420,7 +1428,7 @@ test "several trains are planned only for a proposed run whose sidings are open"
   with_branch(people => {
     officer = people.officer
     expect officer.get("/runs/2/trains").status() == 404
-    _ = people.staff.put("/places/3", `{"name":"End"}`)
+    close_place(people.staff, 3, "End")
     expect names_closed_stop(officer.get("/runs/1/trains"), 2)
     expect names_closed_stop(officer.get("/runs/1/trains?locomotive_ids=9"), 2)
     _ = officer.post("/runs/1/cancel", "")
@@ -1487,7 +1495,7 @@ test "the first train that's refused is named, and none is booked" {
     expect twice.status() == 400 and twice.text_at("field") == "trains[2]"
     expect is_untouched(officer)
 
-    _ = people.staff.put("/places/3", `{"name":"End"}`)
+    close_place(people.staff, 3, "End")
     expect names_closed_stop(book_trains(officer, 1, two_trains), 2)
     expect names_closed_stop(book_trains(officer, 1, [(9, [])]), 2)
   })
@@ -1704,7 +1712,7 @@ test "a correction with a bad field or with none changes nothing" {
 test "a report at a closed siding can be corrected or moved away, and none is moved to it" {
   with_two_reports(people => {
     grower = people.grower
-    expect people.staff.put("/places/3", `{"name":"End"}`).status() == 204
+    close_place(people.staff, 3, "End")
     for id in [2, 1] {
       expect is_bad_field(grower.patch("/reports/{id}", `{"siding_id":3}`), "siding_id")
     }
@@ -2213,7 +2221,7 @@ test "each route keeps growers apart" {
 
 // Sends each of track staff's requests once, for the access test to copy.
 fn extend_railway(staff: TestClient, name: Str) {
-  place = json.object().put("name", name).finish()
+  place = json.object().put("name", name).put("has_siding", false).int("loop_cm", none).finish()
   for (path, body) in [
     ("/places", place),
     ("/classes", vehicle(name, 18_000, 600)),
@@ -2227,7 +2235,7 @@ fn extend_railway(staff: TestClient, name: Str) {
     spur = "/sections/{staff.post("/sections", section(name, id, mill)).int_at("id")}"
     expect staff.put(spur, json.object().put("name", name).put("bridge_kg", 1).finish()).status()
       == 204
-    expect staff.put("{spur}/ratings/1", `{"forward_kg":1}`).status() == 204
+    expect staff.put("{spur}/ratings/1", `{"forward_kg":1,"backward_kg":null}`).status() == 204
   }
 }
 

@@ -27,13 +27,16 @@ pub fn add_routes(edit router: http.Router<Text>) {
 pub data Place is Row { id: Int, name: Text, has_siding: Bool, loop_cm: Cm? }
 pub Place is Json { writes_null = true }
 
-data PlaceDetails is Json { name: Name, has_siding: Bool = false, loop_cm: Cm? = none }
+data NewPlace is Json { name: Name, has_siding: Bool = false, loop_cm: Cm? = none }
+
+// Forgetting a field mustn't close a siding or a loop.
+data PlaceDetails is Json { name: Name, has_siding: Bool, loop_cm: Cm?? }
 
 fn list_places(_: SignedIn<Text>, paging: Paging) -> Page<Place> {
   db.page<Place>(access.places(), "id", paging.page())
 }
 
-fn add_place(staff: TrackStaff, edit tx: Tx, new: PlaceDetails) -> Created<Added> {
+fn add_place(staff: TrackStaff, edit tx: Tx, new: NewPlace) -> Created<Added> {
   Created(row.required(tx.execute_one<Added>("""
     insert into {access.places_to_edit(staff)} (name, has_siding, loop_cm)
     values ({new.name}, {new.has_siding}, {new.loop_cm}) returning id
@@ -41,9 +44,10 @@ fn add_place(staff: TrackStaff, edit tx: Tx, new: PlaceDetails) -> Created<Added
 }
 
 fn replace_place(staff: TrackStaff, edit tx: Tx, id: Int, new: PlaceDetails) {
+  loop_cm = error.check_field("loop_cm", new.loop_cm, "is needed, and is null if there's no loop")
   tx.must_change("""
     update {access.places_to_edit(staff)}
-    set name = {new.name}, has_siding = {new.has_siding}, loop_cm = {new.loop_cm}
+    set name = {new.name}, has_siding = {new.has_siding}, loop_cm = {loop_cm}
     where id = {id}
     """)
 }
@@ -102,7 +106,12 @@ fn replace_section(staff: TrackStaff, edit tx: Tx, id: Int, new: SectionDetails)
 pub data Rating is Row { section_id: Int, class_id: Int, forward_kg: Kg?, backward_kg: Kg? }
 pub Rating is Json { writes_null = true }
 
-data RatingDetails is Json { forward_kg: Kg? = none, backward_kg: Kg? = none }
+data RatingDetails is Json { forward_kg: Kg??, backward_kg: Kg?? }
+
+// Forgetting a field mustn't bar the class from that direction.
+fn stated_haul(field: Str, haul_kg: Kg??) -> Kg? {
+  error.check_field(field, haul_kg, "is needed, and is null if the class may not run that way")
+}
 
 fn list_ratings(_: SignedIn<Text>, edit tx: Tx, id: Int, paging: Paging) -> Page<Rating> {
   section = error.found(tx.find<Section>(access.sections(), id))
@@ -110,11 +119,13 @@ fn list_ratings(_: SignedIn<Text>, edit tx: Tx, id: Int, paging: Paging) -> Page
 }
 
 fn set_rating(staff: TrackStaff, edit tx: Tx, id: Int, class_id: Int, new: RatingDetails) {
+  forward_kg = stated_haul("forward_kg", new.forward_kg)
+  backward_kg = stated_haul("backward_kg", new.backward_kg)
   section = error.found(tx.find<Section>(access.sections(), id))
   _ = error.found(tx.one<Int>("select id from {access.classes()} where id = {class_id}"))
   tx.execute("""
     insert into {access.ratings_to_edit(staff)} (section_id, class_id, forward_kg, backward_kg)
-    values ({section.id}, {class_id}, {new.forward_kg}, {new.backward_kg})
+    values ({section.id}, {class_id}, {forward_kg}, {backward_kg})
     on conflict (section_id, class_id)
     do update set forward_kg = excluded.forward_kg, backward_kg = excluded.backward_kg
     """)

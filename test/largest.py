@@ -51,7 +51,8 @@ def build_line(staff):
         section = {"name": f"s{n}", "from_id": n, "to_id": n + 1, "bridge_kg": 100_000_000}
         call(staff, "POST", "/sections", section)
         for class_id in range(1, CLASSES + 1):
-            call(staff, "PUT", f"/sections/{n}/ratings/{class_id}", {"forward_kg": 100_000_000})
+            rating = {"forward_kg": 100_000_000, "backward_kg": None}
+            call(staff, "PUT", f"/sections/{n}/ratings/{class_id}", rating)
 
 
 def set_bridges(staff, sections, bridge_kg):
