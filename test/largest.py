@@ -1,42 +1,9 @@
 #!/usr/bin/env python3
 """Plans, books and completes the longest run allowed, with 10,000 reports, 20 classes and 10 trains."""
-import http.client, json, os, subprocess, time
+from harness import add_account, call, timed, with_server
 
 STOPS, CLASSES, GROWERS, REPORTS_EACH = 200, 20, 20, 500
 BIN_KG, BIN_CM, BINS_EACH = 6_000, 300, 1
-ADMIN = "an-admin-token-for-this-script"
-connection = http.client.HTTPConnection("127.0.0.1", int(os.environ["PORT"]), timeout=120)
-
-
-def call(token, method, path, body=None):
-    headers = {"authorization": f"Bearer {token}", "content-type": "application/json"}
-    connection.request(method, path, None if body is None else json.dumps(body), headers)
-    reply = connection.getresponse()
-    text = reply.read()
-    assert reply.status < 300, (method, path, reply.status, text)
-    return json.loads(text) if text else None
-
-
-def timed(token, method, path, body=None):
-    start = time.monotonic()
-    reply = call(token, method, path, body)
-    print(f"{method} {path}: {time.monotonic() - start:.2f} s", flush=True)
-    return reply
-
-
-def wait_until_up():
-    for _ in range(600):
-        try:
-            return call(ADMIN, "GET", "/places")
-        except OSError:
-            connection.close()
-            time.sleep(0.1)
-    raise SystemExit("the server didn't start")
-
-
-def add_account(role):
-    account = call(ADMIN, "POST", "/accounts", {"name": role, "role": role})
-    return call(ADMIN, "POST", f"/accounts/{account['id']}/token")["token"]
 
 
 def build_line(staff):
@@ -113,7 +80,6 @@ def share_among_trains(staff, officer, stops, total):
 
 
 def main():
-    wait_until_up()
     staff, officer = add_account("track_staff"), add_account("traffic_officer")
     build_line(staff)
     report_bins()
@@ -176,11 +142,4 @@ def main():
     assert (first["report_id"], first["siding_id"], first["leave"]) == (report_id, STOPS - 1, 100)
 
 
-with open("server.log", "w") as log:
-    server = subprocess.Popen([os.environ["PROGRAM"]], env={**os.environ, "ADMIN_TOKEN": ADMIN}, stderr=log)
-    try:
-        main()
-    finally:
-        connection.close()
-        server.terminate()
-        server.wait()
+with_server(main)
