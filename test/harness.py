@@ -1,5 +1,5 @@
 """Starts the built server for a script, and calls it."""
-import http.client, json, os, subprocess, time
+import http.client, json, os, subprocess, time, uuid
 
 ADMIN = "an-admin-token-for-this-script"
 connection = http.client.HTTPConnection("127.0.0.1", int(os.environ["PORT"]), timeout=120)
@@ -36,9 +36,19 @@ def add_account(role):
     return call(ADMIN, "POST", f"/accounts/{account['id']}/token")["token"]
 
 
+def sql(statement):
+    command = ["psql", "-XAtq", "-c", statement, os.environ["DATABASE_URL"]]
+    return subprocess.run(command, check=True, stdout=subprocess.PIPE, text=True).stdout.strip()
+
+
 def with_server(scene):
+    """Each scene starts with no data, in a schema of its own, which `sql` then uses too."""
+    schema, url = f"scene_{uuid.uuid4().hex}", os.environ["DATABASE_URL"]
+    sql(f"create schema {schema}")
+    os.environ["PGOPTIONS"] = f"-c search_path={schema}"
+    settings = {"ADMIN_TOKEN": ADMIN, "DATABASE_URL": f"{url}{'&' if '?' in url else '?'}schema={schema}"}
     with open("server.log", "w") as log:
-        server = subprocess.Popen([os.environ["PROGRAM"]], env={**os.environ, "ADMIN_TOKEN": ADMIN}, stderr=log)
+        server = subprocess.Popen([os.environ["PROGRAM"]], env={**os.environ, **settings}, stderr=log)
         try:
             wait_until_up()
             scene()
