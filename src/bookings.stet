@@ -211,6 +211,11 @@ fn save_booking(edit tx: Tx, officer: Officer, run: Run, saved: Train) -> Run {
 
 // Brings the totals of a run's reports up to date. The database refuses a change that forgets to.
 fn recount(edit tx: Tx, officer: Officer, run_id: Int) {
+  // Postgres's statistics can't know of the rows that were just added. Going by earlier runs, it
+  // may scan a whole table for each report, or stop to compile these small sums.
+  tx.execute("set local enable_seqscan = off")
+  tx.execute("set local jit = off")
+
   (pickups, collections) = (access.pickups(officer), access.collections(officer))
   tx.execute("""
     update {access.all_reports(officer)}
