@@ -35,6 +35,7 @@ None.
 - Runs have no times. The officer says where a train waits, and a locomotive is free if it's in service and not on a booked run.
 - An officer may book other bins than the plan's, even younger ones. The limits still apply.
 - Track staff may lower a limit, withdraw the locomotive or close a siding under a booked run. The run stays booked, with a warning, and can still be completed.
+- A `PUT` that lacks a field gets 400, even if its path names no row.
 - If a run passes a closed siding twice, its place in `closed_sidings` is that of the stop that collects there.
 - A plan or a booking, of one train or several, gets 400 for a query or a body that can't be read, then `wrong_status`, then `siding_closed`. Only then are its locomotives, bins and limits looked at. Those two codes are about the run, so they name no train in `field`.
 - Every locomotive in `locomotive_ids` has to be free, even one that would get no train. An empty `locomotive_id` is malformed, and an id such as 0 is just unknown.
@@ -42,6 +43,7 @@ None.
 - Trains that are refused together may use up run ids, so ids can have gaps.
 - `"pickups": null` gets 400, in a completion as in a booking.
 - A booking or a completion may list any report with 0 bins. If its list has several faults, the first one decides the reply.
+- A report has one bin type, so a correction applies to all its bins. A run that's already completed isn't weighed again, and gets no warning.
 - A report's count can't be corrected to less than its booked and collected bins.
 - While a report has bins booked or collected, its `cut_at` can still be corrected, and its siding may be sent as it is. Bins that a run gave back, by being canceled or coming in short, don't hold up a correction.
 - A correction gets 400 for a body that can't be read or has no field, then 404, then 400 for a bad siding, bin type or time, in that order, and then any 409. A closed siding is bad even if the report is already there.

@@ -125,7 +125,7 @@ A reply with too few trains, or none, would meet all of those. Two more rules ar
 - If none are named, there are fewer than 10 trains only when no other free locomotive could safely take a bin.
 
 **Proved of a booking:**
-- The locomotive and the bins that are saved are exactly those that the officer asked for. The locomotive is free, and the bins are waiting where the run collects (3).
+- The locomotive and the bins that are saved are exactly those that the officer asked for. The locomotive is free, and the bins are waiting where the run collects (3). Each pickup is saved with the siding and bin type that were read for its report.
 - The train is safe, by the limits as they stand when it's booked (1, 2).
 - Every place where the run collects is still a siding (10).
 - The check of the train never refuses a safe one whose locomotive is free and whose bins are waiting, if each report is listed once.
@@ -139,7 +139,7 @@ An HTTP route that's added later can't book an unsafe train either, since only t
 
 **Proved of a completion:**
 - Only a booked run's bins are recorded, and no other code records any.
-- The bins that are saved are exactly those that the officer listed, or with no list, those that were booked. No report gives more bins than it has available. Working that number out, as what this run booked from it plus what it has waiting, is only tested (3).
+- The bins that are saved are exactly those that the officer listed, or with no list, those that were booked, with the siding and bin type that were read for each report. No report gives more bins than it has available. Working that number out, as what this run booked from it plus what it has waiting, is only tested (3). So are which places may give bins, and the stop where those join the train.
 - The reply's `over_limit` is set exactly if the train that was saved isn't safe, and names a limit that it breaks.
 
 **Proved of the code that applies a correction to a report:**
@@ -152,7 +152,7 @@ An HTTP route that's added later can't book an unsafe train either, since only t
 
 **Checked by the database at every change:**
 - Each report's waiting, booked and collected bins add up to its count, and agree with what booked runs hold and completed runs brought in (3).
-- A booked or completed run has a locomotive, which can't be swapped, and the bins that it booked from a report can't be edited or deleted. Nothing can be added to an ended run's booking, and what came in can't be edited, deleted or added to. A run's status never goes back, and an ended run's never changes (8).
+- A booked or completed run has a locomotive, which can't be swapped, and the bins that it booked from a report can't be edited or deleted. Nothing can be added to an ended run's booking, and what came in can't be edited, deleted or added to. That covers the sidings and bin types on record (16). A run's status never goes back, and an ended run's never changes (8).
 - A report's siding doesn't change while it has bins booked or collected (8).
 - A locomotive is booked on one run at a time, and no run collects where no section follows.
 - Account 1 has no token but `ADMIN_TOKEN`.
@@ -165,9 +165,12 @@ An HTTP route that's added later can't book an unsafe train either, since only t
 - That trains which are sent together are all booked or none is, that planned ones are accepted, that each new run has the same stops, and which train a refusal names (13). That they share no locomotive or bin is tested, and the database's checks above also refuse it (11).
 - That a plan gets `siding_closed` just when it should, and which stop is named (10). That no limit refuses a completion.
 - That plans treat corrected bins as if they had been reported that way (14), and that a refused correction changes nothing (15). The random railways correct reports between other changes, and compare the plans, runs and reports with the model.
-- That runs which were completed before `collected` existed came in as booked.
+- That a warning and a completion go by a corrected bin type (9), and that `booked_as` and `collected_as` show what was saved (16). The random railways compare these too.
+- That runs which were completed before `collected` existed came in as booked, and that runs from before `booked_as` have what their reports said at the upgrade.
+- That every `PUT` needs each of its fields.
 - Who may do what (7). Each role is tried on every route, including any that's added. Two tests check that a grower's replies are the same whatever another has reported, apart from a new report's id.
 - Races, retries and crashes.
 - A large input. test/largest.py runs 200 stops, 20 classes and 10,000 reports through the built server, where a plan takes about a second, and so does planning ten trains. Nothing limits how many reports a route has, but a booking, a completion, or all the trains that are sent together, can list only about 60,000. A longer list gets 413, even if it was planned.
+- A large run on a database that has only seen small ones. test/rows_read.py checks that the rows which Postgres reads stay in proportion to the pickups. slow/large_run.py, which is run by hand as it describes, completes 40,000 pickups, which takes about 6 s. Both need `psql`.
 
 The rule for a safe train is in src/train.stet, and src/loading.stet and src/planning.stet choose the load, which src/sharing.stet does for each of several trains. The claims on a plan's reply are in src/plans.stet, those on several trains in src/shares.stet and src/sharing.stet, those on a booking or a completion in src/bookings.stet and src/main.stet, those on a warning in src/runs.stet, and those on a correction in src/reports.stet. NOTES.md has the open questions and the smaller rules.
