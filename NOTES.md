@@ -4,22 +4,18 @@
 None.
 
 ## Rules that must always hold
-1. No train is offered or booked that's too heavy for a bridge, or for its locomotive to pull, with the load that it carries on that section.
-2. No train is offered or booked that's too long for a loop where it's due to wait.
-3. Bins collected and bins left always equal the bins reported. Each is waiting, booked or collected, exactly once, and recording what came in never takes a bin from another run.
+1. No train is offered or booked, alone or as one of several, that's too heavy for a bridge, or for its locomotive to pull, with the load that it carries on that section.
+2. No train is offered or booked, alone or as one of several, that's too long for a loop where it's due to wait.
+3. Bins collected and bins left always equal the bins reported, for one train or several. Each bin is waiting, booked or collected, exactly once. No bin or locomotive is on two trains, and recording what came in never takes a bin from another run.
 4. If a free locomotive can collect everything, the officer is told so, and a plan leaves no bin. Where the officer names locomotives, only those count.
-5. A plan never leaves older cane to make room for younger.
+5. A plan never leaves older cane to make room for younger. Several trains leave a bin only if none of them could take it, even with its younger cane taken off.
 6. When a plan leaves bins, the limit that it blames is really in the way: one of those bins would break it, even with no younger cane on the train.
 7. Only track staff change the limits, only traffic officers book runs, only admins list accounts, and no grower sees or changes another's reports.
-8. A booked run has a locomotive. Its locomotive and bins stay on record as they were checked, even after it ends. A run that has ended is never reopened, and what came in can't be changed.
+8. A booked run has a locomotive, and a run that has ended is never reopened. Nothing changes a run's record of its locomotive, what it booked or what came in, not even a correction to a report.
 9. A booked run is in the warnings exactly when it's over a limit by its reports as they now stand, its locomotive is out of service, or it has bins booked at a closed siding.
 10. No run is planned or booked while it collects at a place that's no longer a siding.
-11. Each of several trains meets every limit with its own load. No locomotive or bin is on two trains, and the bins on the trains plus those left equal the bins reported.
-12. Several trains leave a bin only if none of them could take it, even with its younger cane taken off.
-13. Trains that are sent together are all booked, or nothing changes and no run is made. If nothing has changed since they were planned, they're accepted, provided that they fit in a booking's body.
-14. After a correction, plans treat a report's waiting bins just as if they had been reported that way.
-15. A correction that's refused changes nothing, even in its good fields.
-16. No correction changes a run's record of what it booked or what came in.
+11. Trains that are sent together are all booked, or nothing changes and no run is made. If nothing has changed since they were planned, they're accepted, provided that they fit in a booking's body.
+12. After a correction, plans treat a report's waiting bins just as if they had been reported that way. A correction that's refused changes nothing, even in its good fields.
 
 ## Other rules
 - A bridge limit weighs the whole train, locomotive included. A train starts as a locomotive alone, and sets nothing down.

@@ -115,9 +115,9 @@ The numbers are those of the rules in NOTES.md. A train is *safe* if it meets ev
 - An unsuitable locomotive's `could_collect` is the number of bins that a plan collects when no other is free.
 
 **Proved of the reply for several trains,** whether or not their locomotives are named:
-- There are at most 10. Each has some bins, and a different free locomotive whose own class is safe with them. Its `pickups` are just those bins, and its `train` is true of them (11).
-- Each report's bins on the trains and in `left` add up to those that it has waiting, and so do the totals in `bins` (11).
-- If a report has bins left, no train would be safe with one more of them, even with its younger cane taken off (12).
+- There are at most 10. Each has some bins, and a different free locomotive whose own class is safe with them. Its `pickups` are just those bins, and its `train` is true of them (1 to 3).
+- Each report's bins on the trains and in `left` add up to those that it has waiting, and so do the totals in `bins` (3).
+- If a report has bins left, no train would be safe with one more of them, even with its younger cane taken off (5).
 - A train has a `limiting` exactly if it leaves some of the bins that were waiting at its turn. That limit is really in the way, and its figures are true (6).
 
 A reply with too few trains, or none, would meet all of those. Two more rules are proved of the code that loads the trains, but it's only tested that the reply follows them:
@@ -152,7 +152,7 @@ An HTTP route that's added later can't book an unsafe train either, since only t
 
 **Checked by the database at every change:**
 - Each report's waiting, booked and collected bins add up to its count, and agree with what booked runs hold and completed runs brought in (3).
-- A booked or completed run has a locomotive, which can't be swapped, and the bins that it booked from a report can't be edited or deleted. Nothing can be added to an ended run's booking, and what came in can't be edited, deleted or added to. That covers the sidings and bin types on record (16). A run's status never goes back, and an ended run's never changes (8).
+- A booked or completed run has a locomotive, which can't be swapped, and the bins that it booked from a report can't be edited or deleted. Nothing can be added to an ended run's booking, and what came in can't be edited, deleted or added to. That covers the sidings and bin types on record (8). A run's status never goes back, and an ended run's never changes (8).
 - A report's siding doesn't change while it has bins booked or collected (8).
 - A locomotive is booked on one run at a time, and no run collects where no section follows.
 - Account 1 has no token but `ADMIN_TOKEN`.
@@ -162,10 +162,10 @@ An HTTP route that's added later can't book an unsafe train either, since only t
 - Reading from the database, saving a booking or the end of a run, and the list of warnings. src/railway.tests builds random railways through the routes, books and completes runs, changes limits and closes sidings, and compares the replies with a model. Those have ratings that differ by direction, places that are passed twice, reports that are split between runs, and two types of bin.
 - Which limit is named when several are in the way, that an unsuitable locomotive's, a warning's or a completion's limit is the first on the route, and how ties are settled. The model, in src/model.tests, tries every load, including where a loop or a rating is missing.
 - Which locomotive each of several trains gets, and that a named one gets a train if it can take a bin. That each train's load and limit are exactly those of its own plan, and the `siding_id` and `cut_at` in `left`. That `locomotive_id` and `locomotive_ids` are read and obeyed. The random railways compare these with the model.
-- That trains which are sent together are all booked or none is, that planned ones are accepted, that each new run has the same stops, and which train a refusal names (13). That they share no locomotive or bin is tested, and the database's checks above also refuse it (11).
+- That trains which are sent together are all booked or none is, that planned ones are accepted, that each new run has the same stops, and which train a refusal names (11). That they share no locomotive or bin is tested, and the database's checks above also refuse it (3).
 - That a plan gets `siding_closed` just when it should, and which stop is named (10). That no limit refuses a completion.
-- That plans treat corrected bins as if they had been reported that way (14), and that a refused correction changes nothing (15). The random railways correct reports between other changes, and compare the plans, runs and reports with the model.
-- That a warning and a completion go by a corrected bin type (9), and that `booked_as` and `collected_as` show what was saved (16). The random railways compare these too.
+- That plans treat corrected bins as if they had been reported that way (12), and that a refused correction changes nothing (12). The random railways correct reports between other changes, and compare the plans, runs and reports with the model.
+- That a warning and a completion go by a corrected bin type (9), and that `booked_as` and `collected_as` show what was saved (8). The random railways compare these too.
 - That runs which were completed before `collected` existed came in as booked, and that runs from before `booked_as` have what their reports said at the upgrade.
 - That every `PUT` needs each of its fields.
 - Who may do what (7). Each role is tried on every route, including any that's added. Two tests check that a grower's replies are the same whatever another has reported, apart from a new report's id.
