@@ -11,31 +11,27 @@ import server/db { Schema }
 import server/scenarios { Reply, TestClient, anonymous, as_user }
 import server/test_db
 import server/two_worlds
+import ./fixtures/replies {
+  bins_of, is_bad_field, is_refused, left_in, limit_at, names_closed_stop, offered, over_limit,
+  pickups, sources_of, tally, trains_in,
+}
+import ./fixtures/requests {
+  Stop, Trains, add_account, admin, at_once, book, book_trains, close_place, collect, commits,
+  complete, locomotive, pass, plan_for, propose, report, section, vehicle,
+}
 import ./railway { Clients, Railway }
 
 with scenarios
 
-const admin_token: Str = "the admin's token for tests"
+pub const admin_token: Str = "the admin's token for tests"
 
 // The test database accepts any client, so its password is empty.
 with Keys, KeyChecks =
   FakeKeys.with_keys([("DATABASE_URL", "".bytes), ("ADMIN_TOKEN", admin_token.bytes)])
 
-fn with_server(scene: fn()) { test_db.run(main, database.Migrations.steps, scene) }
+pub fn with_server(scene: fn()) { test_db.run(main, database.Migrations.steps, scene) }
 
 // ## Accounts
-
-fn with_token(name: Str, token: Str) -> TestClient {
-  as_user(name).with_header("authorization", "Bearer {token}")
-}
-
-fn admin() -> TestClient { with_token("admin", admin_token) }
-
-fn add_account(name: Str, role: Role) -> TestClient {
-  body = json.object().text("name", name).text("role", role.name).finish()
-  id = admin().post("/accounts", body).int_at("id")
-  with_token(name, admin().post("/accounts/{id}/token", "").text_at("token"))
-}
 
 test "only an admin hands out tokens, and a new token ends the last one" {
   with_server(() => {
@@ -92,14 +88,6 @@ test "only track staff add a place" {
   })
 }
 
-fn vehicle(name: Str, weight_kg: Int, length_cm: Int) -> Text {
-  json.object().put("name", name).put("weight_kg", weight_kg).put("length_cm", length_cm).finish()
-}
-
-fn locomotive(name: Str, class_id: Int, in_service: Bool = true) -> Text {
-  json.object().put("name", name).put("class_id", class_id).put("in_service", in_service).finish()
-}
-
 test "track staff record and correct the rolling stock" {
   with_server(() => {
     staff = add_account("trevor", :track_staff)
@@ -118,11 +106,6 @@ test "track staff record and correct the rolling stock" {
     expect staff.get("/locomotives").json_at("items")
       == `[{"id":1,"name":"Tully","class_id":1,"in_service":false}]`
   })
-}
-
-fn section(name: Str, from_id: Int, to_id: Int, bridge_kg: Int? = none) -> Text {
-  body = json.object().put("name", name).put("from_id", from_id).put("to_id", to_id)
-  body.put("bridge_kg", bridge_kg).finish()
 }
 
 test "one section joins two places, and its bridge limit can't be dropped by accident" {
@@ -202,23 +185,6 @@ fn with_railway(scene: fn(People)) {
 }
 
 // ## Reports
-// The clock starts just after 09:00 UTC on 2027-03-01.
-
-fn report(
-  grower: TestClient,
-  siding_id: Int,
-  bins: Int,
-  cut_at: Str = "2027-03-01T05:00:00Z",
-) -> Reply {
-  body = json.object().put("siding_id", siding_id).put("bin_type_id", 1).put("bins", bins)
-  grower.post("/reports", body.put("cut_at", cut_at).finish())
-}
-
-// A report's bins that are waiting, booked and collected.
-fn tally(client: TestClient, report_id: Int) -> (Int, Int, Int) {
-  reply = client.get("/reports/{report_id}")
-  (reply.int_at("waiting"), reply.int_at("booked"), reply.int_at("collected"))
-}
 
 test "a report needs a siding, some bins and a time that has passed" {
   with_railway(people => {
@@ -304,16 +270,6 @@ test "a retry doesn't report bins twice, even if a reply is lost" {
 
 // ## Proposing a run
 
-data Stop is Json { place_id: Int, collects: Bool = false, waits: Bool = false }
-
-fn pass(place_id: Int) -> Stop { Stop { place_id } }
-
-fn collect(place_id: Int, waits: Bool = false) -> Stop { Stop { place_id, collects: true, waits } }
-
-fn propose(officer: TestClient, stops: [Stop]) -> Reply {
-  officer.post("/runs", json.object().put("stops", stops).finish())
-}
-
 test "a run follows the track, collects once at a siding, and waits only in a loop" {
   with_railway(people => {
     officer = people.officer
@@ -338,22 +294,6 @@ test "a run follows the track, collects once at a siding, and waits only in a lo
 // ## Plans
 
 const down_the_line = [collect(ridge), collect(creek), collect(flat), pass(mill)]
-
-fn plan_for(officer: TestClient, stops: [Stop]) -> Reply {
-  officer.get("/runs/{propose(officer, stops).int_at("id")}/plan")
-}
-
-fn offered(plan: Reply) -> List<Text> {
-  List.filled_by(plan.int_at("locomotives.size"), at => plan.text_at("locomotives.{at}.name"))
-}
-
-// Each report's id, with the bins to collect and to leave.
-fn pickups(plan: Reply) -> List<(Int, Int, Int)> {
-  List.filled_by(plan.int_at("pickups.size"), at => {
-    path = "pickups.{at}"
-    (plan.int_at("{path}.report_id"), plan.int_at("{path}.collect"), plan.int_at("{path}.leave"))
-  })
-}
 
 test "a plan follows the train as it grows, and says why a locomotive won't do" {
   with_railway(people => {
@@ -471,23 +411,6 @@ test "no locomotive is offered that's unrated or out of service" {
 
 const tully = 1
 const babinda = 2
-
-data Wanted is Json { report_id: Int, collect: Int }
-
-// `wanted` has reports' ids, each with the bins to collect.
-fn listed(wanted: [(Int, Int)]) -> List<Wanted> {
-  wanted.map(((report_id, bins)) => Wanted { report_id, collect: bins })
-}
-
-fn book(officer: TestClient, run_id: Int, locomotive_id: Int, wanted: [(Int, Int)]) -> Reply {
-  body = json.object().put("locomotive_id", locomotive_id).put("pickups", listed(wanted)).finish()
-  officer.post("/runs/{run_id}/book", body)
-}
-
-// Sends two requests at once, in each order that the simulation finds, and returns their statuses.
-fn at_once(send: concurrent fn(Int) -> Reply) -> List<Int> {
-  simulate(only: [], () => tasks.map_index(2, at => send(at).status()))
-}
 
 test "a booking takes its bins and its locomotive out of later plans" {
   with_railway(people => {
@@ -669,19 +592,6 @@ test "the database itself refuses to lose or invent a bin" {
       expect db.execute("update report set bins = 5") == 1
     }
   })
-}
-
-// Sends statements straight to the database, as one transaction.
-fn commits(statements: [sql.Statement]) -> Bool {
-  with db.Pool = db.new_pool(), db.Db = test_db.of_scene() {
-    db.transaction(
-      tx => for statement in statements { tx.execute(statement) }
-    ) catch error.Error(_) {
-      return false
-    }
-  }
-
-  true
 }
 
 test "the database itself refuses to store a token for the first admin" {
@@ -948,17 +858,6 @@ fn set_creek(staff: TestClient, has_siding: Bool) {
 
 // ## Closed sidings
 
-// It's left with no siding and no loop.
-fn close_place(staff: TestClient, id: Int, name: Str) {
-  body = json.object().put("name", name).put("has_siding", false).int("loop_cm", none)
-  expect staff.put("/places/{id}", body.finish()).status() == 204
-}
-
-fn names_closed_stop(reply: Reply, stop: Int) -> Bool {
-  (reply.status(), reply.text_at("code")) == (409, "siding_closed")
-    and reply.text_at("error") == "stop {stop} collects at a place that's no longer a siding"
-}
-
 test "a run that collects at a closed siding is neither planned nor booked until it reopens" {
   with_example(people => {
     officer = people.officer
@@ -995,21 +894,6 @@ fn trouble(reply: Reply, prefix: Str = "") -> (Text, Text, (Text, Int, Int, Int)
     reply.json_at("{prefix}out_of_service"),
     reply.json_at("{prefix}closed_sidings"),
     over_limit(reply, prefix),
-  )
-}
-
-fn over_limit(reply: Reply, prefix: Str = "") -> (Text, Int, Int, Int)? {
-  limit_at(reply, "{prefix}over_limit")
-}
-
-// The limit's kind and stop, and what's allowed and needed.
-fn limit_at(reply: Reply, path: Str) -> (Text, Int, Int, Int)? {
-  if reply.json_at(path) == "null" { return none }
-  (
-    reply.text_at("{path}.kind"),
-    reply.int_at("{path}.stop"),
-    reply.int_at("{path}.allowed"),
-    reply.int_at("{path}.needed"),
   )
 }
 
@@ -1059,20 +943,6 @@ test "a warning lists the closed sidings that have bins booked, in the order of 
 }
 
 // ## What really came in
-
-fn complete(officer: TestClient, run_id: Int, came_in: [(Int, Int)]) -> Reply {
-  officer.post("/runs/{run_id}/complete", json.object().put("pickups", listed(came_in)).finish())
-}
-
-// A run's `pickups` or `collected`, as reports' ids with their bins.
-fn bins_of(officer: TestClient, run_id: Int, field: Str) -> List<(Int, Int)> {
-  list = json.decode_strict<List<Wanted>>(officer.get("/runs/{run_id}").json_at(field))
-  list.map(each => (each.report_id, each.collect))
-}
-
-fn is_refused(reply: Reply, code: Str) -> Bool {
-  (reply.status(), reply.text_at("code")) == (409, code)
-}
 
 fn with_booked_example(scene: fn(People)) {
   with_example(people => {
@@ -1313,24 +1183,6 @@ test "only a free locomotive has a plan of its own" {
 
 // ## Planning several trains
 
-data Booking is Json { locomotive_id: Int, pickups: List<Wanted> }
-
-// Each train's locomotive, and its reports' ids with the bins to collect.
-type Trains = List<(Int, List<(Int, Int)>)>
-
-fn trains_in(reply: Reply) -> Trains {
-  json.decode<List<Booking>>(reply.json_at("trains")).map(train => {
-    (train.locomotive_id, train.pickups.map(each => (each.report_id, each.collect)))
-  })
-}
-
-// Each report's id, with the bins that no train takes.
-fn left_in(reply: Reply) -> List<(Int, Int)> {
-  List.filled_by(reply.int_at("left.size"), at => {
-    (reply.int_at("left.{at}.report_id"), reply.int_at("left.{at}.leave"))
-  })
-}
-
 test "a second train takes what the first leaves, behind the lightest locomotive that can" {
   with_branch(people => {
     reply = people.officer.get("/runs/1/trains")
@@ -1439,12 +1291,6 @@ test "several trains are planned only for a proposed run whose sidings are open"
 // ## Booking several trains
 
 const two_trains: Trains = [(3, [(1, 24), (2, 22)]), (1, [(1, 6), (2, 63)])]
-
-fn book_trains(officer: TestClient, run_id: Int, trains: Trains) -> Reply {
-  bookings =
-    trains.map(((locomotive_id, wanted)) => Booking { locomotive_id, pickups: listed(wanted) })
-  officer.post("/runs/{run_id}/trains", json.object().put("trains", bookings).finish())
-}
 
 fn is_untouched(officer: TestClient) -> Bool {
   officer.get("/runs").json_at("items") == `[{"id":1,"status":"proposed","locomotive_id":null}]`
@@ -1601,10 +1447,6 @@ fn with_two_reports(scene: fn(People)) {
 const first_report: Str =
   `{"id":1,"grower_id":3,"siding_id":3,"bin_type_id":1,"cut_at":"2026-08-02T19:00:00.000Z",`
     + `"bins":30,"waiting":30,"booked":0,"collected":0}`
-
-fn is_bad_field(reply: Reply, field: Str) -> Bool {
-  (reply.status(), reply.text_at("field")) == (400, field)
-}
 
 test "a report that's moved is listed and planned at its new siding" {
   with_two_reports(people => {
@@ -1836,14 +1678,6 @@ fn with_two_runs(scene: fn(People)) {
     expect propose(people.officer, [pass(1), pass(2), collect(3), pass(2), pass(1)]).status() == 201
     scene(people)
   })
-}
-
-data Source is Json { report_id: Int, siding_id: Int, bin_type_id: Int }
-
-// A run's `booked_as` or `collected_as`, as reports' ids with their sidings and bin types.
-fn sources_of(officer: TestClient, run_id: Int, field: Str) -> List<(Int, Int, Int)> {
-  list = json.decode_strict<List<Source>>(officer.get("/runs/{run_id}").json_at(field))
-  list.map(each => (each.report_id, each.siding_id, each.bin_type_id))
 }
 
 test "an ended run shows the siding and bin type that it was booked with" {
