@@ -11,6 +11,10 @@ import server/db { Schema }
 import server/scenarios { Reply, TestClient, anonymous, as_user }
 import server/test_db
 import server/two_worlds
+import ./railway { Clients, Railway }
+import ./fixtures/example { book_example, set_creek, with_booked_example, with_example }
+import ./fixtures/layout { People }
+import ./fixtures/line { with_line }
 import ./fixtures/replies {
   bins_of, is_bad_field, is_refused, left_in, limit_at, names_closed_stop, offered, over_limit,
   pickups, sources_of, tally, trains_in,
@@ -19,7 +23,6 @@ import ./fixtures/requests {
   Stop, Trains, add_account, admin, at_once, book, book_trains, close_place, collect, commits,
   complete, locomotive, pass, plan_for, propose, report, section, vehicle,
 }
-import ./railway { Clients, Railway }
 
 with scenarios
 
@@ -133,91 +136,40 @@ test "one section joins two places, and its bridge limit can't be dropped by acc
   })
 }
 
-// ## A small railway
-// Places 1 to 4 are in a line, joined by sections 1 to 3:
-//
-//     Ridge (siding) -- Creek (siding, 40 m loop) -- Flat (siding) -- Mill
-//
-// Section 2 has a 100 t bridge. Toward the mill, Tully (locomotive and class 1) can pull 60 t and
-// Babinda (2) can pull 120 t. Away from it, each can pull half as much. A bin is 6 t and 3 m.
-
-const ridge = 1
-const creek = 2
-const flat = 3
-const mill = 4
-
-data People { staff: TestClient, officer: TestClient, grower: TestClient }
-
-fn build_railway(staff: TestClient) {
-  for place in [
-    `{"name":"Ridge","has_siding":true}`,
-    `{"name":"Creek","has_siding":true,"loop_cm":4000}`,
-    `{"name":"Flat","has_siding":true}`,
-    `{"name":"Mill"}`,
-  ] {
-    expect staff.post("/places", place).status() == 201
-  }
-
-  _ = staff.post("/sections", section("Ridge Bank", ridge, creek))
-  _ = staff.post("/sections", section("Creek Bridge", creek, flat, 100_000))
-  _ = staff.post("/sections", section("Mill Straight", flat, mill))
-  _ = staff.post("/bin-types", vehicle("Standard", 6_000, 300))
-  _ = staff.post("/classes", vehicle("Light", 18_000, 600))
-  _ = staff.post("/classes", vehicle("Heavy", 40_000, 1_000))
-  _ = staff.post("/locomotives", locomotive("Tully", 1))
-  _ = staff.post("/locomotives", locomotive("Babinda", 2))
-  for section_id in 1..=3 {
-    for class_id in 1..=2 {
-      body =
-        json.object().put("forward_kg", 60_000 * class_id).put("backward_kg", 30_000 * class_id)
-      expect staff.put("/sections/{section_id}/ratings/{class_id}", body.finish()).status() == 204
-    }
-  }
-}
-
-fn with_railway(scene: fn(People)) {
-  with_server(() => {
-    staff = add_account("trevor", :track_staff)
-    build_railway(staff)
-    officer = add_account("tess", :traffic_officer)
-    scene(People { staff, officer, grower: add_account("gina", :grower) })
-  })
-}
-
 // ## Reports
 
 test "a report needs a siding, some bins and a time that has passed" {
-  with_railway(people => {
-    expect report(people.grower, mill, 5).text_at("field") == "siding_id"
-    expect report(people.grower, ridge, 0).text_at("field") == "bins"
-    expect report(people.grower, ridge, 10_001).text_at("field") == "bins"
-    expect report(people.grower, ridge, 5, "2027-03-01T10:00:00Z").text_at("field") == "cut_at"
-    expect report(people.grower, ridge, 5, "2027-03-01T18:00:00+10:00").int_at("id") == 1
+  with_line(people => {
+    expect report(people.grower, line.mill, 5).text_at("field") == "siding_id"
+    expect report(people.grower, line.ridge, 0).text_at("field") == "bins"
+    expect report(people.grower, line.ridge, 10_001).text_at("field") == "bins"
+    expect report(people.grower, line.ridge, 5, "2027-03-01T10:00:00Z").text_at("field") == "cut_at"
+    expect report(people.grower, line.ridge, 5, "2027-03-01T18:00:00+10:00").int_at("id") == 1
     expect tally(people.grower, 1) == (5, 0, 0)
   })
 }
 
 test "a time of cutting from long ago reads back" {
-  with_railway(people => {
+  with_line(people => {
     for cut_at in ["0000-01-01T00:00:00.000Z", "1969-12-31T23:59:59.000Z"] {
-      id = report(people.grower, ridge, 5, cut_at).int_at("id")
+      id = report(people.grower, line.ridge, 5, cut_at).int_at("id")
       expect people.officer.get("/reports/{id}").text_at("cut_at") == cut_at
     }
   })
 }
 
 test "a time of cutting that's before the year 0 in UTC is refused" {
-  with_railway(people => {
-    reply = report(people.grower, ridge, 5, "0000-01-01T00:00:00+10:00")
+  with_line(people => {
+    reply = report(people.grower, line.ridge, 5, "0000-01-01T00:00:00+10:00")
     expect reply.status() == 400 and reply.text_at("field") == "cut_at"
   })
 }
 
 test "a report is seen and corrected by its grower and by officers, and by nobody else" {
-  with_railway(people => {
+  with_line(people => {
     neighbor = add_account("ned", :grower)
-    _ = report(people.grower, ridge, 5)
-    _ = report(neighbor, creek, 2)
+    _ = report(people.grower, line.ridge, 5)
+    _ = report(neighbor, line.creek, 2)
     expect neighbor.get("/reports").int_at("items.size") == 1
     expect neighbor.get("/reports/1").status() == 404
     expect neighbor.patch("/reports/1", `{"bins":0}`).status() == 404
@@ -227,21 +179,21 @@ test "a report is seen and corrected by its grower and by officers, and by nobod
     expect people.officer.patch("/reports/2", `{"bins":0}`).int_at("waiting") == 0
     expect people.officer.get("/reports").int_at("items.size") == 2
     expect people.officer.get("/reports?open=true").int_at("items.size") == 1
-    expect people.officer.get("/reports?siding_id={creek}").int_at("items.0.id") == 2
+    expect people.officer.get("/reports?siding_id={line.creek}").int_at("items.0.id") == 2
   })
 }
 
 test "a grower's open reports are limited, even by reopening one" {
   set_time_limit(120s)
-  with_railway(people => {
-    for _ in 0..500 { expect report(people.grower, ridge, 1).status() == 201 }
-    expect report(people.grower, ridge, 1).text_at("code") == "over_quota"
+  with_line(people => {
+    for _ in 0..500 { expect report(people.grower, line.ridge, 1).status() == 201 }
+    expect report(people.grower, line.ridge, 1).text_at("code") == "over_quota"
     _ = people.grower.patch("/reports/1", `{"bins":0}`)
-    expect report(people.grower, ridge, 1).status() == 201
+    expect report(people.grower, line.ridge, 1).status() == 201
     expect people.grower.patch("/reports/1", `{"bins":1}`).text_at("code") == "over_quota"
 
     expect is_refused(people.officer.patch("/reports/1", `{"siding_id":2,"bins":1}`), "over_quota")
-    expect people.grower.get("/reports/1").int_at("siding_id") == ridge
+    expect people.grower.get("/reports/1").int_at("siding_id") == line.ridge
 
     // A correction that reopens nothing is allowed at the limit.
     for id in [1, 2] {
@@ -250,20 +202,20 @@ test "a grower's open reports are limited, even by reopening one" {
     }
 
     // A canceled run gives its bins back even if that takes their grower over the limit.
-    _ = propose(people.officer, down_the_line)
-    expect book(people.officer, 1, tully, [(2, 1)]).status() == 200
-    expect report(people.grower, ridge, 1).status() == 201
+    _ = propose(people.officer, line.to_the_mill)
+    expect book(people.officer, 1, line.tully, [(2, 1)]).status() == 200
+    expect report(people.grower, line.ridge, 1).status() == 201
     expect people.officer.post("/runs/1/cancel", "").status() == 200
     expect tally(people.grower, 2) == (1, 0, 0)
-    expect report(people.grower, ridge, 1).text_at("code") == "over_quota"
+    expect report(people.grower, line.ridge, 1).text_at("code") == "over_quota"
   })
 }
 
 test "a retry doesn't report bins twice, even if a reply is lost" {
-  with_railway(people => {
+  with_line(people => {
     grower = people.grower.with_header("idempotency-key", "k")
-    _ = simulate(only: [:lost_reply], () => report(grower, ridge, 5))
-    expect report(grower, ridge, 5).status() == 201
+    _ = simulate(only: [:lost_reply], () => report(grower, line.ridge, 5))
+    expect report(grower, line.ridge, 5).status() == 201
     expect grower.get("/reports").int_at("items.size") == 1
   })
 }
@@ -271,19 +223,26 @@ test "a retry doesn't report bins twice, even if a reply is lost" {
 // ## Proposing a run
 
 test "a run follows the track, collects once at a siding, and waits only in a loop" {
-  with_railway(people => {
+  with_line(people => {
     officer = people.officer
-    expect propose(officer, [pass(mill)]).text_at("field") == "stops"
-    expect propose(officer, [pass(mill), pass(9)]).text_at("field") == "stops[1]"
-    expect propose(officer, [pass(mill), pass(creek)]).contains("no section")
-    expect propose(officer, [pass(mill), pass(mill)]).contains("no section")
-    expect propose(officer, [pass(flat), collect(mill)]).contains("no siding")
-    expect propose(officer, [collect(flat, waits: true), pass(mill)]).contains("no loop")
-    expect propose(officer, [pass(mill), collect(flat)]).contains("where the run ends")
-    twice = propose(officer, [collect(flat), pass(creek), collect(flat), pass(mill)])
+    expect propose(officer, [pass(line.mill)]).text_at("field") == "stops"
+    expect propose(officer, [pass(line.mill), pass(9)]).text_at("field") == "stops[1]"
+    expect propose(officer, [pass(line.mill), pass(line.creek)]).contains("no section")
+    expect propose(officer, [pass(line.mill), pass(line.mill)]).contains("no section")
+    expect propose(officer, [pass(line.flat), collect(line.mill)]).contains("no siding")
+    expect propose(officer, [collect(line.flat, waits: true), pass(line.mill)]).contains("no loop")
+    expect propose(officer, [pass(line.mill), collect(line.flat)]).contains("where the run ends")
+    twice =
+      propose(officer, [collect(line.flat), pass(line.creek), collect(line.flat), pass(line.mill)])
     expect twice.text_at("field") == "stops[2]" and twice.contains("an earlier stop")
 
-    stops = [pass(mill), pass(flat), collect(creek, waits: true), collect(flat), pass(mill)]
+    stops = [
+      pass(line.mill),
+      pass(line.flat),
+      collect(line.creek, waits: true),
+      collect(line.flat),
+      pass(line.mill),
+    ]
     expect propose(people.grower, stops).status() == 403
     id = propose(officer, stops).int_at("id")
     expect officer.get("/runs/{id}").json_at("stops") == json.encode(stops)
@@ -293,13 +252,11 @@ test "a run follows the track, collects once at a siding, and waits only in a lo
 
 // ## Plans
 
-const down_the_line = [collect(ridge), collect(creek), collect(flat), pass(mill)]
-
 test "a plan follows the train as it grows, and says why a locomotive won't do" {
-  with_railway(people => {
-    _ = report(people.grower, ridge, 10)
-    _ = report(people.grower, flat, 10)
-    plan = plan_for(people.officer, down_the_line)
+  with_line(people => {
+    _ = report(people.grower, line.ridge, 10)
+    _ = report(people.grower, line.flat, 10)
+    plan = plan_for(people.officer, line.to_the_mill)
 
     // The whole train is 160 t, but it's exactly 100 t at the bridge.
     expect plan.text_at("outcome") == "collects_all" and offered(plan) == ["Babinda"]
@@ -315,11 +272,11 @@ test "a plan follows the train as it grows, and says why a locomotive won't do" 
 }
 
 test "when none fits, a plan names the section and leaves the youngest cane" {
-  with_railway(people => {
-    _ = report(people.grower, ridge, 8, "2027-03-01T06:00:00Z")
-    _ = report(people.grower, creek, 7, "2027-03-01T02:00:00Z")
-    _ = report(people.grower, flat, 3, "2027-03-01T08:00:00Z")
-    plan = plan_for(people.officer, down_the_line)
+  with_line(people => {
+    _ = report(people.grower, line.ridge, 8, "2027-03-01T06:00:00Z")
+    _ = report(people.grower, line.creek, 7, "2027-03-01T02:00:00Z")
+    _ = report(people.grower, line.flat, 3, "2027-03-01T08:00:00Z")
+    plan = plan_for(people.officer, line.to_the_mill)
 
     expect plan.text_at("outcome") == "leaves_bins" and offered(plan) == ["Babinda"]
     expect pickups(plan) == [(2, 7, 0), (1, 3, 5), (3, 3, 0)]
@@ -330,12 +287,12 @@ test "when none fits, a plan names the section and leaves the youngest cane" {
 }
 
 test "a plan doesn't blame a section that has room for the bins that are left" {
-  with_railway(people => {
+  with_line(people => {
     _ = people.staff.post("/bin-types", vehicle("Small", 3_000, 200))
-    _ = report(people.grower, ridge, 15, "2027-03-01T02:00:00Z")
+    _ = report(people.grower, line.ridge, 15, "2027-03-01T02:00:00Z")
     small = `{"siding_id":3,"bin_type_id":2,"bins":18,"cut_at":"2027-03-01T06:00:00Z"}`
     _ = people.grower.post("/reports", small)
-    plan = plan_for(people.officer, down_the_line)
+    plan = plan_for(people.officer, line.to_the_mill)
 
     // Every bin would be too much for Mill Straight, but the bridge has stopped five by then.
     expect offered(plan) == ["Babinda"] and pickups(plan) == [(1, 10, 5), (2, 18, 0)]
@@ -348,17 +305,18 @@ type MinutesAhead = Int where -1_439 <= it <= 1_439
 test "an officer can read any time of cutting that's accepted" (ahead: MinutesAhead) {
   sign = if ahead < 0 { "-" } else { "+" }
   offset = "{sign}{(ahead.abs() / 60).zero_pad(2)}:{(ahead.abs() % 60).zero_pad(2)}"
-  with_railway(people => {
+  with_line(people => {
     // In order of age, so that the plan lists them as they were sent.
     var accepted = List<Moment?>()
     for date in ["-000001-06-01", "0000-01-01", "0000-01-02", "1970-01-01", "9999-12-31"] {
       cut_at = "{date}T00:00:00{offset}"
       is_past = time.parse(cut_at) is some(moment) and moment <= Clock.now()
-      expect report(people.grower, ridge, 1, cut_at).status() == if is_past { 201 } else { 400 }
+      expect report(people.grower, line.ridge, 1, cut_at).status()
+        == if is_past { 201 } else { 400 }
       if is_past { accepted.push(time.parse(cut_at)) }
     }
 
-    plan = plan_for(people.officer, down_the_line)
+    plan = plan_for(people.officer, line.to_the_mill)
     for at, moment in accepted {
       expect time.parse(plan.text_at("pickups.{at}.cut_at")) == moment
     }
@@ -366,12 +324,15 @@ test "an officer can read any time of cutting that's accepted" (ahead: MinutesAh
 }
 
 test "a loop limits a train only if it waits there" {
-  with_railway(people => {
-    _ = people.staff.put("/places/{creek}", `{"name":"Creek","has_siding":true,"loop_cm":2100}`)
-    _ = report(people.grower, creek, 6)
-    expect offered(plan_for(people.officer, down_the_line)) == ["Tully", "Babinda"]
+  with_line(people => {
+    _ = people.staff.put(
+      "/places/{line.creek}",
+      `{"name":"Creek","has_siding":true,"loop_cm":2100}`,
+    )
+    _ = report(people.grower, line.creek, 6)
+    expect offered(plan_for(people.officer, line.to_the_mill)) == ["Tully", "Babinda"]
 
-    plan = plan_for(people.officer, [collect(creek, waits: true), pass(flat)])
+    plan = plan_for(people.officer, [collect(line.creek, waits: true), pass(line.flat)])
     expect offered(plan) == ["Tully"] and pickups(plan) == [(1, 5, 1)]
     expect plan.json_at("limiting")
       == `{"kind":"loop_length","class_id":1,"stop":0,"place":{"id":2,"name":"Creek"},`
@@ -380,23 +341,35 @@ test "a loop limits a train only if it waits there" {
 }
 
 test "a section's rating is the one for the direction of travel" {
-  with_railway(people => {
-    _ = report(people.grower, flat, 12)
-    homeward = [pass(mill), pass(flat), pass(creek), collect(flat), pass(mill)]
+  with_line(people => {
+    _ = report(people.grower, line.flat, 12)
+    homeward = [
+      pass(line.mill),
+      pass(line.flat),
+      pass(line.creek),
+      collect(line.flat),
+      pass(line.mill),
+    ]
     expect pickups(plan_for(people.officer, homeward)) == [(1, 12, 0)]
 
     _ = people.staff.put("/sections/2", `{"name":"Creek Bridge","bridge_kg":null}`)
-    outward = [pass(mill), collect(flat), pass(creek), pass(flat), pass(mill)]
+    outward = [
+      pass(line.mill),
+      collect(line.flat),
+      pass(line.creek),
+      pass(line.flat),
+      pass(line.mill),
+    ]
     expect pickups(plan_for(people.officer, outward)) == [(1, 10, 2)]
   })
 }
 
 test "no locomotive is offered that's unrated or out of service" {
-  with_railway(people => {
-    _ = report(people.grower, ridge, 2)
+  with_line(people => {
+    _ = report(people.grower, line.ridge, 2)
     _ = people.staff.put("/locomotives/2", locomotive("Babinda", 2, in_service: false))
     _ = people.staff.put("/sections/3/ratings/1", `{"forward_kg":null,"backward_kg":30000}`)
-    plan = plan_for(people.officer, down_the_line)
+    plan = plan_for(people.officer, line.to_the_mill)
     expect plan.text_at("outcome") == "no_locomotive" and pickups(plan) == [(1, 0, 2)]
     expect plan.text_at("limiting.kind") == "unrated" and plan.int_at("limiting.section.id") == 3
 
@@ -409,59 +382,57 @@ test "no locomotive is offered that's unrated or out of service" {
 
 // ## Booking
 
-const tully = 1
-const babinda = 2
-
 test "a booking takes its bins and its locomotive out of later plans" {
-  with_railway(people => {
+  with_line(people => {
     officer = people.officer
-    _ = report(people.grower, ridge, 14)
-    expect pickups(plan_for(officer, down_the_line)) == [(1, 10, 4)]
-    expect book(officer, 1, babinda, [(1, 10)]).text_at("status") == "booked"
+    _ = report(people.grower, line.ridge, 14)
+    expect pickups(plan_for(officer, line.to_the_mill)) == [(1, 10, 4)]
+    expect book(officer, 1, line.babinda, [(1, 10)]).text_at("status") == "booked"
     expect officer.get("/runs/1").json_at("pickups") == `[{"report_id":1,"collect":10}]`
     expect tally(people.grower, 1) == (4, 10, 0)
     expect people.grower.patch("/reports/1", `{"bins":9}`).text_at("code") == "bins_taken"
-    expect book(officer, 1, tully, [(1, 1)]).text_at("code") == "wrong_status"
+    expect book(officer, 1, line.tully, [(1, 1)]).text_at("code") == "wrong_status"
     expect officer.get("/runs/1/plan").text_at("code") == "wrong_status"
 
-    second = plan_for(officer, down_the_line)
+    second = plan_for(officer, line.to_the_mill)
     expect offered(second) == ["Tully"] and pickups(second) == [(1, 4, 0)]
-    expect book(officer, 2, babinda, [(1, 4)]).text_at("code") == "not_free"
-    expect book(officer, 2, tully, [(1, 5)]).text_at("code") == "not_waiting"
+    expect book(officer, 2, line.babinda, [(1, 4)]).text_at("code") == "not_free"
+    expect book(officer, 2, line.tully, [(1, 5)]).text_at("code") == "not_waiting"
   })
 }
 
 test "a booking is checked against the limits and the bins as they are now" {
-  with_railway(people => {
+  with_line(people => {
     officer = people.officer
-    _ = report(people.grower, ridge, 10)
-    _ = report(people.grower, flat, 1)
-    expect offered(plan_for(officer, [collect(ridge), pass(creek), pass(flat)]))
+    _ = report(people.grower, line.ridge, 10)
+    _ = report(people.grower, line.flat, 1)
+    expect offered(plan_for(officer, [collect(line.ridge), pass(line.creek), pass(line.flat)]))
       == ["Tully", "Babinda"]
     _ = people.staff.put("/sections/2", `{"name":"Creek Bridge","bridge_kg":99999}`)
 
-    expect book(officer, 1, babinda, [(1, 10)]).text_at("error")
+    expect book(officer, 1, line.babinda, [(1, 10)]).text_at("error")
       == "the bridge limit at stop 1 allows 99999, and this train needs 100000"
-    expect book(officer, 1, tully, [(1, 5), (1, 5)]).status() == 400
-    expect book(officer, 1, tully, [(1, -1)]).status() == 400
-    expect book(officer, 1, tully, [(1, 5), (2, 1)]).text_at("code") == "not_waiting"
+    expect book(officer, 1, line.tully, [(1, 5), (1, 5)]).status() == 400
+    expect book(officer, 1, line.tully, [(1, -1)]).status() == 400
+    expect book(officer, 1, line.tully, [(1, 5), (2, 1)]).text_at("code") == "not_waiting"
     expect tally(officer, 1) == (10, 0, 0)
-    expect book(officer, 1, tully, [(1, 10), (2, 0)]).status() == 200
+    expect book(officer, 1, line.tully, [(1, 10), (2, 0)]).status() == 200
   })
 }
 
 test "officers who book at once can't share bins, a locomotive or a run" {
   // The second officer's run, locomotive and report. The first books 1 of each.
-  (run_id, locomotive_id, report_id) = each((2, babinda, 1), (2, tully, 2), (1, babinda, 2))
-  with_railway(people => {
+  (run_id, locomotive_id, report_id) =
+    each((2, line.babinda, 1), (2, line.tully, 2), (1, line.babinda, 2))
+  with_line(people => {
     other = add_account("omar", :traffic_officer)
     for _ in 0..2 {
-      _ = report(people.grower, ridge, 8)
-      _ = propose(other, down_the_line)
+      _ = report(people.grower, line.ridge, 8)
+      _ = propose(other, line.to_the_mill)
     }
 
     statuses = at_once(at => {
-      if at == 0 { return book(people.officer, 1, tully, [(1, 5)]) }
+      if at == 0 { return book(people.officer, 1, line.tully, [(1, 5)]) }
       book(other, run_id, locomotive_id, [(report_id, 5)])
     })
 
@@ -471,11 +442,11 @@ test "officers who book at once can't share bins, a locomotive or a run" {
 }
 
 test "a grower can't withdraw bins while an officer books them" {
-  with_railway(people => {
-    _ = report(people.grower, ridge, 8)
-    _ = propose(people.officer, down_the_line)
+  with_line(people => {
+    _ = report(people.grower, line.ridge, 8)
+    _ = propose(people.officer, line.to_the_mill)
     statuses = at_once(at => {
-      if at == 0 { return book(people.officer, 1, tully, [(1, 5)]) }
+      if at == 0 { return book(people.officer, 1, line.tully, [(1, 5)]) }
       people.grower.patch("/reports/1", `{"bins":0}`)
     })
 
@@ -487,12 +458,12 @@ test "a grower can't withdraw bins while an officer books them" {
 // ## Ending a run
 
 test "a completed run's bins are collected once, and its locomotive is free again" {
-  with_railway(people => {
+  with_line(people => {
     officer = people.officer
-    _ = report(people.grower, ridge, 14)
-    _ = propose(officer, down_the_line)
+    _ = report(people.grower, line.ridge, 14)
+    _ = propose(officer, line.to_the_mill)
     expect officer.post("/runs/1/complete", "").status() == 409
-    _ = book(officer, 1, babinda, [(1, 10)])
+    _ = book(officer, 1, line.babinda, [(1, 10)])
     expect officer.get("/runs/1").json_at("collected") == "null"
     expect officer.post("/runs/1/complete", "").text_at("status") == "completed"
     expect officer.get("/runs/1").json_at("collected") == `[{"report_id":1,"collect":10}]`
@@ -500,33 +471,33 @@ test "a completed run's bins are collected once, and its locomotive is free agai
     expect officer.post("/runs/1/cancel", "").status() == 409
     expect tally(people.grower, 1) == (4, 0, 10)
 
-    next = plan_for(officer, down_the_line)
+    next = plan_for(officer, line.to_the_mill)
     expect offered(next) == ["Tully", "Babinda"] and pickups(next) == [(1, 4, 0)]
   })
 }
 
 test "a canceled run gives back its own bins, and no others" {
-  with_railway(people => {
+  with_line(people => {
     officer = people.officer
-    _ = report(people.grower, ridge, 14)
-    for _ in 0..3 { _ = propose(officer, down_the_line) }
-    _ = book(officer, 1, babinda, [(1, 10)])
-    _ = book(officer, 2, tully, [(1, 3)])
+    _ = report(people.grower, line.ridge, 14)
+    for _ in 0..3 { _ = propose(officer, line.to_the_mill) }
+    _ = book(officer, 1, line.babinda, [(1, 10)])
+    _ = book(officer, 2, line.tully, [(1, 3)])
     for id in [1, 3] {
       expect officer.post("/runs/{id}/cancel", "").text_at("status") == "canceled"
     }
 
     expect officer.post("/runs/1/cancel", "").status() == 409
-    expect book(officer, 3, babinda, [(1, 1)]).status() == 409
+    expect book(officer, 3, line.babinda, [(1, 1)]).status() == 409
     expect tally(people.grower, 1) == (11, 3, 0)
   })
 }
 
 test "a run that's completed and canceled at once ends just one way" {
-  with_railway(people => {
-    _ = report(people.grower, ridge, 8)
-    _ = propose(people.officer, down_the_line)
-    _ = book(people.officer, 1, tully, [(1, 5)])
+  with_line(people => {
+    _ = report(people.grower, line.ridge, 8)
+    _ = propose(people.officer, line.to_the_mill)
+    _ = book(people.officer, 1, line.tully, [(1, 5)])
     paths = ["/runs/1/complete", "/runs/1/cancel"]
     statuses = at_once(at => people.officer.post(paths[at], ""))
     expect statuses.sorted() == [200, 409]
@@ -535,11 +506,11 @@ test "a run that's completed and canceled at once ends just one way" {
 }
 
 test "a run that's booked and canceled at once keeps no bins" {
-  with_railway(people => {
-    _ = report(people.grower, ridge, 8)
-    _ = propose(people.officer, down_the_line)
+  with_line(people => {
+    _ = report(people.grower, line.ridge, 8)
+    _ = propose(people.officer, line.to_the_mill)
     statuses = at_once(at => {
-      if at == 0 { return book(people.officer, 1, tully, [(1, 5)]) }
+      if at == 0 { return book(people.officer, 1, line.tully, [(1, 5)]) }
       people.officer.post("/runs/1/cancel", "")
     })
 
@@ -550,37 +521,38 @@ test "a run that's booked and canceled at once keeps no bins" {
 }
 
 test "two runs that share a report at once are both booked, and both counted" {
-  with_railway(people => {
-    _ = report(people.grower, ridge, 8)
-    for _ in 0..2 { _ = propose(people.officer, down_the_line) }
-    statuses = at_once(at => book(people.officer, at + 1, [tully, babinda][at], [(1, 3 + 2 * at)]))
+  with_line(people => {
+    _ = report(people.grower, line.ridge, 8)
+    for _ in 0..2 { _ = propose(people.officer, line.to_the_mill) }
+    statuses =
+      at_once(at => book(people.officer, at + 1, [line.tully, line.babinda][at], [(1, 3 + 2 * at)]))
     expect statuses == [200, 200] and tally(people.grower, 1) == (0, 8, 0)
   })
 }
 
 test "bins are booked and collected once, whatever fails along the way" {
   set_time_limit(5m)
-  with_railway(people => {
-    _ = report(people.grower, ridge, 8)
-    _ = propose(people.officer, down_the_line)
+  with_line(people => {
+    _ = report(people.grower, line.ridge, 8)
+    _ = propose(people.officer, line.to_the_mill)
     booker = people.officer.with_header("idempotency-key", "book")
     completer = people.officer.with_header("idempotency-key", "complete")
     simulate(() => {
-      _ = book(booker, 1, tully, [(1, 5)])
+      _ = book(booker, 1, line.tully, [(1, 5)])
       _ = completer.post("/runs/1/complete", "")
     })
 
-    expect book(booker, 1, tully, [(1, 5)]).status() == 200
+    expect book(booker, 1, line.tully, [(1, 5)]).status() == 200
     expect completer.post("/runs/1/complete", "").status() == 200
     expect tally(people.grower, 1) == (3, 0, 5)
   })
 }
 
 test "the database itself refuses to lose or invent a bin" {
-  with_railway(people => {
-    _ = report(people.grower, ridge, 8)
-    _ = propose(people.officer, down_the_line)
-    _ = book(people.officer, 1, tully, [(1, 5)])
+  with_line(people => {
+    _ = report(people.grower, line.ridge, 8)
+    _ = propose(people.officer, line.to_the_mill)
+    _ = book(people.officer, 1, line.tully, [(1, 5)])
     with db.Pool = db.new_pool(), db.Db = test_db.of_scene() {
       expect db.execute("update report set bins = 4") fails error.Error { .. }
       expect db.execute("update report set booked = 4") fails error.Error { .. }
@@ -603,8 +575,8 @@ test "the database itself refuses to store a token for the first admin" {
 }
 
 test "the database itself refuses a booked run with no locomotive" {
-  with_railway(people => {
-    _ = propose(people.officer, down_the_line)
+  with_line(people => {
+    _ = propose(people.officer, line.to_the_mill)
     expect not commits(["update run set status = 'booked'"])
     expect not commits(["insert into run (status) values ('booked')"])
     expect not commits(["insert into run (status, collected_bins) values ('completed', 0)"])
@@ -614,8 +586,8 @@ test "the database itself refuses a booked run with no locomotive" {
 }
 
 test "the database itself refuses to collect where no section follows" {
-  with_railway(people => {
-    _ = propose(people.officer, [pass(creek), pass(flat)])
+  with_line(people => {
+    _ = propose(people.officer, [pass(line.creek), pass(line.flat)])
     expect not commits(["update stop set collects = true where position = 1"])
     expect commits(["update stop set collects = true where position = 0"])
   })
@@ -623,10 +595,10 @@ test "the database itself refuses to collect where no section follows" {
 
 // Each of these keeps the bins' totals right, so it isn't refused just for those.
 test "the database itself refuses to edit a booked train, or to reopen a run" {
-  with_railway(people => {
-    _ = report(people.grower, ridge, 8)
-    for _ in 0..2 { _ = propose(people.officer, down_the_line) }
-    _ = book(people.officer, 1, tully, [(1, 5)])
+  with_line(people => {
+    _ = report(people.grower, line.ridge, 8)
+    for _ in 0..2 { _ = propose(people.officer, line.to_the_mill) }
+    _ = book(people.officer, 1, line.tully, [(1, 5)])
     expect not commits(["update run set locomotive_id = 2 where id = 1"])
     expect not commits(["update pickup set bins = 6", "update report set booked = 6"])
     expect not commits([
@@ -651,13 +623,13 @@ test "the database itself refuses to edit a booked train, or to reopen a run" {
 }
 
 test "the database itself refuses to change what a completed run booked or brought in" {
-  with_railway(people => {
+  with_line(people => {
     for _ in 0..2 {
-      _ = report(people.grower, ridge, 8)
-      _ = propose(people.officer, down_the_line)
+      _ = report(people.grower, line.ridge, 8)
+      _ = propose(people.officer, line.to_the_mill)
     }
 
-    _ = book(people.officer, 1, tully, [(1, 5)])
+    _ = book(people.officer, 1, line.tully, [(1, 5)])
     _ = people.officer.post("/runs/1/complete", "")
     expect not commits(["delete from pickup"])
     expect not commits(["insert into pickup values (1, 2, 1, 1, 1)"])
@@ -721,13 +693,13 @@ test "a run that was completed before collections were recorded came in as booke
 
 test "a route that has lost a section is neither planned nor booked" {
   Sim.allow_panics(2)
-  with_railway(people => {
-    _ = report(people.grower, ridge, 11)
-    _ = propose(people.officer, [collect(ridge), pass(creek), pass(flat)])
-    expect book(people.officer, 1, babinda, [(1, 11)]).text_at("code") == "over_limit"
+  with_line(people => {
+    _ = report(people.grower, line.ridge, 11)
+    _ = propose(people.officer, [collect(line.ridge), pass(line.creek), pass(line.flat)])
+    expect book(people.officer, 1, line.babinda, [(1, 11)]).text_at("code") == "over_limit"
     expect commits(["update stop set section_id = null where position = 1"])
     expect people.officer.get("/runs/1/plan").status() == 500
-    expect book(people.officer, 1, babinda, [(1, 11)]).status() == 500
+    expect book(people.officer, 1, line.babinda, [(1, 11)]).status() == 500
   })
 }
 
@@ -740,19 +712,19 @@ test "officers are warned of a booked run that no longer fits" {
     ("/places/2", `{"name":"Creek","has_siding":false,"loop_cm":null}`, "loop_length", 2_100),
     ("/bin-types/1", `{"name":"Standard","weight_kg":6000,"length_cm":700}`, "loop_length", 4_100),
   )
-  with_railway(people => {
+  with_line(people => {
     officer = people.officer
-    _ = report(people.grower, ridge, 20)
+    _ = report(people.grower, line.ridge, 20)
     stops = [
-      pass(creek),
-      pass(ridge),
-      pass(creek),
-      collect(ridge),
-      collect(creek, waits: true),
-      pass(flat),
+      pass(line.creek),
+      pass(line.ridge),
+      pass(line.creek),
+      collect(line.ridge),
+      collect(line.creek, waits: true),
+      pass(line.flat),
     ]
     _ = propose(officer, stops)
-    _ = book(officer, 1, tully, [(1, 5)])
+    _ = book(officer, 1, line.tully, [(1, 5)])
     expect officer.get("/warnings").int_at("items.size") == 0
     expect officer.get("/runs/1").json_at("over_limit") == "null"
 
@@ -778,15 +750,20 @@ test "a warning follows the booked locomotive's class, and ends when the change 
     ("/locomotives/2", locomotive("Babinda", 1), ("haul", 1, 2, 66_000)),
     ("/locomotives/2", locomotive("Babinda", 3), ("unrated", 3, 0, 70_000)),
   )
-  with_railway(people => {
+  with_line(people => {
     officer = people.officer
     _ = people.staff.post("/classes", vehicle("Unrated", 10_000, 500))
-    _ = report(people.grower, ridge, 10)
-    _ = report(people.grower, flat, 1)
-    stops = [collect(ridge), collect(creek, waits: true), collect(flat), pass(mill)]
+    _ = report(people.grower, line.ridge, 10)
+    _ = report(people.grower, line.flat, 1)
+    stops = [
+      collect(line.ridge),
+      collect(line.creek, waits: true),
+      collect(line.flat),
+      pass(line.mill),
+    ]
     for _ in 0..2 { _ = propose(officer, stops) }
-    expect book(officer, 1, babinda, [(1, 10), (2, 1)]).status() == 200
-    expect book(officer, 2, tully, []).status() == 200
+    expect book(officer, 1, line.babinda, [(1, 10), (2, 1)]).status() == 200
+    expect book(officer, 2, line.tully, []).status() == 200
     expect officer.get("/warnings").int_at("items.size") == 0
 
     expect people.staff.put(path, change).status() == 204
@@ -808,11 +785,11 @@ test "a warning follows the booked locomotive's class, and ends when the change 
 }
 
 test "a booked run is warned of its locomotive's withdrawal, and may end with a warning" {
-  with_railway(people => {
+  with_line(people => {
     officer = people.officer
-    _ = report(people.grower, ridge, 10)
-    _ = propose(officer, down_the_line)
-    _ = book(officer, 1, babinda, [(1, 10)])
+    _ = report(people.grower, line.ridge, 10)
+    _ = propose(officer, line.to_the_mill)
+    _ = book(officer, 1, line.babinda, [(1, 10)])
     _ = people.staff.put("/locomotives/2", locomotive("Babinda", 2, in_service: false))
     expect officer.get("/warnings").int_at("items.size") == 1
 
@@ -822,38 +799,6 @@ test "a booked run is warned of its locomotive's withdrawal, and may end with a 
     expect officer.get("/warnings").int_at("items.size") == 0
     expect tally(people.grower, 1) == (0, 0, 10)
   })
-}
-
-// ## README.md's example
-// Run 1 goes from the mill (place 2) to Creek (1), collects and waits there, and comes back over a
-// 100 t bridge. Report 1 has 8 bins, and report 2 has 9 that are older.
-
-const to_creek_and_back = [pass(2), collect(1, waits: true), pass(2)]
-
-fn with_example(scene: fn(People)) {
-  with_server(() => {
-    (staff, grower) = (add_account("Trevor", :track_staff), add_account("Gina", :grower))
-    officer = add_account("Tess", :traffic_officer)
-    _ = staff.post("/places", `{"name":"Creek","has_siding":true,"loop_cm":9000}`)
-    _ = staff.post("/places", `{"name":"Mill"}`)
-    _ = staff.post("/sections", section("Creek Bridge", 1, 2, 100_000))
-    _ = staff.post("/classes", vehicle("Clyde 18t", 18_000, 600))
-    _ = staff.post("/locomotives", locomotive("Tully", 1))
-    _ = staff.put("/sections/1/ratings/1", `{"forward_kg":300000,"backward_kg":200000}`)
-    _ = staff.post("/bin-types", vehicle("Standard", 6_000, 300))
-    _ = report(grower, 1, 8, "2026-08-03T09:00:00+10:00")
-    _ = report(grower, 1, 9, "2026-08-03T05:00:00+10:00")
-    expect propose(officer, to_creek_and_back).status() == 201
-    scene(People { staff, officer, grower })
-  })
-}
-
-fn book_example(officer: TestClient) -> Reply { book(officer, 1, tully, [(2, 9), (1, 4)]) }
-
-// Creek keeps its loop either way.
-fn set_creek(staff: TestClient, has_siding: Bool) {
-  body = json.object().put("name", "Creek").put("has_siding", has_siding).put("loop_cm", 9_000)
-  expect staff.put("/places/1", body.finish()).status() == 204
 }
 
 // ## Closed sidings
@@ -866,7 +811,11 @@ test "a run that collects at a closed siding is neither planned nor booked until
     expect names_closed_stop(book_example(officer), 1)
     expect names_closed_stop(book(officer, 1, 99, []), 1)
 
-    only_waits = plan_for(officer, [pass(2), Stop { place_id: 1, waits: true }, pass(2)])
+    only_waits = plan_for(officer, [
+      pass(example.mill),
+      Stop { place_id: example.creek, waits: true },
+      pass(example.mill),
+    ])
     expect only_waits.json_at("bins") == `{"reported":0,"collected":0,"left":0}`
 
     set_creek(people.staff, has_siding: true)
@@ -876,12 +825,19 @@ test "a run that collects at a closed siding is neither planned nor booked until
 }
 
 test "the first stop that collects at a closed siding is named, even if it has no bins" {
-  with_railway(people => {
-    stops = [pass(ridge), pass(creek), collect(flat), pass(creek), collect(ridge), pass(creek)]
+  with_line(people => {
+    stops = [
+      pass(line.ridge),
+      pass(line.creek),
+      collect(line.flat),
+      pass(line.creek),
+      collect(line.ridge),
+      pass(line.creek),
+    ]
     _ = propose(people.officer, stops)
-    close_place(people.staff, ridge, "Ridge")
+    close_place(people.staff, line.ridge, "Ridge")
     expect names_closed_stop(people.officer.get("/runs/1/plan"), 4)
-    close_place(people.staff, flat, "Flat")
+    close_place(people.staff, line.flat, "Flat")
     expect names_closed_stop(people.officer.get("/runs/1/plan"), 2)
   })
 }
@@ -921,18 +877,28 @@ test "a run that can't go is listed once, with every reason, until it ends" {
 }
 
 test "a warning lists the closed sidings that have bins booked, in the order of collecting" {
-  with_railway(people => {
+  with_line(people => {
     (staff, officer) = (people.staff, people.officer)
-    for siding_id in [ridge, ridge, creek, flat] { _ = report(people.grower, siding_id, 1) }
-    stops = [pass(ridge), collect(creek), collect(flat), pass(creek), collect(ridge), pass(creek)]
-    for _ in 0..2 { _ = propose(officer, stops) }
-    expect book(officer, 1, tully, [(1, 1), (2, 1), (3, 0), (4, 1)]).status() == 200
+    for siding_id in [line.ridge, line.ridge, line.creek, line.flat] {
+      _ = report(people.grower, siding_id, 1)
+    }
 
-    close_place(staff, creek, "Creek")
+    stops = [
+      pass(line.ridge),
+      collect(line.creek),
+      collect(line.flat),
+      pass(line.creek),
+      collect(line.ridge),
+      pass(line.creek),
+    ]
+    for _ in 0..2 { _ = propose(officer, stops) }
+    expect book(officer, 1, line.tully, [(1, 1), (2, 1), (3, 0), (4, 1)]).status() == 200
+
+    close_place(staff, line.creek, "Creek")
     expect officer.get("/warnings").json_at("items") == "[]"
 
-    close_place(staff, ridge, "Ridge")
-    close_place(staff, flat, "Flat")
+    close_place(staff, line.ridge, "Ridge")
+    close_place(staff, line.flat, "Flat")
     expect officer.get("/warnings").json_at("items")
       == `[{"run_id":1,"over_limit":null,"out_of_service":false,"closed_sidings":[3,1]}]`
     expect trouble(officer.get("/runs/2")) == ("false", "[]", none)
@@ -943,13 +909,6 @@ test "a warning lists the closed sidings that have bins booked, in the order of 
 }
 
 // ## What really came in
-
-fn with_booked_example(scene: fn(People)) {
-  with_example(people => {
-    expect book_example(people.officer).status() == 200
-    scene(people)
-  })
-}
 
 test "booked bins that didn't come in go back to waiting, and the record can't be changed" {
   with_booked_example(people => {
@@ -982,8 +941,8 @@ test "extra bins are recorded, even if they put the train over a limit" {
 test "what came in can't include bins that another run has booked" {
   with_booked_example(people => {
     officer = people.officer
-    _ = people.staff.post("/locomotives", locomotive("Babinda", 1))
-    _ = propose(officer, to_creek_and_back)
+    babinda = people.staff.post("/locomotives", locomotive("Babinda", 1)).int_at("id")
+    _ = propose(officer, example.to_creek_and_back)
     expect book(officer, 2, babinda, [(1, 3)]).status() == 200
 
     expect is_refused(complete(officer, 1, [(2, 9), (1, 6)]), "not_waiting")
@@ -998,7 +957,7 @@ test "what came in can't include bins that another run has booked" {
 test "bins that were reported after the booking can come in" {
   with_booked_example(people => {
     officer = people.officer
-    expect report(people.grower, 1, 2).int_at("id") == 3
+    expect report(people.grower, example.creek, 2).int_at("id") == 3
     expect complete(officer, 1, [(3, 1), (3, 1)]).status() == 400
     for body in [
       `{"pickup":[]}`,
@@ -1023,8 +982,8 @@ test "a run may come in with no bins" {
     expect complete(officer, 1, []).status() == 200
     expect tally(officer, 1) == (8, 0, 0) and tally(officer, 2) == (9, 0, 0)
     expect officer.get("/runs/1").json_at("collected") == "[]"
-    _ = propose(officer, to_creek_and_back)
-    expect book(officer, 2, tully, [(2, 9)]).status() == 200
+    _ = propose(officer, example.to_creek_and_back)
+    expect book(officer, 2, example.tully, [(2, 9)]).status() == 200
   })
 }
 
@@ -1037,14 +996,22 @@ test "a run came in as booked if there's no body, or no list in it" {
 }
 
 test "bins come in only from a place that the route leaves, even if that siding has closed" {
-  with_railway(people => {
+  with_line(people => {
     officer = people.officer
-    _ = people.staff.put("/places/{mill}", `{"name":"Mill","has_siding":true,"loop_cm":null}`)
-    for siding_id in [ridge, mill, flat, creek] { _ = report(people.grower, siding_id, 2) }
-    _ = propose(officer, [collect(ridge), pass(creek), collect(flat), pass(mill)])
-    _ = book(officer, 1, tully, [(1, 2)])
-    close_place(people.staff, flat, "Flat")
-    close_place(people.staff, creek, "Creek")
+    _ = people.staff.put("/places/{line.mill}", `{"name":"Mill","has_siding":true,"loop_cm":null}`)
+    for siding_id in [line.ridge, line.mill, line.flat, line.creek] {
+      _ = report(people.grower, siding_id, 2)
+    }
+
+    _ = propose(officer, [
+      collect(line.ridge),
+      pass(line.creek),
+      collect(line.flat),
+      pass(line.mill),
+    ])
+    _ = book(officer, 1, line.tully, [(1, 2)])
+    close_place(people.staff, line.flat, "Flat")
+    close_place(people.staff, line.creek, "Creek")
     expect is_refused(complete(officer, 1, [(2, 1)]), "not_waiting")
     expect is_refused(complete(officer, 1, [(99, 1)]), "not_waiting")
     expect complete(officer, 1, [(3, 2), (2, 0), (1, 1), (4, 1)]).status() == 200
@@ -1057,8 +1024,8 @@ test "a waiting bin that's recorded as it's taken some other way goes just one w
   (rival, if_lost) = each(("book", (0, 8, 0)), ("complete", (0, 4, 4)), ("withdraw", (0, 4, 0)))
   with_booked_example(people => {
     officer = people.officer
-    _ = people.staff.post("/locomotives", locomotive("Babinda", 1))
-    _ = propose(officer, to_creek_and_back)
+    babinda = people.staff.post("/locomotives", locomotive("Babinda", 1)).int_at("id")
+    _ = propose(officer, example.to_creek_and_back)
     if rival == "complete" { _ = book(officer, 2, babinda, []) }
     statuses = at_once(at => {
       if at == 0 { return complete(officer, 1, [(1, 5)]) }
@@ -1415,6 +1382,8 @@ test "trains are booked together and once, whatever fails along the way" {
 // The locomotive is 18 t and can pull 350 t. Bin type 1 is 7.5 t, and type 2 is 10 t. Report 1 is
 // 30 bins of type 1 at End, and report 2 is 30 more at Flat, cut an hour later. Run 1 goes out and
 // back.
+
+const tully = 1
 
 fn with_two_reports(scene: fn(People)) {
   with_server(() => {
@@ -1847,12 +1816,12 @@ test "such bins have to be waiting on the route, and are weighed with the train"
 }
 
 test "such bins join at the last stop that leaves their place, before any wait" {
-  with_railway(people => {
+  with_line(people => {
     officer = people.officer
-    _ = report(people.grower, creek, 12)
-    wait = Stop { place_id: creek, waits: true }
-    _ = propose(officer, [wait, pass(ridge), wait, pass(flat), wait])
-    _ = book(officer, 1, tully, [])
+    _ = report(people.grower, line.creek, 12)
+    wait = Stop { place_id: line.creek, waits: true }
+    _ = propose(officer, [wait, pass(line.ridge), wait, pass(line.flat), wait])
+    _ = book(officer, 1, line.tully, [])
     reply = complete(officer, 1, [(1, 12)])
     expect reply.status() == 200 and over_limit(reply) == ("loop_length", 2, 4_000, 4_200)
   })
@@ -1888,7 +1857,7 @@ test "leaving a field out doesn't close a siding, a loop or a direction" {
 test "every PUT needs each field that it replaces, and changes nothing without one" {
   path = each(restricted_routes.filter_map(((route, _)) => route.strip_prefix("PUT ")))
   (list, _) = path.cut_last('/')
-  with_railway(people => {
+  with_line(people => {
     staff = people.staff
     before = staff.get(list)
     var fields = json.decode<Map<Text, json.Tree>>(before.json_at("items.0"))
@@ -2030,7 +1999,7 @@ test "each route refuses the roles that it isn't for" {
 
 fn set_up_grower(name: Str) -> Customer {
   grower = add_account(name, :grower)
-  for siding_id in [ridge, creek] { _ = report(grower, siding_id, 5) }
+  for siding_id in [line.ridge, line.creek] { _ = report(grower, siding_id, 5) }
   _ = grower.get("/reports?after={grower.get("/reports?limit=1").text_at("next")}")
   Customer { people: [grower] }
 }
@@ -2066,7 +2035,7 @@ fn extend_railway(staff: TestClient, name: Str) {
     expect staff.put("{path}/{id}", body).status() == 204
     if path != "/places" { continue }
 
-    spur = "/sections/{staff.post("/sections", section(name, id, mill)).int_at("id")}"
+    spur = "/sections/{staff.post("/sections", section(name, id, line.mill)).int_at("id")}"
     expect staff.put(spur, json.object().put("name", name).put("bridge_kg", 1).finish()).status()
       == 204
     expect staff.put("{spur}/ratings/1", `{"forward_kg":1,"backward_kg":null}`).status() == 204
@@ -2079,11 +2048,11 @@ fn set_up_roles(name: Str) -> Customer {
     (add_account("{name} staff", :track_staff), add_account("{name} officer", :traffic_officer))
   grower = add_account(name, :grower)
   extend_railway(staff, name)
-  wanted = [ridge, creek].map(siding_id => (report(grower, siding_id, 5).int_at("id"), 1))
-  run_id = propose(officer, down_the_line).int_at("id")
-  expect book(officer, run_id, tully, wanted).status() == 200
+  wanted = [line.ridge, line.creek].map(siding_id => (report(grower, siding_id, 5).int_at("id"), 1))
+  run_id = propose(officer, line.to_the_mill).int_at("id")
+  expect book(officer, run_id, line.tully, wanted).status() == 200
   expect officer.post("/runs/{run_id}/complete", "").status() == 200
-  _ = propose(officer, down_the_line)
+  _ = propose(officer, line.to_the_mill)
 
   railway_routes = "/places/* /sections/* /classes/* /bin-types/* /locomotives/*"
   Customer {
@@ -2104,7 +2073,7 @@ test "no route, however new, is open to a role that it isn't listed for" {
   access_test.run(with_track, set_up_roles, [:shared("/*")])
 }
 
-fn with_track(scene: fn()) { with_railway(_ => scene()) }
+fn with_track(scene: fn()) { with_line(_ => scene()) }
 
 // ## What one grower can learn of another
 
@@ -2115,13 +2084,13 @@ fn with_neighbors(
 ) {
   two_worlds.run(with_track, worlds => {
     (ann, bo) = (add_account("ann", :grower), add_account("bo", :grower))
-    _ = report(bo, ridge, 2)
+    _ = report(bo, line.ridge, 2)
     scene(edit worlds, ann, bo)
     for bins in [0, 4, 10] {
       _ = bo.patch("/reports/2", json.object().put("bins", bins).finish())
     }
 
-    worlds.also_get(["/reports?limit=1", "/reports?siding_id={ridge}", "/reports?open=true"])
+    worlds.also_get(["/reports?limit=1", "/reports?siding_id={line.ridge}", "/reports?open=true"])
   }, except)
 }
 
@@ -2129,7 +2098,7 @@ fn with_neighbors(
 test "a grower can't tell that another has a report, except by adding one" {
   set_time_limit(5m)
   with_neighbors(except: ["POST /reports"], (worlds, ann, bo) => {
-    _ = worlds.secretly(owner: ann, outsiders: [bo], () => report(ann, ridge, 5))
+    _ = worlds.secretly(owner: ann, outsiders: [bo], () => report(ann, line.ridge, 5))
   })
 }
 
@@ -2137,14 +2106,14 @@ test "a grower can't tell what another's report says, or whether its bins are bo
   set_time_limit(5m)
   with_neighbors(except: [], (worlds, ann, bo) => {
     officer = add_account("omar", :traffic_officer)
-    _ = propose(officer, down_the_line)
+    _ = propose(officer, line.to_the_mill)
     _ = worlds.secretly_either(
       owner: ann,
       outsiders: [bo],
-      () => report(ann, creek, 9, "2027-03-01T01:00:00Z"),
+      () => report(ann, line.creek, 9, "2027-03-01T01:00:00Z"),
       () => {
-        _ = report(ann, ridge, 5)
-        book(officer, 1, tully, [(2, 3)])
+        _ = report(ann, line.ridge, 5)
+        book(officer, 1, line.tully, [(2, 3)])
       },
     )
   })
