@@ -12,8 +12,9 @@ import server/scenarios { Reply, TestClient, anonymous, as_user }
 import server/test_db
 import server/two_worlds
 import ./railway { Clients, Railway }
+import ./fixtures/branch { Ending, book_from_end, end_run, with_branch, with_two_runs }
+import ./fixtures/busy_branch { crowd_the_branch, unrate_heaviest, with_busy_branch, withdraw }
 import ./fixtures/example { book_example, set_creek, with_booked_example, with_example }
-import ./fixtures/layout { People }
 import ./fixtures/line { with_line }
 import ./fixtures/replies {
   bins_of, is_bad_field, is_refused, left_in, limit_at, names_closed_stop, offered, over_limit,
@@ -21,7 +22,7 @@ import ./fixtures/replies {
 }
 import ./fixtures/requests {
   Stop, Trains, add_account, admin, at_once, book, book_trains, close_place, collect, commits,
-  complete, locomotive, pass, plan_for, propose, report, section, vehicle,
+  complete, correct, locomotive, pass, plan_for, propose, report, section, vehicle,
 }
 
 with scenarios
@@ -172,11 +173,11 @@ test "a report is seen and corrected by its grower and by officers, and by nobod
     _ = report(neighbor, line.creek, 2)
     expect neighbor.get("/reports").int_at("items.size") == 1
     expect neighbor.get("/reports/1").status() == 404
-    expect neighbor.patch("/reports/1", `{"bins":0}`).status() == 404
+    expect correct(neighbor, 1, bins: 0).status() == 404
     expect people.staff.get("/reports").status() == 403
 
-    expect people.grower.patch("/reports/1", `{"bins":7}`).int_at("waiting") == 7
-    expect people.officer.patch("/reports/2", `{"bins":0}`).int_at("waiting") == 0
+    expect correct(people.grower, 1, bins: 7).int_at("waiting") == 7
+    expect correct(people.officer, 2, bins: 0).int_at("waiting") == 0
     expect people.officer.get("/reports").int_at("items.size") == 2
     expect people.officer.get("/reports?open=true").int_at("items.size") == 1
     expect people.officer.get("/reports?siding_id={line.creek}").int_at("items.0.id") == 2
@@ -188,17 +189,16 @@ test "a grower's open reports are limited, even by reopening one" {
   with_line(people => {
     for _ in 0..500 { expect report(people.grower, line.ridge, 1).status() == 201 }
     expect report(people.grower, line.ridge, 1).text_at("code") == "over_quota"
-    _ = people.grower.patch("/reports/1", `{"bins":0}`)
+    _ = correct(people.grower, 1, bins: 0)
     expect report(people.grower, line.ridge, 1).status() == 201
-    expect people.grower.patch("/reports/1", `{"bins":1}`).text_at("code") == "over_quota"
+    expect correct(people.grower, 1, bins: 1).text_at("code") == "over_quota"
 
-    expect is_refused(people.officer.patch("/reports/1", `{"siding_id":2,"bins":1}`), "over_quota")
+    expect is_refused(correct(people.officer, 1, siding_id: line.creek, bins: 1), "over_quota")
     expect people.grower.get("/reports/1").int_at("siding_id") == line.ridge
 
     // A correction that reopens nothing is allowed at the limit.
     for id in [1, 2] {
-      expect people.grower.patch("/reports/{id}", `{"cut_at":"2027-03-01T04:00:00Z"}`).status()
-        == 200
+      expect correct(people.grower, id, cut_at: "2027-03-01T04:00:00Z").status() == 200
     }
 
     // A canceled run gives its bins back even if that takes their grower over the limit.
@@ -390,7 +390,7 @@ test "a booking takes its bins and its locomotive out of later plans" {
     expect book(officer, 1, line.babinda, [(1, 10)]).text_at("status") == "booked"
     expect officer.get("/runs/1").json_at("pickups") == `[{"report_id":1,"collect":10}]`
     expect tally(people.grower, 1) == (4, 10, 0)
-    expect people.grower.patch("/reports/1", `{"bins":9}`).text_at("code") == "bins_taken"
+    expect correct(people.grower, 1, bins: 9).text_at("code") == "bins_taken"
     expect book(officer, 1, line.tully, [(1, 1)]).text_at("code") == "wrong_status"
     expect officer.get("/runs/1/plan").text_at("code") == "wrong_status"
 
@@ -447,7 +447,7 @@ test "a grower can't withdraw bins while an officer books them" {
     _ = propose(people.officer, line.to_the_mill)
     statuses = at_once(at => {
       if at == 0 { return book(people.officer, 1, line.tully, [(1, 5)]) }
-      people.grower.patch("/reports/1", `{"bins":0}`)
+      correct(people.grower, 1, bins: 0)
     })
 
     expect statuses.sorted() == [200, 409]
@@ -1019,20 +1019,23 @@ test "bins come in only from a place that the route leaves, even if that siding 
   })
 }
 
+type Rival = booking | completion | withdrawal
+
 test "a waiting bin that's recorded as it's taken some other way goes just one way" {
   // What else happens to report 1's four waiting bins, and its tally if that comes first.
-  (rival, if_lost) = each(("book", (0, 8, 0)), ("complete", (0, 4, 4)), ("withdraw", (0, 4, 0)))
+  (rival, if_lost) =
+    each((Rival.booking, (0, 8, 0)), (Rival.completion, (0, 4, 4)), (Rival.withdrawal, (0, 4, 0)))
   with_booked_example(people => {
     officer = people.officer
     babinda = people.staff.post("/locomotives", locomotive("Babinda", 1)).int_at("id")
     _ = propose(officer, example.to_creek_and_back)
-    if rival == "complete" { _ = book(officer, 2, babinda, []) }
+    if rival is :completion { _ = book(officer, 2, babinda, []) }
     statuses = at_once(at => {
       if at == 0 { return complete(officer, 1, [(1, 5)]) }
       match rival {
-        "book" => book(officer, 2, babinda, [(1, 4)])
-        "complete" => complete(officer, 2, [(1, 4)])
-        else => people.grower.patch("/reports/1", `{"bins":4}`)
+        :booking => book(officer, 2, babinda, [(1, 4)])
+        :completion => complete(officer, 2, [(1, 4)])
+        :withdrawal => correct(people.grower, 1, bins: 4)
       }
     })
 
@@ -1051,51 +1054,6 @@ test "a run that's completed twice at once keeps just one list" {
   })
 }
 
-// ## A branch with more cane than one train can take
-//
-//     Mill (1) -- Flat (2, siding, 140 m loop) -- 200 t bridge -- End (3, siding)
-//
-// Locomotives 1 to 3 are 40 t, 24 t and 18 t. Report 1 is 30 bins at End, and report 2 is 85
-// younger ones at Flat. Run 1 goes out and back, and collects on its way home.
-
-const out_and_back = [pass(1), pass(2), collect(3), collect(2), pass(1)]
-
-fn with_branch(scene: fn(People)) {
-  with_server(() => {
-    (staff, grower) = (add_account("trevor", :track_staff), add_account("gina", :grower))
-    officer = add_account("tess", :traffic_officer)
-    _ = staff.post("/places", `{"name":"Mill"}`)
-    _ = staff.post("/places", `{"name":"Flat","has_siding":true,"loop_cm":14000}`)
-    _ = staff.post("/places", `{"name":"End","has_siding":true}`)
-    _ = staff.post("/sections", section("Main", 1, 2))
-    _ = staff.post("/sections", section("Branch", 2, 3, 200_000))
-    fleet = [(40_000, 1_100, 900_000), (24_000, 750, 500_000), (18_000, 650, 350_000)]
-    for at, (weight_kg, length_cm, haul_kg) in fleet {
-      id = at + 1
-      _ = staff.post("/classes", vehicle("Class {id}", weight_kg, length_cm))
-      _ = staff.post("/locomotives", locomotive("No. {id}", id))
-      rating = json.object().put("forward_kg", haul_kg).put("backward_kg", haul_kg).finish()
-      for section_id in 1..=2 { _ = staff.put("/sections/{section_id}/ratings/{id}", rating) }
-    }
-
-    _ = staff.post("/bin-types", vehicle("Standard", 7_500, 350))
-    _ = report(grower, 3, 30, "2027-03-01T05:00:00Z")
-    _ = report(grower, 2, 85, "2027-03-01T06:00:00Z")
-    expect propose(officer, out_and_back).status() == 201
-    scene(People { staff, officer, grower })
-  })
-}
-
-fn withdraw(staff: TestClient, id: Int) {
-  expect staff.put("/locomotives/{id}", locomotive("No. {id}", id, in_service: false)).status()
-    == 204
-}
-
-fn unrate_heaviest(staff: TestClient) {
-  expect staff.put("/sections/2/ratings/1", `{"forward_kg":null,"backward_kg":null}`).status()
-    == 204
-}
-
 // ## A locomotive's own plan
 
 // Each unsuitable locomotive's id, with the bins that it could collect.
@@ -1106,7 +1064,7 @@ fn could_collect(plan: Reply) -> List<(Int, Int)> {
 }
 
 test "a locomotive's own plan is made as if no other were free" {
-  with_branch(people => {
+  with_busy_branch(people => {
     plan = people.officer.get("/runs/1/plan")
     expect offered(plan) == ["No. 3"] and pickups(plan) == [(1, 24, 6), (2, 22, 63)]
     expect could_collect(plan) == [(1, 106), (2, 66)]
@@ -1119,7 +1077,7 @@ test "a locomotive's own plan is made as if no other were free" {
 }
 
 test "a locomotive that can't run the route has a plan with no bins" {
-  with_branch(people => {
+  with_busy_branch(people => {
     unrate_heaviest(people.staff)
     expect could_collect(people.officer.get("/runs/1/plan")) == [(1, 0), (2, 66)]
     own = people.officer.get("/runs/1/plan?locomotive_id=1")
@@ -1129,20 +1087,20 @@ test "a locomotive that can't run the route has a plan with no bins" {
 }
 
 test "only a free locomotive has a plan of its own" {
-  with_branch(people => {
+  with_busy_branch(people => {
     officer = people.officer
     for id in ["x", "", "1.5", "1,2", "99999999999999999999", "1&locomotive_id=2"] {
       expect (id, officer.get("/runs/1/plan?locomotive_id={id}").status()) == (id, 400)
     }
 
     withdraw(people.staff, 2)
-    _ = propose(officer, out_and_back)
+    _ = propose(officer, branch.out_and_back)
     _ = book(officer, 2, 3, [])
     for id in [9, 0, 2, 3] {
       expect is_refused(officer.get("/runs/1/plan?locomotive_id={id}"), "not_free")
     }
 
-    close_place(people.staff, 3, "End")
+    close_place(people.staff, branch.end, "End")
     expect names_closed_stop(officer.get("/runs/1/plan?locomotive_id=9"), 2)
     expect is_refused(officer.get("/runs/2/plan?locomotive_id=9"), "wrong_status")
   })
@@ -1151,7 +1109,7 @@ test "only a free locomotive has a plan of its own" {
 // ## Planning several trains
 
 test "a second train takes what the first leaves, behind the lightest locomotive that can" {
-  with_branch(people => {
+  with_busy_branch(people => {
     reply = people.officer.get("/runs/1/trains")
     expect trains_in(reply) == [(3, [(1, 24), (2, 22)]), (1, [(1, 6), (2, 63)])]
     expect reply.text_at("trains.0.name") == "No. 3"
@@ -1163,15 +1121,21 @@ test "a second train takes what the first leaves, behind the lightest locomotive
     expect reply.json_at("left") == "[]"
     expect tally(people.grower, 1) == (30, 0, 0)
 
-    _ = people.grower.patch("/reports/2", `{"bins":50}`)
+    _ = correct(people.grower, 2, bins: 50)
     expect trains_in(people.officer.get("/runs/1/trains"))
       == [(3, [(1, 24), (2, 22)]), (2, [(1, 6), (2, 28)])]
   })
 }
 
 test "each train has to fit the loop by itself" {
-  with_branch(people => {
-    _ = propose(people.officer, [pass(1), pass(2), collect(3), collect(2, waits: true), pass(1)])
+  with_busy_branch(people => {
+    _ = propose(people.officer, [
+      pass(branch.mill),
+      pass(branch.flat),
+      collect(branch.end),
+      collect(branch.flat, waits: true),
+      pass(branch.mill),
+    ])
     reply = people.officer.get("/runs/2/trains")
     expect trains_in(reply) == [(3, [(1, 24), (2, 14)]), (2, [(1, 6), (2, 31)]), (1, [(2, 36)])]
     expect limit_at(reply, "trains.2.limiting") == ("loop_length", 3, 14_000, 15_100)
@@ -1182,7 +1146,7 @@ test "each train has to fit the loop by itself" {
 }
 
 test "a locomotive that's unrated or out of service gets no train" {
-  with_branch(people => {
+  with_busy_branch(people => {
     officer = people.officer
     unrate_heaviest(people.staff)
     reply = officer.get("/runs/1/trains")
@@ -1198,17 +1162,8 @@ test "a locomotive that's unrated or out of service gets no train" {
   })
 }
 
-// Adds locomotives 4 to 12, of the lightest class, and more cane at End than all could take.
-fn crowd_the_branch(people: People) {
-  for id in 4..=12 {
-    _ = people.staff.post("/locomotives", locomotive("No. {id}", 3))
-  }
-
-  _ = people.grower.patch("/reports/1", `{"bins":1000}`)
-}
-
 test "there are at most ten trains, and the lowest id goes first among equals" {
-  with_branch(people => {
+  with_busy_branch(people => {
     crowd_the_branch(people)
     reply = people.officer.get("/runs/1/trains")
     expect trains_in(reply).map(train => train.0) == [3, 4, 5, 6, 7, 8, 9, 10, 11, 12]
@@ -1217,7 +1172,7 @@ test "there are at most ten trains, and the lowest id goes first among equals" {
 }
 
 test "named locomotives are the only ones used, in the order given" {
-  with_branch(people => {
+  with_busy_branch(people => {
     expect trains_in(people.officer.get("/runs/1/trains?locomotive_ids=1,2,3"))
       == [(1, [(1, 21), (2, 85)]), (2, [(1, 9)])]
 
@@ -1230,7 +1185,7 @@ test "named locomotives are the only ones used, in the order given" {
 }
 
 test "a list of locomotives has 1 to 10 different ids" {
-  with_branch(people => {
+  with_busy_branch(people => {
     crowd_the_branch(people)
     ten = "12,11,10,9,8,7,6,5,4,1"
     for ids in ["2,2", "2,02", "", ",", "1,", "1,x", "1, 2", "1&locomotive_ids=2", "{ten},2"] {
@@ -1244,10 +1199,10 @@ test "a list of locomotives has 1 to 10 different ids" {
 }
 
 test "several trains are planned only for a proposed run whose sidings are open" {
-  with_branch(people => {
+  with_busy_branch(people => {
     officer = people.officer
     expect officer.get("/runs/2/trains").status() == 404
-    close_place(people.staff, 3, "End")
+    close_place(people.staff, branch.end, "End")
     expect names_closed_stop(officer.get("/runs/1/trains"), 2)
     expect names_closed_stop(officer.get("/runs/1/trains?locomotive_ids=9"), 2)
     _ = officer.post("/runs/1/cancel", "")
@@ -1265,7 +1220,7 @@ fn is_untouched(officer: TestClient) -> Bool {
 }
 
 test "trains that are booked together are booked once, and are then ordinary runs" {
-  with_branch(people => {
+  with_busy_branch(people => {
     officer = people.officer
     for _ in 0..2 {
       reply = book_trains(officer.with_header("idempotency-key", "k"), 1, two_trains)
@@ -1276,7 +1231,7 @@ test "trains that are booked together are booked once, and are then ordinary run
     }
 
     for at, (_, wanted) in two_trains {
-      expect officer.get("/runs/{at + 1}").json_at("stops") == json.encode(out_and_back)
+      expect officer.get("/runs/{at + 1}").json_at("stops") == json.encode(branch.out_and_back)
       expect bins_of(officer, at + 1, "pickups") == wanted
     }
 
@@ -1293,7 +1248,7 @@ test "trains that are booked together are booked once, and are then ordinary run
 }
 
 test "the first train that's refused is named, and none is booked" {
-  with_branch(people => {
+  with_busy_branch(people => {
     officer = people.officer
     seconds: Trains = [(1, [(1, 7), (2, 63)]), (3, [(1, 6), (2, 10)]), (2, [(1, 6), (2, 63)])]
     for at, code in ["not_waiting", "not_free", "over_limit"] {
@@ -1308,14 +1263,14 @@ test "the first train that's refused is named, and none is booked" {
     expect twice.status() == 400 and twice.text_at("field") == "trains[2]"
     expect is_untouched(officer)
 
-    close_place(people.staff, 3, "End")
+    close_place(people.staff, branch.end, "End")
     expect names_closed_stop(book_trains(officer, 1, two_trains), 2)
     expect names_closed_stop(book_trains(officer, 1, [(9, [])]), 2)
   })
 }
 
 test "1 to 10 trains are sent, each with just a locomotive and pickups" {
-  with_branch(people => {
+  with_busy_branch(people => {
     officer = people.officer
     for second in [
       `{"locomotive_id":1}`,
@@ -1351,9 +1306,9 @@ fn bookings_made(officer: TestClient) -> (Int, Int, Int) {
 test "trains that race with another booking are all booked, or none is" {
   // The rival wants the same run, the second train's locomotive, or one of the bins.
   (run_id, locomotive_id, bins) = each((1, 2, 0), (2, 1, 0), (2, 2, 1))
-  with_branch(people => {
+  with_busy_branch(people => {
     officer = people.officer
-    _ = propose(officer, out_and_back)
+    _ = propose(officer, branch.out_and_back)
     statuses = at_once(at => {
       if at == 0 { return book_trains(officer, 1, two_trains) }
       book_trains(officer, run_id, [(locomotive_id, [(2, bins)])])
@@ -1366,7 +1321,7 @@ test "trains that race with another booking are all booked, or none is" {
 
 test "trains are booked together and once, whatever fails along the way" {
   set_time_limit(5m)
-  with_branch(people => {
+  with_busy_branch(people => {
     booker = people.officer.with_header("idempotency-key", "k")
     _ = simulate(() => book_trains(booker, 1, two_trains))
     expect bookings_made(people.officer) is (0, 0, 1) | (30, 85, 2)
@@ -1376,61 +1331,27 @@ test "trains are booked together and once, whatever fails along the way" {
 }
 
 // ## Correcting a report
-//
-//     Mill (1) -- Flat (2, siding) -- 200 t bridge -- End (3, siding)        Spur (4, siding)
-//
-// The locomotive is 18 t and can pull 350 t. Bin type 1 is 7.5 t, and type 2 is 10 t. Report 1 is
-// 30 bins of type 1 at End, and report 2 is 30 more at Flat, cut an hour later. Run 1 goes out and
-// back.
-
-const tully = 1
-
-fn with_two_reports(scene: fn(People)) {
-  with_server(() => {
-    (staff, grower) = (add_account("trevor", :track_staff), add_account("gina", :grower))
-    officer = add_account("tess", :traffic_officer)
-    for name in ["Mill", "Flat", "End", "Spur"] {
-      _ = staff.post(
-        "/places",
-        json.object().put("name", name).put("has_siding", name != "Mill").finish(),
-      )
-    }
-
-    _ = staff.post("/sections", section("Main", 1, 2))
-    _ = staff.post("/sections", section("Branch", 2, 3, 200_000))
-    _ = staff.post("/classes", vehicle("Light", 18_000, 650))
-    _ = staff.post("/locomotives", locomotive("Tully", 1))
-    for id in 1..=2 {
-      _ = staff.put("/sections/{id}/ratings/1", `{"forward_kg":350000,"backward_kg":350000}`)
-    }
-
-    _ = staff.post("/bin-types", vehicle("Standard", 7_500, 350))
-    _ = staff.post("/bin-types", vehicle("Large", 10_000, 400))
-    _ = report(grower, 3, 30, "2026-08-03T05:00:00+10:00")
-    _ = report(grower, 2, 30, "2026-08-03T06:00:00+10:00")
-    expect pickups(plan_for(officer, out_and_back)) == [(1, 24, 6), (2, 22, 8)]
-    scene(People { staff, officer, grower })
-  })
-}
 
 const first_report: Str =
   `{"id":1,"grower_id":3,"siding_id":3,"bin_type_id":1,"cut_at":"2026-08-02T19:00:00.000Z",`
     + `"bins":30,"waiting":30,"booked":0,"collected":0}`
 
 test "a report that's moved is listed and planned at its new siding" {
-  with_two_reports(people => {
+  with_branch(people => {
     (grower, officer) = (people.grower, people.officer)
-    reply = grower.patch("/reports/1", `{"siding_id":2}`)
+    reply = correct(grower, 1, siding_id: branch.flat)
     expect reply.status() == 200
     expect reply.body == first_report.replace(`"siding_id":3`, `"siding_id":2`)
-    expect [2, 3].map(id => grower.get("/reports?siding_id={id}").int_at("items.size")) == [2, 0]
+    expect [branch.flat, branch.end].map(
+      id => grower.get("/reports?siding_id={id}").int_at("items.size")
+    ) == [2, 0]
     expect pickups(officer.get("/runs/1/plan")) == [(1, 30, 0), (2, 16, 14)]
   })
 }
 
 test "a report that's moved off the route leaves the plan" {
-  with_two_reports(people => {
-    expect people.grower.patch("/reports/1", `{"siding_id":4}`).status() == 200
+  with_branch(people => {
+    expect correct(people.grower, 1, siding_id: branch.spur).status() == 200
     plan = people.officer.get("/runs/1/plan")
     expect plan.text_at("outcome") == "collects_all" and plan.int_at("bins.reported") == 30
     expect pickups(plan) == [(2, 30, 0)]
@@ -1438,20 +1359,26 @@ test "a report that's moved off the route leaves the plan" {
 }
 
 test "bins are weighed and measured as their corrected type, even if they were planned before" {
-  with_two_reports(people => {
-    expect people.grower.patch("/reports/1", `{"bin_type_id":2}`).status() == 200
+  with_branch(people => {
+    expect correct(people.grower, 1, bin_type_id: branch.large).status() == 200
     plan = people.officer.get("/runs/1/plan")
     expect pickups(plan) == [(1, 18, 12), (2, 22, 8)]
     expect plan.json_at("train.3")
       == `{"place_id":2,"bins":40,"weight_kg":345000,"length_cm":14900}`
-    expect is_refused(book(people.officer, 1, tully, [(1, 24), (2, 22)]), "over_limit")
+    expect is_refused(book(people.officer, 1, branch.tully, [(1, 24), (2, 22)]), "over_limit")
   })
 }
 
 test "an officer corrects every field at once, and the report is still its grower's" {
-  with_two_reports(people => {
-    body = `{"siding_id":3,"bin_type_id":2,"bins":10,"cut_at":"2026-08-03T04:00:00+10:00"}`
-    reply = people.officer.patch("/reports/2", body)
+  with_branch(people => {
+    reply = correct(
+      people.officer,
+      2,
+      siding_id: branch.end,
+      bin_type_id: branch.large,
+      bins: 10,
+      cut_at: "2026-08-03T04:00:00+10:00",
+    )
     expect reply.body
       == `{"id":2,"grower_id":3,"siding_id":3,"bin_type_id":2,"cut_at":"2026-08-02T18:00:00.000Z",`
         + `"bins":10,"waiting":10,"booked":0,"collected":0}`
@@ -1464,13 +1391,13 @@ test "an officer corrects every field at once, and the report is still its growe
 }
 
 test "a corrected time of cutting decides a report's turn, and a tie goes to the first reported" {
-  with_two_reports(people => {
+  with_branch(people => {
     (grower, officer) = (people.grower, people.officer)
-    expect grower.patch("/reports/2", `{"cut_at":"2026-08-03T04:00:00+10:00"}`).status() == 200
+    expect correct(grower, 2, cut_at: "2026-08-03T04:00:00+10:00").status() == 200
     expect pickups(officer.get("/runs/1/plan")) == [(2, 30, 0), (1, 16, 14)]
 
     for id in [2, 1] {
-      expect grower.patch("/reports/{id}", `{"cut_at":"2026-08-03T05:00:00+10:00"}`).status() == 200
+      expect correct(grower, id, cut_at: "2026-08-03T05:00:00+10:00").status() == 200
       expect pickups(officer.get("/runs/1/plan")) == [(1, 24, 6), (2, 22, 8)]
     }
   })
@@ -1478,12 +1405,12 @@ test "a corrected time of cutting decides a report's turn, and a tie goes to the
 
 test "a time of cutting that's left out of a correction stays exactly as it is" {
   year = each("0000", "0026", "2026")
-  with_two_reports(people => {
+  with_branch(people => {
     for (id, fraction) in [(1, "000002"), (2, "000001")] {
-      body = json.object().put("cut_at", "{year}-01-01T00:00:00.{fraction}Z").finish()
-      before = people.grower.patch("/reports/{id}", body).text_at("cut_at")
+      cut_at = "{year}-01-01T00:00:00.{fraction}Z"
+      before = correct(people.grower, id, cut_at: cut_at).text_at("cut_at")
       expect before.starts_with("{year}-01-01T00:00:00.000")
-      expect people.grower.patch("/reports/{id}", `{"bins":1}`).text_at("cut_at") == before
+      expect correct(people.grower, id, bins: 1).text_at("cut_at") == before
     }
 
     expect pickups(people.officer.get("/runs/1/plan")) == [(2, 1, 0), (1, 1, 0)]
@@ -1491,7 +1418,8 @@ test "a time of cutting that's left out of a correction stays exactly as it is" 
 }
 
 test "a correction with a bad field or with none changes nothing" {
-  with_two_reports(people => {
+  with_branch(people => {
+    // Place 1 is the mill, and 2 is a siding. No place or type of bin has the id 9.
     for (body, field) in [
       (`{"bins":20,"siding_id":1}`, "siding_id"),
       (`{"bin_type_id":2,"siding_id":9}`, "siding_id"),
@@ -1516,121 +1444,120 @@ test "a correction with a bad field or with none changes nothing" {
     }
 
     expect people.grower.get("/reports/1").body == first_report
-    expect people.grower.patch("/reports/1", `{"cut_at":"2027-03-01T09:04:00Z"}`).status() == 200
+    expect correct(people.grower, 1, cut_at: "2027-03-01T09:04:00Z").status() == 200
   })
 }
 
 test "a report at a closed siding can be corrected or moved away, and none is moved to it" {
-  with_two_reports(people => {
+  with_branch(people => {
     grower = people.grower
-    close_place(people.staff, 3, "End")
+    close_place(people.staff, branch.end, "End")
     for id in [2, 1] {
-      expect is_bad_field(grower.patch("/reports/{id}", `{"siding_id":3}`), "siding_id")
+      expect is_bad_field(correct(grower, id, siding_id: branch.end), "siding_id")
     }
 
-    expect grower.patch("/reports/1", `{"bin_type_id":2}`).int_at("bin_type_id") == 2
-    expect grower.patch("/reports/1", `{"siding_id":2}`).int_at("siding_id") == 2
+    expect correct(grower, 1, bin_type_id: branch.large).int_at("bin_type_id") == branch.large
+    expect correct(grower, 1, siding_id: branch.flat).int_at("siding_id") == branch.flat
   })
 }
 
 test "nobody but its grower or an officer moves a report" {
-  with_two_reports(people => {
+  with_branch(people => {
     others = [add_account("ned", :grower), people.staff, admin()]
-    expect others.map(other => other.patch("/reports/1", `{"siding_id":2}`).status())
+    expect others.map(other => correct(other, 1, siding_id: branch.flat).status())
       == [404, 403, 403]
     expect people.grower.get("/reports/1").body == first_report
   })
 }
 
-// Books 24 bins of report 1 on run 1, and then may end the run.
-fn book_and_end(officer: TestClient, ending: Str) {
-  expect book(officer, 1, tully, [(1, 24)]).status() == 200
-  reply = match ending {
-    "still booked" => return
-    "canceled" => officer.post("/runs/1/cancel", "")
-    "came in empty" => complete(officer, 1, [])
-    "came in short" => complete(officer, 1, [(1, 1)])
-    else => panic("there's no such ending")
-  }
-
-  expect reply.status() == 200
-}
-
 test "bins that are booked or collected keep their siding, but not their time of cutting" {
-  ending = each("still booked", "came in short")
-  with_two_reports(people => {
+  has_come_in = each(false, true)
+  with_branch(people => {
     (grower, officer) = (people.grower, people.officer)
-    book_and_end(officer, ending)
+    book_from_end(officer)
+    if has_come_in { end_run(officer, :came_in_short) }
     (before, run) = (grower.get("/reports/1").body, officer.get("/runs/1").body)
-    for body in [
-      `{"siding_id":2}`,
-      `{"siding_id":4,"bins":40}`,
-      `{"siding_id":2,"bin_type_id":2,"cut_at":"2026-08-01T00:00:00Z"}`,
-      `{"bins":0,"cut_at":"2026-08-01T00:00:00Z"}`,
-    ] {
-      for caller in [grower, officer] {
-        expect (body, is_refused(caller.patch("/reports/1", body), "bins_taken")) == (body, true)
-      }
+    cut_at: Text = "2026-08-01T00:00:00Z"
+    for caller in [grower, officer] {
+      replies = [
+        correct(caller, 1, siding_id: branch.flat),
+        correct(caller, 1, siding_id: branch.spur, bins: 40),
+        correct(caller, 1, siding_id: branch.flat, bin_type_id: branch.large, cut_at: cut_at),
+        correct(caller, 1, bins: 0, cut_at: cut_at),
+      ]
+      for at, reply in replies { expect (at, is_refused(reply, "bins_taken")) == (at, true) }
     }
 
-    expect is_bad_field(grower.patch("/reports/1", `{"siding_id":1,"bins":0}`), "siding_id")
+    expect is_bad_field(correct(grower, 1, siding_id: branch.mill, bins: 0), "siding_id")
     expect grower.get("/reports/1").body == before
 
-    body = `{"siding_id":3,"bin_type_id":1,"bins":40,"cut_at":"2026-08-01T00:00:00Z"}`
-    reply = grower.patch("/reports/1", body)
+    reply = correct(
+      grower,
+      1,
+      siding_id: branch.end,
+      bin_type_id: branch.standard,
+      bins: 40,
+      cut_at: cut_at,
+    )
     expect reply.int_at("bins") == 40 and reply.text_at("cut_at") == "2026-08-01T00:00:00.000Z"
     expect officer.get("/runs/1").body == run
   })
 }
 
 test "a report whose bins were given back can be corrected, and the run's record stays" {
-  ending = each("canceled", "came in empty")
-  with_two_reports(people => {
+  ending = each(Ending.canceled, Ending.came_in_empty)
+  with_branch(people => {
     officer = people.officer
-    book_and_end(officer, ending)
+    book_from_end(officer)
+    end_run(officer, ending)
     run = officer.get("/runs/1").body
-    expect people.grower.patch("/reports/1", `{"siding_id":2,"bin_type_id":2}`).status() == 200
+    expect correct(people.grower, 1, siding_id: branch.flat, bin_type_id: branch.large).status()
+      == 200
     expect officer.get("/runs/1").body == run
-    expect pickups(plan_for(officer, out_and_back)) == [(1, 30, 0), (2, 6, 24)]
+    expect pickups(plan_for(officer, branch.out_and_back)) == [(1, 30, 0), (2, 6, 24)]
   })
 }
 
 test "the database itself refuses to change the siding of bins that a run has taken" {
-  (ending, is_allowed) = each(("still booked", false), ("came in short", false), ("canceled", true))
-  with_two_reports(people => {
-    book_and_end(people.officer, ending)
-    expect commits(["update report set siding_id = 2 where id = 1"]) == is_allowed
-    expect commits(["update report set bin_type_id = 2 where id = 1"])
-    expect commits(["update report set siding_id = 4, bin_type_id = 2 where id = 2"])
+  ending = each(none, some(Ending.came_in_short), some(Ending.canceled))
+  with_branch(people => {
+    book_from_end(people.officer)
+    if ending is some(how) { end_run(people.officer, how) }
+    expect commits(["update report set siding_id = {branch.flat} where id = 1"])
+      == (ending == :canceled)
+    expect commits(["update report set bin_type_id = {branch.large} where id = 1"])
+    expect commits([
+      "update report set siding_id = {branch.spur}, bin_type_id = {branch.large} where id = 2",
+    ])
   })
 }
 
 test "a report that's moved as its bins are taken goes just one way" {
   is_completion = each(false, true)
-  with_two_reports(people => {
+  with_branch(people => {
     officer = people.officer
-    if is_completion { _ = book(officer, 1, tully, []) }
+    if is_completion { _ = book(officer, 1, branch.tully, []) }
     statuses = at_once(at => {
-      if at == 0 { return people.grower.patch("/reports/1", `{"siding_id":4}`) }
+      if at == 0 { return correct(people.grower, 1, siding_id: branch.spur) }
       if is_completion {
         complete(officer, 1, [(1, 24)])
       } else {
-        book(officer, 1, tully, [(1, 24)])
+        book(officer, 1, branch.tully, [(1, 24)])
       }
     })
 
     expect statuses.sorted() == [200, 409]
     after = officer.get("/reports/1")
-    expect (after.int_at("siding_id") == 3) == (statuses[0] == 409)
+    expect (after.int_at("siding_id") == branch.end) == (statuses[0] == 409)
     expect after.int_at("waiting") == if statuses[0] == 409 { 6 } else { 30 }
   })
 }
 
 test "corrections of different fields at once are both kept" {
-  with_two_reports(people => {
+  with_branch(people => {
     statuses = at_once(at => {
-      if at == 0 { return people.grower.patch("/reports/1", `{"siding_id":2}`) }
-      people.officer.patch("/reports/1", `{"bin_type_id":2}`)
+      if at == 0 { return correct(people.grower, 1, siding_id: branch.flat) }
+      correct(people.officer, 1, bin_type_id: branch.large)
     })
 
     expect statuses == [200, 200]
@@ -1640,21 +1567,15 @@ test "corrections of different fields at once are both kept" {
 }
 
 // ## What a run's record means
-// On the same railway, run 2 has run 1's route, but collects only at End.
-
-fn with_two_runs(scene: fn(People)) {
-  with_two_reports(people => {
-    expect propose(people.officer, [pass(1), pass(2), collect(3), pass(2), pass(1)]).status() == 201
-    scene(people)
-  })
-}
 
 test "an ended run shows the siding and bin type that it was booked with" {
-  (ending, collected_as) = each(("canceled", "null"), ("came in empty", "[]"))
+  (ending, collected_as) = each((Ending.canceled, "null"), (Ending.came_in_empty, "[]"))
   with_two_runs(people => {
     officer = people.officer
-    book_and_end(officer, ending)
-    expect people.grower.patch("/reports/1", `{"siding_id":4,"bin_type_id":2}`).status() == 200
+    book_from_end(officer)
+    end_run(officer, ending)
+    expect correct(people.grower, 1, siding_id: branch.spur, bin_type_id: branch.large).status()
+      == 200
     run = officer.get("/runs/1")
     expect run.json_at("pickups") == `[{"report_id":1,"collect":24}]`
     expect run.json_at("booked_as") == `[{"report_id":1,"siding_id":3,"bin_type_id":1}]`
@@ -1702,67 +1623,75 @@ const runs_from_before_sources: List<Sql> = [
 test "a run from before sidings and bin types were recorded has those of its reports at the upgrade" {
   test_db.run(main, database.Migrations.steps[..28], inserts: runs_from_before_sources, () => {
     officer = add_account("tess", :traffic_officer)
-    expect officer.patch("/reports/1", `{"bin_type_id":2}`).status() == 200
-    expect officer.patch("/reports/3", `{"siding_id":2,"bin_type_id":1}`).status() == 200
-    expect [1, 2, 3].map(id => sources_of(officer, id, "booked_as"))
-      == [[(1, 3, 1)], [(3, 4, 2)], [(2, 2, 1)]]
-    expect sources_of(officer, 1, "collected_as") == [(1, 3, 1), (2, 2, 1)]
+    expect correct(officer, 1, bin_type_id: branch.large).status() == 200
+    expect correct(officer, 3, siding_id: branch.flat, bin_type_id: branch.standard).status() == 200
+    expect [1, 2, 3].map(id => sources_of(officer, id, "booked_as")) == [
+      [(1, branch.end, branch.standard)],
+      [(3, branch.spur, branch.large)],
+      [(2, branch.flat, branch.standard)],
+    ]
+    expect sources_of(officer, 1, "collected_as")
+      == [(1, branch.end, branch.standard), (2, branch.flat, branch.standard)]
     expect bins_of(officer, 1, "collected") == [(1, 20), (2, 5)]
 
     expect officer.post("/runs/3/complete", "").status() == 200
-    expect sources_of(officer, 3, "collected_as") == [(2, 2, 1)]
+    expect sources_of(officer, 3, "collected_as") == [(2, branch.flat, branch.standard)]
   })
 }
 
 // ## Correcting the type of bins that a run has taken
 
-fn set_type(grower: TestClient, bin_type_id: Int) -> Reply {
-  grower.patch("/reports/1", json.object().put("bin_type_id", bin_type_id).finish())
-}
-
 test "a booked run is warned of while its bins' corrected type puts it over a limit" {
-  with_two_runs(people => {
+  with_branch(people => {
     (grower, officer) = (people.grower, people.officer)
-    book_and_end(officer, "still booked")
-    expect set_type(grower, 2).status() == 200 and tally(grower, 1) == (6, 24, 0)
+    book_from_end(officer)
+    expect correct(grower, 1, bin_type_id: branch.large).status() == 200
+      and tally(grower, 1) == (6, 24, 0)
     warnings = officer.get("/warnings")
     expect warnings.int_at("items.size") == 1 and warnings.int_at("items.0.run_id") == 1
     expect over_limit(warnings, "items.0.") == ("bridge", 2, 200_000, 258_000)
     expect officer.get("/runs/1").text_at("status") == "booked"
-    expect sources_of(officer, 1, "booked_as") == [(1, 3, 1)]
+    expect sources_of(officer, 1, "booked_as") == [(1, branch.end, branch.standard)]
 
-    expect set_type(grower, 1).status() == 200
+    expect correct(grower, 1, bin_type_id: branch.standard).status() == 200
     expect officer.get("/warnings").json_at("items") == "[]"
-    expect is_refused(grower.patch("/reports/1", `{"siding_id":2,"bin_type_id":2}`), "bins_taken")
-    expect grower.get("/reports/1").int_at("bin_type_id") == 1
+    expect is_refused(
+      correct(grower, 1, siding_id: branch.flat, bin_type_id: branch.large),
+      "bins_taken",
+    )
+    expect grower.get("/reports/1").int_at("bin_type_id") == branch.standard
   })
 }
 
 test "a completion goes by the corrected type, and its record outlasts a later correction" {
   is_listed = each(false, true)
-  with_two_runs(people => {
+  with_branch(people => {
     (grower, officer) = (people.grower, people.officer)
-    book_and_end(officer, "still booked")
-    expect set_type(grower, 2).status() == 200
+    book_from_end(officer)
+    expect correct(grower, 1, bin_type_id: branch.large).status() == 200
     if is_listed {
       expect over_limit(complete(officer, 1, [(1, 18)])) is none
     } else {
       expect over_limit(officer.post("/runs/1/complete", "")) == ("bridge", 2, 200_000, 258_000)
     }
 
-    expect sources_of(officer, 1, "booked_as") == [(1, 3, 1)]
-    expect sources_of(officer, 1, "collected_as") == [(1, 3, 2)]
+    expect sources_of(officer, 1, "booked_as") == [(1, branch.end, branch.standard)]
+    expect sources_of(officer, 1, "collected_as") == [(1, branch.end, branch.large)]
     run = officer.get("/runs/1").body
-    expect set_type(grower, 1).status() == 200
+    expect correct(grower, 1, bin_type_id: branch.standard).status() == 200
     expect officer.get("/runs/1").body == run
-    expect is_refused(grower.patch("/reports/1", `{"siding_id":2}`), "bins_taken")
+    expect is_refused(correct(grower, 1, siding_id: branch.flat), "bins_taken")
   })
 }
 
 test "a train that's booked as its bins are corrected to a heavier type is refused or warned of" {
-  with_two_runs(people => {
+  with_branch(people => {
     statuses = at_once(at => {
-      if at == 0 { set_type(people.grower, 2) } else { book(people.officer, 1, tully, [(1, 24)]) }
+      if at == 0 {
+        correct(people.grower, 1, bin_type_id: branch.large)
+      } else {
+        book(people.officer, 1, branch.tully, [(1, 24)])
+      }
     })
 
     warnings = people.officer.get("/warnings").int_at("items.size")
@@ -1771,17 +1700,22 @@ test "a train that's booked as its bins are corrected to a heavier type is refus
 }
 
 test "a run that's completed as its bins' type is corrected records the type that it was weighed by" {
-  with_two_runs(people => {
+  with_branch(people => {
     officer = people.officer
-    book_and_end(officer, "still booked")
+    book_from_end(officer)
     completer = officer.with_header("idempotency-key", "k")
     statuses = at_once(at => {
-      if at == 0 { set_type(people.grower, 2) } else { completer.post("/runs/1/complete", "") }
+      if at == 0 {
+        correct(people.grower, 1, bin_type_id: branch.large)
+      } else {
+        completer.post("/runs/1/complete", "")
+      }
     })
 
     expect statuses == [200, 200]
-    weighed_as = if over_limit(completer.post("/runs/1/complete", "")) is none { 1 } else { 2 }
-    expect sources_of(officer, 1, "collected_as") == [(1, 3, weighed_as)]
+    is_over = over_limit(completer.post("/runs/1/complete", "")) is not none
+    weighed_as = if is_over { branch.large } else { branch.standard }
+    expect sources_of(officer, 1, "collected_as") == [(1, branch.end, weighed_as)]
   })
 }
 
@@ -1790,24 +1724,25 @@ test "a run that's completed as its bins' type is corrected records the type tha
 test "bins from a siding that a run only passed can come in, but can't be booked" {
   with_two_runs(people => {
     officer = people.officer
-    expect is_refused(book(officer, 2, tully, [(1, 24), (2, 1)]), "not_waiting")
-    expect book(officer, 2, tully, [(1, 24)]).status() == 200
+    expect is_refused(book(officer, 2, branch.tully, [(1, 24), (2, 1)]), "not_waiting")
+    expect book(officer, 2, branch.tully, [(1, 24)]).status() == 200
 
     // Flat's bins join on the way home, so they never cross the bridge.
     reply = complete(officer, 2, [(1, 24), (2, 10)])
     expect reply.status() == 200 and over_limit(reply) is none
     expect tally(officer, 2) == (20, 0, 10)
-    expect sources_of(officer, 2, "collected_as") == [(1, 3, 1), (2, 2, 1)]
+    expect sources_of(officer, 2, "collected_as")
+      == [(1, branch.end, branch.standard), (2, branch.flat, branch.standard)]
     plan = officer.get("/runs/1/plan")
     expect plan.text_at("outcome") == "collects_all" and pickups(plan) == [(1, 6, 0), (2, 20, 0)]
   })
 }
 
-test "such bins have to be waiting on the route, and are weighed with the train" {
+test "bins from a siding that a run only passed have to be waiting, and are weighed with the train" {
   with_two_runs(people => {
     officer = people.officer
-    _ = book(officer, 2, tully, [(1, 24)])
-    expect report(people.grower, 4, 5).int_at("id") == 3
+    _ = book(officer, 2, branch.tully, [(1, 24)])
+    expect report(people.grower, branch.spur, 5).int_at("id") == 3
     expect is_refused(complete(officer, 2, [(3, 1)]), "not_waiting")
     expect is_refused(complete(officer, 2, [(2, 31)]), "not_waiting")
     reply = complete(officer, 2, [(1, 24), (2, 30)])
@@ -1815,7 +1750,7 @@ test "such bins have to be waiting on the route, and are weighed with the train"
   })
 }
 
-test "such bins join at the last stop that leaves their place, before any wait" {
+test "bins from a siding that a run only passed join at the last stop there, before any wait" {
   with_line(people => {
     officer = people.officer
     _ = report(people.grower, line.creek, 12)
@@ -1830,12 +1765,12 @@ test "such bins join at the last stop that leaves their place, before any wait" 
 // ## Fields that are left out of a PUT
 
 test "leaving a field out doesn't close a siding, a loop or a direction" {
-  with_two_reports(people => {
+  with_branch(people => {
     (staff, officer) = (people.staff, people.officer)
     plan = officer.get("/runs/1/plan").body
     for (path, body, field) in [
-      ("/places/2", `{"name":"Flat","loop_cm":19000}`, "has_siding"),
-      ("/places/2", `{"name":"Flat","has_siding":true}`, "loop_cm"),
+      ("/places/{branch.flat}", `{"name":"Flat","loop_cm":19000}`, "has_siding"),
+      ("/places/{branch.flat}", `{"name":"Flat","has_siding":true}`, "loop_cm"),
       ("/sections/2/ratings/1", `{"forward_kg":350000}`, "backward_kg"),
       ("/sections/2/ratings/1", `{"backward_kg":350000}`, "forward_kg"),
     ] {
@@ -2086,9 +2021,7 @@ fn with_neighbors(
     (ann, bo) = (add_account("ann", :grower), add_account("bo", :grower))
     _ = report(bo, line.ridge, 2)
     scene(edit worlds, ann, bo)
-    for bins in [0, 4, 10] {
-      _ = bo.patch("/reports/2", json.object().put("bins", bins).finish())
-    }
+    for bins in [0, 4, 10] { _ = correct(bo, 2, bins: bins) }
 
     worlds.also_get(["/reports?limit=1", "/reports?siding_id={line.ridge}", "/reports?open=true"])
   }, except)
