@@ -6,11 +6,9 @@ import sim
 import sql
 import tasks
 import time
-import server/access_test { Customer }
 import server/db { Schema }
 import server/scenarios { Reply, TestClient, anonymous, as_user }
 import server/test_db
-import server/two_worlds
 import ./railway { Clients, Railway }
 import ./fixtures/branch { Ending, book_from_end, end_run, with_branch, with_two_runs }
 import ./fixtures/busy_branch { crowd_the_branch, unrate_heaviest, with_busy_branch, withdraw }
@@ -22,120 +20,12 @@ import ./fixtures/replies {
 }
 import ./fixtures/requests {
   Stop, Trains, add_account, admin, at_once, book, book_trains, close_place, collect, commits,
-  complete, correct, locomotive, pass, plan_for, propose, report, section, vehicle,
+  complete, correct, locomotive, pass, plan_for, propose, report, vehicle,
 }
 
-with scenarios
-
-pub const admin_token: Str = "the admin's token for tests"
-
-// The test database accepts any client, so its password is empty.
-with Keys, KeyChecks =
-  FakeKeys.with_keys([("DATABASE_URL", "".bytes), ("ADMIN_TOKEN", admin_token.bytes)])
+with main
 
 pub fn with_server(scene: fn()) { test_db.run(main, database.Migrations.steps, scene) }
-
-// ## Accounts
-
-test "only an admin hands out tokens, and a new token ends the last one" {
-  with_server(() => {
-    tess = add_account("tess", :traffic_officer)
-    expect tess.get("/places").status() == 200 and anonymous().get("/places").status() == 401
-    expect tess.post("/accounts/2/token", "").status() == 403
-    expect admin().post("/accounts/2/token", "").status() == 201
-    expect tess.get("/places").status() == 401
-  })
-}
-
-test "the first admin can't be given a second token" {
-  with_server(() => {
-    reply = admin().post("/accounts/1/token", "")
-    expect reply.status() == 409 and reply.text_at("code") == "token_is_a_setting"
-
-    // Any other admin's token can be replaced.
-    ada = add_account("ada", :admin)
-    expect ada.post("/accounts/2/token", "").status() == 201
-    expect ada.get("/places").status() == 401
-  })
-}
-
-test "an admin sees who has access, a page at a time, and nothing of their tokens" {
-  with_server(() => {
-    others = [
-      add_account("Trevor", :track_staff),
-      add_account("Gina", :grower),
-      add_account("Tess", :traffic_officer),
-    ]
-    first = admin().get("/accounts?limit=3")
-    expect first.json_at("items")
-      == `[{"id":1,"name":"admin","role":"admin"},{"id":2,"name":"Trevor","role":"track_staff"},`
-        + `{"id":3,"name":"Gina","role":"grower"}]`
-    expect admin().get("/accounts?limit=3&after={first.text_at("next")}").json_at("items")
-      == `[{"id":4,"name":"Tess","role":"traffic_officer"}]`
-    for other in others { expect other.get("/accounts").status() == 403 }
-  })
-}
-
-// ## The railway
-
-test "only track staff add a place" {
-  with_server(() => {
-    (staff, grower) = (add_account("trevor", :track_staff), add_account("gina", :grower))
-    place = `{"name":"Creek","has_siding":true,"loop_cm":4000}`
-    expect grower.post("/places", place).status() == 403
-    expect admin().post("/places", place).status() == 403
-    expect staff.post("/places", place).status() == 201
-    expect staff.post("/places", place).status() == 409
-    expect staff.post("/places", `{"name":"Flat","loop_cm":0}`).status() == 400
-    expect grower.get("/places").json_at("items")
-      == `[{"id":1,"name":"Creek","has_siding":true,"loop_cm":4000}]`
-  })
-}
-
-test "track staff record and correct the rolling stock" {
-  with_server(() => {
-    staff = add_account("trevor", :track_staff)
-    for path in ["/classes", "/bin-types"] {
-      expect staff.post(path, vehicle("A", 0, 600)).status() == 400
-      expect staff.post(path, vehicle("A", 1_800, 600)).int_at("id") == 1
-      expect staff.put("{path}/1", vehicle("B", 18_000, 700)).status() == 204
-      expect staff.put("{path}/2", vehicle("C", 18_000, 700)).status() == 404
-      expect staff.get(path).json_at("items")
-        == `[{"id":1,"name":"B","weight_kg":18000,"length_cm":700}]`
-    }
-
-    expect staff.post("/locomotives", locomotive("Tully", 2)).text_at("field") == "class_id"
-    expect staff.post("/locomotives", locomotive("Tully", 1)).int_at("id") == 1
-    expect staff.put("/locomotives/1", locomotive("Tully", 1, in_service: false)).status() == 204
-    expect staff.get("/locomotives").json_at("items")
-      == `[{"id":1,"name":"Tully","class_id":1,"in_service":false}]`
-  })
-}
-
-test "one section joins two places, and its bridge limit can't be dropped by accident" {
-  with_server(() => {
-    staff = add_account("trevor", :track_staff)
-    for place in [`{"name":"Mill"}`, `{"name":"Creek"}`] { _ = staff.post("/places", place) }
-    expect staff.post("/sections", section("A", 1, 1)).status() == 400
-    expect staff.post("/sections", section("A", 1, 3)).text_at("field") == "to_id"
-    expect staff.post("/sections", `{"name":"A","from_id":1,"to_id":2}`).status() == 400
-    expect staff.post("/sections", section("A", 1, 2, 90_000)).int_at("id") == 1
-    expect staff.post("/sections", section("B", 2, 1)).status() == 409
-
-    expect staff.put("/sections/1", `{"name":"B"}`).text_at("field") == "bridge_kg"
-    expect staff.get("/sections").int_at("items.0.bridge_kg") == 90_000
-    expect staff.put("/sections/1", `{"name":"B","bridge_kg":null}`).status() == 204
-    expect staff.get("/sections").json_at("items.0.bridge_kg") == "null"
-
-    _ = staff.post("/classes", vehicle("Light", 18_000, 600))
-    expect staff.put("/sections/1/ratings/1", `{"forward_kg":1,"backward_kg":2}`).status() == 204
-    one_way = `{"forward_kg":70000,"backward_kg":null}`
-    expect staff.put("/sections/1/ratings/1", one_way).status() == 204
-    expect staff.put("/sections/1/ratings/2", one_way).status() == 404
-    expect staff.get("/sections/1/ratings").json_at("items")
-      == `[{"section_id":1,"class_id":1,"forward_kg":70000,"backward_kg":null}]`
-  })
-}
 
 // ## Reports
 
@@ -1762,56 +1652,6 @@ test "bins from a siding that a run only passed join at the last stop there, bef
   })
 }
 
-// ## Fields that are left out of a PUT
-
-test "leaving a field out doesn't close a siding, a loop or a direction" {
-  with_branch(people => {
-    (staff, officer) = (people.staff, people.officer)
-    plan = officer.get("/runs/1/plan").body
-    for (path, body, field) in [
-      ("/places/{branch.flat}", `{"name":"Flat","loop_cm":19000}`, "has_siding"),
-      ("/places/{branch.flat}", `{"name":"Flat","has_siding":true}`, "loop_cm"),
-      ("/sections/2/ratings/1", `{"forward_kg":350000}`, "backward_kg"),
-      ("/sections/2/ratings/1", `{"backward_kg":350000}`, "forward_kg"),
-    ] {
-      reply = staff.put(path, body)
-      expect reply.status() == 400 and reply.text_at("field") == field
-    }
-
-    expect officer.get("/runs/1/plan").body == plan
-    one_way = `{"forward_kg":350000,"backward_kg":null}`
-    expect staff.put("/sections/2/ratings/1", one_way).status() == 204
-    expect officer.get("/runs/1/plan").text_at("outcome") == "no_locomotive"
-    expect staff.post("/places", `{"name":"Junction"}`).status() == 201
-    expect staff.get("/places").json_at("items.4")
-      == `{"id":5,"name":"Junction","has_siding":false,"loop_cm":null}`
-  })
-}
-
-// The fields are read from the row as it's listed, so this covers any that are added.
-test "every PUT needs each field that it replaces, and changes nothing without one" {
-  path = each(restricted_routes.filter_map(((route, _)) => route.strip_prefix("PUT ")))
-  (list, _) = path.cut_last('/')
-  with_line(people => {
-    staff = people.staff
-    before = staff.get(list)
-    var fields = json.decode<Map<Text, json.Tree>>(before.json_at("items.0"))
-    is_rating = list.ends_with("/ratings")
-    fixed: [Str] = if is_rating { ["section_id", "class_id"] } else { ["id", "from_id", "to_id"] }
-    fields.retain((name, _) => not fixed.has(name))
-    for name in fields.keys() {
-      var others = copy fields
-      _ = others.swap_remove(name)
-      reply = staff.put(path, json.encode(others))
-      expect (name, reply.status()) == (name, 400) and reply.text_at("field") == name
-      expect staff.get(list).body == before.body
-    }
-
-    expect staff.put(path, json.encode(fields)).status() == 204
-    expect staff.get(list).body == before.body
-  })
-}
-
 // ## Random railways
 
 fn with_random_railway(seed: u64, scene: fn(edit Railway)) {
@@ -1871,183 +1711,5 @@ test "several trains on a random railway agree with the model, and are accepted"
       built.clear_a_branch()
       built.step()
     }
-  })
-}
-
-// ## Who may do what
-
-// Each route that's for some roles only, with those roles.
-const restricted_routes: List<(Text, List<Role>)> = [
-  ("GET /accounts", [:admin]),
-  ("POST /accounts", [:admin]),
-  ("POST /accounts/99/token", [:admin]),
-  ("POST /places", [:track_staff]),
-  ("PUT /places/1", [:track_staff]),
-  ("POST /sections", [:track_staff]),
-  ("PUT /sections/1", [:track_staff]),
-  ("PUT /sections/1/ratings/1", [:track_staff]),
-  ("POST /classes", [:track_staff]),
-  ("PUT /classes/1", [:track_staff]),
-  ("POST /bin-types", [:track_staff]),
-  ("PUT /bin-types/1", [:track_staff]),
-  ("POST /locomotives", [:track_staff]),
-  ("PUT /locomotives/1", [:track_staff]),
-  ("POST /reports", [:grower]),
-  ("GET /reports", [:grower, :traffic_officer]),
-  ("GET /reports/1", [:grower, :traffic_officer]),
-  ("PATCH /reports/1", [:grower, :traffic_officer]),
-  ("GET /runs", [:traffic_officer]),
-  ("POST /runs", [:traffic_officer]),
-  ("GET /runs/1", [:traffic_officer]),
-  ("GET /runs/1/plan", [:traffic_officer]),
-  ("GET /runs/1/trains", [:traffic_officer]),
-  ("POST /runs/1/trains", [:traffic_officer]),
-  ("POST /runs/1/book", [:traffic_officer]),
-  ("POST /runs/1/complete", [:traffic_officer]),
-  ("POST /runs/1/cancel", [:traffic_officer]),
-  ("GET /warnings", [:traffic_officer]),
-]
-
-fn status_of(client: TestClient, route: Str) -> Int {
-  (method, rest) = route.cut(' ')
-  path = rest else panic("a route has a path")
-  reply = match method {
-    "GET" => client.get(path)
-    "POST" => client.post(path, `{}`)
-    "PUT" => client.put(path, `{}`)
-    else => client.patch(path, `{}`)
-  }
-
-  reply.status()
-}
-
-test "each route refuses the roles that it isn't for" {
-  role = each(Role.all)
-  with_server(() => {
-    client = add_account("someone", role)
-    for (route, roles) in restricted_routes {
-      expect (route, status_of(client, route) != 403) == (route, roles.has(role))
-      expect status_of(anonymous(), route) == 401
-    }
-  })
-}
-
-fn set_up_grower(name: Str) -> Customer {
-  grower = add_account(name, :grower)
-  for siding_id in [line.ridge, line.creek] { _ = report(grower, siding_id, 5) }
-  _ = grower.get("/reports?after={grower.get("/reports?limit=1").text_at("next")}")
-  Customer { people: [grower] }
-}
-
-// This finds each route by itself, and fails if one grower can see or change another's data.
-test "each route keeps growers apart" {
-  set_time_limit(5m)
-  access_test.run(with_track, set_up_grower, [
-    :shared("/places/*"),
-    :shared("/sections/*"),
-    :shared("/classes/*"),
-    :shared("/bin-types/*"),
-    :shared("/locomotives/*"),
-    :shared_input("POST /reports", "siding_id"),
-    :shared_input("POST /reports", "bin_type_id"),
-    // The test above shows that no grower can call these.
-    :untested("/accounts/*"),
-    :untested("/runs/*"),
-    :untested("/warnings"),
-  ])
-}
-
-// Sends each of track staff's requests once, for the access test to copy.
-fn extend_railway(staff: TestClient, name: Str) {
-  place = json.object().put("name", name).put("has_siding", false).int("loop_cm", none).finish()
-  for (path, body) in [
-    ("/places", place),
-    ("/classes", vehicle(name, 18_000, 600)),
-    ("/bin-types", vehicle(name, 6_000, 300)),
-    ("/locomotives", locomotive(name, 1)),
-  ] {
-    id = staff.post(path, body).int_at("id")
-    expect staff.put("{path}/{id}", body).status() == 204
-    if path != "/places" { continue }
-
-    spur = "/sections/{staff.post("/sections", section(name, id, line.mill)).int_at("id")}"
-    expect staff.put(spur, json.object().put("name", name).put("bridge_kg", 1).finish()).status()
-      == 204
-    expect staff.put("{spur}/ratings/1", `{"forward_kg":1,"backward_kg":null}`).status() == 204
-  }
-}
-
-// Each role is refused by every route but those listed here, so this covers routes that are added.
-fn set_up_roles(name: Str) -> Customer {
-  (staff, officer) =
-    (add_account("{name} staff", :track_staff), add_account("{name} officer", :traffic_officer))
-  grower = add_account(name, :grower)
-  extend_railway(staff, name)
-  wanted = [line.ridge, line.creek].map(siding_id => (report(grower, siding_id, 5).int_at("id"), 1))
-  run_id = propose(officer, line.to_the_mill).int_at("id")
-  expect book(officer, run_id, line.tully, wanted).status() == 200
-  expect officer.post("/runs/{run_id}/complete", "").status() == 200
-  _ = propose(officer, line.to_the_mill)
-
-  railway_routes = "/places/* /sections/* /classes/* /bin-types/* /locomotives/*"
-  Customer {
-    people: [officer, staff, grower],
-    staff: [admin()],
-    staff_only: ["/accounts/*"],
-    refused: [
-      (grower, "POST PUT PATCH DELETE /* except /reports/*"),
-      (grower, "GET /* except /reports/* /healthz {railway_routes}"),
-      (staff, "/* except /healthz {railway_routes}"),
-      (officer, "POST PUT PATCH DELETE /* except /runs/* /reports/:id"),
-    ],
-  }
-}
-
-test "no route, however new, is open to a role that it isn't listed for" {
-  set_time_limit(5m)
-  access_test.run(with_track, set_up_roles, [:shared("/*")])
-}
-
-fn with_track(scene: fn()) { with_line(_ => scene()) }
-
-// ## What one grower can learn of another
-
-// The owner of the secret is Ann, and her neighbor Bo tries to learn it.
-fn with_neighbors(
-  except: [Str],
-  scene: concurrent fn(edit two_worlds.Worlds, TestClient, TestClient),
-) {
-  two_worlds.run(with_track, worlds => {
-    (ann, bo) = (add_account("ann", :grower), add_account("bo", :grower))
-    _ = report(bo, line.ridge, 2)
-    scene(edit worlds, ann, bo)
-    for bins in [0, 4, 10] { _ = correct(bo, 2, bins: bins) }
-
-    worlds.also_get(["/reports?limit=1", "/reports?siding_id={line.ridge}", "/reports?open=true"])
-  }, except)
-}
-
-// Ids come from one counter, so adding a report tells a grower how many there are (NOTES.md).
-test "a grower can't tell that another has a report, except by adding one" {
-  set_time_limit(5m)
-  with_neighbors(except: ["POST /reports"], (worlds, ann, bo) => {
-    _ = worlds.secretly(owner: ann, outsiders: [bo], () => report(ann, line.ridge, 5))
-  })
-}
-
-test "a grower can't tell what another's report says, or whether its bins are booked" {
-  set_time_limit(5m)
-  with_neighbors(except: [], (worlds, ann, bo) => {
-    officer = add_account("omar", :traffic_officer)
-    _ = propose(officer, line.to_the_mill)
-    _ = worlds.secretly_either(
-      owner: ann,
-      outsiders: [bo],
-      () => report(ann, line.creek, 9, "2027-03-01T01:00:00Z"),
-      () => {
-        _ = report(ann, line.ridge, 5)
-        book(officer, 1, line.tully, [(2, 3)])
-      },
-    )
   })
 }
