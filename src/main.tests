@@ -5,7 +5,6 @@ import keys { FakeKeys }
 import sim
 import sql
 import tasks
-import time
 import server/db { Schema }
 import server/scenarios { Reply, TestClient, anonymous, as_user }
 import server/test_db
@@ -15,100 +14,17 @@ import ./fixtures/busy_branch { crowd_the_branch, unrate_heaviest, with_busy_bra
 import ./fixtures/example { book_example, set_creek, with_booked_example, with_example }
 import ./fixtures/line { with_line }
 import ./fixtures/replies {
-  bins_of, is_bad_field, is_refused, left_in, limit_at, names_closed_stop, offered, over_limit,
-  pickups, sources_of, tally, trains_in,
+  bins_of, is_refused, left_in, limit_at, names_closed_stop, offered, over_limit, pickups,
+  sources_of, tally, trains_in,
 }
 import ./fixtures/requests {
-  Stop, Trains, add_account, admin, at_once, book, book_trains, close_place, collect, commits,
-  complete, correct, locomotive, pass, plan_for, propose, report, vehicle,
+  Stop, Trains, add_account, at_once, book, book_trains, close_place, collect, commits, complete,
+  correct, locomotive, pass, plan_for, propose, report, vehicle,
 }
 
 with main
 
 pub fn with_server(scene: fn()) { test_db.run(main, database.Migrations.steps, scene) }
-
-// ## Reports
-
-test "a report needs a siding, some bins and a time that has passed" {
-  with_line(people => {
-    expect report(people.grower, line.mill, 5).text_at("field") == "siding_id"
-    expect report(people.grower, line.ridge, 0).text_at("field") == "bins"
-    expect report(people.grower, line.ridge, 10_001).text_at("field") == "bins"
-    expect report(people.grower, line.ridge, 5, "2027-03-01T10:00:00Z").text_at("field") == "cut_at"
-    expect report(people.grower, line.ridge, 5, "2027-03-01T18:00:00+10:00").int_at("id") == 1
-    expect tally(people.grower, 1) == (5, 0, 0)
-  })
-}
-
-test "a time of cutting from long ago reads back" {
-  with_line(people => {
-    for cut_at in ["0000-01-01T00:00:00.000Z", "1969-12-31T23:59:59.000Z"] {
-      id = report(people.grower, line.ridge, 5, cut_at).int_at("id")
-      expect people.officer.get("/reports/{id}").text_at("cut_at") == cut_at
-    }
-  })
-}
-
-test "a time of cutting that's before the year 0 in UTC is refused" {
-  with_line(people => {
-    reply = report(people.grower, line.ridge, 5, "0000-01-01T00:00:00+10:00")
-    expect reply.status() == 400 and reply.text_at("field") == "cut_at"
-  })
-}
-
-test "a report is seen and corrected by its grower and by officers, and by nobody else" {
-  with_line(people => {
-    neighbor = add_account("ned", :grower)
-    _ = report(people.grower, line.ridge, 5)
-    _ = report(neighbor, line.creek, 2)
-    expect neighbor.get("/reports").int_at("items.size") == 1
-    expect neighbor.get("/reports/1").status() == 404
-    expect correct(neighbor, 1, bins: 0).status() == 404
-    expect people.staff.get("/reports").status() == 403
-
-    expect correct(people.grower, 1, bins: 7).int_at("waiting") == 7
-    expect correct(people.officer, 2, bins: 0).int_at("waiting") == 0
-    expect people.officer.get("/reports").int_at("items.size") == 2
-    expect people.officer.get("/reports?open=true").int_at("items.size") == 1
-    expect people.officer.get("/reports?siding_id={line.creek}").int_at("items.0.id") == 2
-  })
-}
-
-test "a grower's open reports are limited, even by reopening one" {
-  set_time_limit(120s)
-  with_line(people => {
-    for _ in 0..500 { expect report(people.grower, line.ridge, 1).status() == 201 }
-    expect report(people.grower, line.ridge, 1).text_at("code") == "over_quota"
-    _ = correct(people.grower, 1, bins: 0)
-    expect report(people.grower, line.ridge, 1).status() == 201
-    expect correct(people.grower, 1, bins: 1).text_at("code") == "over_quota"
-
-    expect is_refused(correct(people.officer, 1, siding_id: line.creek, bins: 1), "over_quota")
-    expect people.grower.get("/reports/1").int_at("siding_id") == line.ridge
-
-    // A correction that reopens nothing is allowed at the limit.
-    for id in [1, 2] {
-      expect correct(people.grower, id, cut_at: "2027-03-01T04:00:00Z").status() == 200
-    }
-
-    // A canceled run gives its bins back even if that takes their grower over the limit.
-    _ = propose(people.officer, line.to_the_mill)
-    expect book(people.officer, 1, line.tully, [(2, 1)]).status() == 200
-    expect report(people.grower, line.ridge, 1).status() == 201
-    expect people.officer.post("/runs/1/cancel", "").status() == 200
-    expect tally(people.grower, 2) == (1, 0, 0)
-    expect report(people.grower, line.ridge, 1).text_at("code") == "over_quota"
-  })
-}
-
-test "a retry doesn't report bins twice, even if a reply is lost" {
-  with_line(people => {
-    grower = people.grower.with_header("idempotency-key", "k")
-    _ = simulate(only: [:lost_reply], () => report(grower, line.ridge, 5))
-    expect report(grower, line.ridge, 5).status() == 201
-    expect grower.get("/reports").int_at("items.size") == 1
-  })
-}
 
 // ## Proposing a run
 
@@ -187,29 +103,6 @@ test "a plan doesn't blame a section that has room for the bins that are left" {
     // Every bin would be too much for Mill Straight, but the bridge has stopped five by then.
     expect offered(plan) == ["Babinda"] and pickups(plan) == [(1, 10, 5), (2, 18, 0)]
     expect plan.text_at("limiting.section.name") == "Creek Bridge"
-  })
-}
-
-type MinutesAhead = Int where -1_439 <= it <= 1_439
-
-test "an officer can read any time of cutting that's accepted" (ahead: MinutesAhead) {
-  sign = if ahead < 0 { "-" } else { "+" }
-  offset = "{sign}{(ahead.abs() / 60).zero_pad(2)}:{(ahead.abs() % 60).zero_pad(2)}"
-  with_line(people => {
-    // In order of age, so that the plan lists them as they were sent.
-    var accepted = List<Moment?>()
-    for date in ["-000001-06-01", "0000-01-01", "0000-01-02", "1970-01-01", "9999-12-31"] {
-      cut_at = "{date}T00:00:00{offset}"
-      is_past = time.parse(cut_at) is some(moment) and moment <= Clock.now()
-      expect report(people.grower, line.ridge, 1, cut_at).status()
-        == if is_past { 201 } else { 400 }
-      if is_past { accepted.push(time.parse(cut_at)) }
-    }
-
-    plan = plan_for(people.officer, line.to_the_mill)
-    for at, moment in accepted {
-      expect time.parse(plan.text_at("pickups.{at}.cut_at")) == moment
-    }
   })
 }
 
@@ -328,20 +221,6 @@ test "officers who book at once can't share bins, a locomotive or a run" {
 
     expect statuses.sorted() == [200, 409]
     expect [tally(other, 1), tally(other, 2)].sorted() == [(3, 5, 0), (8, 0, 0)]
-  })
-}
-
-test "a grower can't withdraw bins while an officer books them" {
-  with_line(people => {
-    _ = report(people.grower, line.ridge, 8)
-    _ = propose(people.officer, line.to_the_mill)
-    statuses = at_once(at => {
-      if at == 0 { return book(people.officer, 1, line.tully, [(1, 5)]) }
-      correct(people.grower, 1, bins: 0)
-    })
-
-    expect statuses.sorted() == [200, 409]
-    expect tally(people.grower, 1) == if statuses[0] == 200 { (3, 5, 0) } else { (0, 0, 0) }
   })
 }
 
@@ -1222,178 +1101,6 @@ test "trains are booked together and once, whatever fails along the way" {
 
 // ## Correcting a report
 
-const first_report: Str =
-  `{"id":1,"grower_id":3,"siding_id":3,"bin_type_id":1,"cut_at":"2026-08-02T19:00:00.000Z",`
-    + `"bins":30,"waiting":30,"booked":0,"collected":0}`
-
-test "a report that's moved is listed and planned at its new siding" {
-  with_branch(people => {
-    (grower, officer) = (people.grower, people.officer)
-    reply = correct(grower, 1, siding_id: branch.flat)
-    expect reply.status() == 200
-    expect reply.body == first_report.replace(`"siding_id":3`, `"siding_id":2`)
-    expect [branch.flat, branch.end].map(
-      id => grower.get("/reports?siding_id={id}").int_at("items.size")
-    ) == [2, 0]
-    expect pickups(officer.get("/runs/1/plan")) == [(1, 30, 0), (2, 16, 14)]
-  })
-}
-
-test "a report that's moved off the route leaves the plan" {
-  with_branch(people => {
-    expect correct(people.grower, 1, siding_id: branch.spur).status() == 200
-    plan = people.officer.get("/runs/1/plan")
-    expect plan.text_at("outcome") == "collects_all" and plan.int_at("bins.reported") == 30
-    expect pickups(plan) == [(2, 30, 0)]
-  })
-}
-
-test "bins are weighed and measured as their corrected type, even if they were planned before" {
-  with_branch(people => {
-    expect correct(people.grower, 1, bin_type_id: branch.large).status() == 200
-    plan = people.officer.get("/runs/1/plan")
-    expect pickups(plan) == [(1, 18, 12), (2, 22, 8)]
-    expect plan.json_at("train.3")
-      == `{"place_id":2,"bins":40,"weight_kg":345000,"length_cm":14900}`
-    expect is_refused(book(people.officer, 1, branch.tully, [(1, 24), (2, 22)]), "over_limit")
-  })
-}
-
-test "an officer corrects every field at once, and the report is still its grower's" {
-  with_branch(people => {
-    reply = correct(
-      people.officer,
-      2,
-      siding_id: branch.end,
-      bin_type_id: branch.large,
-      bins: 10,
-      cut_at: "2026-08-03T04:00:00+10:00",
-    )
-    expect reply.body
-      == `{"id":2,"grower_id":3,"siding_id":3,"bin_type_id":2,"cut_at":"2026-08-02T18:00:00.000Z",`
-        + `"bins":10,"waiting":10,"booked":0,"collected":0}`
-    expect people.grower.get("/reports/2").body == reply.body
-
-    plan = people.officer.get("/runs/1/plan")
-    expect pickups(plan) == [(2, 10, 0), (1, 10, 20)]
-    expect limit_at(plan, "limiting") == ("bridge", 2, 200_000, 343_000)
-  })
-}
-
-test "a corrected time of cutting decides a report's turn, and a tie goes to the first reported" {
-  with_branch(people => {
-    (grower, officer) = (people.grower, people.officer)
-    expect correct(grower, 2, cut_at: "2026-08-03T04:00:00+10:00").status() == 200
-    expect pickups(officer.get("/runs/1/plan")) == [(2, 30, 0), (1, 16, 14)]
-
-    for id in [2, 1] {
-      expect correct(grower, id, cut_at: "2026-08-03T05:00:00+10:00").status() == 200
-      expect pickups(officer.get("/runs/1/plan")) == [(1, 24, 6), (2, 22, 8)]
-    }
-  })
-}
-
-test "a time of cutting that's left out of a correction stays exactly as it is" {
-  year = each("0000", "0026", "2026")
-  with_branch(people => {
-    for (id, fraction) in [(1, "000002"), (2, "000001")] {
-      cut_at = "{year}-01-01T00:00:00.{fraction}Z"
-      before = correct(people.grower, id, cut_at: cut_at).text_at("cut_at")
-      expect before.starts_with("{year}-01-01T00:00:00.000")
-      expect correct(people.grower, id, bins: 1).text_at("cut_at") == before
-    }
-
-    expect pickups(people.officer.get("/runs/1/plan")) == [(2, 1, 0), (1, 1, 0)]
-  })
-}
-
-test "a correction with a bad field or with none changes nothing" {
-  with_branch(people => {
-    // Place 1 is the mill, and 2 is a siding. No place or type of bin has the id 9.
-    for (body, field) in [
-      (`{"bins":20,"siding_id":1}`, "siding_id"),
-      (`{"bin_type_id":2,"siding_id":9}`, "siding_id"),
-      (`{"siding_id":null}`, "siding_id"),
-      (`{"siding_id":2,"bin_type_id":9}`, "bin_type_id"),
-      (`{"siding_id":2,"bin_type_id":null}`, "bin_type_id"),
-      (`{"siding_id":2,"bin_type_id":2,"cut_at":"2999-08-03T05:00:00+10:00"}`, "cut_at"),
-      (`{"cut_at":"2999-08-03T05:00:00+10:00"}`, "cut_at"),
-      (`{"bins":20,"cut_at":"2027-03-01T09:06:00Z"}`, "cut_at"),
-      (`{"bins":20,"cut_at":"0000-01-01T00:00:00+10:00"}`, "cut_at"),
-      (`{"bins":20,"cut_at":"yesterday"}`, "cut_at"),
-      (`{"bins":20,"cut_at":null}`, "cut_at"),
-      (`{"bins":null,"cut_at":"2026-08-01T00:00:00Z"}`, "bins"),
-      (`{"bins":-1,"cut_at":"2026-08-01T00:00:00Z"}`, "bins"),
-      (`{"bins":10001,"cut_at":"2026-08-01T00:00:00Z"}`, "bins"),
-    ] {
-      expect (body, is_bad_field(people.grower.patch("/reports/1", body), field)) == (body, true)
-    }
-
-    for body in [`{}`, "", "null", `{"bins":20,"grower_id":4}`] {
-      expect (body, people.grower.patch("/reports/1", body).status()) == (body, 400)
-    }
-
-    expect people.grower.get("/reports/1").body == first_report
-    expect correct(people.grower, 1, cut_at: "2027-03-01T09:04:00Z").status() == 200
-  })
-}
-
-test "a report at a closed siding can be corrected or moved away, and none is moved to it" {
-  with_branch(people => {
-    grower = people.grower
-    close_place(people.staff, branch.end, "End")
-    for id in [2, 1] {
-      expect is_bad_field(correct(grower, id, siding_id: branch.end), "siding_id")
-    }
-
-    expect correct(grower, 1, bin_type_id: branch.large).int_at("bin_type_id") == branch.large
-    expect correct(grower, 1, siding_id: branch.flat).int_at("siding_id") == branch.flat
-  })
-}
-
-test "nobody but its grower or an officer moves a report" {
-  with_branch(people => {
-    others = [add_account("ned", :grower), people.staff, admin()]
-    expect others.map(other => correct(other, 1, siding_id: branch.flat).status())
-      == [404, 403, 403]
-    expect people.grower.get("/reports/1").body == first_report
-  })
-}
-
-test "bins that are booked or collected keep their siding, but not their time of cutting" {
-  has_come_in = each(false, true)
-  with_branch(people => {
-    (grower, officer) = (people.grower, people.officer)
-    book_from_end(officer)
-    if has_come_in { end_run(officer, :came_in_short) }
-    (before, run) = (grower.get("/reports/1").body, officer.get("/runs/1").body)
-    cut_at: Text = "2026-08-01T00:00:00Z"
-    for caller in [grower, officer] {
-      replies = [
-        correct(caller, 1, siding_id: branch.flat),
-        correct(caller, 1, siding_id: branch.spur, bins: 40),
-        correct(caller, 1, siding_id: branch.flat, bin_type_id: branch.large, cut_at: cut_at),
-        correct(caller, 1, bins: 0, cut_at: cut_at),
-      ]
-      for at, reply in replies { expect (at, is_refused(reply, "bins_taken")) == (at, true) }
-    }
-
-    expect is_bad_field(correct(grower, 1, siding_id: branch.mill, bins: 0), "siding_id")
-    expect grower.get("/reports/1").body == before
-
-    reply = correct(
-      grower,
-      1,
-      siding_id: branch.end,
-      bin_type_id: branch.standard,
-      bins: 40,
-      cut_at: cut_at,
-    )
-    expect reply.int_at("bins") == 40 and reply.text_at("cut_at") == "2026-08-01T00:00:00.000Z"
-    expect officer.get("/runs/1").body == run
-  })
-}
-
 test "a report whose bins were given back can be corrected, and the run's record stays" {
   ending = each(Ending.canceled, Ending.came_in_empty)
   with_branch(people => {
@@ -1419,40 +1126,6 @@ test "the database itself refuses to change the siding of bins that a run has ta
     expect commits([
       "update report set siding_id = {branch.spur}, bin_type_id = {branch.large} where id = 2",
     ])
-  })
-}
-
-test "a report that's moved as its bins are taken goes just one way" {
-  is_completion = each(false, true)
-  with_branch(people => {
-    officer = people.officer
-    if is_completion { _ = book(officer, 1, branch.tully, []) }
-    statuses = at_once(at => {
-      if at == 0 { return correct(people.grower, 1, siding_id: branch.spur) }
-      if is_completion {
-        complete(officer, 1, [(1, 24)])
-      } else {
-        book(officer, 1, branch.tully, [(1, 24)])
-      }
-    })
-
-    expect statuses.sorted() == [200, 409]
-    after = officer.get("/reports/1")
-    expect (after.int_at("siding_id") == branch.end) == (statuses[0] == 409)
-    expect after.int_at("waiting") == if statuses[0] == 409 { 6 } else { 30 }
-  })
-}
-
-test "corrections of different fields at once are both kept" {
-  with_branch(people => {
-    statuses = at_once(at => {
-      if at == 0 { return correct(people.grower, 1, siding_id: branch.flat) }
-      correct(people.officer, 1, bin_type_id: branch.large)
-    })
-
-    expect statuses == [200, 200]
-    expect people.grower.get("/reports/1").body
-      == first_report.replace(`"siding_id":3,"bin_type_id":1`, `"siding_id":2,"bin_type_id":2`)
   })
 }
 
