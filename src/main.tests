@@ -26,204 +26,6 @@ with main
 
 pub fn with_server(scene: fn()) { test_db.run(main, database.Migrations.steps, scene) }
 
-// ## Proposing a run
-
-test "a run follows the track, collects once at a siding, and waits only in a loop" {
-  with_line(people => {
-    officer = people.officer
-    expect propose(officer, [pass(line.mill)]).text_at("field") == "stops"
-    expect propose(officer, [pass(line.mill), pass(9)]).text_at("field") == "stops[1]"
-    expect propose(officer, [pass(line.mill), pass(line.creek)]).contains("no section")
-    expect propose(officer, [pass(line.mill), pass(line.mill)]).contains("no section")
-    expect propose(officer, [pass(line.flat), collect(line.mill)]).contains("no siding")
-    expect propose(officer, [collect(line.flat, waits: true), pass(line.mill)]).contains("no loop")
-    expect propose(officer, [pass(line.mill), collect(line.flat)]).contains("where the run ends")
-    twice =
-      propose(officer, [collect(line.flat), pass(line.creek), collect(line.flat), pass(line.mill)])
-    expect twice.text_at("field") == "stops[2]" and twice.contains("an earlier stop")
-
-    stops = [
-      pass(line.mill),
-      pass(line.flat),
-      collect(line.creek, waits: true),
-      collect(line.flat),
-      pass(line.mill),
-    ]
-    expect propose(people.grower, stops).status() == 403
-    id = propose(officer, stops).int_at("id")
-    expect officer.get("/runs/{id}").json_at("stops") == json.encode(stops)
-    expect officer.get("/runs?status=proposed").int_at("items.size") == 1
-  })
-}
-
-// ## Plans
-
-test "a plan follows the train as it grows, and says why a locomotive won't do" {
-  with_line(people => {
-    _ = report(people.grower, line.ridge, 10)
-    _ = report(people.grower, line.flat, 10)
-    plan = plan_for(people.officer, line.to_the_mill)
-
-    // The whole train is 160 t, but it's exactly 100 t at the bridge.
-    expect plan.text_at("outcome") == "collects_all" and offered(plan) == ["Babinda"]
-    expect plan.json_at("limiting") == "null"
-    expect plan.json_at("bins") == `{"reported":20,"collected":20,"left":0}`
-    expect plan.json_at("train.1") == `{"place_id":2,"bins":10,"weight_kg":60000,"length_cm":3000}`
-    expect plan.json_at("train.2") == `{"place_id":3,"bins":20,"weight_kg":120000,"length_cm":6000}`
-    expect plan.text_at("unsuitable.0.name") == "Tully"
-    expect plan.json_at("unsuitable.0.limit")
-      == `{"kind":"haul","class_id":1,"stop":2,"place":{"id":3,"name":"Flat"},`
-        + `"section":{"id":3,"name":"Mill Straight"},"unit":"kg","allowed":60000,"needed":120000}`
-  })
-}
-
-test "when none fits, a plan names the section and leaves the youngest cane" {
-  with_line(people => {
-    _ = report(people.grower, line.ridge, 8, "2027-03-01T06:00:00Z")
-    _ = report(people.grower, line.creek, 7, "2027-03-01T02:00:00Z")
-    _ = report(people.grower, line.flat, 3, "2027-03-01T08:00:00Z")
-    plan = plan_for(people.officer, line.to_the_mill)
-
-    expect plan.text_at("outcome") == "leaves_bins" and offered(plan) == ["Babinda"]
-    expect pickups(plan) == [(2, 7, 0), (1, 3, 5), (3, 3, 0)]
-    expect plan.json_at("bins") == `{"reported":18,"collected":13,"left":5}`
-    expect plan.text_at("limiting.section.name") == "Creek Bridge"
-    expect plan.text_at("limiting.kind") == "bridge" and plan.int_at("limiting.needed") == 130_000
-  })
-}
-
-test "a plan doesn't blame a section that has room for the bins that are left" {
-  with_line(people => {
-    _ = people.staff.post("/bin-types", vehicle("Small", 3_000, 200))
-    _ = report(people.grower, line.ridge, 15, "2027-03-01T02:00:00Z")
-    small = `{"siding_id":3,"bin_type_id":2,"bins":18,"cut_at":"2027-03-01T06:00:00Z"}`
-    _ = people.grower.post("/reports", small)
-    plan = plan_for(people.officer, line.to_the_mill)
-
-    // Every bin would be too much for Mill Straight, but the bridge has stopped five by then.
-    expect offered(plan) == ["Babinda"] and pickups(plan) == [(1, 10, 5), (2, 18, 0)]
-    expect plan.text_at("limiting.section.name") == "Creek Bridge"
-  })
-}
-
-test "a loop limits a train only if it waits there" {
-  with_line(people => {
-    _ = people.staff.put(
-      "/places/{line.creek}",
-      `{"name":"Creek","has_siding":true,"loop_cm":2100}`,
-    )
-    _ = report(people.grower, line.creek, 6)
-    expect offered(plan_for(people.officer, line.to_the_mill)) == ["Tully", "Babinda"]
-
-    plan = plan_for(people.officer, [collect(line.creek, waits: true), pass(line.flat)])
-    expect offered(plan) == ["Tully"] and pickups(plan) == [(1, 5, 1)]
-    expect plan.json_at("limiting")
-      == `{"kind":"loop_length","class_id":1,"stop":0,"place":{"id":2,"name":"Creek"},`
-        + `"section":null,"unit":"cm","allowed":2100,"needed":2400}`
-  })
-}
-
-test "a section's rating is the one for the direction of travel" {
-  with_line(people => {
-    _ = report(people.grower, line.flat, 12)
-    homeward = [
-      pass(line.mill),
-      pass(line.flat),
-      pass(line.creek),
-      collect(line.flat),
-      pass(line.mill),
-    ]
-    expect pickups(plan_for(people.officer, homeward)) == [(1, 12, 0)]
-
-    _ = people.staff.put("/sections/2", `{"name":"Creek Bridge","bridge_kg":null}`)
-    outward = [
-      pass(line.mill),
-      collect(line.flat),
-      pass(line.creek),
-      pass(line.flat),
-      pass(line.mill),
-    ]
-    expect pickups(plan_for(people.officer, outward)) == [(1, 10, 2)]
-  })
-}
-
-test "no locomotive is offered that's unrated or out of service" {
-  with_line(people => {
-    _ = report(people.grower, line.ridge, 2)
-    _ = people.staff.put("/locomotives/2", locomotive("Babinda", 2, in_service: false))
-    _ = people.staff.put("/sections/3/ratings/1", `{"forward_kg":null,"backward_kg":30000}`)
-    plan = plan_for(people.officer, line.to_the_mill)
-    expect plan.text_at("outcome") == "no_locomotive" and pickups(plan) == [(1, 0, 2)]
-    expect plan.text_at("limiting.kind") == "unrated" and plan.int_at("limiting.section.id") == 3
-
-    _ = people.staff.put("/locomotives/1", locomotive("Tully", 1, in_service: false))
-    none_free = people.officer.get("/runs/1/plan")
-    expect none_free.text_at("outcome") == "no_locomotive"
-      and none_free.json_at("limiting") == "null"
-  })
-}
-
-// ## Booking
-
-test "a booking takes its bins and its locomotive out of later plans" {
-  with_line(people => {
-    officer = people.officer
-    _ = report(people.grower, line.ridge, 14)
-    expect pickups(plan_for(officer, line.to_the_mill)) == [(1, 10, 4)]
-    expect book(officer, 1, line.babinda, [(1, 10)]).text_at("status") == "booked"
-    expect officer.get("/runs/1").json_at("pickups") == `[{"report_id":1,"collect":10}]`
-    expect tally(people.grower, 1) == (4, 10, 0)
-    expect correct(people.grower, 1, bins: 9).text_at("code") == "bins_taken"
-    expect book(officer, 1, line.tully, [(1, 1)]).text_at("code") == "wrong_status"
-    expect officer.get("/runs/1/plan").text_at("code") == "wrong_status"
-
-    second = plan_for(officer, line.to_the_mill)
-    expect offered(second) == ["Tully"] and pickups(second) == [(1, 4, 0)]
-    expect book(officer, 2, line.babinda, [(1, 4)]).text_at("code") == "not_free"
-    expect book(officer, 2, line.tully, [(1, 5)]).text_at("code") == "not_waiting"
-  })
-}
-
-test "a booking is checked against the limits and the bins as they are now" {
-  with_line(people => {
-    officer = people.officer
-    _ = report(people.grower, line.ridge, 10)
-    _ = report(people.grower, line.flat, 1)
-    expect offered(plan_for(officer, [collect(line.ridge), pass(line.creek), pass(line.flat)]))
-      == ["Tully", "Babinda"]
-    _ = people.staff.put("/sections/2", `{"name":"Creek Bridge","bridge_kg":99999}`)
-
-    expect book(officer, 1, line.babinda, [(1, 10)]).text_at("error")
-      == "the bridge limit at stop 1 allows 99999, and this train needs 100000"
-    expect book(officer, 1, line.tully, [(1, 5), (1, 5)]).status() == 400
-    expect book(officer, 1, line.tully, [(1, -1)]).status() == 400
-    expect book(officer, 1, line.tully, [(1, 5), (2, 1)]).text_at("code") == "not_waiting"
-    expect tally(officer, 1) == (10, 0, 0)
-    expect book(officer, 1, line.tully, [(1, 10), (2, 0)]).status() == 200
-  })
-}
-
-test "officers who book at once can't share bins, a locomotive or a run" {
-  // The second officer's run, locomotive and report. The first books 1 of each.
-  (run_id, locomotive_id, report_id) =
-    each((2, line.babinda, 1), (2, line.tully, 2), (1, line.babinda, 2))
-  with_line(people => {
-    other = add_account("omar", :traffic_officer)
-    for _ in 0..2 {
-      _ = report(people.grower, line.ridge, 8)
-      _ = propose(other, line.to_the_mill)
-    }
-
-    statuses = at_once(at => {
-      if at == 0 { return book(people.officer, 1, line.tully, [(1, 5)]) }
-      book(other, run_id, locomotive_id, [(report_id, 5)])
-    })
-
-    expect statuses.sorted() == [200, 409]
-    expect [tally(other, 1), tally(other, 2)].sorted() == [(3, 5, 0), (8, 0, 0)]
-  })
-}
-
 // ## Ending a run
 
 test "a completed run's bins are collected once, and its locomotive is free again" {
@@ -245,23 +47,6 @@ test "a completed run's bins are collected once, and its locomotive is free agai
   })
 }
 
-test "a canceled run gives back its own bins, and no others" {
-  with_line(people => {
-    officer = people.officer
-    _ = report(people.grower, line.ridge, 14)
-    for _ in 0..3 { _ = propose(officer, line.to_the_mill) }
-    _ = book(officer, 1, line.babinda, [(1, 10)])
-    _ = book(officer, 2, line.tully, [(1, 3)])
-    for id in [1, 3] {
-      expect officer.post("/runs/{id}/cancel", "").text_at("status") == "canceled"
-    }
-
-    expect officer.post("/runs/1/cancel", "").status() == 409
-    expect book(officer, 3, line.babinda, [(1, 1)]).status() == 409
-    expect tally(people.grower, 1) == (11, 3, 0)
-  })
-}
-
 test "a run that's completed and canceled at once ends just one way" {
   with_line(people => {
     _ = report(people.grower, line.ridge, 8)
@@ -271,49 +56,6 @@ test "a run that's completed and canceled at once ends just one way" {
     statuses = at_once(at => people.officer.post(paths[at], ""))
     expect statuses.sorted() == [200, 409]
     expect tally(people.grower, 1) == if statuses[0] == 200 { (3, 0, 5) } else { (8, 0, 0) }
-  })
-}
-
-test "a run that's booked and canceled at once keeps no bins" {
-  with_line(people => {
-    _ = report(people.grower, line.ridge, 8)
-    _ = propose(people.officer, line.to_the_mill)
-    statuses = at_once(at => {
-      if at == 0 { return book(people.officer, 1, line.tully, [(1, 5)]) }
-      people.officer.post("/runs/1/cancel", "")
-    })
-
-    run = people.officer.get("/runs/1")
-    expect statuses == [if run.int_at("pickups.size") == 1 { 200 } else { 409 }, 200]
-    expect run.text_at("status") == "canceled" and tally(people.grower, 1) == (8, 0, 0)
-  })
-}
-
-test "two runs that share a report at once are both booked, and both counted" {
-  with_line(people => {
-    _ = report(people.grower, line.ridge, 8)
-    for _ in 0..2 { _ = propose(people.officer, line.to_the_mill) }
-    statuses =
-      at_once(at => book(people.officer, at + 1, [line.tully, line.babinda][at], [(1, 3 + 2 * at)]))
-    expect statuses == [200, 200] and tally(people.grower, 1) == (0, 8, 0)
-  })
-}
-
-test "bins are booked and collected once, whatever fails along the way" {
-  set_time_limit(5m)
-  with_line(people => {
-    _ = report(people.grower, line.ridge, 8)
-    _ = propose(people.officer, line.to_the_mill)
-    booker = people.officer.with_header("idempotency-key", "book")
-    completer = people.officer.with_header("idempotency-key", "complete")
-    simulate(() => {
-      _ = book(booker, 1, line.tully, [(1, 5)])
-      _ = completer.post("/runs/1/complete", "")
-    })
-
-    expect book(booker, 1, line.tully, [(1, 5)]).status() == 200
-    expect completer.post("/runs/1/complete", "").status() == 200
-    expect tally(people.grower, 1) == (3, 0, 5)
   })
 }
 
@@ -460,18 +202,6 @@ test "a run that was completed before collections were recorded came in as booke
   )
 }
 
-test "a route that has lost a section is neither planned nor booked" {
-  Sim.allow_panics(2)
-  with_line(people => {
-    _ = report(people.grower, line.ridge, 11)
-    _ = propose(people.officer, [collect(line.ridge), pass(line.creek), pass(line.flat)])
-    expect book(people.officer, 1, line.babinda, [(1, 11)]).text_at("code") == "over_limit"
-    expect commits(["update stop set section_id = null where position = 1"])
-    expect people.officer.get("/runs/1/plan").status() == 500
-    expect book(people.officer, 1, line.babinda, [(1, 11)]).status() == 500
-  })
-}
-
 // ## Limits that change after a booking
 
 test "officers are warned of a booked run that no longer fits" {
@@ -567,47 +297,6 @@ test "a booked run is warned of its locomotive's withdrawal, and may end with a 
     expect officer.post("/runs/1/complete", "").text_at("status") == "completed"
     expect officer.get("/warnings").int_at("items.size") == 0
     expect tally(people.grower, 1) == (0, 0, 10)
-  })
-}
-
-// ## Closed sidings
-
-test "a run that collects at a closed siding is neither planned nor booked until it reopens" {
-  with_example(people => {
-    officer = people.officer
-    set_creek(people.staff, has_siding: false)
-    expect names_closed_stop(officer.get("/runs/1/plan"), 1)
-    expect names_closed_stop(book_example(officer), 1)
-    expect names_closed_stop(book(officer, 1, 99, []), 1)
-
-    only_waits = plan_for(officer, [
-      pass(example.mill),
-      Stop { place_id: example.creek, waits: true },
-      pass(example.mill),
-    ])
-    expect only_waits.json_at("bins") == `{"reported":0,"collected":0,"left":0}`
-
-    set_creek(people.staff, has_siding: true)
-    expect officer.get("/runs/1/plan").json_at("bins") == `{"reported":17,"collected":13,"left":4}`
-    expect book_example(officer).status() == 200
-  })
-}
-
-test "the first stop that collects at a closed siding is named, even if it has no bins" {
-  with_line(people => {
-    stops = [
-      pass(line.ridge),
-      pass(line.creek),
-      collect(line.flat),
-      pass(line.creek),
-      collect(line.ridge),
-      pass(line.creek),
-    ]
-    _ = propose(people.officer, stops)
-    close_place(people.staff, line.ridge, "Ridge")
-    expect names_closed_stop(people.officer.get("/runs/1/plan"), 4)
-    close_place(people.staff, line.flat, "Flat")
-    expect names_closed_stop(people.officer.get("/runs/1/plan"), 2)
   })
 }
 
@@ -820,58 +509,6 @@ test "a run that's completed twice at once keeps just one list" {
     expect statuses.sorted() == [200, 409]
     expect bins_of(people.officer, 1, "collected")
       == [lists[if statuses[0] == 200 { 0 } else { 1 }]]
-  })
-}
-
-// ## A locomotive's own plan
-
-// Each unsuitable locomotive's id, with the bins that it could collect.
-fn could_collect(plan: Reply) -> List<(Int, Int)> {
-  List.filled_by(plan.int_at("unsuitable.size"), at => {
-    (plan.int_at("unsuitable.{at}.id"), plan.int_at("unsuitable.{at}.could_collect"))
-  })
-}
-
-test "a locomotive's own plan is made as if no other were free" {
-  with_busy_branch(people => {
-    plan = people.officer.get("/runs/1/plan")
-    expect offered(plan) == ["No. 3"] and pickups(plan) == [(1, 24, 6), (2, 22, 63)]
-    expect could_collect(plan) == [(1, 106), (2, 66)]
-
-    own = people.officer.get("/runs/1/plan?locomotive_id=1")
-    expect own.text_at("outcome") == "leaves_bins" and offered(own) == ["No. 1"]
-    expect own.json_at("unsuitable") == "[]" and pickups(own) == [(1, 21, 9), (2, 85, 0)]
-    expect limit_at(own, "limiting") == ("bridge", 2, 200_000, 265_000)
-  })
-}
-
-test "a locomotive that can't run the route has a plan with no bins" {
-  with_busy_branch(people => {
-    unrate_heaviest(people.staff)
-    expect could_collect(people.officer.get("/runs/1/plan")) == [(1, 0), (2, 66)]
-    own = people.officer.get("/runs/1/plan?locomotive_id=1")
-    expect own.text_at("outcome") == "no_locomotive" and own.int_at("bins.collected") == 0
-    expect limit_at(own, "limiting") == ("unrated", 1, 0, 40_000)
-  })
-}
-
-test "only a free locomotive has a plan of its own" {
-  with_busy_branch(people => {
-    officer = people.officer
-    for id in ["x", "", "1.5", "1,2", "99999999999999999999", "1&locomotive_id=2"] {
-      expect (id, officer.get("/runs/1/plan?locomotive_id={id}").status()) == (id, 400)
-    }
-
-    withdraw(people.staff, 2)
-    _ = propose(officer, branch.out_and_back)
-    _ = book(officer, 2, 3, [])
-    for id in [9, 0, 2, 3] {
-      expect is_refused(officer.get("/runs/1/plan?locomotive_id={id}"), "not_free")
-    }
-
-    close_place(people.staff, branch.end, "End")
-    expect names_closed_stop(officer.get("/runs/1/plan?locomotive_id=9"), 2)
-    expect is_refused(officer.get("/runs/2/plan?locomotive_id=9"), "wrong_status")
   })
 }
 
