@@ -1,6 +1,7 @@
 // Booking one train, and canceling a run.
+import ../fixtures/branch { with_branch }
 import ../fixtures/line { with_line }
-import ../fixtures/replies { offered, pickups, tally }
+import ../fixtures/replies { bins_of, is_refused, offered, pickups, sources_of, tally }
 import ../fixtures/requests {
   add_account, at_once, book, collect, correct, pass, plan_for, propose, report,
 }
@@ -43,6 +44,18 @@ test "a booking is checked against the limits and the bins as they are now" {
     expect book(officer, 1, line.tully, [(1, 5), (2, 1)]).text_at("code") == "not_waiting"
     expect tally(officer, 1) == (10, 0, 0)
     expect book(officer, 1, line.tully, [(1, 10), (2, 0)]).status() == 200
+  })
+}
+
+test "the first fault in a booking's list decides the reply, and its record is in order of report" {
+  with_branch(people => {
+    officer = people.officer
+    expect is_refused(book(officer, 1, branch.tully, [(99, 1), (1, 1), (1, 1)]), "not_waiting")
+    expect book(officer, 1, branch.tully, [(1, 1), (1, 1), (99, 1)]).status() == 400
+    expect book(officer, 1, branch.tully, [(2, 22), (99, 0), (1, 24)]).status() == 200
+    expect bins_of(officer, 1, "pickups") == [(1, 24), (2, 22)]
+    expect sources_of(officer, 1, "booked_as")
+      == [(1, branch.end, branch.standard), (2, branch.flat, branch.standard)]
   })
 }
 

@@ -184,6 +184,17 @@ test "bins from a siding that a run only passed join at the last stop there, bef
   })
 }
 
+test "bins join where the run was due to collect them, even if it passes there again" {
+  with_branch(people => {
+    officer = people.officer
+    (mill, flat, end) = (branch.mill, branch.flat, branch.end)
+    _ = propose(officer, [pass(mill), collect(flat), collect(end), pass(flat), pass(mill)])
+    expect book(officer, 2, branch.tully, [(1, 24)]).status() == 200
+    reply = complete(officer, 2, [(1, 24), (2, 10)])
+    expect reply.status() == 200 and over_limit(reply) == ("bridge", 2, 200_000, 273_000)
+  })
+}
+
 // ## Bins whose type is corrected
 
 test "a completion goes by the corrected type, and its record outlasts a later correction" {

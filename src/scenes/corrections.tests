@@ -130,6 +130,19 @@ test "a correction with a bad field or with none changes nothing" {
   })
 }
 
+test "a correction is refused for its body, then its report, then its siding, then its bin type" {
+  with_branch(people => {
+    grower = people.grower
+    expect grower.patch("/reports/99", `{}`).status() == 400
+    expect correct(grower, 99, siding_id: branch.mill).status() == 404
+
+    cut_at: Text = "2999-08-03T05:00:00+10:00"
+    all_bad = correct(grower, 1, siding_id: branch.mill, bin_type_id: 99, cut_at: cut_at)
+    expect is_bad_field(all_bad, "siding_id")
+    expect is_bad_field(correct(grower, 1, bin_type_id: 99, cut_at: cut_at), "bin_type_id")
+  })
+}
+
 test "a report at a closed siding can be corrected or moved away, and none is moved to it" {
   with_branch(people => {
     grower = people.grower

@@ -1,6 +1,8 @@
 // Proposing a run.
 import json
+import ../fixtures/branch { with_branch }
 import ../fixtures/line { with_line }
+import ../fixtures/replies { is_bad_field }
 import ../fixtures/requests { collect, pass, propose }
 import ../main
 
@@ -31,5 +33,13 @@ test "a run follows the track, collects once at a siding, and waits only in a lo
     id = propose(officer, stops).int_at("id")
     expect officer.get("/runs/{id}").json_at("stops") == json.encode(stops)
     expect officer.get("/runs?status=proposed").int_at("items.size") == 1
+  })
+}
+
+test "a run has at most 200 stops" {
+  with_branch(people => {
+    stops = List.filled_by(201, at => pass(if at % 2 == 0 { branch.mill } else { branch.flat }))
+    expect propose(people.officer, stops[..200]).status() == 201
+    expect is_bad_field(propose(people.officer, stops), "stops")
   })
 }

@@ -2,6 +2,7 @@
 import json
 import ../fixtures/branch { with_branch }
 import ../fixtures/line { with_line }
+import ../fixtures/replies { is_bad_field }
 import ../fixtures/requests { add_account, admin, locomotive, section, vehicle }
 import ../main { with_server }
 import ./permissions { restricted_routes }
@@ -90,6 +91,29 @@ test "leaving a field out doesn't close a siding, a loop or a direction" {
     expect staff.post("/places", `{"name":"Junction"}`).status() == 201
     expect staff.get("/places").json_at("items.4")
       == `{"id":5,"name":"Junction","has_siding":false,"loop_cm":null}`
+  })
+}
+
+test "a field that's left out is refused before a row that's unknown, and null is explained" {
+  with_branch(people => {
+    for (path, body, field, meaning) in [
+      ("/places/99", `{"name":"Far","has_siding":true}`, "loop_cm", "there's no loop"),
+      ("/sections/99", `{"name":"Far"}`, "bridge_kg", "there's no bridge"),
+      ("/sections/99/ratings/1", `{}`, "forward_kg", "the class may not run that way"),
+      (
+        "/sections/99/ratings/1",
+        `{"forward_kg":1}`,
+        "backward_kg",
+        "the class may not run that way",
+      ),
+    ] {
+      reply = people.staff.put(path, body)
+      expect is_bad_field(reply, field)
+      expect reply.text_at("error").ends_with("is needed, and is null if {meaning}")
+    }
+
+    whole = `{"name":"Far","has_siding":true,"loop_cm":null}`
+    expect people.staff.put("/places/99", whole).status() == 404
   })
 }
 

@@ -1,11 +1,14 @@
 // Warnings of booked runs that can't go.
-import server/scenarios { Reply }
+import server/scenarios { Reply, TestClient }
 import ../fixtures/branch { book_from_end, with_branch }
 import ../fixtures/example { book_example, set_creek, with_example }
 import ../fixtures/line { with_line }
-import ../fixtures/replies { bins_of, is_refused, over_limit, sources_of, tally }
+import ../fixtures/replies {
+  bins_of, is_refused, over_limit, pickups, sources_of, tally, trains_in,
+}
 import ../fixtures/requests {
-  at_once, book, close_place, collect, correct, locomotive, pass, propose, report, vehicle,
+  at_once, book, book_trains, close_place, collect, correct, locomotive, pass, plan_for, propose,
+  report, vehicle,
 }
 import ../main
 
@@ -18,6 +21,13 @@ fn trouble(reply: Reply, prefix: Str = "") -> (Text, Text, (Text, Int, Int, Int)
     reply.json_at("{prefix}closed_sidings"),
     over_limit(reply, prefix),
   )
+}
+
+// Expects just one warning, and returns its run's id and its `over_limit`.
+fn only_warning(officer: TestClient) -> (Int, (Text, Int, Int, Int)?) {
+  warnings = officer.get("/warnings")
+  expect warnings.int_at("items.size") == 1
+  (warnings.int_at("items.0.run_id"), over_limit(warnings, "items.0."))
 }
 
 // ## Limits that change
@@ -183,9 +193,7 @@ test "a booked run is warned of while its bins' corrected type puts it over a li
     book_from_end(officer)
     expect correct(grower, 1, bin_type_id: branch.large).status() == 200
       and tally(grower, 1) == (6, 24, 0)
-    warnings = officer.get("/warnings")
-    expect warnings.int_at("items.size") == 1 and warnings.int_at("items.0.run_id") == 1
-    expect over_limit(warnings, "items.0.") == ("bridge", 2, 200_000, 258_000)
+    expect only_warning(officer) == (1, ("bridge", 2, 200_000, 258_000))
     expect officer.get("/runs/1").text_at("status") == "booked"
     expect sources_of(officer, 1, "booked_as") == [(1, branch.end, branch.standard)]
 
@@ -196,6 +204,55 @@ test "a booked run is warned of while its bins' corrected type puts it over a li
       "bins_taken",
     )
     expect grower.get("/reports/1").int_at("bin_type_id") == branch.standard
+  })
+}
+
+test "of the trains that share a corrected report, only one that's over a limit is warned of" {
+  with_branch(people => {
+    officer = people.officer
+    _ = people.staff.post("/locomotives", locomotive("Babinda", 1))
+    planned = trains_in(officer.get("/runs/1/trains"))
+    expect planned == [(1, [(1, 24), (2, 22)]), (2, [(1, 6), (2, 8)])]
+    expect book_trains(officer, 1, planned).status() == 200
+    expect correct(people.grower, 2, bin_type_id: branch.large).status() == 200
+
+    expect only_warning(officer) == (1, ("haul", 3, 350_000, 400_000))
+    for run_id in [1, 2] {
+      expect sources_of(officer, run_id, "booked_as")
+        == [(1, branch.end, branch.standard), (2, branch.flat, branch.standard)]
+    }
+  })
+}
+
+test "a train that just fits its loop is warned of once its bins are corrected to a longer type" {
+  with_branch(people => {
+    officer = people.officer
+    with_loop = `{"name":"Flat","has_siding":true,"loop_cm":7650}`
+    expect people.staff.put("/places/{branch.flat}", with_loop).status() == 204
+    var stops = copy branch.out_and_back
+    stops[3].waits = true
+    _ = propose(officer, stops)
+    expect book(officer, 2, branch.tully, [(2, 20)]).status() == 200
+    expect officer.get("/warnings").json_at("items") == "[]"
+
+    expect correct(people.grower, 2, bin_type_id: branch.large).status() == 200
+    expect only_warning(officer) == (2, ("loop_length", 3, 7_650, 8_650))
+  })
+}
+
+test "a completed run isn't weighed again, but the bins that it left are planned as corrected" {
+  with_branch(people => {
+    officer = people.officer
+    book_from_end(officer)
+    expect officer.post("/runs/1/complete", "").status() == 200
+    expect correct(people.grower, 1, bin_type_id: branch.large).status() == 200
+    expect officer.get("/warnings").json_at("items") == "[]"
+    expect over_limit(officer.get("/runs/1")) is none
+    expect sources_of(officer, 1, "collected_as") == [(1, branch.end, branch.standard)]
+
+    plan = plan_for(officer, branch.out_and_back)
+    expect plan.text_at("outcome") == "collects_all" and pickups(plan) == [(1, 6, 0), (2, 30, 0)]
+    expect plan.int_at("train.3.weight_kg") == 285_000
   })
 }
 
