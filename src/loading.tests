@@ -1,15 +1,4 @@
-fn lot(stop: Size, bins: Bins, tonnes: Int = 5) -> Lot {
-  Lot {
-    report_id: 1,
-    siding_id: 1,
-    bin_type_id: 1,
-    stop,
-    cut_at: Moment.epoch(),
-    bins,
-    bin_kg: tonnes * 1_000,
-    bin_cm: 300,
-  }
-}
+import ./fixtures/samples { lot }
 
 fn haul(stop: Size, tonnes: Int) -> Limit {
   Limit { stop, kind: :haul, allowed: tonnes * 1_000, locomotive: 0 }

@@ -1,30 +1,11 @@
+import ./fixtures/samples { lot, mill, stop_before }
 import ./model { Broken, Cane, Leg, Track, Vehicle, World }
 import ./train { Section }
 import ./units { Bins, Cm, Kg }
 
+// On a sample section, these can pull 50 and 100 tonnes.
 const light = Class { id: 1, weight_kg: 18_000, length_cm: 600 }
 const heavy = Class { id: 2, weight_kg: 40_000, length_cm: 1_000 }
-
-const mill = Stop {
-  place_id: 9,
-  name: "Place",
-  collects: false,
-  has_siding: false,
-  waits: false,
-  loop_cm: none,
-  onward: none,
-}
-
-// The light class can pull 50 tonnes over this, and the heavy one 100.
-fn stop_before(bridge_kg: Kg? = none) -> Stop {
-  haul_kg: Map<Int, Kg> = Map.of_pairs([(light.id, 50_000), (heavy.id, 100_000)])
-  Stop { ..mill, onward: Section { id: 1, name: "Bank", bridge_kg, haul_kg } }
-}
-
-fn lot(report_id: Int, stop: Size, bins: Bins, hour: Int) -> Lot {
-  cut_at = Moment.epoch() + 1h * hour
-  Lot { report_id, siding_id: 1, bin_type_id: 1, stop, cut_at, bins, bin_kg: 5_000, bin_cm: 300 }
-}
 
 fn Plan.collected(self) -> List<(Int, Int)> {
   @load.map(pickup => (pickup.lot.report_id, Int(pickup.collect)))
@@ -36,16 +17,16 @@ fn Plan.offered(self) -> List<Int> {
 
 test "each class that can collect everything is offered" {
   route = [stop_before(), mill]
-  expect plan(route, [light, heavy], [lot(1, 0, 10, hour: 0)]).offered() == [1, 2]
-  expect plan(route, [light, heavy], [lot(1, 0, 11, hour: 0)]).offered() == [2]
+  expect plan(route, [light, heavy], [lot(0, 10)]).offered() == [1, 2]
+  expect plan(route, [light, heavy], [lot(0, 11)]).offered() == [2]
 }
 
 test "the youngest cane is left, and cane of the same age goes in the order reported" {
   lots = [
-    lot(3, 0, 9, hour: 5),
-    lot(1, 0, 9, hour: 7),
-    lot(4, 1, 15, hour: 1),
-    lot(2, 1, 3, hour: 5),
+    lot(0, 9, report_id: 3, hour: 5),
+    lot(0, 9, report_id: 1, hour: 7),
+    lot(1, 15, report_id: 4, hour: 1),
+    lot(1, 3, report_id: 2, hour: 5),
   ]
   made = plan([stop_before(), stop_before(), mill], [light, heavy], lots)
   expect made.collected() == [(4, 15), (2, 3), (3, 2), (1, 0)]
@@ -54,26 +35,30 @@ test "the youngest cane is left, and cane of the same age goes in the order repo
 
 test "a class that gets the old cane over a weak bridge beats one that collects more" {
   route = [stop_before(bridge_kg: 45_000), stop_before(), mill]
-  made = plan(route, [heavy, light], [lot(1, 0, 2, hour: 0), lot(2, 1, 30, hour: 9)])
+  made = plan(
+    route,
+    [heavy, light],
+    [lot(0, 2, report_id: 1, hour: 0), lot(1, 30, report_id: 2, hour: 9)],
+  )
   expect made.offered() == [1] and made.collected() == [(1, 2), (2, 8)]
 }
 
 test "if no class can run the route, the obstacle is the one that's furthest along" {
   route = [stop_before(bridge_kg: 20_000), stop_before(bridge_kg: 10_000), mill]
-  made = plan(route, [heavy, light], [lot(1, 0, 2, hour: 0)])
+  made = plan(route, [heavy, light], [lot(0, 2)])
   expect made.offered() == [] and made.collected() == [(1, 0)]
   expect made.limiting?.class == light and made.limiting?.breach.limit.stop == 1
 }
 
 test "a limit that stops the locomotive itself outranks any other" {
   route = [stop_before(), stop_before(bridge_kg: 17_000), mill]
-  named = plan(route, [light], [lot(1, 0, 30, hour: 0)]).limiting?.breach
+  named = plan(route, [light], [lot(0, 30)]).limiting?.breach
   expect (named?.limit.stop, named?.limit.kind, named?.needed) == (1, :bridge, 168_000)
 }
 
 test "a plan may have no classes, or no bins" {
   route = [stop_before(), mill]
-  expect plan(route, [], [lot(1, 0, 2, hour: 0)]).collected() == [(1, 0)]
+  expect plan(route, [], [lot(0, 2)]).collected() == [(1, 0)]
   expect plan(route, [light], []).offered() == [1]
 }
 
@@ -128,7 +113,7 @@ fn plan_in(world: World) -> Plan {
     [0, 1].map(id => Class { id, weight_kg: world.classes[id].kg, length_cm: world.classes[id].cm })
   lots = world.cane.map(each => {
     Lot {
-      ..lot(each.report_id, each.stop, each.bins, each.hour),
+      ..lot(each.stop, each.bins, each.report_id, each.hour),
       bin_kg: each.bin.kg,
       bin_cm: each.bin.cm,
     }

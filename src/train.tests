@@ -1,34 +1,8 @@
+import ./fixtures/samples { lot, mill, stop_before }
+
 const class = Class { id: 1, weight_kg: 20_000, length_cm: 700 }
 
-fn bins_at(stop: Size, bins: Bins) -> Pickup {
-  lot = Lot {
-    report_id: stop,
-    siding_id: 1,
-    bin_type_id: 1,
-    stop,
-    cut_at: Moment.epoch(),
-    bins,
-    bin_kg: 5_000,
-    bin_cm: 300,
-  }
-
-  Pickup { lot, collect: bins }
-}
-
-fn stop_before(haul_kg: Kg, bridge_kg: Kg? = none) -> Stop {
-  onward = Section { id: 1, name: "Bank", bridge_kg, haul_kg: Map.of_pairs([(class.id, haul_kg)]) }
-  Stop { ..mill, place_id: 1, onward }
-}
-
-const mill = Stop {
-  place_id: 9,
-  name: "Place",
-  collects: false,
-  has_siding: false,
-  waits: false,
-  loop_cm: none,
-  onward: none,
-}
+fn bins_at(stop: Size, bins: Bins) -> Pickup { Pickup { lot: lot(stop, bins), collect: bins } }
 
 fn broken(route: [Stop], load: [Pickup]) -> (Int, Kind, Int)? {
   breach = try first_breach(route, class, load)
