@@ -4,6 +4,8 @@
 import json { Json }
 import random
 import server/scenarios { Reply, TestClient }
+import ./fixtures/replies { Source }
+import ./fixtures/requests { Booking, Stop, Wanted }
 import ./model { Broken, Cane, Leg, Track, Vehicle, World }
 
 // ## The copy
@@ -88,9 +90,9 @@ fn Railway.booked(self, report: Int) -> Int {
 
 fn Railway.collected(self, report: Int) -> Int { @runs.sum(run => run.came_in.get(report) else 0) }
 
-fn Railway.waiting(self, report: Int) -> Int {
-  @reports[report].bins - @booked(report) - @collected(report)
-}
+fn Railway.taken(self, report: Int) -> Int { @booked(report) + @collected(report) }
+
+fn Railway.waiting(self, report: Int) -> Int { @reports[report].bins - @taken(report) }
 
 // The run's route, and the reports whose bins can join it. `bins_of` says how many each has.
 fn Railway.world(self, run: Run, bins_of: fn(Int) -> Int) -> World {
@@ -116,10 +118,10 @@ fn Railway.world(self, run: Run, bins_of: fn(Int) -> Int) -> World {
   World { legs, classes: @classes, cane: model.oldest_first(cane.filter(each => each.bins > 0)) }
 }
 
-// The first limit that the run's locomotive breaks with the bins that it holds.
-fn Railway.first_broken(self, run: Run) -> Broken? {
-  world = @world(run, report => run.holds(report))
-  world.broken(@locomotives[try run.locomotive].class, world.cane.map(each => each.bins)).first()
+// The first limit that a locomotive breaks on the run's route, with these bins of each report.
+fn Railway.first_broken(self, run: Run, locomotive: Int, bins: Map<Int, Int>) -> Broken? {
+  world = @world(run, report => bins.get(report) else 0)
+  world.broken(@locomotives[locomotive].class, world.cane.map(each => each.bins)).first()
 }
 
 // ## What the server should say
@@ -152,8 +154,6 @@ data PlanReply is Json {
   train: List<Trailing>,
 }
 
-data Wanted is Json { report_id: Int, collect: Int }
-
 data TrainReply {
   locomotive_id: Int,
   name: Text,
@@ -164,8 +164,6 @@ data TrainReply {
 
 data Left { report_id: Int, siding_id: Int, cut_at: Moment, leave: Int }
 data TrainsReply is Json { trains: List<TrainReply>, bins: Totals, left: List<Left> }
-
-data Source { report_id: Int, siding_id: Int, bin_type_id: Int }
 
 data RunReply is Json {
   status: Status,
@@ -315,9 +313,9 @@ fn Railway.trains_reply(self, run: Run, listed: List<Int>?) -> TrainsReply {
   }
 }
 
-fn Railway.over_limit(self, run: Run) -> LimitReply? {
-  if run.status is not :booked { return none }
-  @limit_reply(run, try @first_broken(run))
+// The `over_limit` of the run's locomotive with these bins of each report.
+fn Railway.over_limit(self, run: Run, bins: Map<Int, Int>) -> LimitReply? {
+  @limit_reply(run, try @first_broken(run, try run.locomotive, bins))
 }
 
 fn Railway.is_out_of_service(self, run: Run) -> Bool {
@@ -358,7 +356,7 @@ fn Railway.run_reply(self, run: Run) -> RunReply {
     booked_as: sources(run.held, run.when_booked),
     collected: if is_completed { as_shown(run.came_in) } else { none },
     collected_as: if is_completed { sources(run.came_in, run.when_completed) } else { none },
-    over_limit: @over_limit(run),
+    over_limit: if run.status is :booked { @over_limit(run, run.held) } else { none },
     out_of_service: @is_out_of_service(run),
     closed_sidings: @closed_sidings(run),
   }
@@ -526,16 +524,48 @@ fn expect_reply(reply: Reply, refusal: Str?) {
   }
 }
 
-fn Railway.correct_count(edit self, report: Int) {
-  taken = @reports[report].bins - @waiting(report)
-  bins = max(taken + @draw(-1, 3), 0)
-  body = json.object().put("bins", bins).finish()
-  reply = @grower_of(report).patch("/reports/{report + 1}", body)
-  expect_reply(reply, if bins < taken { "bins_taken" } else { none })
-  if bins >= taken { @reports[report].bins = bins }
+// The fields that a correction sends.
+data Change { siding: Int? = none, bin_type: Int? = none, hour: Int? = none, bins: Int? = none }
+
+// Only runs keep a trace of what the report said before, so later plans are compared with those for
+// bins that were reported this way.
+fn Railway.send_correction(edit self, caller: TestClient, at: Int, change: Change) {
+  reply = requests.correct(
+    caller,
+    at + 1,
+    siding_id: change.siding.map(each => each + 1),
+    bin_type_id: change.bin_type.map(each => each + 1),
+    bins: change.bins,
+    cut_at: change.hour.map(hour => "{cut_at(hour)}"),
+  )
+  if change == Change {} or (change.siding is some(place) and not @places[place].has_siding) {
+    expect reply.status() == 400
+    return
+  }
+
+  before = @reports[at]
+  after = Report {
+    siding: change.siding else before.siding,
+    bin_type: change.bin_type else before.bin_type,
+    hour: change.hour else before.hour,
+    bins: change.bins else before.bins,
+  }
+
+  taken = @taken(at)
+  if after.bins < taken or (taken > 0 and after.siding != before.siding) {
+    return expect_reply(reply, "bins_taken")
+  }
+
+  @reports[at] = after
+  expect_reply(reply, none)
+  expect json.decode<ReportReply>(reply.body) == @report_reply(at)
 }
 
-data Correction is Json { siding_id: Int?, bin_type_id: Int?, bins: Int?, cut_at: Moment? }
+// The new count is close to the bins that runs have taken, and sometimes one too few.
+fn Railway.correct_count(edit self, at: Int) {
+  bins = max(@taken(at) + @draw(-1, 3), 0)
+  @send_correction(@grower_of(at), at, Change { bins })
+}
 
 fn Railway.sometimes(edit self, low: Int, high: Int) -> Int? {
   if @one_in(2) { none } else { @draw(low, high) }
@@ -543,49 +573,24 @@ fn Railway.sometimes(edit self, low: Int, high: Int) -> Int? {
 
 // Usually the report has bins booked or collected, since a run then depends on it.
 fn Railway.draw_report(edit self) -> Int {
-  taken = List.filled_by(report_count, at => at).filter(at => @waiting(at) < @reports[at].bins)
+  taken = List.filled_by(report_count, at => at).filter(at => @taken(at) > 0)
   if taken.is_empty() or @one_in(3) { return @rng.below(report_count) }
   taken[@rng.below(taken.size)]
 }
 
-// Sends any of the four fields. Only runs keep a trace of what the report said before, so later
-// plans are compared with those for bins that were reported this way.
+// Sends any of the four fields, as the report's grower or as an officer.
 pub fn Railway.correct_report(edit self) {
   at = @draw_report()
-  before = @reports[at]
-  (siding, bin_type) = (@sometimes(0, place_count - 1), @sometimes(0, bin_type_count - 1))
-  (hour, bins) = (@sometimes(0, 3), @sometimes(0, 4))
-  body = json.encode(Correction {
-    siding_id: siding.map(each => each + 1),
-    bin_type_id: bin_type.map(each => each + 1),
-    bins,
-    cut_at: hour.map(cut_at),
-  })
+  change = Change {
+    siding: @sometimes(0, place_count - 1),
+    bin_type: @sometimes(0, bin_type_count - 1),
+    hour: @sometimes(0, 3),
+    bins: @sometimes(0, 4),
+  }
 
   caller = if @one_in(2) { @grower_of(at) } else { @clients.officer }
-  reply = caller.patch("/reports/{at + 1}", body)
-  if body == `{}` or (siding is some(place) and not @places[place].has_siding) {
-    expect reply.status() == 400
-    return
-  }
-
-  after = Report {
-    siding: siding else before.siding,
-    bin_type: bin_type else before.bin_type,
-    hour: hour else before.hour,
-    bins: bins else before.bins,
-  }
-
-  taken = @booked(at) + @collected(at)
-  if after.bins < taken or (taken > 0 and after.siding != before.siding) {
-    return expect_reply(reply, "bins_taken")
-  }
-
-  @reports[at] = after
-  expect json.decode<ReportReply>(reply.body) == @report_reply(at)
+  @send_correction(caller, at, change)
 }
-
-data CallRequest is Json { place_id: Int, collects: Bool, waits: Bool }
 
 // The run wanders, so it often turns back or passes a place again.
 pub fn Railway.propose(edit self) {
@@ -602,10 +607,10 @@ pub fn Railway.propose(edit self) {
   }
 
   stops = calls.map(call => {
-    CallRequest { place_id: call.place + 1, collects: call.collects, waits: call.waits }
+    Stop { place_id: call.place + 1, collects: call.collects, waits: call.waits }
   })
 
-  reply = @clients.officer.post("/runs", json.object().put("stops", stops).finish())
+  reply = requests.propose(@clients.officer, stops)
   expect reply.status() == 201
   @runs.push(Run { id: reply.int_at("id"), calls })
 }
@@ -622,7 +627,7 @@ fn Railway.booking_refusal(self, run: Run, locomotive: Int, held: Map<Int, Int>)
     if bins > (if @is_on_run(run, report) { @waiting(report) } else { 0 }) { return "not_waiting" }
   }
 
-  if @first_broken(Run { ..run, locomotive, held }) is none { none } else { "over_limit" }
+  if @first_broken(run, locomotive, held) is none { none } else { "over_limit" }
 }
 
 // Starts from the plan, and then often asks for another locomotive or other bins.
@@ -676,26 +681,24 @@ fn Railway.ask_for_trains(edit self, run: Run) -> List<TrainReply> {
   shown.trains
 }
 
-data Booking is Json { locomotive_id: Int, pickups: List<Wanted> }
-
 // Returns whether they were booked.
 fn Railway.send_trains(edit self, at: Int, trains: [Booking]) -> Bool {
   before = copy @runs
   run = before[at]
   body = json.object().put("trains", trains).finish()
   reply = @clients.officer.post("/runs/{run.id}/trains", body)
-  for place, train in trains {
+  for position, train in trains {
     locomotive = train.locomotive_id - 1
     held = Map.of(train.pickups, each => (each.report_id - 1, each.collect))
     if @booking_refusal(run, locomotive, held) is some(code) {
       expect_reply(reply, code)
-      expect reply.text_at("field") == "trains[{place}]"
+      expect reply.text_at("field") == "trains[{position}]"
       @runs = before
       return false
     }
 
     booked = Run { ..run, status: :booked, locomotive, held, when_booked: @reports }
-    if place == 0 { @runs[at] = booked } else { @runs.push(booked) }
+    if position == 0 { @runs[at] = booked } else { @runs.push(booked) }
   }
 
   expect_reply(reply, none)
@@ -763,8 +766,8 @@ fn Railway.complete(edit self, at: Int) {
   expect_reply(reply, refusal)
   if refusal is not none { return }
 
-  expect json.decode<LimitReply?>(reply.json_at("over_limit"))
-    == @over_limit(Run { ..run, held: came_in })
+  // The reply weighs the train that came in, and not the one that was booked.
+  expect json.decode<LimitReply?>(reply.json_at("over_limit")) == @over_limit(run, came_in)
   @runs[at] = Run { ..run, status: :completed, came_in, when_completed: @reports }
 }
 
