@@ -1,16 +1,16 @@
 // Books a locomotive and bins for a run, which keeps them out of other runs' plans until it ends.
 import error
 import json { Json }
-import sql { Row }
+import sql
 import server/db { Tx }
 import server/http
 import server/verbs { Verbs }
 import ./access { Officer }
+import ./pickup_lists { ListedPickup, PickupRow, are_available, are_rows_of, is_as_wanted }
 import ./runs { Run, Status }
 import ./sharing
 import ./survey { Facts }
-import ./train { Lot, Pickup }
-import ./units { Bins }
+import ./train { Pickup }
 import ./views { LimitView }
 
 pub fn add_routes(edit router: http.Router<Text>) {
@@ -27,73 +27,23 @@ pub fn add_routes(edit router: http.Router<Text>) {
 // ## Booking
 
 // The officer names the bins, so that a report which came after the plan can't change the train.
-pub data Wanted is Json { report_id: Int, collect: Bins }
-data Booking is Json { locomotive_id: Int, pickups: List<Wanted> }
+data Booking is Json { locomotive_id: Int, pickups: List<ListedPickup> }
 
 // What's saved for a booking.
 pub data Train { locomotive_id: Int, load: List<Pickup> }
-
-// No report is listed twice, and each has at least the bins that are asked for.
-spec fn are_waiting(wanted: [Wanted], lots: [Lot]) -> Bool {
-  wanted.all_distinct(each => each.report_id) and every each in wanted {
-    each.collect == 0
-      or any lot in lots { lot.report_id == each.report_id and each.collect <= lot.bins }
-  }
-}
-
-// The load has the bins that were asked for and no others, weighed as their reports say.
-spec fn is_as_wanted(load: [Pickup], wanted: [Wanted], lots: [Lot]) -> Bool {
-  asked = wanted.filter(each => each.collect > 0)
-  load.size == asked.size and every at, pickup in load {
-    lots.has(pickup.lot)
-      and pickup.lot.report_id == asked[at].report_id
-      and pickup.collect == asked[at].collect
-  }
-}
-
-fn load_for(wanted: [Wanted], lots: [Lot]) -> List<Pickup> {
-  proved require lots.all_distinct(lot => lot.report_id)
-  claim succeeds == are_waiting(wanted, lots)
-  claim if succeeds { is_as_wanted(result, wanted, lots) }
-
-  waiting = Map.of(lots, lot => (lot.report_id, lot))
-  var load = List<Pickup>(), seen = Set<Int>()
-  for done, Wanted { report_id, collect } in wanted {
-    invariant every id: Int {
-      seen.has(id) == any at in 0..done { wanted[at].report_id == id }
-    }
-
-    invariant are_waiting(wanted[..done], lots)
-
-    if seen.has(report_id) { fail error.bad_request("report {report_id} is listed twice") }
-    seen.add(report_id)
-    if collect == 0 { continue }
-
-    if waiting.get(report_id) is some(lot) and collect <= lot.bins {
-      load.push(Pickup { lot, collect })
-    } else {
-      fail error.conflict(
-        "report {report_id} doesn't have {collect} bins waiting where this run collects",
-        code: "not_waiting",
-      )
-    }
-  }
-
-  load
-}
 
 // The plan may be out of date, or the officer may have changed it, so the train is checked afresh.
 fn checked_train(facts: Facts, booking: Booking) -> Train {
   claim if succeeds {
     result.locomotive_id == booking.locomotive_id
-      and are_waiting(booking.pickups, facts.lots)
+      and are_available(booking.pickups, facts.lots)
       and is_as_wanted(result.load, booking.pickups, facts.lots)
       and facts.is_safe_for(result.locomotive_id, result.load)
   }
 
   // A safe train is never refused.
   claim every load: List<Pickup> {
-    if are_waiting(booking.pickups, facts.lots)
+    if are_available(booking.pickups, facts.lots)
         and is_as_wanted(load, booking.pickups, facts.lots)
         and facts.is_safe_for(booking.locomotive_id, load) {
       succeeds
@@ -102,7 +52,7 @@ fn checked_train(facts: Facts, booking: Booking) -> Train {
 
   proof survey.ids_are_keys(facts)
   locomotive = facts.free_locomotive(booking.locomotive_id)
-  load = load_for(booking.pickups, facts.lots)
+  load = pickup_lists.load_for(booking.pickups, facts.lots)
   prove every other: List<Pickup> {
     if is_as_wanted(other, booking.pickups, facts.lots) { other == load }
   }
@@ -170,27 +120,6 @@ fn book_trains(officer: Officer, edit tx: Tx, id: Int, sent: Trains) -> Booked {
   Booked { runs: booked }
 }
 
-// A row of what a run booked, or of what it brought in. It has its own copy of the siding and the
-// bin type, since the report may be corrected later.
-data PickupRow is Row { run_id: Int, report_id: Int, bins: Int, siding_id: Int, bin_type_id: Int }
-
-spec fn are_rows_of(rows: [PickupRow], run_id: Int, load: [Pickup]) -> Bool {
-  rows.size == load.size and every at, row in rows {
-    row.run_id == run_id
-      and row.report_id == load[at].lot.report_id
-      and row.bins == load[at].collect
-      and row.siding_id == load[at].lot.siding_id
-      and row.bin_type_id == load[at].lot.bin_type_id
-  }
-}
-
-fn rows_of(run_id: Int, load: [Pickup]) -> List<PickupRow> {
-  load.map(pickup => {
-    Lot { report_id, siding_id, bin_type_id, .. } = pickup.lot
-    PickupRow { run_id, report_id, bins: pickup.collect, siding_id, bin_type_id }
-  })
-}
-
 // This is the only way that a locomotive or bins are booked. main.stet has the rule for its
 // callers.
 fn save_booking(edit tx: Tx, officer: Officer, run: Run, saved: Train) -> Run {
@@ -204,7 +133,7 @@ fn save_booking(edit tx: Tx, officer: Officer, run: Run, saved: Train) -> Run {
 
   booked = Run { id: run.id, status: :booked, locomotive_id: saved.locomotive_id }
   tx.save(access.runs_to_edit(officer), run, booked)
-  _ = tx.insert_all(access.pickups_to_edit(officer), rows_of(run.id, saved.load))
+  _ = tx.insert_all(access.pickups_to_edit(officer), pickup_lists.rows_of(run.id, saved.load))
   recount(edit tx, officer, run.id)
   booked
 }
@@ -235,7 +164,7 @@ fn recount(edit tx: Tx, officer: Officer, run_id: Int) {
 // ## Ending a run
 
 // `pickups` is everything that came in. A null is refused, since it may stand for an empty list.
-data Completion { pickups: List<Wanted>? = none }
+data Completion { pickups: List<ListedPickup>? = none }
 Completion is Json { null_is_none = false }
 
 data Completed { id: Int, status: Status, locomotive_id: Int, over_limit: LimitView? }
@@ -258,7 +187,7 @@ fn record_completion(edit tx: Tx, officer: Officer, id: Int, completion: Complet
   claim before save_completion(_, _, run, saved) {
     run.status is :booked and match completion.pickups {
       some(listed) => any survey.collectable_lots(_, _, run_id, _) returned lots {
-        run_id == run.id and are_waiting(listed, lots) and is_as_wanted(saved, listed, lots)
+        run_id == run.id and are_available(listed, lots) and is_as_wanted(saved, listed, lots)
       }
       none => any survey.booked_load(_, _, run_id) returned booked {
         run_id == run.id and saved == booked
@@ -285,7 +214,7 @@ fn record_completion(edit tx: Tx, officer: Officer, id: Int, completion: Complet
     none => survey.booked_load(edit tx, officer, run.id)
     some(listed) => {
       report_ids = listed.map(each => each.report_id)
-      load_for(listed, survey.collectable_lots(edit tx, officer, run.id, report_ids))
+      pickup_lists.load_for(listed, survey.collectable_lots(edit tx, officer, run.id, report_ids))
     }
   }
 
@@ -303,7 +232,7 @@ fn save_completion(edit tx: Tx, officer: Officer, run: Run, load: [Pickup]) -> R
     are_rows_of(added, run.id, load)
   }
 
-  _ = tx.insert_all(access.collections_to_edit(officer), rows_of(run.id, load))
+  _ = tx.insert_all(access.collections_to_edit(officer), pickup_lists.rows_of(run.id, load))
   end(edit tx, officer, run, :completed, load.sum(pickup => Int(pickup.collect)))
 }
 

@@ -8,6 +8,7 @@ import server/row
 import server/verbs { Verbs }
 import ./access { Officer }
 import ./api { Added, Paging }
+import ./pickup_lists { ListedPickup, PickupRow }
 import ./survey
 import ./track { Place, Section }
 import ./train { Class, Pickup, Stop }
@@ -139,17 +140,11 @@ fn list_runs(officer: Officer, filter: Filter, paging: Paging) -> Page<Run> {
   db.page<Run>(rows, "id", paging.page())
 }
 
-data Held is Json { report_id: Int, collect: Int }
-
 // What a report said when its bins were booked, or when they came in.
 data Source is Json { report_id: Int, siding_id: Int, bin_type_id: Int }
 
-data Recorded is Row { report_id: Int, bins: Int, siding_id: Int, bin_type_id: Int }
-
-fn Recorded.held(self) -> Held { Held { report_id: @report_id, collect: @bins } }
-
-fn Recorded.source(self) -> Source {
-  Source { report_id: @report_id, siding_id: @siding_id, bin_type_id: @bin_type_id }
+fn source_of(saved: PickupRow) -> Source {
+  Source { report_id: saved.report_id, siding_id: saved.siding_id, bin_type_id: saved.bin_type_id }
 }
 
 data RunView {
@@ -157,9 +152,9 @@ data RunView {
   status: Status,
   locomotive_id: Int?,
   stops: List<Call>,
-  pickups: List<Held>,
+  pickups: List<ListedPickup>,
   booked_as: List<Source>,
-  collected: List<Held>?,
+  collected: List<ListedPickup>?,
   collected_as: List<Source>?,
   over_limit: LimitView?,
   out_of_service: Bool,
@@ -168,9 +163,9 @@ data RunView {
 
 RunView is Json { writes_null = true }
 
-fn collected_by(edit tx: Tx, officer: Officer, run: Run) -> List<Recorded>? {
+fn collected_by(edit tx: Tx, officer: Officer, run: Run) -> List<PickupRow>? {
   if run.status is not :completed { return none }
-  tx.all<Recorded>(
+  tx.all<PickupRow>(
     "select * from {access.collections(officer)} where run_id = {run.id} order by report_id"
   )
 }
@@ -179,7 +174,7 @@ fn show_run(officer: Officer, edit tx: Tx, id: Int) -> RunView {
   run = find(edit tx, officer, id)
   stops =
     tx.all<Call>("select * from {access.stops(officer)} where run_id = {id} order by position")
-  booked = tx.all<Recorded>(
+  booked = tx.all<PickupRow>(
     "select * from {access.pickups(officer)} where run_id = {id} order by report_id"
   )
   collected = collected_by(edit tx, officer, run)
@@ -189,10 +184,10 @@ fn show_run(officer: Officer, edit tx: Tx, id: Int) -> RunView {
     status: run.status,
     locomotive_id: run.locomotive_id,
     stops,
-    pickups: booked.map(each => each.held()),
-    booked_as: booked.map(each => each.source()),
-    collected: collected.map(all => all.map(each => each.held())),
-    collected_as: collected.map(all => all.map(each => each.source())),
+    pickups: booked.map(each => each.listed()),
+    booked_as: booked.map(source_of),
+    collected: collected.map(all => all.map(each => each.listed())),
+    collected_as: collected.map(all => all.map(source_of)),
     over_limit: warning?.over_limit,
     out_of_service: warning?.out_of_service else false,
     closed_sidings: warning?.closed_sidings else [],

@@ -4,7 +4,7 @@ import json { Json }
 import server/http
 import server/verbs { Verbs }
 import ./access { Officer }
-import ./bookings { Wanted }
+import ./pickup_lists { ListedPickup }
 import ./planning
 import ./plans { Totals }
 import ./sharing { Ids, Share, Sharing }
@@ -42,7 +42,7 @@ fn show_trains(officer: Officer, request: http.Request, id: Int, query: TrainsQu
 data TrainView {
   locomotive_id: Int,
   name: Text,
-  pickups: List<Wanted>,
+  pickups: List<ListedPickup>,
   limiting: LimitView?,
   train: List<Trailing>,
 }
@@ -79,7 +79,7 @@ fn train_view(route: [Stop], share: Share) -> TrainView {
   TrainView {
     locomotive_id: share.locomotive.id,
     name: share.locomotive.name,
-    pickups: aboard.map(pickup => Wanted {
+    pickups: aboard.map(pickup => ListedPickup {
       report_id: pickup.lot.report_id,
       collect: pickup.collect,
     }),
