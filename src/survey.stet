@@ -9,20 +9,23 @@ import ./loading
 import ./train { Class, Lot, Pickup, Section, Stop }
 import ./units { Cm, Kg }
 
+// In order of report, so that none is listed twice.
+pub type DistinctLots = List<Lot>
+  where every at in 1..it.size { it[at - 1].report_id < it[at].report_id }
+
 // All that a plan or a booking is decided from: a run's route, the bins that are waiting for it,
 // and the free locomotives with their classes. A proof can't see what a query returns, so what the
 // proofs take for granted about the rows is checked here, each time that they're read.
 pub data Facts {
   route: List<Stop>,
-  lots: List<Lot>,
+  lots: DistinctLots,
   locomotives: List<Locomotive>,
   classes: List<Class>,
 }
   // No section goes unchecked, and every bin has at least one to cross.
   where every at in 0..route.size { (route[at].onward is none) == (at == route.size - 1) },
     every lot in lots { lot.stop < route.size - 1 },
-    // Nothing is listed twice.
-    every at in 1..lots.size { lots[at - 1].report_id < lots[at].report_id },
+    // No locomotive or class is listed twice.
     every at in 1..locomotives.size { locomotives[at - 1].id < locomotives[at].id },
     every at in 1..classes.size { classes[at - 1].id < classes[at].id },
     // The classes are just those of the locomotives.
@@ -176,12 +179,17 @@ pub fn route(edit tx: Tx, officer: Officer, run_id: Int) -> List<Stop> {
   stops
 }
 
+// The columns of a `Lot` that come from `report` and `bin_type`. Each query adds its own `stop` and
+// `bins`.
+const lot_columns: Sql = """
+  report.id as report_id, report.siding_id, report.bin_type_id, report.cut_at,
+  bin_type.weight_kg as bin_kg, bin_type.length_cm as bin_cm
+  """
+
 // The bins that no run has booked, at the stops where this one collects.
-fn waiting_lots(edit tx: Tx, officer: Officer, run_id: Int) -> List<Lot> {
+fn waiting_lots(edit tx: Tx, officer: Officer, run_id: Int) -> DistinctLots {
   tx.all<Lot>("""
-    select report.id as report_id, report.siding_id, report.bin_type_id,
-      stop.position as stop, report.cut_at, report.waiting as bins,
-      bin_type.weight_kg as bin_kg, bin_type.length_cm as bin_cm
+    select {lot_columns}, stop.position as stop, report.waiting as bins
     from {access.stops(officer)}
     join {access.all_reports(officer)} on report.siding_id = stop.place_id
     join {access.bin_types()} on bin_type.id = report.bin_type_id
@@ -194,9 +202,7 @@ fn waiting_lots(edit tx: Tx, officer: Officer, run_id: Int) -> List<Lot> {
 // and not all that its report has.
 pub fn booked_load(edit tx: Tx, officer: Officer, run_id: Int) -> List<Pickup> {
   lots = tx.all<Lot>("""
-    select report.id as report_id, report.siding_id, report.bin_type_id,
-      stop.position as stop, report.cut_at, pickup.bins,
-      bin_type.weight_kg as bin_kg, bin_type.length_cm as bin_cm
+    select {lot_columns}, stop.position as stop, pickup.bins
     from {access.pickups(officer)}
     join {access.all_reports(officer)} on report.id = pickup.report_id
     join {access.stops(officer)} on stop.run_id = pickup.run_id and stop.place_id = report.siding_id
@@ -205,10 +211,6 @@ pub fn booked_load(edit tx: Tx, officer: Officer, run_id: Int) -> List<Pickup> {
     """)
   loading.everything(lots)
 }
-
-// In order of report, so that none is listed twice.
-pub type DistinctLots = List<Lot>
-  where every at in 1..it.size { it[at - 1].report_id < it[at].report_id }
 
 // The bins that a booked run can have brought in from these reports: what it booked from each, and
 // what that has waiting. A report has to be at a place that the route leaves, even a closed siding.
@@ -220,9 +222,7 @@ pub fn collectable_lots(
   report_ids: [Int],
 ) -> DistinctLots {
   tx.all<Lot>("""
-    select report.id as report_id, report.siding_id, report.bin_type_id,
-      joining.position as stop, report.cut_at, report.waiting + coalesce(pickup.bins, 0) as bins,
-      bin_type.weight_kg as bin_kg, bin_type.length_cm as bin_cm
+    select {lot_columns}, joining.position as stop, report.waiting + coalesce(pickup.bins, 0) as bins
     from (
       select distinct on (stop.place_id) stop.place_id, stop.position from {access.stops(officer)}
       where stop.run_id = {run_id} and stop.section_id is not null

@@ -26,7 +26,9 @@ pub data Stop {
 // A class of locomotive.
 pub data Class is Row { id: Int, weight_kg: Kg, length_cm: Cm }
 
-// The bins of one report that are waiting for a train. `stop` is a position in the route.
+// The bins of one report that a train could take. For a plan or a booking, they're those that are
+// waiting. For a booked run they're those that it booked, and a completion may add the waiting
+// ones. `stop` is the position in the route where they join the train.
 pub data Lot is Row {
   report_id: Int,
   siding_id: Int,
