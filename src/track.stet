@@ -21,6 +21,20 @@ pub fn add_routes(edit router: http.Router<Text>) {
   router.change("PUT /sections/:id/ratings/:class_id", set_rating)
 }
 
+// ## Fields that are needed, but may be null
+// Forgetting one mustn't remove a loop, lift a bridge's limit or bar a class from a direction.
+
+table NullableField | if_missing: Literal {
+  loop_cm           | "is needed, and is null if there's no loop"
+  bridge_kg         | "is needed, and is null if there's no bridge"
+  forward_kg        | "is needed, and is null if the class may not run that way"
+  backward_kg       | "is needed, and is null if the class may not run that way"
+}
+
+fn stated<T>(field: NullableField, take sent: T??) -> T? {
+  error.check_field(field.name, sent, field.if_missing)
+}
+
 // ## Places
 
 // A mill, a junction, a siding or a passing loop. One place may have both of the last two.
@@ -44,7 +58,7 @@ fn add_place(staff: TrackStaff, edit tx: Tx, new: NewPlace) -> Created<Added> {
 }
 
 fn replace_place(staff: TrackStaff, edit tx: Tx, id: Int, new: PlaceDetails) {
-  loop_cm = error.check_field("loop_cm", new.loop_cm, "is needed, and is null if there's no loop")
+  loop_cm = stated(:loop_cm, new.loop_cm)
   tx.must_change("""
     update {access.places_to_edit(staff)}
     set name = {new.name}, has_siding = {new.has_siding}, loop_cm = {loop_cm}
@@ -67,17 +81,12 @@ data NewSection is Json { name: Name, from_id: Int, to_id: Int, bridge_kg: Kg?? 
 // A section's ends never change, since runs and ratings depend on them.
 data SectionDetails is Json { name: Name, bridge_kg: Kg?? }
 
-// Forgetting the field mustn't lift a bridge's limit.
-fn stated_bridge(bridge_kg: Kg??) -> Kg? {
-  error.check_field("bridge_kg", bridge_kg, "is needed, and is null if there's no bridge")
-}
-
 fn list_sections(_: SignedIn<Text>, paging: Paging) -> Page<Section> {
   db.page<Section>(access.sections(), "id", paging.page())
 }
 
 fn add_section(staff: TrackStaff, edit tx: Tx, new: NewSection) -> Created<Added> {
-  bridge_kg = stated_bridge(new.bridge_kg)
+  bridge_kg = stated(:bridge_kg, new.bridge_kg)
   from =
     error.check_field("from_id", tx.find<Place>(access.places(), new.from_id), "names no place")
   to = error.check_field("to_id", tx.find<Place>(access.places(), new.to_id), "names no place")
@@ -94,7 +103,7 @@ fn add_section(staff: TrackStaff, edit tx: Tx, new: NewSection) -> Created<Added
 fn replace_section(staff: TrackStaff, edit tx: Tx, id: Int, new: SectionDetails) {
   tx.must_change("""
     update {access.sections_to_edit(staff)}
-    set name = {new.name}, bridge_kg = {stated_bridge(new.bridge_kg)}
+    set name = {new.name}, bridge_kg = {stated(:bridge_kg, new.bridge_kg)}
     where id = {id}
     """)
 }
@@ -108,19 +117,14 @@ pub Rating is Json { writes_null = true }
 
 data RatingDetails is Json { forward_kg: Kg??, backward_kg: Kg?? }
 
-// Forgetting a field mustn't bar the class from that direction.
-fn stated_haul(field: Str, haul_kg: Kg??) -> Kg? {
-  error.check_field(field, haul_kg, "is needed, and is null if the class may not run that way")
-}
-
 fn list_ratings(_: SignedIn<Text>, edit tx: Tx, id: Int, paging: Paging) -> Page<Rating> {
   section = error.found(tx.find<Section>(access.sections(), id))
   tx.page<Rating>(access.ratings().where("section_id = {section.id}"), "class_id", paging.page())
 }
 
 fn set_rating(staff: TrackStaff, edit tx: Tx, id: Int, class_id: Int, new: RatingDetails) {
-  forward_kg = stated_haul("forward_kg", new.forward_kg)
-  backward_kg = stated_haul("backward_kg", new.backward_kg)
+  forward_kg = stated(:forward_kg, new.forward_kg)
+  backward_kg = stated(:backward_kg, new.backward_kg)
   section = error.found(tx.find<Section>(access.sections(), id))
   _ = error.found(tx.one<Int>("select id from {access.classes()} where id = {class_id}"))
   tx.execute("""
