@@ -7,6 +7,7 @@ import server/http
 import server/verbs { Verbs }
 import ./access { Officer }
 import ./pickup_lists { ListedPickup, PickupRow, are_available, are_rows_of, is_as_wanted }
+import ./reports
 import ./runs { Run, Status }
 import ./sharing
 import ./survey { Facts }
@@ -134,31 +135,8 @@ fn save_booking(edit tx: Tx, officer: Officer, run: Run, saved: Train) -> Run {
   booked = Run { id: run.id, status: :booked, locomotive_id: saved.locomotive_id }
   tx.save(access.runs_to_edit(officer), run, booked)
   _ = tx.insert_all(access.pickups_to_edit(officer), pickup_lists.rows_of(run.id, saved.load))
-  recount(edit tx, officer, run.id)
+  reports.recount(edit tx, officer, run.id)
   booked
-}
-
-// Brings the totals of a run's reports up to date. The database refuses a change that forgets to.
-fn recount(edit tx: Tx, officer: Officer, run_id: Int) {
-  // Postgres's statistics can't know of the rows that were just added. Going by earlier runs, it
-  // may scan a whole table for each report, or stop to compile these small sums.
-  tx.execute("set local enable_seqscan = off")
-  tx.execute("set local jit = off")
-
-  (pickups, collections) = (access.pickups(officer), access.collections(officer))
-  tx.execute("""
-    update {access.all_reports(officer)}
-    set booked = (
-        select coalesce(sum(pickup.bins), 0)
-        from {pickups} join {access.runs(officer)} on run.id = pickup.run_id
-        where pickup.report_id = report.id and run.status = 'booked'),
-      collected = (
-        select coalesce(sum(collection.bins), 0) from {collections}
-        where collection.report_id = report.id)
-    where id in (
-      select pickup.report_id from {pickups} where pickup.run_id = {run_id}
-      union select collection.report_id from {collections} where collection.run_id = {run_id})
-    """)
 }
 
 // ## Ending a run
@@ -251,6 +229,6 @@ fn end(edit tx: Tx, officer: Officer, run: Run, status: Status, collected_bins: 
     update {access.runs_to_edit(officer)} set status = {status}, collected_bins = {collected_bins}
     where id = {run.id}
     """)
-  recount(edit tx, officer, run.id)
+  reports.recount(edit tx, officer, run.id)
   Run { ..run, status }
 }

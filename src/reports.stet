@@ -1,4 +1,5 @@
-// Growers report the full bins that are waiting at sidings.
+// Growers report the full bins that are waiting at sidings, and correct their reports. Each report
+// counts how many of its bins are waiting, booked and collected.
 import error
 import json { Json }
 import sql { Row }
@@ -6,7 +7,7 @@ import server/db { Page, Tx }
 import server/http { Created }
 import server/row
 import server/verbs { Verbs }
-import ./access { Grower, GrowerOrOfficer }
+import ./access { Grower, GrowerOrOfficer, Officer }
 import ./api { Added, Paging }
 import ./track { Place }
 import ./units { Bins }
@@ -59,6 +60,8 @@ fn check_quota(edit tx: Tx, rows: sql.Rows<access.Reports>, grower_id: Int) {
   }
 }
 
+// ## New reports
+
 type SomeBins = Bins where it >= 1, "must be at least 1"
 
 // Replies show times in UTC, and RFC 3339 can't write one before this.
@@ -95,6 +98,8 @@ fn add_report(grower: Grower, edit tx: Tx, new: NewReport) -> Created<Added> {
     values ({grower.id}, {new.siding_id}, {new.bin_type_id}, {new.cut_at}, {new.bins}) returning id
     """)))
 }
+
+// ## Corrections
 
 // A field that's left out stays as it is. A count of 0 withdraws the report.
 data Correction {
@@ -177,4 +182,34 @@ fn correct_report(caller: GrowerOrOfficer, edit tx: Tx, id: Int, new: Correction
       bins = {after.bins}
     where id = {id} returning *
     """))
+}
+
+// ## Bins that runs take
+
+// Turns off table scans and compiling for the rest of the transaction, including the checks that
+// the database makes as it commits. Postgres's statistics can't know of rows that were just added.
+// Going by earlier runs, it may scan a whole table for each report, or stop to compile a small sum.
+fn prefer_indexes_until_commit(edit tx: Tx) {
+  tx.execute("set local enable_seqscan = off")
+  tx.execute("set local jit = off")
+}
+
+// Brings the totals of a run's reports up to date. The database refuses a change that forgets to.
+// This also changes how Postgres runs every later statement in the caller's transaction.
+pub fn recount(edit tx: Tx, officer: Officer, run_id: Int) {
+  prefer_indexes_until_commit(edit tx)
+  (pickups, collections) = (access.pickups(officer), access.collections(officer))
+  tx.execute("""
+    update {access.all_reports(officer)}
+    set booked = (
+        select coalesce(sum(pickup.bins), 0)
+        from {pickups} join {access.runs(officer)} on run.id = pickup.run_id
+        where pickup.report_id = report.id and run.status = 'booked'),
+      collected = (
+        select coalesce(sum(collection.bins), 0) from {collections}
+        where collection.report_id = report.id)
+    where id in (
+      select pickup.report_id from {pickups} where pickup.run_id = {run_id}
+      union select collection.report_id from {collections} where collection.run_id = {run_id})
+    """)
 }
