@@ -11,6 +11,7 @@ import server/http
 import ./access { Role }
 import ./accounts
 import ./bookings
+import ./completions
 import ./database
 import ./fleet
 import ./plans
@@ -34,9 +35,10 @@ claim before bookings.save_booking(_, _, run, saved) inside db.change {
 
 // There's no other way to put bins or a locomotive on a run, or to change its route.
 claim never uses access.pickups_to_edit except [bookings.save_booking]
-claim never uses access.collections_to_edit except [bookings.save_completion]
-claim never uses bookings.save_completion except [bookings.record_completion]
-claim never uses access.runs_to_edit except [runs.add_run, bookings.save_booking, bookings.end]
+claim never uses access.collections_to_edit except [completions.save_completion]
+claim never uses completions.save_completion except [completions.record_completion]
+claim never uses access.runs_to_edit except [runs.add_run, bookings.save_booking, runs.end]
+claim never uses runs.end except [runs.cancel, completions.save_completion]
 claim never uses access.stops_to_edit except [runs.propose, runs.propose_again]
 
 fn add_routes(edit router: http.Router<Text>) {
@@ -48,6 +50,7 @@ fn add_routes(edit router: http.Router<Text>) {
   plans.add_routes(edit router)
   shares.add_routes(edit router)
   bookings.add_routes(edit router)
+  completions.add_routes(edit router)
   router.health("/healthz", () => true)
 }
 

@@ -2,10 +2,14 @@
 import error
 import json { Json }
 import sql { Row }
+import server/http
 import ./train { Lot, Pickup }
 import ./units { Bins }
 
 // ## In requests and replies
+
+// A list has each report that a run collects from, and there may be thousands.
+pub const request_limits = http.Options { max_body: 2 << 20, cpu: 2s }
 
 // Some of a report's bins, in a booking, a completion, a planned train or a run's record.
 pub data ListedPickup is Json { report_id: Int, collect: Bins }

@@ -9,6 +9,7 @@ import server/verbs { Verbs }
 import ./access { Officer }
 import ./api { Added, Paging }
 import ./pickup_lists { ListedPickup, PickupRow }
+import ./reports
 import ./survey
 import ./track { Place, Section }
 import ./train { Class, Pickup, Stop }
@@ -17,6 +18,7 @@ import ./views { LimitView }
 pub fn add_routes(edit router: http.Router<Text>) {
   router.read("GET /runs", list_runs)
   router.change("POST /runs", propose)
+  router.change("POST /runs/:id/cancel", cancel)
 
   // These check a booked train again, so they get the time that its booking had.
   router.with(http.Options { cpu: 2s }, group => {
@@ -44,6 +46,28 @@ pub fn Run.must_be(self, status: Status) {
 
 pub fn Run.booked_locomotive(self) -> Int {
   @locomotive_id else panic("a constraint gives a booked run a locomotive")
+}
+
+// ## Ending
+
+fn cancel(officer: Officer, edit tx: Tx, id: Int) -> Run {
+  run = find(edit tx, officer, id)
+  if run.status is :completed | :canceled {
+    fail error.conflict("the run is already {run.status}", code: "wrong_status")
+  }
+
+  end(edit tx, officer, run, :canceled, none)
+}
+
+// Cancels or completes a run. Its bins are no longer booked, so any that weren't collected go back
+// to waiting.
+pub fn end(edit tx: Tx, officer: Officer, run: Run, status: Status, collected_bins: Int?) -> Run {
+  tx.must_change("""
+    update {access.runs_to_edit(officer)} set status = {status}, collected_bins = {collected_bins}
+    where id = {run.id}
+    """)
+  reports.recount(edit tx, officer, run.id)
+  Run { ..run, status }
 }
 
 // ## Proposing
