@@ -15,11 +15,13 @@ import ./completions
 import ./database
 import ./fleet
 import ./plans
+import ./records
 import ./reports
 import ./runs
 import ./shares
 import ./survey
 import ./track
+import ./warnings
 
 // Whichever route books a run, the locomotive that's saved is free, and its own class is safe with
 // the bins that are saved, going by what the same transaction read for that run. Every place where
@@ -51,6 +53,8 @@ fn add_routes(edit router: http.Router<Text>) {
   shares.add_routes(edit router)
   bookings.add_routes(edit router)
   completions.add_routes(edit router)
+  records.add_routes(edit router)
+  warnings.add_routes(edit router)
   router.health("/healthz", () => true)
 }
 
