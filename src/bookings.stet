@@ -7,6 +7,7 @@ import server/http
 import server/verbs { Verbs }
 import ./access { Officer }
 import ./pickup_lists { ListedPickup, PickupRow, are_available, are_rows_of, is_as_wanted }
+import ./proposals
 import ./reports
 import ./runs { Run }
 import ./sharing
@@ -105,7 +106,7 @@ fn book_trains(officer: Officer, edit tx: Tx, id: Int, sent: Trains) -> Booked {
   first.must_be(:proposed)
   var booked = List<Run>()
   for at, booking in sent.trains {
-    run = if at == 0 { first } else { runs.propose_again(edit tx, officer, first) }
+    run = if at == 0 { first } else { proposals.propose_again(edit tx, officer, first) }
     facts = survey.read_facts(edit tx, officer, run.id)
     checked = checked_train(facts, booking) catch e { fail error.with_field(e, "trains[{at}]") }
     booked.push(save_booking(edit tx, officer, run, checked))

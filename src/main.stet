@@ -15,6 +15,7 @@ import ./completions
 import ./database
 import ./fleet
 import ./plans
+import ./proposals
 import ./records
 import ./reports
 import ./runs
@@ -39,9 +40,9 @@ claim before bookings.save_booking(_, _, run, saved) inside db.change {
 claim never uses access.pickups_to_edit except [bookings.save_booking]
 claim never uses access.collections_to_edit except [completions.save_completion]
 claim never uses completions.save_completion except [completions.record_completion]
-claim never uses access.runs_to_edit except [runs.add_run, bookings.save_booking, runs.end]
+claim never uses access.runs_to_edit except [proposals.add_run, bookings.save_booking, runs.end]
 claim never uses runs.end except [runs.cancel, completions.save_completion]
-claim never uses access.stops_to_edit except [runs.propose, runs.propose_again]
+claim never uses access.stops_to_edit except [proposals.propose, proposals.propose_again]
 
 fn add_routes(edit router: http.Router<Text>) {
   accounts.add_routes(edit router)
@@ -49,6 +50,7 @@ fn add_routes(edit router: http.Router<Text>) {
   track.add_routes(edit router)
   reports.add_routes(edit router)
   runs.add_routes(edit router)
+  proposals.add_routes(edit router)
   plans.add_routes(edit router)
   shares.add_routes(edit router)
   bookings.add_routes(edit router)

@@ -5,7 +5,8 @@ import server/http
 import server/verbs { Verbs }
 import ./access { Officer }
 import ./pickup_lists { ListedPickup, PickupRow }
-import ./runs { Call, Run, Status }
+import ./proposals { Call }
+import ./runs { Run, Status }
 import ./views { LimitView }
 import ./warnings
 
