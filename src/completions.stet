@@ -53,7 +53,7 @@ fn record_completion(edit tx: Tx, officer: Officer, id: Int, completion: Complet
   // It's saved, and the reply names a limit exactly if the train that was saved isn't safe.
   claim if succeeds {
     any save_completion(_, _, run, saved) returned _ {
-      any survey.class_of(_, locomotive_id) returned class {
+      any survey.read_class(_, locomotive_id) returned class {
         any survey.route(_, _, routed_id) returned route {
           run.locomotive_id == locomotive_id
             and routed_id == run.id
@@ -76,7 +76,7 @@ fn record_completion(edit tx: Tx, officer: Officer, id: Int, completion: Complet
   // No limit refuses it, since the train has already run.
   locomotive_id = run.booked_locomotive()
   route = survey.route(edit tx, officer, run.id)
-  over_limit = views.over_limit(route, survey.class_of(edit tx, locomotive_id), load)
+  over_limit = views.over_limit(route, survey.read_class(edit tx, locomotive_id), load)
   ended = save_completion(edit tx, officer, run, load)
   Completed { id: ended.id, status: ended.status, locomotive_id, over_limit }
 }

@@ -129,7 +129,7 @@ pub fn fill(limits: [Limit], lots: [Lot]) -> List<Pickup>? {
   load
 }
 
-// The claims about a full train call this, so it has its own.
+// The load of the full train, which collects every bin of each lot.
 pub fn everything(lots: [Lot]) -> List<Pickup> {
   claim is_load_of(lots, result) and every pickup in result { pickup.collect == pickup.lot.bins }
 
@@ -144,7 +144,7 @@ pub spec fn holds_back(limit: Limit, load: [Pickup]) -> Bool {
   }
 }
 
-fn is_in_the_way(limit: Limit, load: [Pickup]) -> Bool {
+fn holds_back_a_bin(limit: Limit, load: [Pickup]) -> Bool {
   claim result == holds_back(limit, load)
 
   var needed: Int = limit.locomotive
@@ -171,5 +171,5 @@ pub fn limiting(limits: [Limit], load: [Pickup]) -> Limit? {
   claim if result is some(worst) { limits.has(worst) and holds_back(worst, load) }
 
   lots = load.map(pickup => pickup.lot)
-  limits.filter(limit => is_in_the_way(limit, load)).max_by(limit => severity(limit, lots))
+  limits.filter(limit => holds_back_a_bin(limit, load)).max_by(limit => severity(limit, lots))
 }

@@ -83,7 +83,7 @@ spec fn is_stopped_by(facts: Facts, locomotive_id: Int, limit: LimitView, load: 
 }
 
 // The locomotive is free, and a plan with only its class collects this many bins.
-spec fn could_collect(facts: Facts, locomotive_id: Int, bins: Int) -> Bool {
+spec fn own_plan_collects(facts: Facts, locomotive_id: Int, bins: Int) -> Bool {
   any locomotive in facts.locomotives {
     locomotive.id == locomotive_id and any class in facts.classes {
       class.id == locomotive.class_id
@@ -126,7 +126,7 @@ fn split_locomotives(facts: Facts, plan: planning.Plan) -> (List<Named>, List<Un
     verdict.could_collect == planning.could_collect(facts.route, verdict.class, facts.lots)
   }
 
-  claim every refused in result.1 { could_collect(facts, refused.id, refused.could_collect) }
+  claim every refused in result.1 { own_plan_collects(facts, refused.id, refused.could_collect) }
   claim result.0.size + result.1.size == facts.locomotives.size
   claim every offered in result.0 { facts.is_safe_for(offered.id, plan.load) }
   claim every refused in result.1 { is_stopped_by(facts, refused.id, refused.limit, plan.load) }
@@ -198,11 +198,11 @@ fn answer(facts: Facts) -> PlanView {
 
   // An unsuitable locomotive's `could_collect` is what the reply collects when it's the only one.
   claim every refused in result.unsuitable {
-    could_collect(facts, refused.id, refused.could_collect)
+    own_plan_collects(facts, refused.id, refused.could_collect)
   }
 
   claim if facts.locomotives.size == 1 {
-    could_collect(facts, facts.locomotives[0].id, result.bins.collected)
+    own_plan_collects(facts, facts.locomotives[0].id, result.bins.collected)
   }
 
   // If a free locomotive can collect everything, the officer is told so, and is offered that one.

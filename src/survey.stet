@@ -116,12 +116,12 @@ pub fn read_facts(edit tx: Tx, officer: Officer, run_id: Int) -> Facts {
   Facts {
     route: stops,
     lots: waiting_lots(edit tx, officer, run_id),
-    classes: classes_of(edit tx, locomotives),
+    classes: read_classes(edit tx, locomotives),
     locomotives,
   }
 }
 
-data StopRow is Row {
+data RouteRow is Row {
   place_id: Int,
   name: Text,
   collects: Bool,
@@ -135,14 +135,14 @@ data StopRow is Row {
 
 data HaulRow is Row { position: Size, class_id: Int, haul_kg: Kg? }
 
-fn StopRow.onward(self) -> Section? {
+fn RouteRow.onward(self) -> Section? {
   id = try @section_id
   name = @section_name else panic("a foreign key keeps a stop's section")
   Section { id, name, bridge_kg: @bridge_kg, haul_kg: Map() }
 }
 
 pub fn route(edit tx: Tx, officer: Officer, run_id: Int) -> List<Stop> {
-  rows = tx.all<StopRow>("""
+  rows = tx.all<RouteRow>("""
     select stop.place_id, place.name, stop.collects, place.has_siding, stop.waits, place.loop_cm,
       stop.section_id, section.name as section_name, section.bridge_kg
     from {access.stops(officer)}
@@ -248,14 +248,14 @@ pub fn is_in_service(edit tx: Tx, locomotive_id: Int) -> Bool {
   row.required(tx.find<Locomotive>(access.locomotives(), locomotive_id)).in_service
 }
 
-pub fn class_of(edit tx: Tx, locomotive_id: Int) -> Class {
+pub fn read_class(edit tx: Tx, locomotive_id: Int) -> Class {
   row.required(tx.one<Class>("""
     select * from {access.classes()}
     where id = (select class_id from {access.locomotives()} where locomotive.id = {locomotive_id})
     """))
 }
 
-fn classes_of(edit tx: Tx, locomotives: [Locomotive]) -> List<Class> {
+fn read_classes(edit tx: Tx, locomotives: [Locomotive]) -> List<Class> {
   ids = locomotives.map(locomotive => locomotive.class_id)
   tx.all<Class>("select * from {access.classes()} where id = any({ids}) order by id")
 }

@@ -5,7 +5,9 @@ import ./train { Breach, Class, Kind, Pickup, Stop, trailing_cm, trailing_kg }
 
 pub data Named is Json { id: Int, name: Text }
 
-// Nothing is ever deleted, so a repeated change may be sent the names that it was first sent.
+// A write that's repeated with the same `Idempotency-Key` is sent its first reply again. The server
+// library won't keep a reply with text that it can't trace to a row, in case that row is deleted.
+// This exempts the names in a completion's `over_limit`, since no place or section is ever deleted.
 pub Named is row_ids.Searchable { skip name }
 
 // `place` is the loop's, or where the section begins.

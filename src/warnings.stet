@@ -72,7 +72,7 @@ fn closed_sidings(route: [Stop], load: [Pickup]) -> List<Int> {
 pub fn warning_for(edit tx: Tx, officer: Officer, run: Run) -> Warning? {
   // A booked run has a warning exactly if it can't go, and all that the warning says is true.
   claim if succeeds and run.status is :booked {
-    any survey.class_of(_, locomotive_id) returned class {
+    any survey.read_class(_, locomotive_id) returned class {
       any survey.is_in_service(_, serviced_id) returned in_service {
         any survey.route(_, _, routed_id) returned route {
           any survey.booked_load(_, _, loaded_id) returned load {
@@ -94,7 +94,7 @@ pub fn warning_for(edit tx: Tx, officer: Officer, run: Run) -> Warning? {
 
   if run.status is not :booked { return none }
   locomotive_id = run.booked_locomotive()
-  class = survey.class_of(edit tx, locomotive_id)
+  class = survey.read_class(edit tx, locomotive_id)
   route = survey.route(edit tx, officer, run.id)
   load = survey.booked_load(edit tx, officer, run.id)
   warning = Warning {

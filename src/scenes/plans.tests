@@ -121,7 +121,7 @@ test "no locomotive is offered that's unrated or out of service" {
 // ## A locomotive's own plan
 
 // Each unsuitable locomotive's id, with the bins that it could collect.
-fn could_collect(plan: Reply) -> List<(Int, Int)> {
+fn unsuitable(plan: Reply) -> List<(Int, Int)> {
   List.filled_by(plan.int_at("unsuitable.size"), at => {
     (plan.int_at("unsuitable.{at}.id"), plan.int_at("unsuitable.{at}.could_collect"))
   })
@@ -131,7 +131,7 @@ test "a locomotive's own plan is made as if no other were free" {
   with_busy_branch(people => {
     plan = people.officer.get("/runs/1/plan")
     expect offered(plan) == ["No. 3"] and pickups(plan) == [(1, 24, 6), (2, 22, 63)]
-    expect could_collect(plan) == [(1, 106), (2, 66)]
+    expect unsuitable(plan) == [(1, 106), (2, 66)]
 
     own = people.officer.get("/runs/1/plan?locomotive_id=1")
     expect own.text_at("outcome") == "leaves_bins" and offered(own) == ["No. 1"]
@@ -143,7 +143,7 @@ test "a locomotive's own plan is made as if no other were free" {
 test "a locomotive that can't run the route has a plan with no bins" {
   with_busy_branch(people => {
     unrate_heaviest(people.staff)
-    expect could_collect(people.officer.get("/runs/1/plan")) == [(1, 0), (2, 66)]
+    expect unsuitable(people.officer.get("/runs/1/plan")) == [(1, 0), (2, 66)]
     own = people.officer.get("/runs/1/plan?locomotive_id=1")
     expect own.text_at("outcome") == "no_locomotive" and own.int_at("bins.collected") == 0
     expect limit_at(own, "limiting") == ("unrated", 1, 0, 40_000)
