@@ -97,13 +97,21 @@ pub spec fn could_collect(route: [Stop], class: Class, lots: [Lot]) -> Int {
 
 data Choice { class: Class, load: List<Pickup> }
 
-// `best` is none if no class can run the route, even with no bins. `bins` has the size of each
-// class's own best load.
-data Contest { best: Choice?, bins: List<Int> }
+// `could_collect` is the number of bins in the class's own best load.
+data Candidate { class: Class, could_collect: Int }
 
-fn compare(route: [Stop], classes: [Class], lots: [Lot]) -> Contest {
-  claim result.bins.size == classes.size
-  claim every at, class in classes { result.bins[at] == own_bins(route, class, lots) }
+data Comparison {
+  candidates: List<Candidate>,  // One for each class.
+  best: Choice?,                // None if no class can run the route, even with no bins.
+}
+
+// Loads each class by itself, and chooses the first one with the best load.
+fn compare_classes(route: [Stop], classes: [Class], lots: [Lot]) -> Comparison {
+  claim result.candidates.size == classes.size
+  claim every at, candidate in result.candidates {
+    candidate.class == classes[at] and candidate.could_collect == own_bins(route, classes[at], lots)
+  }
+
   claim if result.best is some(best) { best_load(route, best.class, lots) == best.load }
   claim (result.best is none) == every class in classes { not is_safe(route, class, []) }
   claim if result.best is some(best) {
@@ -120,7 +128,7 @@ fn compare(route: [Stop], classes: [Class], lots: [Lot]) -> Contest {
     }
   }
 
-  var best: Choice? = none, bins = List<Int>()
+  var best: Choice? = none, candidates = List<Candidate>()
   for done, class in classes {
     invariant every other: List<Pickup> {
       if is_load_of(lots, other) and any tried in classes[..done] { is_safe(route, tried, other) } {
@@ -129,11 +137,11 @@ fn compare(route: [Stop], classes: [Class], lots: [Lot]) -> Contest {
     }
 
     load = best_load(route, class, lots) else {
-      bins.push(0)
+      candidates.push(Candidate { class, could_collect: 0 })
       continue
     }
 
-    bins.push(load.sum(pickup => Int(pickup.collect)))
+    candidates.push(Candidate { class, could_collect: load.sum(pickup => Int(pickup.collect)) })
     if best is some(leader) and not beats(load, leader.load) {
       prove every other: List<Pickup> {
         if other.size == lots.size and not is_better(other, load) {
@@ -149,7 +157,7 @@ fn compare(route: [Stop], classes: [Class], lots: [Lot]) -> Contest {
     best = Choice { class, load }
   }
 
-  Contest { best, bins }
+  Comparison { candidates, best }
 }
 
 // The officer is shown how far a train with every bin would be over the limit.
@@ -216,7 +224,7 @@ pub fn best_own_plan(route: [Stop], classes: [Class], queue: [Lot]) -> OwnPlan? 
     }
   }
 
-  best = try compare(route, classes, queue).best
+  best = try compare_classes(route, classes, queue).best
   prove OwnPlan { class: best.class, load: best.load, limiting: none }.full() == everything(queue)
   proof leaves_only_for_want_of_room(route, best.class, best.load)
   OwnPlan { class: best.class, limiting: limiting_for(route, best, queue), load: best.load }
@@ -312,8 +320,8 @@ pub fn plan(route: [Stop], classes: [Class], lots: [Lot]) -> Plan {
   }
 
   queue = oldest_first(lots)
-  contest = compare(route, classes, queue)
-  (load, limiting) = match take contest.best {
+  comparison = compare_classes(route, classes, queue)
+  (load, limiting) = match take comparison.best {
     some(best) => (best.load, limiting_for(route, best, queue))
     none => (queue.map(lot => Pickup { lot, collect: 0 }), furthest_obstacle(route, classes, queue))
   }
@@ -322,13 +330,9 @@ pub fn plan(route: [Stop], classes: [Class], lots: [Lot]) -> Plan {
   proof queue_is_by_age(load)
   proof adds_up(queue, load)
   proof everything_is_best(queue, load)
-  verdicts = List.filled_by(classes.size, at => {
-    class = classes[at]
-    Verdict {
-      class,
-      breach: train.first_breach(route, class, load),
-      could_collect: contest.bins[at],
-    }
+  verdicts = comparison.candidates.map(each => {
+    breach = train.first_breach(route, each.class, load)
+    Verdict { class: each.class, breach, could_collect: each.could_collect }
   })
 
   Plan { load, verdicts, limiting }
