@@ -102,7 +102,12 @@ fn set_up_roles(name: Str) -> Customer {
   run_id = propose(officer, line.to_the_mill).int_at("id")
   expect book(officer, run_id, line.tully, wanted).status() == 200
   expect officer.post("/runs/{run_id}/complete", "").status() == 200
-  _ = propose(officer, line.to_the_mill)
+
+  // The test copies these, since it might cancel the run before it tried them by itself.
+  proposed_id = propose(officer, line.to_the_mill).int_at("id")
+  for query in ["plan?locomotive_id={line.tully}", "trains?locomotive_ids={line.tully}"] {
+    expect officer.get("/runs/{proposed_id}/{query}").status() == 200
+  }
 
   railway_routes = "/places/* /sections/* /classes/* /bin-types/* /locomotives/*"
   Customer {
