@@ -173,4 +173,4 @@ An HTTP route that's added later can't book an unsafe train either, since only t
 - A large input. test/largest.py runs 200 stops, 20 classes and 10,000 reports through the built server, where a plan takes about a second, and so does planning ten trains. Nothing limits how many reports a route has, but a booking, a completion, or all the trains that are sent together, can list only about 60,000. A longer list gets 413, even if it was planned.
 - A large run on a database that has only seen small ones. test/rows_read.py checks that the rows which Postgres reads stay in proportion to the pickups. slow/large_run.py, which is run by hand as it describes, completes 40,000 pickups, which takes about 6 s. Both need `psql`.
 
-The rule for a safe train is in src/train.stet, and src/loading.stet and src/planning.stet choose the load, which src/sharing.stet does for each of several trains. The claims on a plan's reply are in src/plans.stet, those on several trains in src/shares.stet and src/sharing.stet, those on a booking or a completion in src/bookings.stet and src/main.stet, those on a warning in src/runs.stet, and those on a correction in src/reports.stet. NOTES.md has the open questions and the smaller rules.
+The rule for a safe train is in src/train.stet, and src/loading.stet and src/choose_load.stet choose the load, which src/choose_trains.stet does for each of several trains. The claims on a plan's reply are in src/plan_endpoint.stet, those on several trains in src/trains_endpoint.stet and src/choose_trains.stet, those on a booking or a completion in src/bookings.stet, src/completions.stet and src/main.stet, those on a warning in src/warnings.stet, and those on a correction in src/reports.stet. NOTES.md has the open questions and the smaller rules.

@@ -6,11 +6,11 @@ import server/db { Tx }
 import server/http
 import server/verbs { Verbs }
 import ./access { Officer }
+import ./choose_trains
 import ./pickup_lists { ListedPickup, PickupRow, are_available, are_rows_of, is_as_wanted }
 import ./proposals
 import ./reports
 import ./runs { Run }
-import ./sharing
 import ./survey { Facts }
 import ./train { Pickup }
 
@@ -79,7 +79,9 @@ fn book(officer: Officer, edit tx: Tx, id: Int, booking: Booking) -> Run {
   save_booking(edit tx, officer, run, checked_train(facts, booking))
 }
 
-type Bookings = List<Booking> where 1 <= it.size <= sharing.max_trains, "must have 1 to 10 trains"
+type Bookings = List<Booking>
+  where 1 <= it.size <= choose_trains.max_trains, "must have 1 to 10 trains"
+
 data Trains is Json { trains: Bookings }
 data Booked is Json { runs: List<Run> }
 

@@ -14,14 +14,14 @@ import ./bookings
 import ./completions
 import ./database
 import ./fleet
-import ./plans
+import ./plan_endpoint
 import ./proposals
 import ./records
 import ./reports
 import ./runs
-import ./shares
 import ./survey
 import ./track
+import ./trains_endpoint
 import ./warnings
 
 // Whichever route books a run, the locomotive that's saved is free, and its own class is safe with
@@ -51,8 +51,8 @@ fn add_routes(edit router: http.Router<Text>) {
   reports.add_routes(edit router)
   runs.add_routes(edit router)
   proposals.add_routes(edit router)
-  plans.add_routes(edit router)
-  shares.add_routes(edit router)
+  plan_endpoint.add_routes(edit router)
+  trains_endpoint.add_routes(edit router)
   bookings.add_routes(edit router)
   completions.add_routes(edit router)
   records.add_routes(edit router)

@@ -1,13 +1,14 @@
 // Answers how several trains could share the bins that are waiting for a proposed run.
+// choose_trains.stet chooses the trains, and this reads the request and makes the reply.
 import error
 import json { Json }
 import server/http
 import server/verbs { Verbs }
 import ./access { Officer }
+import ./choose_load
+import ./choose_trains { Ids, Share, Sharing }
 import ./pickup_lists { ListedPickup }
-import ./planning
-import ./plans { Totals }
-import ./sharing { Ids, Share, Sharing }
+import ./plan_endpoint { Totals }
 import ./survey { Facts }
 import ./train { Lot, Stop }
 import ./views { LimitView, Trailing }
@@ -35,7 +36,7 @@ fn TrainsQuery.ids(self) -> Ids? {
 
 fn show_trains(officer: Officer, request: http.Request, id: Int, query: TrainsQuery) -> TrainsView {
   ids = query.ids()
-  facts = plans.facts_to_plan(officer, id)
+  facts = plan_endpoint.facts_to_plan(officer, id)
   request.compute(() => answer(facts, ids))
 }
 
@@ -96,9 +97,9 @@ fn left_view(route: [Stop], lot: Lot) -> LeftView {
 fn answer(facts: Facts, ids: Ids?) -> TrainsView {
   // The reply shows trains that are sound, and the bins that they leave.
   claim if succeeds {
-    any sharing.share(_, _) returned made {
+    any choose_trains.share(_, _) returned made {
       waiting = made.left.filter(lot => lot.bins > 0)
-      made.is_sound(facts, planning.oldest_first(facts.lots))
+      made.is_sound(facts, choose_load.oldest_first(facts.lots))
         and result.trains.size == made.trains.size
         and (every at, shown in result.trains { shown.shows(facts.route, made.trains[at]) })
         and result.bins.collected == made.collected()
@@ -115,7 +116,7 @@ fn answer(facts: Facts, ids: Ids?) -> TrainsView {
       and result.bins.collected + result.bins.left == result.bins.reported
   }
 
-  made = sharing.share(facts, ids)
+  made = choose_trains.share(facts, ids)
   TrainsView {
     trains: made.trains.map(share => train_view(facts.route, share)),
     bins: Totals {

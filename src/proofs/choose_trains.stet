@@ -1,5 +1,5 @@
 // Lemmas for the claims about several trains.
-part of sharing
+part of choose_trains
 
 proof fn any_bin_is_better(empty: [Pickup]) {
   require every pickup in empty { pickup.collect == 0 }

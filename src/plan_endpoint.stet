@@ -1,14 +1,15 @@
 // Answers which locomotives can make a proposed run, and which bins to leave if none can take all.
-part proofs/plans
+// choose_load.stet chooses the bins, and this reads the request and makes the reply.
+part proofs/plan_endpoint
 
 import json { Json }
 import server/db
 import server/http
 import server/verbs { Verbs }
 import ./access { Officer }
+import ./choose_load
 import ./fleet { Locomotive }
 import ./loading
-import ./planning
 import ./runs
 import ./survey { Facts }
 import ./train { Pickup, Stop }
@@ -87,7 +88,7 @@ spec fn own_plan_collects(facts: Facts, locomotive_id: Int, bins: Int) -> Bool {
   any locomotive in facts.locomotives {
     locomotive.id == locomotive_id and any class in facts.classes {
       class.id == locomotive.class_id
-        and bins == planning.could_collect(facts.route, class, facts.lots)
+        and bins == choose_load.could_collect(facts.route, class, facts.lots)
     }
   }
 }
@@ -120,10 +121,10 @@ spec fn is_listed(
 }
 
 // Each free locomotive is either offered or unsuitable, as the plan's verdict on its class says.
-fn split_locomotives(facts: Facts, plan: planning.Plan) -> (List<Named>, List<Unsuitable>) {
+fn split_locomotives(facts: Facts, plan: choose_load.Plan) -> (List<Named>, List<Unsuitable>) {
   proved require plan.judges(facts.route, facts.classes)
   proved require every verdict in plan.verdicts {
-    verdict.could_collect == planning.could_collect(facts.route, verdict.class, facts.lots)
+    verdict.could_collect == choose_load.could_collect(facts.route, verdict.class, facts.lots)
   }
 
   claim every refused in result.1 { own_plan_collects(facts, refused.id, refused.could_collect) }
@@ -156,7 +157,7 @@ fn split_locomotives(facts: Facts, plan: planning.Plan) -> (List<Named>, List<Un
 }
 
 fn answer(facts: Facts) -> PlanView {
-  spec load = planning.plan(facts.route, facts.classes, facts.lots).load
+  spec load = choose_load.plan(facts.route, facts.classes, facts.lots).load
   spec full = loading.everything(facts.lots)
 
   // The reply shows the planned load, and the train that it makes.
@@ -229,7 +230,7 @@ fn answer(facts: Facts) -> PlanView {
   // The officer is never sent to a limit that isn't in the way.
   claim if result.limiting is some(limit) { is_in_the_way(facts, limit, load) }
 
-  plan = planning.plan(facts.route, facts.classes, facts.lots)
+  plan = choose_load.plan(facts.route, facts.classes, facts.lots)
   (locomotives, unsuitable) = split_locomotives(facts, plan)
   bins = Totals {
     reported: facts.lots.sum(lot => Int(lot.bins)),

@@ -1,9 +1,9 @@
 // Shares a run's waiting bins among several trains, which are loaded in turn.
-part proofs/sharing
+part proofs/choose_trains
 
+import ./choose_load { OwnPlan }
 import ./fleet { Locomotive }
 import ./loading
-import ./planning { OwnPlan }
 import ./survey { Facts }
 import ./train { Class, Lot, Pickup }
 
@@ -77,9 +77,9 @@ spec fn can_take_none(facts: Facts, locomotive_id: Int, lots: [Lot]) -> Bool {
 }
 
 fn Sharing.new(facts: Facts) -> Sharing {
-  claim result.trains.is_empty() and result.is_sound(facts, planning.oldest_first(facts.lots))
+  claim result.trains.is_empty() and result.is_sound(facts, choose_load.oldest_first(facts.lots))
 
-  Sharing { trains: [], left: planning.oldest_first(facts.lots) }
+  Sharing { trains: [], left: choose_load.oldest_first(facts.lots) }
 }
 
 fn Sharing.add(edit self, take next: Share) {
@@ -125,7 +125,7 @@ fn next_train(facts: Facts, candidates: [Locomotive], lots: [Lot]) -> Share? {
 
   proof survey.ids_are_keys(facts)
   classes = classes_in_order(facts, candidates)
-  plan = try planning.best_own_plan(facts.route, classes, lots)
+  plan = try choose_load.best_own_plan(facts.route, classes, lots)
   if plan.load.all(pickup => pickup.collect == 0) {
     proof any_bin_is_better(plan.load)
     return none
@@ -138,7 +138,7 @@ fn next_train(facts: Facts, candidates: [Locomotive], lots: [Lot]) -> Share? {
 
 // Each train has the lightest of the unused locomotives that a plan would offer.
 fn among_all(facts: Facts) -> Sharing {
-  spec queue = planning.oldest_first(facts.lots)
+  spec queue = choose_load.oldest_first(facts.lots)
 
   claim result.is_sound(facts, queue) and result.trains.size <= max_trains
 
@@ -162,7 +162,7 @@ fn among_all(facts: Facts) -> Sharing {
 
 // Only these locomotives are used, in this order. One that would take no bins gets no train.
 fn among(facts: Facts, ids: Ids) -> Sharing {
-  spec queue = planning.oldest_first(facts.lots)
+  spec queue = choose_load.oldest_first(facts.lots)
 
   claim succeeds == every id in ids {
     any each in facts.locomotives { each.id == id }
@@ -188,7 +188,8 @@ fn among(facts: Facts, ids: Ids) -> Sharing {
 // Refuses any of `ids` that isn't a free locomotive's.
 pub fn share(facts: Facts, ids: Ids?) -> Sharing {
   claim if succeeds {
-    result.is_sound(facts, planning.oldest_first(facts.lots)) and result.trains.size <= max_trains
+    result.is_sound(facts, choose_load.oldest_first(facts.lots))
+      and result.trains.size <= max_trains
   }
 
   if ids is some(listed) { among(facts, listed) } else { among_all(facts) }

@@ -1,5 +1,5 @@
 // Chooses a run's load among all the classes on offer, oldest cane first.
-part proofs/planning
+part proofs/choose_load
 
 import ./loading { everything, favors_earlier, is_better, is_load_of, keeps_the_queue }
 import ./train {

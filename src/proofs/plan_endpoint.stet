@@ -1,5 +1,5 @@
 // Lemmas for the claims about a plan's reply.
-part of plans
+part of plan_endpoint
 
 // A plan's claims are about classes, and the reply's are about locomotives.
 proof fn classes_stand_for_locomotives(facts: Facts, load: [Pickup]) {
@@ -17,7 +17,7 @@ proof fn offers_any(facts: Facts, load: [Pickup], offered: [Named], refused: [Un
 }
 
 proof fn outcomes(facts: Facts, load: [Pickup]) {
-  spec plan = planning.plan(facts.route, facts.classes, facts.lots)
+  spec plan = choose_load.plan(facts.route, facts.classes, facts.lots)
   spec full = loading.everything(facts.lots)
   spec left = load.sum(pickup => pickup.leave())
 
@@ -66,7 +66,7 @@ proof fn counts_of(load: [Pickup]) {
 }
 
 proof fn blames_a_cause(facts: Facts, load: [Pickup]) {
-  spec plan = planning.plan(facts.route, facts.classes, facts.lots)
+  spec plan = choose_load.plan(facts.route, facts.classes, facts.lots)
 
   require load == plan.load
 

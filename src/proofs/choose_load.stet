@@ -1,5 +1,5 @@
 // Lemmas for the claims about a plan.
-part of planning
+part of choose_load
 
 // Loads are ranked in one order, so a class that loses to the leader can be set aside.
 proof fn no_better_chains(a: [Pickup], b: [Pickup], c: [Pickup]) {
