@@ -1,13 +1,75 @@
-// The tables. `stet test` checks every statement in the program against them.
+// The tables and their rules. `stet test` checks every statement in the program against them.
 import server/db
 import server/db_rules
 import server/idempotency_sql
+
+// ## The database today
+// This is what the migrations below add up to, and scenes/database_rules.tests checks that it names
+// just the tables and the named rules that are in force. Besides those rules, every id refers to a
+// row, apart from the copies in `pickup` and `collection`. Every weight and length is above 0, and
+// every name but an account's is unique in its table. The server library has tables of its own.
+//
+// Table account: someone's name and role, and the hash of their token, which is unique.
+// - first_admin_has_one_token: Account 1 has no stored token. Its token is ADMIN_TOKEN, and a
+//   stored one would work beside that, and outlast it.
+//
+// Table place: a place's name, whether it has a siding, and the length of any loop.
+//
+// Table section: the name of the track between two different places, and any bridge limit.
+// - one_section_between: At most one section joins two places.
+//
+// Table locomotive_class: a class's name, weight and length.
+//
+// Table rating: the weight of bins that a class can pull over a section, in each direction.
+//
+// Table locomotive: a locomotive's name and class, and whether it's in service.
+//
+// Table bin_type: a type of bin's name and length, and its weight when it's full.
+//
+// Table report: a grower's `bins` of one type at a siding, and when their cane was cut. Some are
+// `booked` and some `collected`, and the rest are `waiting`.
+// - no_more_than_reported: No more bins are booked and collected than were reported.
+// - booked_bins_add_up: `booked` is the total of its pickups on runs that are still booked.
+// - collected_bins_came_in: `collected` is the total of its rows in `collection`.
+// - taken_bins_keep_siding: Its siding can't change while it has bins booked or collected. A booked
+//   train is weighed by its reports, so bins that left its route would go unweighed.
+//
+// Table run: a run's status, the locomotive that it booked, and the number of bins that came in.
+// - run_only_moves_on: It's proposed, booked and then completed, unless it's canceled first.
+//   Otherwise bins that were collected could go back to waiting, or a canceled run could take its
+//   bins again with no check of its train.
+// - booked_run_has_locomotive: A booked or completed run has a locomotive.
+// - run_keeps_its_locomotive: That can't be swapped, since a train is checked as it's booked.
+// - one_run_at_a_time: A locomotive is on at most one booked run.
+// - completed_run_is_counted: It has `collected_bins` exactly if it's completed.
+// - collection_adds_up: `collected_bins` is the total of its rows in `collection`.
+// - run_keeps_its_count: That total never changes, so no row can join or leave those later.
+//
+// Table stop: the place at each position of a run, whether the train collects or waits there, and
+// the section that leads on to the next stop.
+// - collects_once: A run collects at a place only once.
+// - collects_before_a_section: It doesn't collect at its last stop, since no section follows to
+//   limit the weight of those bins.
+//
+// Table pickup: the bins, at least 1, that a run booked from a report. It has a copy of the
+// report's siding and bin type as they were then, and stays after the run ends.
+// - pickup_is_booked: A row can only be added to a run that's booked.
+// - pickup_never_changes: A row can't be edited, since a train is checked as it's booked.
+// - pickup_is_kept: A row can't be deleted. No total would notice that once its run had ended.
+//
+// Table collection: the bins, at least 1, that a completed run brought in from a report. It has a
+// copy of the report's siding and bin type as they were then.
+// - collection_never_changes: A row can't be edited.
+// - collection_is_kept: A row can't be deleted.
+
+// ## Migrations
 
 pub type Migrations {}
 
 // At startup the server runs any of these that it hasn't run before. To change a table, add a step
 // at the end, and never edit one that has run. For a rule that spans rows, such as a total, add a
-// step from server/db_rules (`stet doc SQL-RULES.checked`).
+// step from server/db_rules (`stet doc SQL-RULES.checked`). Then bring the summary above up to
+// date.
 pub Migrations is db.Schema {
   steps = [
     // Another app has another id, so neither starts on the other's database. Only change it if you
@@ -129,6 +191,7 @@ pub Migrations is db.Schema {
           where pickup.report_id = report.id and run.status = 'booked')
         """,
     ),
+    // A later step drops this rule, and collected_bins_came_in takes its place.
     db_rules.always(
       "collected_bins_add_up",
       "report",
@@ -145,7 +208,6 @@ pub Migrations is db.Schema {
           check (locomotive_id is not null or status in ('proposed', 'canceled'))
         """,
     ),
-    // No section follows the last stop, so nothing would limit the weight of its bins.
     db.step(
       "collects_before_a_section",
       """
@@ -153,8 +215,6 @@ pub Migrations is db.Schema {
           check (section_id is not null or not collects)
         """,
     ),
-    // Otherwise bins that were collected could go back to waiting, or a canceled run could take its
-    // bins again with no check of its train.
     db_rules.on_update(
       "run_only_moves_on",
       "run",
@@ -164,14 +224,13 @@ pub Migrations is db.Schema {
           or (old.status = 'booked' and new.status in ('completed', 'canceled'))
         """,
     ),
-    // A train is checked as it's booked, so its locomotive and its bins can't be edited later.
     db_rules.on_update(
       "run_keeps_its_locomotive",
       "run",
       "old.status = 'proposed' or new.locomotive_id is not distinct from old.locomotive_id",
     ),
+    // A later step drops this rule, and pickup_never_changes takes its place.
     db_rules.on_update("pickup_is_final", "pickup", "false"),
-    // The first admin's token is ADMIN_TOKEN. A stored one would work beside it, and outlast it.
     db.step(
       "first_admin_has_one_token",
       """
@@ -180,9 +239,8 @@ pub Migrations is db.Schema {
           check (id <> 1 or token_hash is null)
         """,
     ),
-    // `pickup` is what was booked, and `collection` is what came in. Earlier runs came in as
-    // booked. An older build wouldn't record what came in, so the constraint stops it completing a
-    // run.
+    // Earlier runs came in as booked. An older build wouldn't record what came in, so the
+    // constraint stops it completing a run.
     db.step(
       "create_collection",
       """
@@ -213,7 +271,6 @@ pub Migrations is db.Schema {
       "collected = (select coalesce(sum(bins), 0) from collection where report_id = report.id)",
     ),
     db_rules.drop("collected_bins_add_up"),
-    // A run's total is fixed as it's completed, so no row can join or leave its collection later.
     db_rules.always(
       "collection_adds_up",
       "run",
@@ -227,15 +284,16 @@ pub Migrations is db.Schema {
       "run",
       "old.collected_bins is null or new.collected_bins is not distinct from old.collected_bins",
     ),
+    // A later step drops this rule, and collection_never_changes takes its place.
     db_rules.on_update("collection_is_final", "collection", "false"),
     db_rules.on_delete("collection_is_kept", "collection", "false"),
-    // No total counts the pickups of a run that has ended.
     db_rules.on_delete("pickup_is_kept", "pickup", "false"),
     db_rules.on_insert(
       "pickup_is_booked",
       "pickup",
       "exists (select 1 from run where run.id = new.run_id and run.status = 'booked')",
     ),
+    // A later step drops this rule, and taken_bins_keep_siding takes its place.
     db_rules.on_update(
       "taken_bins_keep_siding_and_type",
       "report",
@@ -269,7 +327,6 @@ pub Migrations is db.Schema {
         """,
     ).block_rollback(),
     db_rules.on_update("collection_never_changes", "collection", "false"),
-    // A booked train is weighed by its reports, so bins that left its route would go unweighed.
     db_rules.on_update(
       "taken_bins_keep_siding",
       "report",

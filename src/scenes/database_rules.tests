@@ -132,3 +132,34 @@ test "the database itself refuses to change what a completed run booked or broug
     ])
   })
 }
+
+// ## The summary in database.stet
+
+const source: Str = embed "../database.stet"
+
+// The names that are between this prefix and a colon, on the summary's lines.
+fn summarized(prefix: Str) -> List<Text> {
+  names: List<Text> =
+    source.lines().filter_map(each => each.strip_prefix(prefix)).map(rest => copy rest.cut(':').0)
+  names.sorted()
+}
+
+fn names_from(query: Sql) -> List<Text> { test_db.rows(query).filter_map(row => row[0]).sorted() }
+
+test "the summary of the database has each table, and just the named rules that are in force" {
+  with_server(() => {
+    // The server library's own tables are left out, as are the names that Postgres makes up.
+    expect summarized("// Table ") == names_from("""
+      select tablename::text from pg_tables
+      where schemaname = current_schema and tablename !~ '^(st_|acted_once)'
+      """)
+    expect summarized("// - ") == names_from("""
+      select substring(proname from '^st_rule_(.*)') from pg_proc where proname ~ '^st_rule_'
+      union select conname::text from pg_constraint
+        where connamespace = current_schema::regnamespace and conname !~ '_(check|key|fkey|pkey|not_null)$'
+          and contype <> 't'
+      union select indexname::text from pg_indexes
+        where schemaname = current_schema and indexdef ~ 'UNIQUE' and indexname !~ '_(key|pkey)$'
+      """)
+  })
+}
