@@ -247,6 +247,12 @@ fn obstacle_for(route: [Stop], class: Class, lots: [Lot]) -> Limiting? {
 // When no class can run the route, this is what stops the one that gets furthest.
 fn furthest_obstacle(route: [Stop], classes: [Class], lots: [Lot]) -> Limiting? {
   claim (result is none) == every class in classes { is_safe(route, class, []) }
+  claim if result is some(named) {
+    classes.has(named.class)
+      and named.breach.is_by(route, named.class, everything(lots))
+      and limits_for(route, named.class).has(named.breach.limit)
+      and named.stops_locomotive()
+  }
 
   obstacles = classes.filter_map(class => obstacle_for(route, class, lots))
   obstacles.max_by(obstacle => obstacle.breach.limit.stop)
