@@ -187,7 +187,7 @@ const lot_columns: Sql = """
   """
 
 // The bins that no run has booked, at the stops where this one collects.
-fn waiting_lots(edit tx: Tx, officer: Officer, run_id: Int) -> DistinctLots {
+fn waiting_lots(edit tx: Tx, officer: Officer, run_id: Int) -> List<Lot> {
   tx.all<Lot>("""
     select {lot_columns}, stop.position as stop, report.waiting as bins
     from {access.stops(officer)}
